@@ -1,0 +1,33 @@
+// The routes for the tree of platforms.
+import error
+import json { Json }
+import server/http { Created, Reply, Request, Response, Staff }
+import server/verbs { Verbs }
+import ./state { database }
+import ./tree { Kind, Name, Node, max_nodes }
+
+pub fn add_routes(edit router: http.Router<Text>) { router.write("POST /platforms", add) }
+
+data NodeJson { name: Name, kind: Kind = :platform, parent: Name? }
+NodeJson is Json { writes_null = true }
+
+fn add(caller: Staff<Text>, request: Request, new: NodeJson) -> Response {
+  database.write(request, caller, (state, _) => {
+    tree = state.tree()
+    if tree.find(new.name) is not none {
+      fail error.conflict("that name is taken", code: "name_taken")
+    }
+
+    if tree.nodes.size >= max_nodes { fail error.conflict("the tree is full", code: "tree_full") }
+    parent = match new.parent {
+      some(name) => some(
+        tree.find(name) else fail error.new(422, "there's no such parent", code: "unknown_parent")
+      )
+      none if tree.nodes.is_empty() => none
+      none => fail error.conflict("the tree has a root, so name a parent", code: "needs_parent")
+    }
+
+    state.nodes.insert(tree.nodes.size, Node { name: new.name, kind: new.kind, parent })
+    Created(new).respond()
+  })
+}
