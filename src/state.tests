@@ -1,10 +1,10 @@
 // These tests break each rule in `State.rules` on purpose. The routes never do, so nothing else
 // would notice if a rule were weakened or removed.
 
+import ./samples { platform }
+
 const machine = 0
 const maintainer = access.maintainer_role
-
-fn platform(name: Str, parent: Size?) -> Node { Node { name, kind: :platform, parent } }
 
 // Linux is the root, and Android inherits from it.
 fn sample() -> State {

@@ -1,0 +1,34 @@
+// Trees for tests.
+import ./tree { Node, NodeId, Tree }
+
+pub fn platform(name: Str, parent: NodeId?) -> Node { Node { name, kind: :platform, parent } }
+pub fn group(name: Str, parent: NodeId?) -> Node { Node { name, kind: :group, parent } }
+
+pub const all = 0
+pub const linux = 1
+pub const android = 2
+pub const mac = 3
+pub const mac_13 = 4
+pub const mac_14 = 5
+pub const windows = 6
+
+// all (a group)
+//   linux
+//     android
+//   mac (a group)
+//     mac-13
+//     mac-14
+//   windows
+pub fn sample_tree() -> Tree {
+  nodes: List<Node> = [
+    group("all", none),
+    platform("linux", all),
+    platform("android", linux),
+    group("mac", all),
+    platform("mac-13", mac),
+    platform("mac-14", mac),
+    platform("windows", all),
+  ]
+
+  Tree { nodes }
+}
