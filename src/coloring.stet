@@ -1,0 +1,95 @@
+// Colors a tree so that as few nodes as possible differ from their parents, where some nodes'
+// colors are fixed. This is the small parsimony problem, and the method is Hartigan's.
+//
+// Whatever is below a node, a parent's color either suits it or costs exactly one more change,
+// since the node can always switch to its own best color. So one pass up the tree counts how many
+// of each node's children each color doesn't suit, and one pass down changes color only where it
+// has to.
+part proofs/coloring
+
+import ./tree { Tree }
+
+// A number below a puzzle's `color_count`.
+pub type Color = Size
+
+// `fixed` has the color that each node must get, or none where any will do.
+pub data Puzzle { tree: Tree, fixed: List<Color?>, color_count: Size }
+  where color_count > 0 and fixed.size == tree.nodes.size and every each in fixed {
+    if each is some(color) { color < color_count }
+  }
+
+pub spec fn Puzzle.allows(self, colors: [Int]) -> Bool {
+  colors.size == @fixed.size and every id in 0..colors.size {
+    0 <= colors[id] < @color_count and (@fixed[id] is none or @fixed[id] == colors[id])
+  }
+}
+
+// The root is compared with color 0.
+pub spec fn Puzzle.color_above(self, colors: [Int], id: Int) -> Int {
+  if @tree.nodes.get(id)?.parent is some(parent) { colors.get(parent) else 0 } else { 0 }
+}
+
+// How many of the first `end` nodes differ from their parents.
+pub spec fn Puzzle.changes(self, colors: [Int], end: Int) -> Int {
+  if not (0 < end <= colors.size) { return 0 }
+  @changes(colors, end - 1) + if colors[end - 1] == @color_above(colors, end - 1) { 0 } else { 1 }
+}
+
+pub fn Puzzle.solve(self) -> List<Int> {
+  claim @allows(result)
+  claim every rival: List<Int> {
+    if @allows(rival) { @changes(result, result.size) <= @changes(rival, rival.size) }
+  } by {
+    is_cheapest(self, result, rival)
+  }
+
+  costs = @costs()
+  var colors = List<Int>()
+  for id, node in @tree.nodes {
+    invariant colors.size == id
+    invariant every done in 0..id { is_wise(self, colors, done) }
+
+    inherited = if node.parent is some(parent) { colors[parent] } else { 0 }
+    best = @best_color(id, costs[id])
+    colors.push(if @suits(id, inherited, best, costs[id]) { inherited } else { best })
+  }
+
+  colors
+}
+
+// For each node and each color, returns how many of the node's children that color doesn't suit.
+fn Puzzle.costs(self) -> List<List<Int>> {
+  claim result.size == @fixed.size
+  claim every id, row in result { is_cost_row(self, id, row, id + 1) }
+
+  var costs = List.filled(@fixed.size, List.filled(@color_count, 0))
+  for id in reverse 0..@fixed.size {
+    invariant costs.size == @fixed.size
+    invariant every other, row in costs { is_cost_row(self, other, row, max(id, other + 1)) }
+
+    parent = @tree.nodes[id].parent else continue
+    best = @best_color(id, costs[id])
+    costs[parent] = List.filled_by(@color_count, color => {
+      costs[parent][color] + if @suits(id, color, best, costs[id]) { 0 } else { 1 }
+    })
+  }
+
+  costs
+}
+
+fn Puzzle.best_color(self, id: Size, costs: [Int]) -> Color {
+  require id < @fixed.size, costs.size == @color_count
+  claim result < @color_count
+  claim if @fixed[id] is some(color) {
+    result == color
+  } else {
+    every cost in costs { costs[result] <= cost }
+  }
+
+  @fixed[id] else (costs.find_min_by(cost => cost) else panic("there's always a color"))
+}
+
+// Returns whether a node can inherit this color and do as well as with its best.
+fn Puzzle.suits(self, id: Size, color: Int, best: Color, costs: [Int]) -> Bool {
+  if @fixed[id] is none { costs[color] == costs[best] } else { color == best }
+}

@@ -1,0 +1,101 @@
+// Why no coloring has fewer changes than the one that `Puzzle.solve` returns.
+part of coloring
+
+// 1 if this color doesn't suit the node, and otherwise 0.
+spec fn misfit(puzzle: Puzzle, id: Int, color: Int) -> Int {
+  decreases (max(puzzle.fixed.size - id, 0), 0)
+  claim 0 <= result <= 1
+
+  if not (0 <= id < puzzle.fixed.size) { return 0 }
+  if puzzle.fixed[id] is some(fixed) {
+    return if color == fixed { 0 } else { 1 }
+  }
+
+  is_best = every other in 0..puzzle.color_count {
+    cost(puzzle, id, color, id + 1) <= cost(puzzle, id, other, id + 1)
+  }
+
+  if is_best { 0 } else { 1 }
+}
+
+// How many of the node's children this color doesn't suit, among those whose ids are `from` or
+// more.
+spec fn cost(puzzle: Puzzle, id: Int, color: Int, from: Int) -> Int {
+  decreases (max(puzzle.fixed.size - from, 0), 1)
+
+  if not (0 <= from < puzzle.fixed.size) { return 0 }
+  is_child = puzzle.tree.nodes[from].parent is some(parent) and parent == id
+  cost(puzzle, id, color, from + 1) + if is_child { misfit(puzzle, from, color) } else { 0 }
+}
+
+spec fn is_cost_row(puzzle: Puzzle, id: Int, row: [Int], from: Int) -> Bool {
+  row.size == puzzle.color_count
+    and every color in 0..row.size { row[color] == cost(puzzle, id, color, from) }
+}
+
+// The node has a color that suits it, and that's its parent's if possible.
+spec fn is_wise(puzzle: Puzzle, colors: [Int], id: Int) -> Bool {
+  above = puzzle.color_above(colors, id)
+  0 <= id < colors.size
+    and 0 <= colors[id] < puzzle.color_count
+    and misfit(puzzle, id, colors[id]) == 0
+    and (colors[id] == above or misfit(puzzle, id, above) == 1)
+}
+
+// Once the nodes before `end` are colored, this is how many of their children have been left with a
+// color that doesn't suit them. It counts the root too, and only nodes whose ids are `from` or
+// more.
+spec fn debt(puzzle: Puzzle, colors: [Int], end: Int, from: Int) -> Int {
+  decreases max(puzzle.fixed.size - from, 0)
+
+  if not (0 <= from < puzzle.fixed.size) { return 0 }
+  is_reached = (puzzle.tree.nodes[from].parent else -1) < end
+  debt(puzzle, colors, end, from + 1)
+    + if is_reached { misfit(puzzle, from, puzzle.color_above(colors, from)) } else { 0 }
+}
+
+proof fn debt_grows_by_cost(puzzle: Puzzle, colors: [Int], id: Int, from: Int) {
+  require 0 <= id < colors.size, 0 <= from
+  decreases max(puzzle.fixed.size - from, 0)
+  claim debt(puzzle, colors, id + 1, from)
+    == debt(puzzle, colors, id, from) + cost(puzzle, id, colors[id], from)
+
+  if from < puzzle.fixed.size { debt_grows_by_cost(puzzle, colors, id, from + 1) }
+}
+
+proof fn debts_start_equal(puzzle: Puzzle, ours: [Int], rival: [Int], from: Int) {
+  require 0 <= from
+  decreases max(puzzle.fixed.size - from, 0)
+  claim debt(puzzle, ours, 0, from) == debt(puzzle, rival, 0, from)
+
+  if from < puzzle.fixed.size { debts_start_equal(puzzle, ours, rival, from + 1) }
+}
+
+// Counting its debt, a rival is never ahead. Once every node is colored, no debt is left.
+proof fn is_never_ahead(puzzle: Puzzle, ours: [Int], rival: [Int], end: Int) {
+  require puzzle.allows(ours), puzzle.allows(rival), 0 <= end <= ours.size
+  require every id in 0..ours.size { is_wise(puzzle, ours, id) }
+  decreases end
+  claim puzzle.changes(ours, end) + debt(puzzle, ours, end, end)
+    <= puzzle.changes(rival, end) + debt(puzzle, rival, end, end)
+
+  if end == 0 {
+    debts_start_equal(puzzle, ours, rival, 0)
+  } else {
+    id = end - 1
+    is_never_ahead(puzzle, ours, rival, id)
+    debt_grows_by_cost(puzzle, ours, id, end)
+    debt_grows_by_cost(puzzle, rival, id, end)
+    prove is_wise(puzzle, ours, id)
+    prove cost(puzzle, id, ours[id], end) + misfit(puzzle, id, rival[id])
+      <= cost(puzzle, id, rival[id], end)
+  }
+}
+
+proof fn is_cheapest(puzzle: Puzzle, ours: [Int], rival: [Int]) {
+  require puzzle.allows(ours), puzzle.allows(rival)
+  require every id in 0..ours.size { is_wise(puzzle, ours, id) }
+  claim puzzle.changes(ours, ours.size) <= puzzle.changes(rival, rival.size)
+
+  is_never_ahead(puzzle, ours, rival, ours.size)
+}
