@@ -1,0 +1,86 @@
+// Where one test's files should sit in the tree. Each distinct answer is a color, each platform's
+// color is fixed, and a node needs an entry just where its color differs from its parent's.
+part proofs/arrangement
+
+import ./coloring { Color, Puzzle }
+import ./inheritance { Answer, Entries, answer_at }
+import ./tree { NodeId, Tree }
+
+// No other entries, wherever they sit and whatever they hold, give every platform the same answers
+// and are fewer.
+pub spec fn is_smallest(tree: Tree, entries: Entries) -> Bool {
+  every rival: Entries {
+    if looks_the_same(tree, entries, rival) { entries.size <= rival.size }
+  }
+}
+
+pub spec fn looks_the_same(tree: Tree, these: Entries, those: Entries) -> Bool {
+  every id, node in tree.nodes {
+    if node.kind is :platform { answer_at(tree, these, id) == answer_at(tree, those, id) }
+  }
+}
+
+// Returns the fewest entries that give each platform its answer. `wanted` has an answer for each
+// node, and those of groups are ignored.
+pub fn arrange(tree: Tree, wanted: [Answer]) -> Entries {
+  require wanted.size == tree.nodes.size
+  claim every id, node in tree.nodes {
+    if node.kind is :platform { answer_at(tree, result, id) == wanted[id] }
+  }
+
+  claim is_smallest(tree, result)
+
+  (palette, fixed) = number_answers(tree, wanted)
+  puzzle = Puzzle { tree, fixed, color_count: palette.size }
+  colors = puzzle.solve()
+  var entries = Entries()
+  for id, node in tree.nodes {
+    invariant entries.size == puzzle.changes(colors, id)
+    invariant every other: NodeId {
+      entries.get(other)
+        == if other < id { entry_for(puzzle, palette, colors, other) } else { none }
+    }
+
+    inherited = if node.parent is some(parent) { colors[parent] } else { 0 }
+    if colors[id] != inherited { entries[id] = palette[colors[id]] }
+  }
+
+  prove every id in 0..tree.nodes.size { answer_at(tree, entries, id) == palette[colors[id]] } by {
+    entries_give_colors(puzzle, palette, colors, entries, id)
+  }
+
+  prove every rival: Entries {
+    if looks_the_same(tree, entries, rival) { entries.size <= rival.size }
+  } by {
+    rival_is_a_coloring(puzzle, palette, colors, rival)
+  }
+
+  entries
+}
+
+// Returns the distinct answers, and each platform's position among them. `no_file` comes first,
+// since it's what the root inherits.
+fn number_answers(tree: Tree, wanted: [Answer]) -> (List<Answer>, List<Color?>) {
+  require wanted.size == tree.nodes.size
+  claim is_palette(result.0) and result.1.size == wanted.size
+  claim every id, fixed in result.1 {
+    match tree.nodes[id].kind {
+      :platform => fixed is some(color) and result.0.get(color) == wanted[id]
+      :group => fixed is none
+    }
+  }
+
+  var palette: List<Answer> = [:no_file], fixed = List<Color?>()
+  for id, node in tree.nodes {
+    if node.kind is :group {
+      fixed.push(none)
+    } else if palette.find(wanted[id]) is some(color) {
+      fixed.push(color)
+    } else {
+      fixed.push(palette.size)
+      palette.push(wanted[id])
+    }
+  }
+
+  (palette, fixed)
+}

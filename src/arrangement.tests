@@ -1,0 +1,86 @@
+import ./model
+import ./samples { all, android, group, linux, mac, mac_13, platform, sample_tree, windows }
+import ./tree { Node }
+
+fn answer(text: Str) -> Answer {
+  if text == "" { :no_file } else { :file(text) }
+}
+
+fn text_of(given: Answer) -> Text {
+  if given is :file(text) { text } else { "" }
+}
+
+fn entries_of(pairs: [(NodeId, Str)]) -> Entries {
+  Map.of(pairs, ((id, text)) => (id, answer(text)))
+}
+
+// The answers are those of linux, android, mac-13, mac-14 and windows.
+fn arrange_sample(wanted: [Str; 5]) -> Entries {
+  by_node = ["", wanted[0], wanted[1], "", wanted[2], wanted[3], wanted[4]]
+  arrange(sample_tree(), by_node.map(text => answer(text)))
+}
+
+test "a file that every platform wants sits at the root" {
+  expect arrange_sample(["a", "a", "a", "a", "a"]) == entries_of([(all, "a")])
+}
+
+test "a file that siblings share moves up to their group" {
+  expect arrange_sample(["a", "a", "b", "b", "a"]) == entries_of([(all, "a"), (mac, "b")])
+}
+
+test "one entry without a file can save several with one" {
+  expect arrange_sample(["a", "a", "a", "a", ""]) == entries_of([(all, "a"), (windows, "")])
+}
+
+test "a platform keeps its own file, whatever its children want" {
+  tree = Tree { nodes: [platform("a", none), platform("b", 0), platform("c", 0)] }
+  wanted = ["x", "y", "y"].map(text => answer(text))
+  expect arrange(tree, wanted) == entries_of([(0, "x"), (1, "y"), (2, "y")])
+}
+
+test "a test without files has no entries, and nor has a group without platforms" {
+  expect arrange_sample(["", "", "", "", ""]).is_empty()
+  expect arrange(Tree { nodes: [group("a", none), group("b", 0)] }, [:file("x"), :file("y")])
+    .is_empty()
+}
+
+// Every tree of five nodes, with each node a group or a platform that wants one of three answers.
+test "no arrangement of a small tree is smaller" {
+  set_time_limit(120s)
+  for shape in 0..24 {
+    parents = [none, some(0), some(shape % 2), some(shape / 2 % 3), some(shape / 6)]
+    for pattern in 0..4.pow(5) {
+      choices = List.filled_by(5, id => pattern / 4.pow(id) % 4)
+      nodes = List.filled_by(5, id => Node {
+        name: "n{id}",
+        kind: if choices[id] == 3 { :group } else { :platform },
+        parent: parents[id],
+      })
+
+      expect_smallest(nodes, choices.map(choice => Text(["", "a", "b", ""][choice])))
+    }
+  }
+}
+
+type Wish = is_group | nothing | a | b | c
+type Sketch = List<(u8, Wish)> where it.size <= 9
+
+test "no arrangement of a generated tree is smaller" (sketch: Sketch) {
+  var nodes = List<Node>(), wanted = List<Text>()
+  for id, (above, wish) in sketch {
+    parent: NodeId? = if id == 0 { none } else { Int(above) % id }
+    nodes.push(if wish is :is_group { group("n{id}", parent) } else { platform("n{id}", parent) })
+    wanted.push(if wish is :is_group | :nothing { "" } else { wish.name })
+  }
+
+  expect_smallest(nodes, wanted)
+}
+
+fn expect_smallest(nodes: [Node], wanted: [Text]) {
+  entries = arrange(Tree { nodes }, wanted.map(text => answer(text)))
+  expect entries.size == model.fewest_entries(nodes, wanted)
+  placed = List.filled_by(nodes.size, id => entries.get(id).map(entry => text_of(entry)))
+  for id, node in nodes {
+    if node.kind is :platform { expect model.received(nodes, placed, id) == wanted[id] }
+  }
+}
