@@ -3,8 +3,58 @@
 part proofs/arrangement
 
 import ./coloring { Color, Puzzle }
-import ./inheritance { Answer, Entries, answer_at }
+import ./inheritance { Answer, Digest, Entries, answer_at }
 import ./tree { NodeId, Tree }
+
+// Returns the entries that a test should have once `file` is accepted for some platforms.
+pub fn accept(tree: Tree, entries: Entries, chosen: [NodeId], file: Digest) -> Entries {
+  // The chosen platforms get the file, and every other one gets what it did before.
+  claim every id, node in tree.nodes {
+    if node.kind is :platform {
+      if chosen.has(id) {
+        answer_at(tree, result, id) == :file(file)
+      } else {
+        answer_at(tree, result, id) == answer_at(tree, entries, id)
+      }
+    }
+  }
+
+  claim is_smallest(tree, result)
+  claim every id, _ in result { id < tree.nodes.size }
+
+  current = inheritance.resolve(tree, entries)
+  wanted = List.filled_by(current.size, id => if chosen.has(id) {
+    Answer.file(file)
+  } else {
+    copy current[id].answer
+  })
+
+  arrange(tree, wanted)
+}
+
+// A new node takes nothing from the others and inherits from its parent, so no test has to be
+// rearranged when the tree grows.
+pub proof fn growing_needs_no_rearranging(tree: Tree, grown: Tree, entries: Entries) {
+  require grown.nodes.size == tree.nodes.size + 1, tree.nodes.is_prefix_of(grown.nodes)
+  require is_smallest(tree, entries), every id, _ in entries { id < tree.nodes.size }
+  claim every id in 0..tree.nodes.size {
+    answer_at(grown, entries, id) == answer_at(tree, entries, id)
+  }
+
+  claim if grown.nodes[tree.nodes.size].parent is some(parent) {
+    answer_at(grown, entries, tree.nodes.size) == answer_at(tree, entries, parent)
+  }
+
+  claim is_smallest(grown, entries)
+
+  prove every any_entries: Entries {
+    every id in 0..tree.nodes.size {
+      answer_at(grown, any_entries, id) == answer_at(tree, any_entries, id)
+    }
+  } by {
+    later_nodes_are_ignored(tree, grown, any_entries)
+  }
+}
 
 // No other entries, wherever they sit and whatever they hold, give every platform the same answers
 // and are fewer.
@@ -22,13 +72,14 @@ pub spec fn looks_the_same(tree: Tree, these: Entries, those: Entries) -> Bool {
 
 // Returns the fewest entries that give each platform its answer. `wanted` has an answer for each
 // node, and those of groups are ignored.
-pub fn arrange(tree: Tree, wanted: [Answer]) -> Entries {
+fn arrange(tree: Tree, wanted: [Answer]) -> Entries {
   require wanted.size == tree.nodes.size
   claim every id, node in tree.nodes {
     if node.kind is :platform { answer_at(tree, result, id) == wanted[id] }
   }
 
   claim is_smallest(tree, result)
+  claim every id, _ in result { id < tree.nodes.size }
 
   (palette, fixed) = number_answers(tree, wanted)
   puzzle = Puzzle { tree, fixed, color_count: palette.size }

@@ -84,3 +84,17 @@ fn expect_smallest(nodes: [Node], wanted: [Text]) {
     if node.kind is :platform { expect model.received(nodes, placed, id) == wanted[id] }
   }
 }
+
+test "accepting for a parent pushes its old file down to its children" {
+  entries = accept(sample_tree(), entries_of([(all, "a")]), [linux], "b")
+  expect entries == entries_of([(all, "a"), (linux, "b"), (android, "a")])
+}
+
+test "accepting a new test for a parent gives its children no file" {
+  expect accept(sample_tree(), Entries(), [linux], "a") == entries_of([(linux, "a"), (android, "")])
+}
+
+test "entries merge as the last platform comes to agree" {
+  before = entries_of([(all, "a"), (mac_13, "b")])
+  expect accept(sample_tree(), before, [mac_13, mac_13], "a") == entries_of([(all, "a")])
+}
