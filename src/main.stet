@@ -8,11 +8,13 @@ import server/config
 import server/http
 import server/saved_state
 import ./access
+import ./outputs
 import ./platforms
 import ./state { database }
 
 fn add_routes(edit router: http.Router<Text>) {
   platforms.add_routes(edit router)
+  outputs.add_routes(edit router)
   router.health("/healthz", () => true)
 }
 
@@ -25,7 +27,7 @@ fn main() {
 
   // Check the settings first, since opening the data may upgrade it, and that can't be undone.
   http_config.validate(host)
-  with saved_state.Store = database.open() {
+  with saved_state.Store = database.open(saved_state.Options { files: outputs.quotas }) {
     cores.each(config.core_count(port), _ => {
       http.serve(
         host,

@@ -1,7 +1,11 @@
 // These tests run the real server on a simulated network, disk and clock.
+import codec
 import json
+import sha256
 import tasks
 import server/scenarios { Reply, TestClient, anonymous, as_user, kill, start }
+import ./samples
+import ./tree
 
 with scenarios
 
@@ -63,5 +67,57 @@ test "of two roots that are added at once, only one is kept" {
     statuses =
       simulate(only: [], () => tasks.map_index(2, i => add_node("root-{i}", none).status()))
     expect statuses.sorted() == [201, 409]
+  })
+}
+
+// The tree of samples.tests, in which "all" and "mac" are groups.
+fn with_sample_tree(scene: fn()) {
+  with_server(() => {
+    add_nodes(samples.sample_tree().nodes)
+    scene()
+  })
+}
+
+fn add_nodes(nodes: [tree.Node]) {
+  for node in nodes {
+    parent = node.parent.map(id => copy nodes[id].name)
+    expect add_node(node.name, parent, node.kind.name).status() == 201
+  }
+}
+
+fn digest(contents: [u8]) -> Text { codec.hex(sha256.sha256(contents)) }
+
+fn upload(platform: Str, test: Str, contents: [u8]) -> Reply {
+  machine().call_with_bytes("PUT", "/actual/{platform}/{test}", contents)
+}
+
+test "an upload replaces the platform's last one, and comes back byte for byte after a crash" {
+  with_sample_tree(() => {
+    every_byte = List.filled_by(256, i => u8(i))
+    expect upload("linux", "css/a.html", "first").text_at("sha256") == digest("first")
+    expect upload("windows", "css/a.html", "first").status() == 200
+    expect upload("linux", "css/a.html", every_byte).status() == 200
+    expect upload("android", "css/a.html", "").status() == 200
+    kill()
+    start([])
+    expect anonymous().get("/actual/linux/css/a.html").bytes() == every_byte
+    expect anonymous().get("/actual/windows/css/a.html").body == "first"
+    empty = anonymous().get("/actual/android/css/a.html")
+    expect empty.status() == 200 and empty.body == ""
+    expect is_refused(anonymous().get("/actual/mac-13/css/a.html"), 404, "no_output")
+  })
+}
+
+test "an upload needs a token, a platform and a test's name" {
+  with_sample_tree(() => {
+    expect anonymous().call_with_bytes("PUT", "/actual/linux/a", "x").status() == 401
+    expect is_refused(upload("beos", "a", "x"), 404, "unknown_platform")
+    expect is_refused(upload("mac", "a", "x"), 409, "is_group")
+    expect is_refused(upload("linux", "a".repeat(1_001), "x"), 400, "bad_test_name")
+    for name in ["", "a%0Ab", "a%2Fb", "a//b", "a/../b", "%FF"] {
+      expect upload("linux", name, "x").status() == 400
+    }
+
+    expect upload("linux", "a".repeat(1_000), "x").status() == 200
   })
 }

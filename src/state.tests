@@ -6,11 +6,16 @@ import ./samples { platform }
 const machine = 0
 const maintainer = access.maintainer_role
 
-// Linux is the root, and Android inherits from it.
+fn file(contents: Str) -> File { attachments.fake_file(contents) }
+fn digest(contents: Str) -> Digest { file(contents).sha256 }
+fn any_tx() -> Tx { saved_state.fake_tx("bot", Moment.epoch()) }
+
+// Linux is the root, and Android inherits from it. One output of test "t" waits on Android.
 fn sample() -> State {
   var state = State {}
   state.nodes.insert(0, platform("linux", none))
   state.nodes.insert(1, platform("android", 0))
+  state.record_output(any_tx(), "t", 1, file("new"))
   state
 }
 
@@ -35,4 +40,24 @@ test "the tree only grows" {
 test "only a maintainer changes the tree" {
   expect broken_rule(machine, state => state.nodes.put(2, platform("mac", 0)))
     == "only a maintainer changes the tree"
+}
+
+test "a file is stored under its own hash" {
+  expect broken_rule(machine, state => state.files.put(digest("new"), file("forged")))
+    == "a file is stored under its own hash"
+}
+
+test "a file is kept just as long as it's in use" {
+  rule = "a file is kept just as long as it's in use"
+  expect broken_rule(machine, state => state.record_output(any_tx(), "t", 1, file("newer"))) == ""
+  expect broken_rule(machine, state => state.files.remove(digest("new"))) == rule
+  expect broken_rule(machine, state => state.outputs.remove(("t", 1))) == rule
+  expect broken_rule(machine, state => state.files.put(digest("spare"), file("spare"))) == rule
+}
+
+test "the same bytes are stored once" {
+  var state = sample()
+  count = state.files.size()
+  state.record_output(any_tx(), "other", 0, file("new"))
+  expect state.files.size() == count
 }

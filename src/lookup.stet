@@ -1,0 +1,27 @@
+// Turns the names in a request into what they stand for, or refuses the request.
+import error
+import server/http
+import ./state { TestName }
+import ./tree { NodeId, Tree }
+
+pub fn platform(tree: Tree, name: Str) -> NodeId {
+  claim if succeeds {
+    tree.nodes.get(result) is some(node) and node.name == name and node.kind is :platform
+  }
+
+  id = tree.find(name)
+    else fail error.new(404, "there's no such platform", code: "unknown_platform")
+  if tree.nodes[id].kind is :group {
+    fail error.conflict("no machine runs a group, so name one of its platforms", code: "is_group")
+  }
+
+  id
+}
+
+// A test's name is the rest of the path, since most have slashes.
+pub fn test(path: http.Rest) -> TestName {
+  TestName.of(path.text) else fail error.bad_request(
+    "a test's name must be 1 to 1,000 bytes, with no control characters",
+    code: "bad_test_name",
+  )
+}

@@ -1,0 +1,76 @@
+// The routes for actual outputs, which test machines upload and maintainers review.
+import error
+import json { Json }
+import server/attachments
+import server/http { Anyone, Request, SignedIn }
+import server/rules
+import server/verbs { Verbs }
+import ./lookup
+import ./state { database }
+
+const max_file_bytes = 64 << 20
+
+// A file counts against whoever first uploaded it.
+pub const quotas = attachments.Options {
+  max_bytes_per_owner: 100 << 30,
+  max_files_per_owner: 1_000_000,
+}
+
+pub fn add_routes(edit router: http.Router<Text>) {
+  router.with(http.Options { max_body: max_file_bytes, stream_body: true }, group => {
+    group.write_stream("PUT /actual/:platform/*", upload)
+  })
+
+  router.stream("GET /actual/:platform/*", download)
+}
+
+data Uploaded is Json { sha256: Text }
+
+fn upload(
+  caller: SignedIn<Text>,
+  edit out: http.Stream,
+  request: Request,
+  platform: Str,
+  path: http.Rest,
+) {
+  test = lookup.test(path)
+  attachments.receive(
+    request,
+    rules.caller(caller),
+    database.upload_folder(),
+    max_file_bytes,
+    edit out,
+    database,
+    (state, tx) => {
+      // so that a mistake is refused before the body is read
+      _ = lookup.platform(state.tree(), platform)
+      tx.user_id
+    },
+    (state, tx, file) => {
+      state.record_output(tx, test, lookup.platform(state.tree(), platform), file)
+      http.json_of(200, Uploaded { sha256: file.sha256 })
+    },
+  )
+}
+
+fn download(_: Anyone, edit out: http.Stream, request: Request, platform: Str, path: http.Rest) {
+  test = lookup.test(path)
+  file = database.read(request, state => {
+    output =
+      state.outputs.get((test, lookup.platform(state.tree(), platform))) else fail no_output()
+    state.file(output.file)
+  })
+
+  attachments.send(
+    request,
+    database.upload_folder(),
+    file,
+    "application/octet-stream",
+    file.sha256,
+    edit out,
+  )
+}
+
+fn no_output() -> error.Error {
+  error.new(404, "no output of that test waits for review on that platform", code: "no_output")
+}
