@@ -8,6 +8,7 @@ import server/config
 import server/http
 import server/saved_state
 import ./access
+import ./expectations
 import ./outputs
 import ./platforms
 import ./state { database }
@@ -15,6 +16,7 @@ import ./state { database }
 fn add_routes(edit router: http.Router<Text>) {
   platforms.add_routes(edit router)
   outputs.add_routes(edit router)
+  expectations.add_routes(edit router)
   router.health("/healthz", () => true)
 }
 
@@ -23,7 +25,7 @@ fn main() {
   host = settings.host("HOST") else "127.0.0.1"
   port = settings.port("PORT") else 8080
   tokens = access.Tokens.from_settings()
-  http_config = http.Config { max_body: 65_536, staff_role: access.maintainer_role }
+  http_config = http.Config { max_body: 128 << 10, staff_role: access.maintainer_role }
 
   // Check the settings first, since opening the data may upgrade it, and that can't be undone.
   http_config.validate(host)

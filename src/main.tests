@@ -121,3 +121,99 @@ test "an upload needs a token, a platform and a test's name" {
     expect upload("linux", "a".repeat(1_000), "x").status() == 200
   })
 }
+
+fn acceptance(test: Str, contents: Str, platforms: [Str]) -> Text {
+  json.object()
+    .put("test", test)
+    .put("sha256", digest(contents))
+    .put("platforms", platforms)
+    .finish()
+}
+
+fn accept(test: Str, contents: Str, platforms: [Str]) -> Reply {
+  maintainer().post("/accept", acceptance(test, contents, platforms))
+}
+
+fn upload_and_accept(test: Str, contents: Str, platforms: [Str]) {
+  expect upload(platforms[0], test, contents).status() == 200
+  expect accept(test, contents, platforms).status() == 204
+}
+
+const every_platform: [Str] = ["linux", "android", "mac-13", "mac-14", "windows"]
+
+// Returns "" if the platform has no file.
+fn expected(platform: Str, test: Str) -> Text {
+  reply = anonymous().get("/expected/{platform}/{test}")
+  if reply.status() == 200 { return reply.body }
+  expect is_refused(reply, 404, "no_expectation")
+  ""
+}
+
+fn all_expected(test: Str) -> List<Text> { every_platform.map(name => expected(name, test)) }
+
+test "accepting for one platform leaves its child, its siblings and other tests alone" {
+  with_sample_tree(() => {
+    for test in ["a", "b"] { upload_and_accept(test, "old", every_platform) }
+    upload_and_accept("a", "new", ["linux"])
+    upload_and_accept("c", "new", ["linux"])
+    expect all_expected("a") == ["new", "old", "old", "old", "old"]
+    expect all_expected("b") == ["old", "old", "old", "old", "old"]
+    expect all_expected("c") == ["new", "", "", "", ""]
+  })
+}
+
+test "an upload says whether it matches, and waits for review only while it doesn't" {
+  with_sample_tree(() => {
+    expect upload("linux", "t", "a").json_at("matches") == "false"
+    expect upload("android", "t", "b").status() == 200
+    expect all_expected("t").all(contents => contents == "")
+    expect accept("t", "a", ["linux", "android"]).status() == 204
+    expect anonymous().get("/actual/linux/t").status() == 404
+    expect anonymous().get("/actual/android/t").body == "b"
+    expect upload("android", "t", "a").json_at("matches") == "true"
+    expect anonymous().get("/actual/android/t").status() == 404
+  })
+}
+
+test "an output that was replaced during its review isn't accepted, and nor is its replacement" {
+  with_sample_tree(() => {
+    _ = upload("linux", "t", "reviewed")
+    _ = upload("linux", "other", "reviewed")
+    _ = upload("linux", "t", "unseen")
+    expect is_refused(accept("t", "reviewed", ["linux"]), 409, "unknown_file")
+    expect expected("linux", "t") == ""
+  })
+}
+
+test "a refused acceptance changes nothing" {
+  with_sample_tree(() => {
+    _ = upload("linux", "t", "a")
+    expect anonymous().post("/accept", acceptance("t", "a", ["linux"])).status() == 401
+    expect machine().post("/accept", acceptance("t", "a", ["linux"])).status() == 403
+    expect is_refused(accept("t", "a", ["linux", "beos"]), 404, "unknown_platform")
+    expect is_refused(accept("t", "a", ["linux", "mac"]), 409, "is_group")
+    expect accept("t", "a", []).status() == 400
+    expect expected("linux", "t") == ""
+    expect is_refused(anonymous().get("/expected/mac/t"), 409, "is_group")
+  })
+}
+
+test "an empty file isn't the same as no file" {
+  with_sample_tree(() => {
+    upload_and_accept("t", "", ["linux"])
+    expect anonymous().get("/expected/linux/t").status() == 200
+    expect anonymous().get("/expected/android/t").status() == 404
+  })
+}
+
+test "a machine that downloads during an acceptance gets the old file or the new one" {
+  with_sample_tree(() => {
+    upload_and_accept("t", "old", ["linux"])
+    _ = upload("linux", "t", "new")
+    replies = simulate(only: [], () => tasks.map_index(3, i => {
+      if i == 0 { accept("t", "new", ["linux"]) } else { anonymous().get("/expected/linux/t") }
+    }))
+
+    for reply in replies[1..] { expect reply.status() == 200 and reply.body is "old" | "new" }
+  })
+}

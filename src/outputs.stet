@@ -24,7 +24,7 @@ pub fn add_routes(edit router: http.Router<Text>) {
   router.stream("GET /actual/:platform/*", download)
 }
 
-data Uploaded is Json { sha256: Text }
+data Uploaded is Json { sha256: Text, matches: Bool }
 
 fn upload(
   caller: SignedIn<Text>,
@@ -47,8 +47,8 @@ fn upload(
       tx.user_id
     },
     (state, tx, file) => {
-      state.record_output(tx, test, lookup.platform(state.tree(), platform), file)
-      http.json_of(200, Uploaded { sha256: file.sha256 })
+      matches = state.record_output(tx, test, lookup.platform(state.tree(), platform), file)
+      http.json_of(200, Uploaded { sha256: file.sha256, matches })
     },
   )
 }

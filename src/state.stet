@@ -3,7 +3,8 @@ import server/attachments { File }
 import server/saved_state { Tx }
 import server/store
 import ./access
-import ./inheritance { Digest }
+import ./arrangement
+import ./inheritance { Answer, Digest, Entries, answer_at }
 import ./tree { Node, NodeId, Tree }
 
 pub type TestName = Text
@@ -16,16 +17,37 @@ fn is_test_name(text: Str) -> Bool {
 // What a test last produced on a platform, while that waits for a maintainer.
 pub data Output { file: Digest, uploaded_by: Text, uploaded_at: Moment }
 
+// A test that has an accepted file on some platform.
+pub data Test { entries: Entries }
+
+fn Test.files(self) -> List<Digest> {
+  @entries.filter_map((_, answer) => if answer is :file(digest) { some(copy digest) } else { none })
+}
+
 pub type State {
   // By id, from 0 with no gaps.
   pub nodes: store.Table<Int, Node> = store.Table(),
 
+  // By name.
+  pub readonly tests: store.Table<Text, Test, store.InMemory, TestIndexes> = store.Table(),
+
   // By test and platform.
-  pub outputs: store.Table<(Text, Int), Output, store.InMemory, OutputIndexes> = store.Table(),
-  pub files: store.Table<Digest, File> = store.Table(),  // The same bytes are stored only once.
+  pub readonly outputs: store.Table<(Text, Int), Output, store.InMemory, OutputIndexes> =
+    store.Table(),
+
+  // By hash, so that the same bytes are stored only once.
+  files: store.Table<Digest, File> = store.Table(),
 }
 
 pub State is store.Tables
+
+pub data TestIndexes { file: store.Index<Digest> }
+
+TestIndexes is store.Indexes<Text, Test> {
+  fn add_keys(edit self, _name: Text, test: Test) {
+    for digest in test.files() { @file.add(digest) }
+  }
+}
 
 pub data OutputIndexes { file: store.Index<Digest> }
 
@@ -41,20 +63,59 @@ pub fn State.file(self, digest: Str) -> File {
   @files.get(digest) else panic("the rules keep every file that's in use")
 }
 
-// Keeps an output for review, in place of the platform's last one.
-pub fn State.record_output(edit self, tx: Tx, test: Str, platform: NodeId, file: File) {
-  replaced = @outputs.get((test, platform))
-  if not @files.has(file.sha256) { @files.insert(file.sha256, file) }
-  @outputs.put((test, platform), Output {
-    file: file.sha256,
-    uploaded_by: tx.user_id,
-    uploaded_at: tx.now,
-  })
+pub fn State.entries(self, test: Str) -> Entries { @tests.get(test)?.entries else Entries() }
 
-  if replaced is some(output) { @free_if_unused(output.file) }
+pub fn State.expected(self, test: Str, platform: NodeId) -> Answer {
+  inheritance.resolve(@tree(), @entries(test))[platform].answer
 }
 
-fn State.is_used(self, digest: Str) -> Bool { @outputs.count_by(it => it.file, digest) > 0 }
+// Returns whether the output is what the platform expects. If not, it's kept for review. Either way
+// it replaces the platform's last one.
+pub fn State.record_output(edit self, tx: Tx, test: Str, platform: NodeId, file: File) -> Bool {
+  is_expected = @expected(test, platform) == :file(file.sha256)
+  replaced = @outputs.get((test, platform))
+  if is_expected {
+    @outputs.remove((test, platform))
+  } else {
+    if not @files.has(file.sha256) { @files.insert(file.sha256, file) }
+    output = Output { file: file.sha256, uploaded_by: tx.user_id, uploaded_at: tx.now }
+    @outputs.put((test, platform), output)
+  }
+
+  if replaced is some(earlier) { @free_if_unused(earlier.file) }
+  is_expected
+}
+
+// The files that a test expects or that wait for review, on any platform. Only these can be
+// accepted.
+pub fn State.files_of(self, test: Str) -> List<Digest> {
+  waiting = @outputs.all().under(test).values().map(output => copy output.file)
+  waiting + (@tests.get(test)?.files() else [])
+}
+
+// Makes `file` what the chosen platforms expect, and rearranges the test's entries.
+pub fn State.accept(edit self, tree: Tree, test: Str, chosen: [NodeId], file: Digest) {
+  claim @tests.differs_only_at(old @tests, test)
+  claim arrangement.is_smallest(tree, @entries(test))
+  claim every id, node in tree.nodes {
+    if node.kind is :platform {
+      answer_at(tree, @entries(test), id)
+        == if chosen.has(id) { :file(file) } else { answer_at(tree, (old self).entries(test), id) }
+    }
+  }
+
+  before = Test { entries: @entries(test) }
+  @tests.put(test, Test { entries: arrangement.accept(tree, before.entries, chosen, file) })
+  for platform in chosen {
+    if @outputs.get((test, platform))?.file == file { @outputs.remove((test, platform)) }
+  }
+
+  for digest in before.files() { @free_if_unused(digest) }
+}
+
+fn State.is_used(self, digest: Str) -> Bool {
+  @tests.count_by(it => it.file, digest) > 0 or @outputs.count_by(it => it.file, digest) > 0
+}
 
 fn State.free_if_unused(edit self, digest: Str) {
   if not @is_used(digest) { @files.remove(digest) }
@@ -65,7 +126,7 @@ pub State is saved_state.Stored {
 
   fn rules(before: State, after: State, edit tx: Tx) {
     // A new table won't compile until it's listed here.
-    State { nodes, outputs, files } = after
+    State { nodes, tests, outputs, files } = after
     by_maintainer = tx.role >= access.maintainer_role
 
     // Editing or removing a node would change what platforms inherit.
@@ -82,11 +143,19 @@ pub State is saved_state.Stored {
       nodes.all_changes(before.nodes, (_, _, _) => by_maintainer),
     )
 
+    tx.guard_rule(
+      "only a maintainer changes an expectation",
+      tests.all_changes(before.tests, (_, _, _) => by_maintainer),
+    )
+
     true_digests =
       files.all_changes(before.files, (digest, _, file) => file is none or file?.sha256 == digest)
     tx.guard_rule("a file is stored under its own hash", true_digests)
 
     is_kept_if_used = files.all_changes(before.files, (digest, _, _) => after.is_in_step(digest))
+      and tests.all_changes(before.tests, (_, was, now) => {
+        [was, now].all(test => (test?.files() else []).all(digest => after.is_in_step(digest)))
+      })
       and outputs.all_changes(before.outputs, (_, was, now) => {
         [was, now].all(output => output is not some(each) or after.is_in_step(each.file))
       })

@@ -10,12 +10,19 @@ fn file(contents: Str) -> File { attachments.fake_file(contents) }
 fn digest(contents: Str) -> Digest { file(contents).sha256 }
 fn any_tx() -> Tx { saved_state.fake_tx("bot", Moment.epoch()) }
 
-// Linux is the root, and Android inherits from it. One output of test "t" waits on Android.
+fn accept(edit state: State, chosen: [NodeId], contents: Str) {
+  state.accept(state.tree(), "t", chosen, digest(contents))
+}
+
+// Linux is the root, and Android inherits from it. Both expect "old" of test "t", and Android has
+// produced "new".
 fn sample() -> State {
   var state = State {}
   state.nodes.insert(0, platform("linux", none))
   state.nodes.insert(1, platform("android", 0))
-  state.record_output(any_tx(), "t", 1, file("new"))
+  _ = state.record_output(any_tx(), "t", 0, file("old"))
+  accept(edit state, [0, 1], "old")
+  _ = state.record_output(any_tx(), "t", 1, file("new"))
   state
 }
 
@@ -49,8 +56,12 @@ test "a file is stored under its own hash" {
 
 test "a file is kept just as long as it's in use" {
   rule = "a file is kept just as long as it's in use"
-  expect broken_rule(machine, state => state.record_output(any_tx(), "t", 1, file("newer"))) == ""
+  expect broken_rule(machine, state => { _ = state.record_output(any_tx(), "t", 1, file("newer")) })
+    == ""
   expect broken_rule(machine, state => state.files.remove(digest("new"))) == rule
+  expect broken_rule(machine, state => state.files.remove(digest("old"))) == rule
+  expect broken_rule(maintainer, state => state.tests.remove("t")) == rule
+  expect broken_rule(maintainer, state => accept(edit state, [0], "never uploaded")) == rule
   expect broken_rule(machine, state => state.outputs.remove(("t", 1))) == rule
   expect broken_rule(machine, state => state.files.put(digest("spare"), file("spare"))) == rule
 }
@@ -58,6 +69,12 @@ test "a file is kept just as long as it's in use" {
 test "the same bytes are stored once" {
   var state = sample()
   count = state.files.size()
-  state.record_output(any_tx(), "other", 0, file("new"))
+  _ = state.record_output(any_tx(), "other", 0, file("new"))
   expect state.files.size() == count
+}
+
+test "only a maintainer changes an expectation" {
+  expect broken_rule(maintainer, state => accept(edit state, [0, 1], "new")) == ""
+  expect broken_rule(machine, state => accept(edit state, [0, 1], "new"))
+    == "only a maintainer changes an expectation"
 }

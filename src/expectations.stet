@@ -1,0 +1,54 @@
+// The routes that accept and serve expected outputs.
+import error
+import json { Json }
+import server/attachments
+import server/http { Anyone, Request, Response, Staff }
+import server/verbs { Verbs }
+import ./lookup
+import ./state { database, TestName }
+
+pub fn add_routes(edit router: http.Router<Text>) {
+  router.write("POST /accept", accept)
+  router.stream("GET /expected/:platform/*", download)
+}
+
+type Platforms = List<Text> where not it.is_empty(), "must name a platform"
+
+// The file is named by its hash, so that a later upload can't take the reviewed one's place.
+data Acceptance is Json { test: TestName, sha256: Text, platforms: Platforms }
+
+fn accept(caller: Staff<Text>, request: Request, wanted: Acceptance) -> Response {
+  database.write(request, caller, (state, _) => {
+    tree = state.tree()
+    chosen = Set.of(wanted.platforms).map(name => lookup.platform(tree, name))
+    if not state.files_of(wanted.test).has(wanted.sha256) {
+      fail error.conflict(
+        "that test has no such file, so a later upload may have replaced it",
+        code: "unknown_file",
+      )
+    }
+
+    state.accept(tree, wanted.test, chosen, wanted.sha256)
+    http.empty(204)
+  })
+}
+
+fn download(_: Anyone, edit out: http.Stream, request: Request, platform: Str, path: http.Rest) {
+  test = lookup.test(path)
+  file = database.read(request, state => {
+    match state.expected(test, lookup.platform(state.tree(), platform)) {
+      :file(digest) => state.file(digest)
+      :no_file =>
+        fail error.new(404, "that platform has no file for that test", code: "no_expectation")
+    }
+  })
+
+  attachments.send(
+    request,
+    database.upload_folder(),
+    file,
+    "application/octet-stream",
+    file.sha256,
+    edit out,
+  )
+}
