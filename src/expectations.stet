@@ -1,15 +1,17 @@
-// The routes that accept and serve expected outputs.
+// The routes that accept, serve and explain expected outputs.
 import error
 import json { Json }
 import server/attachments
 import server/http { Anyone, Request, Response, Staff }
 import server/verbs { Verbs }
+import ./explanation { Explanation, explain }
 import ./lookup
 import ./state { database, TestName }
 
 pub fn add_routes(edit router: http.Router<Text>) {
   router.write("POST /accept", accept)
   router.stream("GET /expected/:platform/*", download)
+  router.read("GET /tests/*", show)
 }
 
 type Platforms = List<Text> where not it.is_empty(), "must name a platform"
@@ -29,7 +31,7 @@ fn accept(caller: Staff<Text>, request: Request, wanted: Acceptance) -> Response
     }
 
     state.accept(tree, wanted.test, chosen, wanted.sha256)
-    http.empty(204)
+    http.json_of(200, explain(tree, wanted.test, state.entries(wanted.test)))
   })
 }
 
@@ -50,5 +52,13 @@ fn download(_: Anyone, edit out: http.Stream, request: Request, platform: Str, p
     "application/octet-stream",
     file.sha256,
     edit out,
+  )
+}
+
+fn show(_: Anyone, request: Request, path: http.Rest) -> Explanation {
+  test = lookup.test(path)
+  database.read(
+    request,
+    state => explain(state.tree(), test, error.found(state.tests.get(test)).entries),
   )
 }

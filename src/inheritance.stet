@@ -7,6 +7,10 @@ pub type Digest = Text
 // An entry of `no_file` stops a node from inheriting a file that nobody accepted for it.
 pub type Answer = file(Digest) | no_file
 
+pub fn Answer.digest(self) -> Digest? {
+  if self is :file(digest) { digest } else { none }
+}
+
 // One test's entries, by the node that each sits on.
 pub type Entries = Map<NodeId, Answer>
 

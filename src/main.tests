@@ -4,6 +4,7 @@ import json
 import sha256
 import tasks
 import server/scenarios { Reply, TestClient, anonymous, as_user, kill, start }
+import ./explanation
 import ./samples
 import ./tree
 
@@ -136,7 +137,7 @@ fn accept(test: Str, contents: Str, platforms: [Str]) -> Reply {
 
 fn upload_and_accept(test: Str, contents: Str, platforms: [Str]) {
   expect upload(platforms[0], test, contents).status() == 200
-  expect accept(test, contents, platforms).status() == 204
+  expect accept(test, contents, platforms).status() == 200
 }
 
 const every_platform: [Str] = ["linux", "android", "mac-13", "mac-14", "windows"]
@@ -167,7 +168,7 @@ test "an upload says whether it matches, and waits for review only while it does
     expect upload("linux", "t", "a").json_at("matches") == "false"
     expect upload("android", "t", "b").status() == 200
     expect all_expected("t").all(contents => contents == "")
-    expect accept("t", "a", ["linux", "android"]).status() == 204
+    expect accept("t", "a", ["linux", "android"]).status() == 200
     expect anonymous().get("/actual/linux/t").status() == 404
     expect anonymous().get("/actual/android/t").body == "b"
     expect upload("android", "t", "a").json_at("matches") == "true"
@@ -215,5 +216,18 @@ test "a machine that downloads during an acceptance gets the old file or the new
     }))
 
     for reply in replies[1..] { expect reply.status() == 200 and reply.body is "old" | "new" }
+  })
+}
+
+test "an acceptance and a test's page explain where each platform's answer comes from" {
+  with_sample_tree(() => {
+    expect anonymous().get("/tests/css/a%20b.html").status() == 404
+    _ = upload("linux", "css/a%20b.html", "x")
+    accepted = accept("css/a b.html", "x", every_platform)
+    expect accepted.json_at("entries")
+      == json.encode([explanation.Entry { at: "all", sha256: digest("x") }])
+    expect accepted.text_at("platforms.1.platform") == "android"
+    expect accepted.text_at("platforms.1.from") == "all"
+    expect anonymous().get("/tests/css/a%20b.html").body == accepted.body
   })
 }

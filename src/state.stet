@@ -20,9 +20,7 @@ pub data Output { file: Digest, uploaded_by: Text, uploaded_at: Moment }
 // A test that has an accepted file on some platform.
 pub data Test { entries: Entries }
 
-fn Test.files(self) -> List<Digest> {
-  @entries.filter_map((_, answer) => if answer is :file(digest) { some(copy digest) } else { none })
-}
+fn Test.files(self) -> List<Digest> { @entries.filter_map((_, answer) => answer.digest()) }
 
 pub type State {
   // By id, from 0 with no gaps.
@@ -66,6 +64,8 @@ pub fn State.file(self, digest: Str) -> File {
 pub fn State.entries(self, test: Str) -> Entries { @tests.get(test)?.entries else Entries() }
 
 pub fn State.expected(self, test: Str, platform: NodeId) -> Answer {
+  claim result == answer_at(@tree(), @entries(test), platform)
+
   inheritance.resolve(@tree(), @entries(test))[platform].answer
 }
 
