@@ -6,11 +6,13 @@ import server/http { Anyone, Request, Response, Staff }
 import server/verbs { Verbs }
 import ./explanation { Explanation, explain }
 import ./lookup
+import ./paging
 import ./state { database, TestName }
 
 pub fn add_routes(edit router: http.Router<Text>) {
   router.write("POST /accept", accept)
   router.stream("GET /expected/:platform/*", download)
+  router.read("GET /tests", list)
   router.read("GET /tests/*", show)
 }
 
@@ -61,4 +63,20 @@ fn show(_: Anyone, request: Request, path: http.Rest) -> Explanation {
     request,
     state => explain(state.tree(), test, error.found(state.tests.get(test)).entries),
   )
+}
+
+data Summary is Json { test: Text, entry_count: Int }
+data Listing { tests: List<Summary>, next: Text? }
+Listing is Json { writes_null = true }
+
+fn list(_: Anyone, request: Request, wanted: paging.Wanted) -> Listing {
+  database.read(request, state => {
+    rows = state.tests.all().with_prefix(wanted.prefix)
+    page = rows.page(wanted.from, wanted.limit, (name, test) => some(Summary {
+      test: name,
+      entry_count: test.entries.size,
+    }))
+
+    Listing { tests: page.items, next: page.next }
+  })
 }

@@ -231,3 +231,42 @@ test "an acceptance and a test's page explain where each platform's answer comes
     expect anonymous().get("/tests/css/a%20b.html").body == accepted.body
   })
 }
+
+test "the tree is listed with each parent before its children" {
+  with_sample_tree(() => {
+    listed = anonymous().get("/platforms")
+    expect listed.int_at("platforms.size") == 7
+    expect listed.json_at("platforms.0") == `{"name":"all","kind":"group","parent":null}`
+    expect listed.json_at("platforms.2") == `{"name":"android","kind":"platform","parent":"linux"}`
+  })
+}
+
+// Returns one field of each item in a list, which it reads a page of one item at a time.
+fn paged(path: Str, list: Str, field: Str) -> List<Text> {
+  var found = List<Text>(), cursor = ""
+  loop {
+    page = anonymous().get("{path}&limit=1&from={cursor}")
+    if page.int_at("{list}.size") > 0 { found.push(page.text_at("{list}.0.{field}")) }
+    if page.json_at("next") == "null" { return found }
+    cursor = page.text_at("next")
+  }
+}
+
+test "tests and waiting outputs are listed in pages, by how their names begin" {
+  with_sample_tree(() => {
+    longest = "css/" + "a".repeat(996)
+    for test in ["js/a", "css/b", longest] {
+      upload_and_accept(test, "old", ["linux"])
+      for platform in ["windows", "linux"] { _ = upload(platform, test, "new") }
+    }
+
+    expect paged("/tests?prefix=", "tests", "test") == [longest, "css/b", "js/a"]
+    expect paged("/tests?prefix=css/", "tests", "test") == [longest, "css/b"]
+    expect paged("/actual?prefix=css/", "outputs", "test") == [longest, longest, "css/b", "css/b"]
+    expect paged("/actual?prefix=j", "outputs", "platform") == ["linux", "windows"]
+    expect anonymous().get("/tests").int_at("tests.0.entry_count") == 2
+    expect anonymous().get("/actual").text_at("outputs.0.sha256") == digest("new")
+    expect anonymous().get("/actual").text_at("outputs.0.uploaded_by") == "bot"
+    expect anonymous().get("/actual?limit=0").status() == 400
+  })
+}

@@ -6,6 +6,7 @@ import server/http { Anyone, Request, SignedIn }
 import server/rules
 import server/verbs { Verbs }
 import ./lookup
+import ./paging
 import ./state { database }
 
 const max_file_bytes = 64 << 20
@@ -21,6 +22,7 @@ pub fn add_routes(edit router: http.Router<Text>) {
     group.write_stream("PUT /actual/:platform/*", upload)
   })
 
+  router.read("GET /actual", list)
   router.stream("GET /actual/:platform/*", download)
 }
 
@@ -51,6 +53,35 @@ fn upload(
       http.json_of(200, Uploaded { sha256: file.sha256, matches })
     },
   )
+}
+
+data Waiting is Json {
+  test: Text,
+  platform: Text,
+  sha256: Text,
+  uploaded_by: Text,
+  uploaded_at: Moment,
+}
+
+data Listing { outputs: List<Waiting>, next: Text? }
+Listing is Json { writes_null = true }
+
+fn list(_: Anyone, request: Request, wanted: paging.Wanted) -> Listing {
+  database.read(request, state => {
+    nodes = state.tree().nodes
+    rows = state.outputs.all().with_prefix(wanted.prefix)
+    page = rows.page(wanted.from, wanted.limit, ((test, platform), output) => {
+      some(Waiting {
+        test,
+        platform: nodes[platform].name,
+        sha256: output.file,
+        uploaded_by: output.uploaded_by,
+        uploaded_at: output.uploaded_at,
+      })
+    })
+
+    Listing { outputs: page.items, next: page.next }
+  })
 }
 
 fn download(_: Anyone, edit out: http.Stream, request: Request, platform: Str, path: http.Rest) {

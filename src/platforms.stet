@@ -1,15 +1,31 @@
 // The routes for the tree of platforms.
 import error
 import json { Json }
-import server/http { Created, Reply, Request, Response, Staff }
+import server/http { Anyone, Created, Reply, Request, Response, Staff }
 import server/verbs { Verbs }
 import ./state { database }
 import ./tree { Kind, Name, Node, max_nodes }
 
-pub fn add_routes(edit router: http.Router<Text>) { router.write("POST /platforms", add) }
+pub fn add_routes(edit router: http.Router<Text>) {
+  router.read("GET /platforms", list)
+  router.write("POST /platforms", add)
+}
 
 data NodeJson { name: Name, kind: Kind = :platform, parent: Name? }
 NodeJson is Json { writes_null = true }
+
+data Listing is Json { platforms: List<NodeJson> }
+
+fn list(_: Anyone, request: Request) -> Listing {
+  nodes = database.read(request, state => state.tree().nodes)
+  platforms = nodes.map(node => NodeJson {
+    name: node.name,
+    kind: node.kind,
+    parent: node.parent.map(id => copy nodes[id].name),
+  })
+
+  Listing { platforms }
+}
 
 fn add(caller: Staff<Text>, request: Request, new: NodeJson) -> Response {
   database.write(request, caller, (state, _) => {
