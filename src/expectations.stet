@@ -14,6 +14,7 @@ pub fn add_routes(edit router: http.Router<Text>) {
   router.stream("GET /expected/:platform/*", download)
   router.read("GET /tests", list)
   router.read("GET /tests/*", show)
+  router.write("DELETE /tests/*", remove)
 }
 
 type Platforms = List<Text> where not it.is_empty(), "must name a platform"
@@ -63,6 +64,14 @@ fn show(_: Anyone, request: Request, path: http.Rest) -> Explanation {
     request,
     state => explain(state.tree(), test, error.found(state.tests.get(test)).entries),
   )
+}
+
+fn remove(caller: Staff<Text>, request: Request, path: http.Rest) -> Response {
+  test = lookup.test(path)
+  database.write(request, caller, (state, _) => {
+    if not state.remove_test(test) { fail error.not_found() }
+    http.empty(204)
+  })
 }
 
 data Summary is Json { test: Text, entry_count: Int }

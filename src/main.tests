@@ -270,3 +270,18 @@ test "tests and waiting outputs are listed in pages, by how their names begin" {
     expect anonymous().get("/actual?limit=0").status() == 400
   })
 }
+
+test "removing a test keeps the files that it shared with another" {
+  with_sample_tree(() => {
+    for test in ["a", "a/b"] {
+      upload_and_accept(test, "old", ["linux"])
+      _ = upload("linux", test, "new")
+    }
+
+    expect machine().delete("/tests/a").status() == 403
+    expect maintainer().delete("/tests/a").status() == 204
+    expect maintainer().delete("/tests/a").status() == 404
+    expect expected("linux", "a") == "" and anonymous().get("/actual/linux/a").status() == 404
+    expect expected("linux", "a/b") == "old" and anonymous().get("/actual/linux/a/b").body == "new"
+  })
+}

@@ -113,6 +113,15 @@ pub fn State.accept(edit self, tree: Tree, test: Str, chosen: [NodeId], file: Di
   for digest in before.files() { @free_if_unused(digest) }
 }
 
+// Removes a test's entries and its waiting outputs. Returns false if it had neither.
+pub fn State.remove_test(edit self, test: Str) -> Bool {
+  digests = @files_of(test)
+  @tests.remove(test)
+  _ = @outputs.remove_range(:under(test))
+  for digest in digests { @free_if_unused(digest) }
+  not digests.is_empty()
+}
+
 fn State.is_used(self, digest: Str) -> Bool {
   @tests.count_by(it => it.file, digest) > 0 or @outputs.count_by(it => it.file, digest) > 0
 }
