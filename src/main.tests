@@ -3,8 +3,11 @@ import codec
 import json
 import sha256
 import tasks
+import server/access_test { Customer }
+import server/request_search
 import server/scenarios { Reply, TestClient, anonymous, as_user, kill, start }
 import ./explanation
+import ./model
 import ./samples
 import ./tree
 
@@ -284,4 +287,201 @@ test "removing a test keeps the files that it shared with another" {
     expect expected("linux", "a") == "" and anonymous().get("/actual/linux/a").status() == 404
     expect expected("linux", "a/b") == "old" and anonymous().get("/actual/linux/a/b").body == "new"
   })
+}
+
+type Contents = red | green | blue
+
+type Action =
+  | grow(parent: u8, is_group: Bool)
+  | produce(node: u8, contents: Contents)
+  | approve(nodes: u8, contents: Contents)
+  | remove
+  | crash
+
+type Actions = List<Action> where it.size <= 20
+
+// What SPEC.md says that the server knows of test "t", with no thought for entries. Each list has a
+// place for each node, and "" is no file.
+data World { nodes: List<tree.Node>, expected: List<Text>, waiting: List<Text> }
+
+fn World.act(edit self, action: Action) {
+  match action {
+    :grow(pick, is_group) => {
+      if @nodes.size == 8 { return }  // The model tries every arrangement.
+      (name, parent) = ("n{@nodes.size}", Int(pick) % @nodes.size)
+      node = if is_group { samples.group(name, parent) } else { samples.platform(name, parent) }
+
+      // A group holds whatever the server chose, so that's read from its entries.
+      inherited = if @nodes[parent].kind is :platform {
+        copy @expected[parent]
+      } else {
+        model.received(@nodes, @served_entries(), parent)
+      }
+
+      expect add_node(name, @nodes[parent].name, node.kind.name).status() == 201
+      @nodes.push(node)
+      @expected.push(if is_group { "" } else { inherited })
+      @waiting.push("")
+    }
+    :produce(pick, contents) => {
+      id = Int(pick) % @nodes.size
+      reply = upload(@nodes[id].name, "t", contents.name)
+      if @nodes[id].kind is :group {
+        expect reply.status() == 409
+        return
+      }
+
+      matches = @expected[id] == contents.name
+      expect reply.json_at("matches") == "{matches}"
+      @waiting[id] = if matches { "" } else { contents.name }
+    }
+    :approve(bits, contents) => {
+      chosen = @platform_ids().filter(id => (bits >> id) & 1 == 1)
+      if chosen.is_empty() { return }
+      is_known = @waiting.has(contents.name) or @expected.has(contents.name)
+      reply = accept("t", contents.name, chosen.map(id => @nodes[id].name[..]))
+      expect reply.status() == if is_known { 200 } else { 409 }
+      if not is_known { return }
+      for id in chosen {
+        @expected[id] = contents.name
+        if @waiting[id] == contents.name { @waiting[id] = "" }
+      }
+    }
+    :remove => {
+      is_known = (@waiting + @expected).any(contents => contents != "")
+      expect maintainer().delete("/tests/t").status() == if is_known { 204 } else { 404 }
+      @expected = List.filled(@nodes.size, "")
+      @waiting = List.filled(@nodes.size, "")
+    }
+    :crash => {
+      kill()
+      start([])
+    }
+  }
+}
+
+fn World.platform_ids(self) -> List<Int> {
+  List.filled_by(@nodes.size, id => id).filter(id => @nodes[id].kind is :platform)
+}
+
+fn served_explanation() -> explanation.Explanation? {
+  reply = anonymous().get("/tests/t")
+  if reply.status() == 404 { none } else { json.decode<explanation.Explanation>(reply.body) }
+}
+
+fn contents_of(hash: Str?) -> Text {
+  given = hash else return ""
+  (Contents.all.first_where(each => digest(each.name) == given) else panic("an unknown hash")).name
+}
+
+fn World.served_entries(self) -> List<Text?> {
+  entries = served_explanation()?.entries else []
+  @nodes.map(
+    node => entries
+      .first_where(entry => entry.at == node.name)
+      .map(entry => contents_of(entry.sha256))
+  )
+}
+
+fn World.expect_server_agrees(self) {
+  entries = @served_entries()
+  expect entries.count(entry => entry is not none) == model.fewest_entries(@nodes, @expected)
+  for id in @platform_ids() {
+    expect expected(@nodes[id].name, "t") == @expected[id]
+    expect model.received(@nodes, entries, id) == @expected[id]
+    waiting = anonymous().get("/actual/{@nodes[id].name}/t")
+    expect (if waiting.status() == 404 { "" } else { waiting.body }) == @waiting[id]
+  }
+
+  if served_explanation() is some(told) {
+    expect told.platforms.map(origin => "{origin.platform} {contents_of(origin.sha256)}")
+      == @platform_ids().map(id => "{@nodes[id].name} {@expected[id]}")
+  }
+}
+
+test "the server agrees with a plain list of what each platform expects" (actions: Actions) {
+  set_time_limit(5m)
+  with_server(() => {
+    nodes: List<tree.Node> = [
+      samples.group("n0", none),
+      samples.platform("n1", 0),
+      samples.platform("n2", 0),
+      samples.platform("n3", 1),
+    ]
+    add_nodes(nodes)
+    var world = World { nodes, expected: List.filled(4, ""), waiting: List.filled(4, "") }
+
+    // With something to accept from the start, more of the actions do something.
+    for contents in Contents.all { world.act(:produce(u8(Int(contents) + 1), contents)) }
+    for action in actions {
+      world.act(action)
+      world.expect_server_agrees()
+    }
+  })
+}
+
+test "maintainers who accept for different platforms at once all get their way" {
+  with_sample_tree(() => {
+    upload_and_accept("t", "old", every_platform)
+    for name in every_platform { _ = upload(name, "t", "for {name}") }
+    simulate(only: [], () => {
+      _ = tasks.map(every_platform[..3], name => accept("t", "for {name}", [name]).status())
+    })
+
+    expect all_expected("t") == ["for linux", "for android", "for mac-13", "old", "old"]
+  })
+}
+
+test "an upload that races with an acceptance is never accepted in the reviewed one's place" {
+  with_sample_tree(() => {
+    _ = upload("linux", "t", "reviewed")
+    replies = simulate(only: [], () => tasks.map_index(2, i => {
+      if i == 0 { accept("t", "reviewed", ["linux"]) } else { upload("linux", "t", "unseen") }
+    }))
+
+    expect replies[0].status() is 200 | 409
+    expect expected("linux", "t") == if replies[0].status() == 200 { "reviewed" } else { "" }
+    expect anonymous().get("/actual/linux/t").body == "unseen"
+  })
+}
+
+test "whatever fails, an acceptance happens wholly or not at all, and no file is lost" {
+  set_time_limit(5m)
+  with_sample_tree(() => {
+    upload_and_accept("t", "old", every_platform)
+    (uploaded, accepted) = simulate(() => {
+      (upload("linux", "t", "new"), accept("t", "new", ["linux", "mac-13", "mac-14"]))
+    })
+
+    after: List<Text> = ["new", "old", "new", "new", "old"]
+    if accepted.end is :status(200) {
+      expect all_expected("t") == after
+    } else if all_expected("t") != after {
+      expect all_expected("t").all(contents => contents == "old")
+      if uploaded.end is :status(200) { expect anonymous().get("/actual/linux/t").body == "new" }
+    }
+  })
+}
+
+// Everyone works on one project, so the search below starts from one tree and one test.
+fn with_project(scene: fn()) {
+  with_sample_tree(() => {
+    upload_and_accept("t", "old", every_platform)
+    scene()
+  })
+}
+
+fn set_up_people(name: Str) -> Customer {
+  _ = add_node("of-{name}", "linux")
+  upload_and_accept("of-{name}", "first", ["linux"])
+  _ = upload("android", "of-{name}", "second")
+  for path in ["/tests", "/expected/linux", "/actual/android"] {
+    _ = maintainer().get("{path}/of-{name}")
+  }
+
+  Customer { people: [maintainer(), machine()] }
+}
+
+test "no sequence of requests breaks a rule" (seed: request_search.Seed) {
+  request_search.run(with_project, seed, set_up_people)
 }
