@@ -1,0 +1,99 @@
+// Runs the built server at its limits, on real sockets and files: the largest tree, with the
+// longest names and a different file on every platform, and the largest file.
+import codec
+import exec
+import json { Json }
+import settings
+import sha256
+import web
+
+const token: Literal = "token-of-ann-0123456789"
+const max_nodes = 1_000
+const max_file_bytes = 64 << 20
+
+data NewNode is Json { name: Text, kind: Text, parent: Text? }
+data Acceptance is Json { test: Text, sha256: Text, platforms: List<Text> }
+data Entry is Json { at: Text }
+data Explanation is Json { entries: List<Entry> }
+
+fn check(holds: Bool, what: Str) {
+  if not holds { panic("expected that {what}") }
+}
+
+// Starts the server, and waits until it says that it's ready.
+fn start() -> exec.Child {
+  program = settings.program("PROGRAM") else panic("PROGRAM isn't set")
+  tokens: List<exec.EnvVar> = [
+    exec.EnvVar { name: "MAINTAINER_TOKENS", value: "ann:{token}" },
+    exec.EnvVar { name: "MACHINE_TOKENS", value: "bot:token-of-bot-0123456789" },
+  ]
+
+  options = exec.Start {
+    output: :pipe,
+    error: :inherit,
+    settings: tokens,
+    overrides: exec.any_environment(),
+  }
+
+  :started(server) = exec.start(program, options) else panic("the server didn't start")
+  if Exec.stream(server, :output)?.next() is none { panic("the server didn't start") }
+  server
+}
+
+fn name(id: Int) -> Text { id.zero_pad(64) }
+
+fn upload(api: web.Client, platform: Str, test: Str, contents: [u8]) {
+  _ = api.request("/actual/{platform}/{test}", web.Request {
+    method: "PUT",
+    body: :bytes("application/octet-stream", contents),
+  })
+}
+
+// Returns how many entries the test has afterward.
+fn accept(api: web.Client, test: Str, contents: [u8], platforms: [Text]) -> Int {
+  body = Acceptance { test, sha256: codec.hex(sha256.sha256(contents)), platforms }
+  api.post_json<Explanation>("/accept", json.encode(body)).entries.size
+}
+
+fn expected(api: web.Client, platform: Str, test: Str) -> List<u8> {
+  api.request("/expected/{platform}/{test}", web.Request { max_body: max_file_bytes }).body
+}
+
+fn main() {
+  url = settings.url("URL") else panic("URL isn't set")
+  api = web.Client { site: web.site(url), auth: web.bearer_from_secret(token, url) }
+  var server = start()
+
+  // A chain of 100 groups, each with nine platforms.
+  var platforms = List<Text>()
+  for id in 0..max_nodes {
+    is_group = id % 10 == 0
+    parent = if id == 0 { none } else { some(name((id - 1) / 10 * 10)) }
+    node = NewNode { name: name(id), kind: if is_group { "group" } else { "platform" }, parent }
+    _ = api.post_json<NewNode>("/platforms", json.encode(node))
+    if not is_group { platforms.push(name(id)) }
+  }
+
+  one_more = json.encode(NewNode { name: "more", kind: "platform", parent: name(0) })
+  refusal = api.send("/platforms", web.Request { method: "POST", body: :json(one_more) })
+  check(refusal.status() == 409, "the tree is full")
+
+  test = "t".repeat(1_000)
+  for done, platform in platforms {
+    upload(api, platform, test, platform)
+    check(accept(api, test, platform, [platform]) == done + 1, "each distinct file takes one entry")
+  }
+
+  largest = List.filled_by(max_file_bytes, i => u8(i % 251))
+  upload(api, platforms[0], test, largest)
+  check(
+    accept(api, test, largest, platforms[1..]) == 2,
+    "one file is shared by all but one platform",
+  )
+
+  _ = exec.stop(server, :kill, 0s)
+  server = start()
+  check(expected(api, platforms[0], test) == platforms[0].bytes, "the odd one out kept its file")
+  check(expected(api, name(max_nodes - 1), test) == largest, "the largest file survives a kill")
+  check(exec.stop(server, :term, 10s) is :exited(0), "the server stops cleanly")
+}
