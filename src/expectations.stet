@@ -1,9 +1,9 @@
 // The routes that accept, serve and explain expected outputs.
 import error
 import json { Json }
-import server/attachments
 import server/http { Anyone, Request, Response, Staff }
 import server/verbs { Verbs }
+import ./downloads
 import ./explanation { Explanation, explain }
 import ./lookup
 import ./paging
@@ -40,22 +40,13 @@ fn accept(caller: Staff<Text>, request: Request, wanted: Acceptance) -> Response
 
 fn download(_: Anyone, edit out: http.Stream, request: Request, platform: Str, path: http.Rest) {
   test = lookup.test(path)
-  file = database.read(request, state => {
+  downloads.send(request, edit out, state => {
     match state.expected(test, lookup.platform(state.tree(), platform)) {
       :file(digest) => state.file(digest)
       :no_file =>
         fail error.new(404, "that platform has no file for that test", code: "no_expectation")
     }
   })
-
-  attachments.send(
-    request,
-    database.upload_folder(),
-    file,
-    "application/octet-stream",
-    file.sha256,
-    edit out,
-  )
 }
 
 fn show(_: Anyone, request: Request, path: http.Rest) -> Explanation {

@@ -5,6 +5,7 @@ import server/attachments
 import server/http { Anyone, Request, SignedIn }
 import server/rules
 import server/verbs { Verbs }
+import ./downloads
 import ./lookup
 import ./paging
 import ./state { database }
@@ -86,20 +87,11 @@ fn list(_: Anyone, request: Request, wanted: paging.Wanted) -> Listing {
 
 fn download(_: Anyone, edit out: http.Stream, request: Request, platform: Str, path: http.Rest) {
   test = lookup.test(path)
-  file = database.read(request, state => {
+  downloads.send(request, edit out, state => {
     output =
       state.outputs.get((test, lookup.platform(state.tree(), platform))) else fail no_output()
     state.file(output.file)
   })
-
-  attachments.send(
-    request,
-    database.upload_folder(),
-    file,
-    "application/octet-stream",
-    file.sha256,
-    edit out,
-  )
 }
 
 fn no_output() -> error.Error {

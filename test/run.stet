@@ -5,6 +5,7 @@ import exec
 import json { Json }
 import settings
 import sha256
+import tasks
 import web
 
 const token: Literal = "token-of-ann-0123456789"
@@ -59,6 +60,31 @@ fn expected(api: web.Client, platform: Str, test: Str) -> List<u8> {
   api.request("/expected/{platform}/{test}", web.Request { max_body: max_file_bytes }).body
 }
 
+// Each acceptance frees the file that a download may just have looked up. The simulator never
+// deletes it soon enough to show that.
+fn download_while_accepting(api: web.Client, platform: Text) {
+  publish(api, platform, 0)
+  _ = tasks.map_index(9, task => {
+    var last = 0
+    for version in 1..=500 {
+      if task == 0 {
+        publish(api, platform, version)
+      } else {
+        for _ in 0..4 {
+          seen = expected(api, platform, "race").to_int() else panic("a download is damaged")
+          check(seen >= last, "no download is older than the one before it")
+          last = seen
+        }
+      }
+    }
+  })
+}
+
+fn publish(api: web.Client, platform: Text, version: Int) {
+  upload(api, platform, "race", "{version}")
+  _ = accept(api, "race", "{version}", [platform])
+}
+
 fn main() {
   url = settings.url("URL") else panic("URL isn't set")
   api = web.Client { site: web.site(url), auth: web.bearer_from_secret(token, url) }
@@ -72,6 +98,7 @@ fn main() {
     node = NewNode { name: name(id), kind: if is_group { "group" } else { "platform" }, parent }
     _ = api.post_json<NewNode>("/platforms", json.encode(node))
     if not is_group { platforms.push(name(id)) }
+    if id == 1 { download_while_accepting(api, name(id)) }
   }
 
   one_more = json.encode(NewNode { name: "more", kind: "platform", parent: name(0) })
