@@ -20,6 +20,13 @@ pub fn explain(tree: Tree, test: Str, entries: Entries) -> Explanation {
     any id in 0..tree.nodes.size { is_true_of(tree, entries, id, told) }
   }
 
+  // No platform is left out.
+  claim every id, node in tree.nodes {
+    if node.kind is :platform {
+      any told in result.platforms { is_true_of(tree, entries, id, told) }
+    }
+  }
+
   var explanation = Explanation { test, entries: [], platforms: [] }
   for id, resolved in inheritance.resolve(tree, entries) {
     node = tree.nodes[id]
