@@ -51,8 +51,6 @@ pub proof fn growing_needs_no_rearranging(tree: Tree, grown: Tree, entries: Entr
     every id in 0..tree.nodes.size {
       answer_at(grown, any_entries, id) == answer_at(tree, any_entries, id)
     }
-  } by {
-    later_nodes_are_ignored(tree, grown, any_entries)
   }
 }
 

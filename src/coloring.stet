@@ -47,6 +47,8 @@ pub fn Puzzle.solve(self) -> List<Int> {
   var colors = List<Int>()
   for id, node in @tree.nodes {
     invariant colors.size == id
+
+    // This is all that the proof needs to know about the coloring.
     invariant every done in 0..id { is_wise(self, colors, done) }
 
     inherited = if node.parent is some(parent) { colors[parent] } else { 0 }
@@ -64,7 +66,6 @@ fn Puzzle.costs(self) -> List<List<Int>> {
 
   var costs = List.filled(@fixed.size, List.filled(@color_count, 0))
   for id in reverse 0..@fixed.size {
-    invariant costs.size == @fixed.size
     invariant every other, row in costs { is_cost_row(self, other, row, max(id, other + 1)) }
 
     parent = @tree.nodes[id].parent else continue

@@ -88,10 +88,3 @@ proof fn rival_is_a_coloring(puzzle: Puzzle, palette: [Answer], ours: [Int], riv
   changes_need_entries(puzzle, palette, colors, rival, size)
   count_is_at_most_size(rival, size)
 }
-
-proof fn later_nodes_are_ignored(tree: Tree, grown: Tree, entries: Entries) {
-  require tree.nodes.is_prefix_of(grown.nodes)
-  claim every id in 0..tree.nodes.size {
-    answer_at(grown, entries, id) == answer_at(tree, entries, id)
-  }
-}

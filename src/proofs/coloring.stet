@@ -63,14 +63,6 @@ proof fn debt_grows_by_cost(puzzle: Puzzle, colors: [Int], id: Int, from: Int) {
   if from < puzzle.fixed.size { debt_grows_by_cost(puzzle, colors, id, from + 1) }
 }
 
-proof fn debts_start_equal(puzzle: Puzzle, ours: [Int], rival: [Int], from: Int) {
-  require 0 <= from
-  decreases max(puzzle.fixed.size - from, 0)
-  claim debt(puzzle, ours, 0, from) == debt(puzzle, rival, 0, from)
-
-  if from < puzzle.fixed.size { debts_start_equal(puzzle, ours, rival, from + 1) }
-}
-
 // Counting its debt, a rival is never ahead. Once every node is colored, no debt is left.
 proof fn is_never_ahead(puzzle: Puzzle, ours: [Int], rival: [Int], end: Int) {
   require puzzle.allows(ours), puzzle.allows(rival), 0 <= end <= ours.size
@@ -79,14 +71,13 @@ proof fn is_never_ahead(puzzle: Puzzle, ours: [Int], rival: [Int], end: Int) {
   claim puzzle.changes(ours, end) + debt(puzzle, ours, end, end)
     <= puzzle.changes(rival, end) + debt(puzzle, rival, end, end)
 
-  if end == 0 {
-    debts_start_equal(puzzle, ours, rival, 0)
-  } else {
+  if end > 0 {
     id = end - 1
     is_never_ahead(puzzle, ours, rival, id)
     debt_grows_by_cost(puzzle, ours, id, end)
     debt_grows_by_cost(puzzle, rival, id, end)
-    prove is_wise(puzzle, ours, id)
+
+    // If the rival's color doesn't suit this node, it pays at least one more among the children.
     prove cost(puzzle, id, ours[id], end) + misfit(puzzle, id, rival[id])
       <= cost(puzzle, id, rival[id], end)
   }
