@@ -5,7 +5,7 @@ import sha256
 import tasks
 import server/access_test { Customer }
 import server/request_search
-import server/scenarios { Reply, TestClient, anonymous, as_user, kill, start }
+import server/scenarios { Reply, TestClient, anonymous, as_user, checkpoint, kill, start }
 import ./explanation
 import ./model
 import ./samples
@@ -63,6 +63,15 @@ test "only a maintainer adds a platform" {
     expect signed_in("eve").post("/platforms", body).status() == 401
     expect machine().post("/platforms", body).status() == 403
     expect maintainer().post("/platforms", body).text_at("kind") == "platform"
+  })
+}
+
+test "the server doesn't start if a machine has a maintainer's name or token" {
+  with_server(() => {
+    kill()
+    since = checkpoint()
+    start(["MACHINE_TOKENS={each("ann:token-of-bot-0123456789", "bot:token-of-ann-0123456789")}"])
+    expect since.exit_codes() == [2]
   })
 }
 

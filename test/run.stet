@@ -118,6 +118,12 @@ fn main() {
     "one file is shared by all but one platform",
   )
 
+  too_large = web.Request { method: "PUT", body: :bytes("application/octet-stream", largest + [0]) }
+  check(
+    api.send("/actual/{platforms[0]}/{test}", too_large).status() == 413,
+    "a larger file is refused",
+  )
+
   _ = exec.stop(server, :kill, 0s)
   server = start()
   check(expected(api, platforms[0], test) == platforms[0].bytes, "the odd one out kept its file")
