@@ -21,3 +21,24 @@
 4. The explanation names the entry that a platform's answer really comes from.
 5. Only a maintainer changes an expectation, and gets the very bytes that they reviewed.
 6. An expected file is never lost, even if the server crashes.
+
+## Other rules
+- A platform has at most one waiting output for each test. Its next upload replaces that, or clears
+  it if the upload matches. Accepting that output for that platform clears it too.
+- A hash can be accepted if that test expects it, or has it waiting, on any platform. Otherwise the
+  reply is 409 `unknown_file`, as it is when a later upload has replaced the reviewed one.
+- No history is kept. A file that nothing expects and that isn't waiting is deleted, so going back
+  to it takes a new upload.
+- A new platform starts with whatever its parent has for each test. Under a group, that's the file
+  that the group holds or inherits at that moment, which may be only one sibling's.
+- Where several arrangements are equally small, each node from the root down inherits if it can. A
+  group that can't takes "no file" if that's as good, and otherwise the file that the earliest
+  platform has among those that are best.
+- Naming a group where a platform is needed gets 409 `is_group`. An empty file is a file.
+- The tree has one root and at most 1,000 nodes. A node's name is 1 to 64 of `a-z`, `0-9`, `.`, `_`
+  and `-`, and doesn't begin with `.`.
+- A test's name is 1 to 1,000 bytes with no control characters. It's percent-encoded in a path, apart
+  from its slashes, and can't have `.`, `..` or nothing before a slash, or end in `/.` or `/..`.
+- A file is at most 64 MiB. Each uploader may be the first to store 100 GiB and a million files.
+- A page of a list has 100 items, or up to 1,000 by `limit`.
+- The server doesn't start without both lists of tokens, or if they share a name or a token.
