@@ -3,7 +3,7 @@
 part proofs/arrangement
 
 import ./coloring { Color, Puzzle }
-import ./inheritance { Answer, Digest, Entries, answer_at }
+import ./inheritance { Answer, Digest, Entries, answer_above, answer_at }
 import ./tree { NodeId, Tree }
 
 // Returns the entries that a test should have once `file` is accepted for some platforms.
@@ -20,6 +20,7 @@ pub fn accept(tree: Tree, entries: Entries, chosen: [NodeId], file: Digest) -> E
   }
 
   claim is_smallest(tree, result)
+  claim inherits_on_ties(tree, result)
   claim every id, _ in result { id < tree.nodes.size }
 
   current = inheritance.resolve(tree, entries)
@@ -46,6 +47,7 @@ pub proof fn growing_needs_no_rearranging(tree: Tree, grown: Tree, entries: Entr
   }
 
   claim is_smallest(grown, entries)
+  claim if inherits_on_ties(tree, entries) { inherits_on_ties(grown, entries) }
 
   prove every any_entries: Entries {
     every id in 0..tree.nodes.size {
@@ -60,6 +62,25 @@ pub spec fn is_smallest(tree: Tree, entries: Entries) -> Bool {
   every rival: Entries {
     if looks_the_same(tree, entries, rival) { entries.size <= rival.size }
   }
+}
+
+// A node has an entry only where inheriting what's above it would take more entries, however the
+// rest were arranged.
+pub spec fn inherits_on_ties(tree: Tree, entries: Entries) -> Bool {
+  every id in 0..tree.nodes.size {
+    every rival: Entries {
+      if looks_the_same(tree, entries, rival) and does_without(tree, entries, rival, id) {
+        entries.size < rival.size
+      }
+    }
+  }
+}
+
+// The rival hands this node the same answer from above, and lacks the entry that sits on it.
+pub spec fn does_without(tree: Tree, entries: Entries, rival: Entries, id: Int) -> Bool {
+  entries.has(id)
+    and not rival.has(id)
+    and answer_above(tree, rival, id) == answer_above(tree, entries, id)
 }
 
 pub spec fn looks_the_same(tree: Tree, these: Entries, those: Entries) -> Bool {
@@ -77,6 +98,7 @@ fn arrange(tree: Tree, wanted: [Answer]) -> Entries {
   }
 
   claim is_smallest(tree, result)
+  claim inherits_on_ties(tree, result)
   claim every id, _ in result { id < tree.nodes.size }
 
   (palette, fixed) = number_answers(tree, wanted)

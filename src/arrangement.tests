@@ -45,7 +45,7 @@ test "a test without files has no entries, and nor has a group without platforms
 }
 
 // Every tree of five nodes, with each node a group or a platform that wants one of three answers.
-test "no arrangement of a small tree is smaller" {
+test "a small tree gets the smallest arrangement, with ties settled from the root down" {
   set_time_limit(120s)
   for shape in 0..24 {
     parents = [none, some(0), some(shape % 2), some(shape / 2 % 3), some(shape / 6)]
@@ -57,7 +57,7 @@ test "no arrangement of a small tree is smaller" {
         parent: parents[id],
       })
 
-      expect_smallest(nodes, choices.map(choice => Text(["", "a", "b", ""][choice])))
+      expect_as_in_model(nodes, choices.map(choice => Text(["", "a", "b", ""][choice])))
     }
   }
 }
@@ -65,7 +65,7 @@ test "no arrangement of a small tree is smaller" {
 type Wish = is_group | nothing | a | b | c
 type Sketch = List<(u8, Wish)> where it.size <= 9
 
-test "no arrangement of a generated tree is smaller" (sketch: Sketch) {
+test "a generated tree gets the smallest arrangement, with ties settled likewise" (sketch: Sketch) {
   var nodes = List<Node>(), wanted = List<Text>()
   for id, (above, wish) in sketch {
     parent: NodeId? = if id == 0 { none } else { Int(above) % id }
@@ -73,13 +73,14 @@ test "no arrangement of a generated tree is smaller" (sketch: Sketch) {
     wanted.push(if wish is :is_group | :nothing { "" } else { wish.name })
   }
 
-  expect_smallest(nodes, wanted)
+  expect_as_in_model(nodes, wanted)
 }
 
-fn expect_smallest(nodes: [Node], wanted: [Text]) {
+fn expect_as_in_model(nodes: [Node], wanted: [Text]) {
   entries = arrange(Tree { nodes }, wanted.map(text => answer(text)))
-  expect entries.size == model.fewest_entries(nodes, wanted)
   placed = List.filled_by(nodes.size, id => entries.get(id).map(entry => text_of(entry)))
+  expect placed == model.arrangement(nodes, wanted)
+  expect entries.size == placed.count(entry => entry is not none)
   for id, node in nodes {
     if node.kind is :platform { expect model.received(nodes, placed, id) == wanted[id] }
   }

@@ -24,6 +24,15 @@ pub spec fn answer_at(tree: Tree, entries: Entries, id: Int) -> Answer {
   answer_at(tree, entries, parent)
 }
 
+// What a node would get if it had no entry of its own.
+pub spec fn answer_above(tree: Tree, entries: Entries, id: Int) -> Answer {
+  if tree.nodes.get(id)?.parent is some(parent) {
+    answer_at(tree, entries, parent)
+  } else {
+    :no_file
+  }
+}
+
 // The first node with an entry, on the way from this one up to the root.
 pub spec fn nearest_entry(tree: Tree, entries: Entries, id: Int) -> NodeId? {
   decreases max(id, 0)

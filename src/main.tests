@@ -482,7 +482,7 @@ fn World.served_entries(self) -> List<Text?> {
 
 fn World.expect_server_agrees(self) {
   entries = @served_entries()
-  expect entries.count(entry => entry is not none) == model.fewest_entries(@nodes, @expected)
+  expect entries == model.arrangement(@nodes, @expected)
   for id in @platform_ids() {
     expect expected(@nodes[id].name, "t") == @expected[id]
     expect model.received(@nodes, entries, id) == @expected[id]

@@ -1,5 +1,5 @@
-// A slow, plain version of SPEC.md, which calls none of the program's code. A file is its text,
-// and "" is no file.
+// A slow, plain version of SPEC.md and NOTES.md, which calls none of the program's code. A file is
+// its text, and "" is no file.
 import ./tree { Node }
 
 // `entries` has a place for each node.
@@ -8,24 +8,48 @@ pub fn received(nodes: [Node], entries: [Text?], id: Int) -> Text {
   if nodes[id].parent is some(parent) { received(nodes, entries, parent) } else { "" }
 }
 
-// Tries every way of placing entries that gives each platform what it wants.
-pub fn fewest_entries(nodes: [Node], wanted: [Text]) -> Int {
-  var entries = List<Text?>()
-  search(nodes, wanted, Set.of(wanted).keys(), edit entries) else panic("there's always a way")
+// Tries every way of placing entries that gives each platform what it wants, and keeps the
+// smallest. Then each node from the root down takes its first choice that one of those allows: no
+// entry, "no file", or a file, with the earliest platform's first.
+pub fn arrangement(nodes: [Node], wanted: [Text]) -> List<Text?> {
+  var choices: List<Text?> = [none, some("")]
+  for id, node in nodes {
+    if node.kind is :platform { choices.push_unique(some(wanted[id])) }
+  }
+
+  var entries = List<Text?>(), smallest = List<List<Text?>>()
+  search(nodes, wanted, choices, edit entries, edit smallest)
+  for id in 0..nodes.size {
+    choice = choices.first_where(each => smallest.any(way => way[id] == each))
+      else panic("there's always a way")
+    smallest.retain(way => way[id] == choice)
+  }
+
+  smallest[0]
 }
 
-fn search(nodes: [Node], wanted: [Text], files: [Text], edit entries: List<Text?>) -> Int? {
+fn search(
+  nodes: [Node],
+  wanted: [Text],
+  choices: [Text?],
+  edit entries: List<Text?>,
+  edit smallest: List<List<Text?>>,
+) {
   id = entries.size
-  if id == nodes.size { return entries.count(entry => entry is not none) }
-  var counts = List<Int>()
-  for choice in 0..=files.size {
-    entries.push(files.get(choice))
+  if id == nodes.size {
+    if smallest.first() is some(best) and size_of(entries) < size_of(best) { smallest.clear() }
+    if smallest.is_empty() or size_of(entries) == size_of(smallest[0]) { smallest.push(entries) }
+    return
+  }
+
+  for choice in choices {
+    entries.push(choice)
     if nodes[id].kind is :group or received(nodes, entries, id) == wanted[id] {
-      if search(nodes, wanted, files, edit entries) is some(count) { counts.push(count) }
+      search(nodes, wanted, choices, edit entries, edit smallest)
     }
 
     _ = entries.pop()
   }
-
-  counts.min()
 }
+
+fn size_of(entries: [Text?]) -> Int { entries.count(entry => entry is not none) }

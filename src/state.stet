@@ -97,6 +97,7 @@ pub fn State.files_of(self, test: Str) -> List<Digest> {
 pub fn State.accept(edit self, tree: Tree, test: Str, chosen: [NodeId], file: Digest) {
   claim @tests.differs_only_at(old @tests, test)
   claim arrangement.is_smallest(tree, @entries(test))
+  claim arrangement.inherits_on_ties(tree, @entries(test))
   claim every id, node in tree.nodes {
     if node.kind is :platform {
       answer_at(tree, @entries(test), id)
