@@ -21,6 +21,8 @@
 4. The explanation names the entry that a platform's answer really comes from.
 5. Only a maintainer changes an expectation, and gets the very bytes that they reviewed.
 6. An expected file is never lost, even if the server crashes.
+7. An acceptance leaves a group an entry only where, with the entries above it as they are, doing
+   without would take more entries. Adding a node keeps that true.
 
 ## Other rules
 - A platform has at most one waiting output for each test. Its next upload replaces that, or clears
@@ -30,10 +32,15 @@
 - No history is kept. A file that nothing expects and that isn't waiting is deleted, so going back
   to it takes a new upload.
 - A new platform starts with whatever its parent has for each test. Under a group, that's the file
-  that the group holds or inherits at that moment, which may be only one sibling's.
-- Where several arrangements are equally small, each node from the root down inherits if it can. A
-  group that can't takes "no file" if that's as good, and otherwise the file that the earliest
-  platform has among those that are best.
+  that the group holds or inherits at that moment.
+- Of the arrangements with the fewest entries, one is chosen by settling the nodes from the root
+  down. A node has no entry if any of them that agrees with what's settled above leaves it without
+  one. A group that must have an entry takes "no file" if that's as good, and otherwise the file
+  that the earliest platform has among those that are best. That's the earliest in the whole tree,
+  even if it isn't below the group.
+- A test is rearranged by every acceptance for it, even one that changes no platform's file, and at
+  no other time. Until then, one that an earlier version stored may have a group's entry that saves
+  nothing, and a new platform below that group inherits it.
 - Naming a group where a platform is needed gets 409 `is_group`. An empty file is a file.
 - The tree has one root and at most 1,000 nodes. A node's name is 1 to 64 of `a-z`, `0-9`, `.`, `_`
   and `-`, and doesn't begin with `.`.

@@ -7,7 +7,8 @@ changing what any other platform receives, and explains where each platform's an
 
 A node of the tree is a *platform*, or a *group* such as "all" or "mac", which no machine runs. A
 group only holds files for the nodes below it. An *entry* is a file that sits on a node, or a mark
-that says "no file", which keeps a platform from inheriting one that nobody accepted for it.
+that says "no file", which keeps a platform from inheriting one that nobody accepted for it. A group
+gets an entry only if that saves one, so a single platform's quirk stays on that platform.
 
 ## Running it
 
@@ -77,7 +78,9 @@ begins, `limit`, and `from`, which is the last page's `next`. An error is
 - An acceptance gives the chosen platforms the file. Every other platform, descendants included,
   keeps the file that it had, or keeps having none. No other test's entries change.
 - After it, no other entries that give every platform the same answers are fewer.
-- Adding a node changes no other node's answer, and entries that were the fewest still are.
+- After it, a group has an entry only where inheriting what's above it would take more entries.
+- Adding a node changes no other node's answer. Entries that were the fewest still are, and if no
+  group could do without its entry, none can afterward.
 - A platform's expected hash is its own entry's, or else its nearest ancestor's.
 - An explanation covers every platform, with its real hash and the node that it comes from.
 
@@ -88,7 +91,8 @@ expectation, the tree only grows, and a file is stored under its own hash for ju
 something uses it.
 
 **Only tested:** that the routes pass the right names and hashes to the proved code and send the
-right bytes, which is compared with a model that tries every arrangement; signing in; which outputs
-wait for review and can be accepted; an explanation's `reason` and `entries`; lists and removal; and
-what happens in races, in crashes and on a failing disk. test/run.stet runs the built server with
-the largest tree and the largest file.
+right bytes, and which of several equally good files a group takes, all of which is compared with a
+model that tries every arrangement; signing in; which outputs wait for review and can be accepted;
+an explanation's `reason` and `entries`; lists and removal; and what happens in races, in crashes
+and on a failing disk. test/run.stet runs the built server with the largest tree and the largest
+file.

@@ -123,14 +123,25 @@ fn arrange(tree: Tree, wanted: [Answer]) -> Entries {
   prove every rival: Entries {
     if looks_the_same(tree, entries, rival) { entries.size <= rival.size }
   } by {
-    rival_is_a_coloring(puzzle, palette, colors, rival)
+    rival_is_a_coloring(puzzle, palette, rival)
+  }
+
+  prove every id in 0..tree.nodes.size {
+    every rival: Entries {
+      if looks_the_same(tree, entries, rival) and does_without(tree, entries, rival, id) {
+        entries.size < rival.size
+      }
+    }
+  } by {
+    rival_is_a_coloring(puzzle, palette, rival)
+    rival_skips_change(puzzle, palette, colors, entries, rival, id)
   }
 
   entries
 }
 
 // Returns the distinct answers, and each platform's position among them. `no_file` comes first,
-// since it's what the root inherits.
+// since it's what the root inherits. A group that needs an entry prefers the earlier answers.
 fn number_answers(tree: Tree, wanted: [Answer]) -> (List<Answer>, List<Color?>) {
   require wanted.size == tree.nodes.size
   claim is_palette(result.0) and result.1.size == wanted.size

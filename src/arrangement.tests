@@ -1,5 +1,5 @@
 import ./model
-import ./samples { all, android, group, linux, mac, mac_13, platform, sample_tree, windows }
+import ./samples { all, android, group, linux, mac, mac_13, mac_14, platform, sample_tree, windows }
 import ./tree { Node }
 
 fn answer(text: Str) -> Answer {
@@ -29,7 +29,18 @@ test "a file that siblings share moves up to their group" {
 }
 
 test "one entry without a file can save several with one" {
-  expect arrange_sample(["a", "a", "a", "a", ""]) == entries_of([(all, "a"), (windows, "")])
+  expect arrange_sample(["a", "a", "a", "", "a"]) == entries_of([(all, "a"), (mac_14, "")])
+}
+
+test "the root does without a file if that's as few entries" {
+  expect arrange_sample(["a", "a", "a", "a", ""]) == entries_of([(linux, "a"), (mac, "a")])
+}
+
+test "of equally good files, a group takes the earliest platform's, wherever that platform is" {
+  nodes = [platform("root", none), platform("first", 0), group("g", 0)]
+  tree = Tree { nodes: nodes[..] + ["a", "b", "c", "d"].map(name => platform(name, 2)) }
+  wanted = ["", "y", "", "x", "x", "y", "y"].map(text => answer(text))
+  expect arrange(tree, wanted) == entries_of([(1, "y"), (2, "y"), (3, "x"), (4, "x")])
 }
 
 test "a platform keeps its own file, whatever its children want" {
@@ -98,4 +109,10 @@ test "accepting a new test for a parent gives its children no file" {
 test "entries merge as the last platform comes to agree" {
   before = entries_of([(all, "a"), (mac_13, "b")])
   expect accept(sample_tree(), before, [mac_13, mac_13], "a") == entries_of([(all, "a")])
+}
+
+test "any acceptance moves down a file that was stored on a group and saves nothing there" {
+  before = entries_of([(all, "a"), (mac, "b"), (mac_14, "c")])
+  expect accept(sample_tree(), before, [windows], "a")
+    == entries_of([(all, "a"), (mac_13, "b"), (mac_14, "c")])
 }

@@ -3,8 +3,8 @@
 //
 // Whatever is below a node, a parent's color either suits it or costs exactly one more change,
 // since the node can always switch to its own best color. So one pass up the tree counts how many
-// of each node's children each color doesn't suit, and one pass down changes color only where it
-// has to.
+// of each node's children each color doesn't suit, and one pass down changes color only where
+// keeping the parent's would take more changes.
 part proofs/coloring
 
 import ./tree { Tree }
@@ -35,12 +35,30 @@ pub spec fn Puzzle.changes(self, colors: [Int], end: Int) -> Int {
   @changes(colors, end - 1) + if colors[end - 1] == @color_above(colors, end - 1) { 0 } else { 1 }
 }
 
+// Our coloring changes at this node, where the rival has the same color above it and keeps that.
+pub spec fn Puzzle.skips_change(self, ours: [Int], rival: [Int], id: Int) -> Bool {
+  above = @color_above(ours, id)
+  ours.get(id) != above and @color_above(rival, id) == above and rival.get(id) == above
+}
+
+// A node that has to change takes the lowest of its best colors.
 pub fn Puzzle.solve(self) -> List<Int> {
   claim @allows(result)
   claim every rival: List<Int> {
     if @allows(rival) { @changes(result, result.size) <= @changes(rival, rival.size) }
   } by {
-    is_cheapest(self, result, rival)
+    is_cheapest(self, result, rival, 0)
+  }
+
+  // On a tie, a node keeps its parent's color.
+  claim every id in 0..result.size {
+    every rival: List<Int> {
+      if @allows(rival) and @skips_change(result, rival, id) {
+        @changes(result, result.size) < @changes(rival, rival.size)
+      }
+    }
+  } by {
+    is_cheapest(self, result, rival, id)
   }
 
   costs = @costs()
@@ -53,7 +71,7 @@ pub fn Puzzle.solve(self) -> List<Int> {
 
     inherited = if node.parent is some(parent) { colors[parent] } else { 0 }
     best = @best_color(id, costs[id])
-    colors.push(if @suits(id, inherited, best, costs[id]) { inherited } else { best })
+    colors.push(if @should_inherit(id, inherited, best, costs[id]) { inherited } else { best })
   }
 
   colors
@@ -90,7 +108,12 @@ fn Puzzle.best_color(self, id: Size, costs: [Int]) -> Color {
   @fixed[id] else (costs.find_min_by(cost => cost) else panic("there's always a color"))
 }
 
-// Returns whether a node can inherit this color and do as well as with its best.
+// Returns whether a node may have this color, with as few changes below it as with its best.
 fn Puzzle.suits(self, id: Size, color: Int, best: Color, costs: [Int]) -> Bool {
   if @fixed[id] is none { costs[color] == costs[best] } else { color == best }
+}
+
+// Switching to the best color is a change too, so it has to save more than one among the children.
+fn Puzzle.should_inherit(self, id: Size, inherited: Int, best: Color, costs: [Int]) -> Bool {
+  if @fixed[id] is none { costs[inherited] <= costs[best] + 1 } else { inherited == best }
 }

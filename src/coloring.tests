@@ -17,6 +17,10 @@ test "on a tie, a node keeps its parent's color" {
   expect solve_sample([none, 2, 2, none, 1, 2, 2]) == [2, 2, 2, 2, 1, 2, 2]
 }
 
+test "a node keeps its parent's color if switching would save only the change that it takes" {
+  expect solve_sample([none, 1, 1, none, 2, 3, 1]) == [1, 1, 1, 1, 2, 3, 1]
+}
+
 test "nothing changes color if nothing has to" {
   expect solve_sample(List.filled(7, none)) == List.filled(7, 0)
   expect Puzzle { tree: Tree { nodes: [] }, fixed: [], color_count: 1 }.solve() == []

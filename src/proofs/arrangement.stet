@@ -66,25 +66,41 @@ proof fn count_is_at_most_size(entries: Entries, end: Size) {
   pigeonhole(range_list(0, end).filter(id => entries.has(id)), id => id, entries.keys())
 }
 
+spec fn coloring_of(tree: Tree, palette: [Answer], entries: Entries) -> [Int] {
+  range_list(0, tree.nodes.size).map(id => color_of(palette, answer_at(tree, entries, id)))
+}
+
 // Any entries that give the platforms their answers are a coloring too, with an entry at each
 // change.
-proof fn rival_is_a_coloring(puzzle: Puzzle, palette: [Answer], ours: [Int], rival: Entries) {
+proof fn rival_is_a_coloring(puzzle: Puzzle, palette: [Answer], rival: Entries) {
   require is_palette(palette), palette.size == puzzle.color_count
   require every id, fixed in puzzle.fixed {
     if fixed is some(color) { answer_at(puzzle.tree, rival, id) == palette[color] }
   }
 
-  require every other: List<Int> {
-    if puzzle.allows(other) {
-      puzzle.changes(ours, ours.size) <= puzzle.changes(other, other.size)
-    }
+  spec colors = coloring_of(puzzle.tree, palette, rival)
+  claim puzzle.allows(colors)
+  claim puzzle.changes(colors, colors.size) <= rival.size
+
+  changes_need_entries(puzzle, palette, colors, rival, colors.size)
+  count_is_at_most_size(rival, colors.size)
+}
+
+// A rival that does without one of our entries skips that change of color.
+proof fn rival_skips_change(
+  puzzle: Puzzle,
+  palette: [Answer],
+  ours: [Int],
+  entries: Entries,
+  rival: Entries,
+  id: Int,
+) {
+  require is_palette(palette), palette.size == puzzle.color_count, puzzle.allows(ours)
+  require every other in 0..ours.size {
+    answer_at(puzzle.tree, entries, other) == palette[ours[other]]
   }
 
-  claim puzzle.changes(ours, ours.size) <= rival.size
-
-  size = puzzle.fixed.size
-  colors = range_list(0, size).map(id => color_of(palette, answer_at(puzzle.tree, rival, id)))
-  prove puzzle.allows(colors)
-  changes_need_entries(puzzle, palette, colors, rival, size)
-  count_is_at_most_size(rival, size)
+  require 0 <= id < ours.size, entries.get(id) == entry_for(puzzle, palette, ours, id)
+  require does_without(puzzle.tree, entries, rival, id)
+  claim puzzle.skips_change(ours, coloring_of(puzzle.tree, palette, rival), id)
 }

@@ -1,4 +1,5 @@
-// Why no coloring has fewer changes than the one that `Puzzle.solve` returns.
+// Why no coloring has fewer changes than the one that `Puzzle.solve` returns, and why one that
+// skips any of its changes has more.
 part of coloring
 
 // 1 if this color doesn't suit the node, and otherwise 0.
@@ -33,13 +34,21 @@ spec fn is_cost_row(puzzle: Puzzle, id: Int, row: [Int], from: Int) -> Bool {
     and every color in 0..row.size { row[color] == cost(puzzle, id, color, from) }
 }
 
-// The node has a color that suits it, and that's its parent's if possible.
+// The node keeps its parent's color unless it isn't allowed to, or another color saves more than
+// the one change that it takes. In that case it has a color that suits it.
 spec fn is_wise(puzzle: Puzzle, colors: [Int], id: Int) -> Bool {
   above = puzzle.color_above(colors, id)
-  0 <= id < colors.size
-    and 0 <= colors[id] < puzzle.color_count
-    and misfit(puzzle, id, colors[id]) == 0
-    and (colors[id] == above or misfit(puzzle, id, above) == 1)
+  color = colors.get(id) else return false
+  if not (id < puzzle.fixed.size and 0 <= color < puzzle.color_count) { return false }
+  if puzzle.fixed[id] is some(fixed) { return color == fixed }
+  if color == above {
+    every other in 0..puzzle.color_count {
+      cost(puzzle, id, above, id + 1) <= cost(puzzle, id, other, id + 1) + 1
+    }
+  } else {
+    misfit(puzzle, id, color) == 0
+      and cost(puzzle, id, color, id + 1) + 1 < cost(puzzle, id, above, id + 1)
+  }
 }
 
 // Once the nodes before `end` are colored, this is how many of their children have been left with a
@@ -63,30 +72,49 @@ proof fn debt_grows_by_cost(puzzle: Puzzle, colors: [Int], id: Int, from: Int) {
   if from < puzzle.fixed.size { debt_grows_by_cost(puzzle, colors, id, from + 1) }
 }
 
-// Counting its debt, a rival is never ahead. Once every node is colored, no debt is left.
-proof fn is_never_ahead(puzzle: Puzzle, ours: [Int], rival: [Int], end: Int) {
+// Counting its debt, a rival is never ahead, and it falls behind if it skips our change at `spot`.
+// Once every node is colored, no debt is left.
+proof fn is_never_ahead(puzzle: Puzzle, ours: [Int], rival: [Int], spot: Int, end: Int) {
   require puzzle.allows(ours), puzzle.allows(rival), 0 <= end <= ours.size
   require every id in 0..ours.size { is_wise(puzzle, ours, id) }
   decreases end
-  claim puzzle.changes(ours, end) + debt(puzzle, ours, end, end)
+
+  spec lead = if 0 <= spot < end and puzzle.skips_change(ours, rival, spot) { 1 } else { 0 }
+  claim puzzle.changes(ours, end) + debt(puzzle, ours, end, end) + lead
     <= puzzle.changes(rival, end) + debt(puzzle, rival, end, end)
 
   if end > 0 {
     id = end - 1
-    is_never_ahead(puzzle, ours, rival, id)
+    is_never_ahead(puzzle, ours, rival, spot, id)
     debt_grows_by_cost(puzzle, ours, id, end)
     debt_grows_by_cost(puzzle, rival, id, end)
-
-    // If the rival's color doesn't suit this node, it pays at least one more among the children.
-    prove cost(puzzle, id, ours[id], end) + misfit(puzzle, id, rival[id])
-      <= cost(puzzle, id, rival[id], end)
+    wise_pays_least(puzzle, ours, rival, id)
   }
 }
 
-proof fn is_cheapest(puzzle: Puzzle, ours: [Int], rival: [Int]) {
+// What coloring this node adds to the changes and the debt together.
+spec fn price(puzzle: Puzzle, colors: [Int], id: Int) -> Int {
+  above = puzzle.color_above(colors, id)
+  color = colors.get(id) else return 0
+  change = if color == above { 0 } else { 1 }
+  change + cost(puzzle, id, color, id + 1) - misfit(puzzle, id, above)
+}
+
+proof fn wise_pays_least(puzzle: Puzzle, ours: [Int], rival: [Int], id: Int) {
+  require puzzle.allows(ours), puzzle.allows(rival), is_wise(puzzle, ours, id)
+  claim price(puzzle, ours, id) <= price(puzzle, rival, id)
+  claim if puzzle.skips_change(ours, rival, id) {
+    price(puzzle, ours, id) < price(puzzle, rival, id)
+  }
+}
+
+proof fn is_cheapest(puzzle: Puzzle, ours: [Int], rival: [Int], spot: Int) {
   require puzzle.allows(ours), puzzle.allows(rival)
   require every id in 0..ours.size { is_wise(puzzle, ours, id) }
   claim puzzle.changes(ours, ours.size) <= puzzle.changes(rival, rival.size)
+  claim if puzzle.skips_change(ours, rival, spot) {
+    puzzle.changes(ours, ours.size) < puzzle.changes(rival, rival.size)
+  }
 
-  is_never_ahead(puzzle, ours, rival, ours.size)
+  is_never_ahead(puzzle, ours, rival, spot, ours.size)
 }
