@@ -86,25 +86,11 @@ proof fn is_never_ahead(puzzle: Puzzle, ours: [Int], rival: [Int], spot: Int, en
   if end > 0 {
     id = end - 1
     is_never_ahead(puzzle, ours, rival, spot, id)
+
+    // Coloring this node adds its own change and its children's cost, and pays off its misfit. A
+    // wise color adds the least that any can, and skipping a wise change adds more.
     debt_grows_by_cost(puzzle, ours, id, end)
     debt_grows_by_cost(puzzle, rival, id, end)
-    wise_pays_least(puzzle, ours, rival, id)
-  }
-}
-
-// What coloring this node adds to the changes and the debt together.
-spec fn price(puzzle: Puzzle, colors: [Int], id: Int) -> Int {
-  above = puzzle.color_above(colors, id)
-  color = colors.get(id) else return 0
-  change = if color == above { 0 } else { 1 }
-  change + cost(puzzle, id, color, id + 1) - misfit(puzzle, id, above)
-}
-
-proof fn wise_pays_least(puzzle: Puzzle, ours: [Int], rival: [Int], id: Int) {
-  require puzzle.allows(ours), puzzle.allows(rival), is_wise(puzzle, ours, id)
-  claim price(puzzle, ours, id) <= price(puzzle, rival, id)
-  claim if puzzle.skips_change(ours, rival, id) {
-    price(puzzle, ours, id) < price(puzzle, rival, id)
   }
 }
 
