@@ -3,7 +3,7 @@ import error
 import json { Json }
 import server/http { Anyone, Created, Reply, Request, Response, Staff }
 import server/verbs { Verbs }
-import ./state { database }
+import ./state { database, State, tree_in }
 import ./tree { Kind, Name, Node, max_nodes }
 
 pub fn add_routes(edit router: http.Router<Text>) {
@@ -29,21 +29,45 @@ fn list(_: Anyone, request: Request) -> Listing {
 
 fn add(caller: Staff<Text>, request: Request, new: NodeJson) -> Response {
   database.write(request, caller, (state, _) => {
-    tree = state.tree()
-    if tree.find(new.name) is not none {
-      fail error.conflict("that name is taken", code: "name_taken")
-    }
-
-    if tree.nodes.size >= max_nodes { fail error.conflict("the tree is full", code: "tree_full") }
-    parent = match new.parent {
-      some(name) => some(
-        tree.find(name) else fail error.new(422, "there's no such parent", code: "unknown_parent")
-      )
-      none if tree.nodes.is_empty() => none
-      none => fail error.conflict("the tree has a root, so name a parent", code: "needs_parent")
-    }
-
-    state.nodes.insert(tree.nodes.size, Node { name: new.name, kind: new.kind, parent })
+    add_node(edit state, new)
     Created(new).respond()
   })
+}
+
+fn add_node(edit state: State, new: NodeJson) {
+  spec nodes = tree_in(old state.nodes).nodes
+  claim succeeds == fits(nodes, new)
+  claim if succeeds {
+    tree_in(state.nodes).nodes.last() is some(node)
+      and node.name == new.name
+      and node.kind == new.kind
+      and match new.parent {
+        some(name) => node.parent is some(parent) and nodes.get(parent)?.name == name
+        none => node.parent is none
+      }
+  }
+
+  tree = state.tree()
+  if tree.find(new.name) is not none {
+    fail error.conflict("that name is taken", code: "name_taken")
+  }
+
+  if tree.nodes.size >= max_nodes { fail error.conflict("the tree is full", code: "tree_full") }
+  parent = match new.parent {
+    some(name) => some(
+      tree.find(name) else fail error.new(422, "there's no such parent", code: "unknown_parent")
+    )
+    none if tree.nodes.is_empty() => none
+    none => fail error.conflict("the tree has a root, so name a parent", code: "needs_parent")
+  }
+
+  state.add_node(Node { name: new.name, kind: new.kind, parent })
+}
+
+// The tree has room, the name is free, and the parent exists unless this is the first node.
+spec fn fits(nodes: [Node], new: NodeJson) -> Bool {
+  nodes.size < 1_000 and (every node in nodes { node.name != new.name }) and match new.parent {
+    some(name) => any node in nodes { node.name == name }
+    none => nodes.size == 0
+  }
 }

@@ -1,11 +1,13 @@
 // The stored data, and the rules that every change to it has to pass.
+part proofs/state
+
 import server/attachments { File }
 import server/saved_state { Tx }
 import server/store
 import ./access
 import ./arrangement
 import ./inheritance { Answer, Digest, Entries, answer_at }
-import ./tree { Node, NodeId, Tree }
+import ./tree { Node, NodeId, Tree, max_nodes }
 
 pub type TestName = Text
   where is_test_name(it), "must be 1 to 1,000 bytes, with no control characters"
@@ -55,7 +57,44 @@ OutputIndexes is store.Indexes<(Text, Int), Output> {
 
 pub const database = saved_state.Database<State>.new()
 
-pub fn State.tree(self) -> Tree { Tree { nodes: @nodes.all().values() } }
+pub fn State.tree(self) -> Tree {
+  claim holds_tree(@nodes, result)
+  claim identical(result, tree_in(@nodes)) by { is_the_tree(@nodes, result) }
+
+  var nodes = List<Node>()
+  for row in @nodes.all() {
+    if row.key() != nodes.size { panic("the rules leave no gap in the ids") }
+    nodes.push(row.value())
+  }
+
+  Tree { nodes }
+}
+
+pub type Nodes = store.Table<Int, Node>
+
+pub spec fn holds_tree(table: Nodes, tree: Tree) -> Bool {
+  tree.nodes.size == table.size() and every id, node in tree.nodes { table.row(id) == node }
+}
+
+// The tree that a table holds. It's empty if the rows don't make one, and then `State.tree` panics.
+pub spec fn tree_in(table: Nodes) -> Tree {
+  opaque
+
+  nodes = first_nodes(table, table.size())
+  is_tree = nodes.size <= 1 << 48 and every id, node in nodes { (node.parent else -1) < id }
+  Tree { nodes: if is_tree { nodes } else { [] } }
+}
+
+pub fn State.add_node(edit self, take node: Node) {
+  proved require holds_tree(@nodes, tree_in(@nodes)),
+    (node.parent else -1) < @nodes.size() < max_nodes
+  claim holds_tree(@nodes, tree_in(@nodes))
+  claim identical(tree_in(@nodes).nodes, tree_in(old @nodes).nodes + [node])
+
+  spec grown = Tree { nodes: tree_in(@nodes).nodes + [node] }
+  @nodes.insert(@nodes.size(), node)
+  proof is_the_tree(@nodes, grown)
+}
 
 pub fn State.file(self, digest: Str) -> File {
   @files.get(digest) else panic("the rules keep every file that's in use")
@@ -147,7 +186,27 @@ pub State is saved_state.Stored {
         and (node.parent else -1) < id
     })
 
-    tx.guard_rule("the tree only grows, below the nodes that it has", only_grows)
+    kept_only_grows = tx.keeps_rule("the tree only grows, below the nodes that it has", only_grows)
+    proved require kept_only_grows
+
+    one_root = nodes.all_changes(before.nodes, (id, _, node) => id == 0 or node?.parent is not none)
+    kept_one_root = tx.keeps_rule("the tree has one root", one_root)
+    proved require kept_one_root
+
+    // Requests and explanations identify a node by its name.
+    unique_names = nodes.all_changes(before.nodes, (id, _, node) => {
+      every earlier in 0..id { nodes.get(earlier)?.name != node?.name }
+    })
+
+    kept_unique_names = tx.keeps_rule("no two nodes have the same name", unique_names)
+    proved require kept_unique_names
+
+    kept_size = tx.keeps_rule(
+      "the tree isn't over its limit",
+      nodes.all_changes(before.nodes, (id, _, _) => id < max_nodes),
+    )
+    proved require kept_size
+
     tx.guard_rule(
       "only a maintainer changes the tree",
       nodes.all_changes(before.nodes, (_, _, _) => by_maintainer),
@@ -171,7 +230,19 @@ pub State is saved_state.Stored {
       })
 
     tx.guard_rule("a file is kept just as long as it's in use", is_kept_if_used)
+
+    // These are proved of every route, and never run.
+    if not tx.skips_proof {
+      proved require if before.has_sound_tree() { after.has_sound_tree() }
+    }
   }
 }
+
+spec fn State.has_sound_tree(self) -> Bool {
+  tree = tree_in(@nodes)
+  holds_tree(@nodes, tree) and tree.has_one_root() and tree.has_unique_names()
+}
+
+pub proof fn new_state_is_sound() { claim State {}.has_sound_tree() }
 
 fn State.is_in_step(self, digest: Str) -> Bool { @files.has(digest) == @is_used(digest) }

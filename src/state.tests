@@ -44,6 +44,30 @@ test "the tree only grows" {
   expect broken_rule(maintainer, state => state.nodes.remove(1)) == rule
 }
 
+test "the tree has one root" {
+  expect broken_rule(maintainer, state => state.nodes.put(2, platform("mac", none)))
+    == "the tree has one root"
+}
+
+test "no two nodes have the same name, even if they're added together" {
+  rule = "no two nodes have the same name"
+  expect broken_rule(maintainer, state => state.nodes.put(2, platform(each("linux", "android"), 1)))
+    == rule
+  expect broken_rule(maintainer, state => {
+    for id in 2..4 { state.nodes.put(id, platform("mac", 0)) }
+  }) == rule
+}
+
+fn grow_to(edit state: State, size: Int) {
+  for id in state.nodes.size()..size { state.nodes.put(id, platform("n{id}", 0)) }
+}
+
+test "the tree has at most 1,000 nodes" {
+  expect broken_rule(maintainer, state => grow_to(edit state, 1_000)) == ""
+  expect broken_rule(maintainer, state => grow_to(edit state, 1_001))
+    == "the tree isn't over its limit"
+}
+
 test "only a maintainer changes the tree" {
   expect broken_rule(machine, state => state.nodes.put(2, platform("mac", 0)))
     == "only a maintainer changes the tree"

@@ -29,3 +29,13 @@ pub data Tree { nodes: List<Node> }
   }
 
 pub fn Tree.find(self, name: Str) -> NodeId? { @nodes.find_where(node => node.name == name) }
+
+pub spec fn Tree.has_one_root(self) -> Bool {
+  every id, node in @nodes { (node.parent is none) == (id == 0) }
+}
+
+pub spec fn Tree.has_unique_names(self) -> Bool {
+  every id, node in @nodes {
+    every earlier in 0..id { @nodes[earlier].name != node.name }
+  }
+}
