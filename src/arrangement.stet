@@ -21,7 +21,7 @@ pub fn accept(tree: Tree, entries: Entries, chosen: [NodeId], file: Digest) -> E
 
   claim is_smallest(tree, result)
   claim inherits_on_ties(tree, result)
-  claim every id, _ in result { id < tree.nodes.size }
+  claim is_within(tree, result)
 
   current = inheritance.resolve(tree, entries)
   wanted = List.filled_by(current.size, id => if chosen.has(id) {
@@ -37,7 +37,7 @@ pub fn accept(tree: Tree, entries: Entries, chosen: [NodeId], file: Digest) -> E
 // rearranged when the tree grows.
 pub proof fn growing_needs_no_rearranging(tree: Tree, grown: Tree, entries: Entries) {
   require grown.nodes.size == tree.nodes.size + 1, tree.nodes.is_prefix_of(grown.nodes)
-  require is_smallest(tree, entries), every id, _ in entries { id < tree.nodes.size }
+  require is_smallest(tree, entries), is_within(tree, entries)
   claim every id in 0..tree.nodes.size {
     answer_at(grown, entries, id) == answer_at(tree, entries, id)
   }
@@ -54,6 +54,11 @@ pub proof fn growing_needs_no_rearranging(tree: Tree, grown: Tree, entries: Entr
       answer_at(grown, any_entries, id) == answer_at(tree, any_entries, id)
     }
   }
+}
+
+// An entry past the end of the tree would take effect once a node was added there.
+pub spec fn is_within(tree: Tree, entries: Entries) -> Bool {
+  every id, _ in entries { id < tree.nodes.size }
 }
 
 // No other entries, wherever they sit and whatever they hold, give every platform the same answers
@@ -99,7 +104,7 @@ fn arrange(tree: Tree, wanted: [Answer]) -> Entries {
 
   claim is_smallest(tree, result)
   claim inherits_on_ties(tree, result)
-  claim every id, _ in result { id < tree.nodes.size }
+  claim is_within(tree, result)
 
   (palette, fixed) = number_answers(tree, wanted)
   puzzle = Puzzle { tree, fixed, color_count: palette.size }

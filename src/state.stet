@@ -90,10 +90,23 @@ pub fn State.add_node(edit self, take node: Node) {
     (node.parent else -1) < @nodes.size() < max_nodes
   claim holds_tree(@nodes, tree_in(@nodes))
   claim identical(tree_in(@nodes).nodes, tree_in(old @nodes).nodes + [node])
+  claim every test: Text {
+    stays_smallest(old self, self, test) and stays_settled(old self, self, test)
+  }
 
+  spec tree = tree_in(@nodes)
   spec grown = Tree { nodes: tree_in(@nodes).nodes + [node] }
   @nodes.insert(@nodes.size(), node)
   proof is_the_tree(@nodes, grown)
+  prove every entries: Entries {
+    if arrangement.is_within(tree, entries) and arrangement.is_smallest(tree, entries) {
+      arrangement.is_smallest(grown, entries)
+        and (not arrangement.inherits_on_ties(tree, entries)
+          or arrangement.inherits_on_ties(grown, entries))
+    }
+  } by {
+    arrangement.growing_needs_no_rearranging(tree, grown, entries)
+  }
 }
 
 pub fn State.file(self, digest: Str) -> File {
@@ -134,9 +147,11 @@ pub fn State.files_of(self, test: Str) -> List<Digest> {
 
 // Makes `file` what the chosen platforms expect, and rearranges the test's entries.
 pub fn State.accept(edit self, tree: Tree, test: Str, chosen: [NodeId], file: Digest) {
+  proved require identical(tree, tree_in(@nodes))
   claim @tests.differs_only_at(old @tests, test)
   claim arrangement.is_smallest(tree, @entries(test))
   claim arrangement.inherits_on_ties(tree, @entries(test))
+  claim arrangement.is_within(tree, @entries(test))
   claim every id, node in tree.nodes {
     if node.kind is :platform {
       answer_at(tree, @entries(test), id)
@@ -234,8 +249,44 @@ pub State is saved_state.Stored {
     // These are proved of every route, and never run.
     if not tx.skips_proof {
       proved require if before.has_sound_tree() { after.has_sound_tree() }
+      proved require every test: Text { stays_smallest(before, after, test) }
+      proved require every test: Text { stays_settled(before, after, test) }
     }
   }
+}
+
+// A test whose entries change has the fewest, and one that had the fewest still does.
+spec fn stays_smallest(before: State, after: State, test: Str) -> Bool {
+  if before.is_smallest(test) or is_rearranged(before, after, test) {
+    after.is_smallest(test)
+  } else {
+    true
+  }
+}
+
+// The same goes for ties. An earlier version may have stored a test that doesn't settle them this
+// way, and that's allowed to stay until its entries change.
+spec fn stays_settled(before: State, after: State, test: Str) -> Bool {
+  if before.is_settled(test) or is_rearranged(before, after, test) {
+    after.is_settled(test)
+  } else {
+    true
+  }
+}
+
+spec fn is_rearranged(before: State, after: State, test: Str) -> Bool {
+  not identical(after.tests.row(test), before.tests.row(test))
+}
+
+spec fn State.is_smallest(self, test: Str) -> Bool {
+  row = @tests.row(test) else return true
+  arrangement.is_within(tree_in(@nodes), row.entries)
+    and arrangement.is_smallest(tree_in(@nodes), row.entries)
+}
+
+spec fn State.is_settled(self, test: Str) -> Bool {
+  row = @tests.row(test) else return true
+  @is_smallest(test) and arrangement.inherits_on_ties(tree_in(@nodes), row.entries)
 }
 
 spec fn State.has_sound_tree(self) -> Bool {
