@@ -13,12 +13,11 @@ import ./tree
 
 with scenarios
 
-fn with_server(scene: fn()) {
-  tokens = [
-    "MAINTAINER_TOKENS=ann:token-of-ann-0123456789", "MACHINE_TOKENS=bot:token-of-bot-0123456789",
-  ]
-  scenarios.run(main, settings: tokens, scene)
-}
+const tokens: [Str] = [
+  "MAINTAINER_TOKENS=ann:token-of-ann-0123456789", "MACHINE_TOKENS=bot:token-of-bot-0123456789",
+]
+
+fn with_server(scene: fn()) { scenarios.run(main, settings: tokens, scene) }
 
 fn signed_in(name: Str) -> TestClient {
   as_user(name).with_header("authorization", "Bearer token-of-{name}-0123456789")
@@ -329,6 +328,29 @@ test "of two files that save as much, a group takes the earliest platform's" {
     upload_and_accept("t", "y", ["c", "d"])
     upload_and_accept("t", "x", ["a", "b"])
     expect_entries([("all", "x"), ("c", "y"), ("d", "y")])
+  })
+}
+
+// The data folder of a server that was built before the fix to ties. It has the tree of
+// `with_desktops`, and test "t" with mac-13's file on the group "mac", where that saves nothing.
+const old_data = embed "golden/before_ties_fix/"
+
+test "data from before the fix to ties opens, and stays as it is until its test's next acceptance" {
+  paths = old_data.map(((name, _)) => "data/{name}")
+  files = List.filled_by(paths.size, i => (paths[i][..], old_data[i].1))
+  scenarios.run(main, settings: tokens, files: files, () => {
+    expect add_node("mac-15", "mac").status() == 201
+    upload_and_accept("other", "thirteen", ["linux"])
+    expect maintainer().delete("/tests/other").status() == 204
+    expect_entries([("all", "generic"), ("mac", "thirteen"), ("mac-14", "fourteen")])
+    expect anonymous().get("/actual/windows/t").body == "waiting"
+
+    expect accept("t", "generic", ["mac-15"]).status() == 200
+    kill()
+    start([])
+    expect_entries([("all", "generic"), ("mac-13", "thirteen"), ("mac-14", "fourteen")])
+    expect every_desktop.map(name => expected(name, "t"))
+      == ["generic", "generic", "thirteen", "fourteen"]
   })
 }
 
