@@ -33,27 +33,30 @@ pub fn accept(tree: Tree, entries: Entries, chosen: [NodeId], file: Digest) -> E
   arrange(tree, wanted)
 }
 
-// A new node takes nothing from the others and inherits from its parent, so no test has to be
-// rearranged when the tree grows.
+// A new node takes nothing from the others, and inherits from its parent.
+pub proof fn growing_changes_no_answer(tree: Tree, grown: Tree) {
+  require grown.nodes.size == tree.nodes.size + 1, tree.nodes.is_prefix_of(grown.nodes)
+  claim every entries: Entries {
+    every id in 0..tree.nodes.size {
+      answer_at(grown, entries, id) == answer_at(tree, entries, id)
+    }
+  }
+
+  claim every entries: Entries {
+    if is_within(tree, entries) and grown.nodes[tree.nodes.size].parent is some(parent) {
+      answer_at(grown, entries, tree.nodes.size) == answer_at(tree, entries, parent)
+    }
+  }
+}
+
+// So no test has to be rearranged when the tree grows.
 pub proof fn growing_needs_no_rearranging(tree: Tree, grown: Tree, entries: Entries) {
   require grown.nodes.size == tree.nodes.size + 1, tree.nodes.is_prefix_of(grown.nodes)
   require is_smallest(tree, entries), is_within(tree, entries)
-  claim every id in 0..tree.nodes.size {
-    answer_at(grown, entries, id) == answer_at(tree, entries, id)
-  }
-
-  claim if grown.nodes[tree.nodes.size].parent is some(parent) {
-    answer_at(grown, entries, tree.nodes.size) == answer_at(tree, entries, parent)
-  }
-
   claim is_smallest(grown, entries)
   claim if inherits_on_ties(tree, entries) { inherits_on_ties(grown, entries) }
 
-  prove every any_entries: Entries {
-    every id in 0..tree.nodes.size {
-      answer_at(grown, any_entries, id) == answer_at(tree, any_entries, id)
-    }
-  }
+  growing_changes_no_answer(tree, grown)
 }
 
 // An entry past the end of the tree would take effect once a node was added there.

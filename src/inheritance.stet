@@ -24,6 +24,14 @@ pub spec fn answer_at(tree: Tree, entries: Entries, id: Int) -> Answer {
   answer_at(tree, entries, parent)
 }
 
+pub proof fn nothing_to_inherit(tree: Tree, entries: Entries, id: Int) {
+  require entries.is_empty()
+  decreases max(id, 0)
+  claim answer_at(tree, entries, id) == :no_file
+
+  if tree.nodes.get(id)?.parent is some(parent) { nothing_to_inherit(tree, entries, parent) }
+}
+
 // What a node would get if it had no entry of its own.
 pub spec fn answer_above(tree: Tree, entries: Entries, id: Int) -> Answer {
   if tree.nodes.get(id)?.parent is some(parent) {

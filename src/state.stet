@@ -24,6 +24,17 @@ pub data Test { entries: Entries }
 
 fn Test.files(self) -> List<Digest> { @entries.filter_map((_, answer) => answer.digest()) }
 
+// What a maintainer asked to have done to a test.
+type Decision = accept(chosen: List<NodeId>, file: Digest) | remove
+
+// Returns what the decision gives a platform, or none if it leaves that platform alone.
+fn Decision.answer_for(self, platform: NodeId) -> Answer? {
+  match self {
+    :accept(chosen, file) => if chosen.has(platform) { :file(file) } else { none }
+    :remove => :no_file
+  }
+}
+
 pub type State {
   // By id, from 0 with no gaps.
   pub nodes: store.Table<Int, Node> = store.Table(),
@@ -37,6 +48,10 @@ pub type State {
 
   // By hash, so that the same bytes are stored only once.
   files: store.Table<Digest, File> = store.Table(),
+
+  // Only the latest one, by its test's name. The rules can't see a request, so this tells them
+  // whose expectations may change.
+  decisions: store.Table<Text, Decision, store.Unsaved> = store.Table(),
 }
 
 pub State is store.Tables
@@ -94,10 +109,22 @@ pub fn State.add_node(edit self, take node: Node) {
     stays_smallest(old self, self, test) and stays_settled(old self, self, test)
   }
 
+  claim every test: Text {
+    every id in 0..old @nodes.size() { @answer(test, id) == (old self).answer(test, id) }
+  }
+
+  // The new node starts with what its parent has.
+  claim every test: Text {
+    if (old self).is_smallest(test) and node.parent is some(parent) {
+      @answer(test, old @nodes.size()) == (old self).answer(test, parent)
+    }
+  }
+
   spec tree = tree_in(@nodes)
   spec grown = Tree { nodes: tree_in(@nodes).nodes + [node] }
   @nodes.insert(@nodes.size(), node)
   proof is_the_tree(@nodes, grown)
+  proof arrangement.growing_changes_no_answer(tree, grown)
   prove every entries: Entries {
     if arrangement.is_within(tree, entries) and arrangement.is_smallest(tree, entries) {
       arrangement.is_smallest(grown, entries)
@@ -113,10 +140,28 @@ pub fn State.file(self, digest: Str) -> File {
   @files.get(digest) else panic("the rules keep every file that's in use")
 }
 
-pub fn State.entries(self, test: Str) -> Entries { @tests.get(test)?.entries else Entries() }
+pub fn State.entries(self, test: Str) -> Entries {
+  claim every id: Int { answer_at(tree_in(@nodes), result, id) == @answer(test, id) } by {
+    if result.is_empty() { inheritance.nothing_to_inherit(tree_in(@nodes), result, id) }
+  }
+
+  claim if @tests.row(test) is some(row) {
+    identical(result, row.entries)
+  } else {
+    result.is_empty()
+  }
+
+  @tests.get(test)?.entries else Entries()
+}
+
+// What a node gets from the stored tree and the stored entries.
+pub spec fn State.answer(self, test: Str, id: Int) -> Answer {
+  row = @tests.row(test) else return :no_file
+  answer_at(tree_in(@nodes), row.entries, id)
+}
 
 pub fn State.expected(self, test: Str, platform: NodeId) -> Answer {
-  claim result == answer_at(@tree(), @entries(test), platform)
+  claim result == @answer(test, platform)
 
   inheritance.resolve(@tree(), @entries(test))[platform].answer
 }
@@ -159,6 +204,7 @@ pub fn State.accept(edit self, tree: Tree, test: Str, chosen: [NodeId], file: Di
     }
   }
 
+  @decide(test, :accept(chosen, file))
   before = Test { entries: @entries(test) }
   @tests.put(test, Test { entries: arrangement.accept(tree, before.entries, chosen, file) })
   for platform in chosen {
@@ -171,10 +217,16 @@ pub fn State.accept(edit self, tree: Tree, test: Str, chosen: [NodeId], file: Di
 // Removes a test's entries and its waiting outputs. Returns false if it had neither.
 pub fn State.remove_test(edit self, test: Str) -> Bool {
   digests = @files_of(test)
+  @decide(test, :remove)
   @tests.remove(test)
   _ = @outputs.remove_range(:under(test))
   for digest in digests { @free_if_unused(digest) }
   not digests.is_empty()
+}
+
+fn State.decide(edit self, test: Str, take decision: Decision) {
+  @decisions.clear()
+  @decisions.put(test, decision)
 }
 
 fn State.is_used(self, digest: Str) -> Bool {
@@ -190,7 +242,7 @@ pub State is saved_state.Stored {
 
   fn rules(before: State, after: State, edit tx: Tx) {
     // A new table won't compile until it's listed here.
-    State { nodes, tests, outputs, files } = after
+    State { nodes, tests, outputs, files, decisions: _ } = after
     by_maintainer = tx.role >= access.maintainer_role
 
     // Editing or removing a node would change what platforms inherit.
@@ -232,6 +284,11 @@ pub State is saved_state.Stored {
       tests.all_changes(before.tests, (_, _, _) => by_maintainer),
     )
 
+    as_decided = tests.all_changes(before.tests, (test, _, _) => is_as_decided(before, after, test))
+    kept_as_decided =
+      tx.keeps_rule("an expectation changes only as a maintainer decided", as_decided)
+    proved require kept_as_decided
+
     true_digests =
       files.all_changes(before.files, (digest, _, file) => file is none or file?.sha256 == digest)
     tx.guard_rule("a file is stored under its own hash", true_digests)
@@ -249,8 +306,35 @@ pub State is saved_state.Stored {
     // These are proved of every route, and never run.
     if not tx.skips_proof {
       proved require if before.has_sound_tree() { after.has_sound_tree() }
+      proved require every test: Text { keeps_answers(before, after, test) }
       proved require every test: Text { stays_smallest(before, after, test) }
       proved require every test: Text { stays_settled(before, after, test) }
+    }
+  }
+}
+
+fn is_as_decided(before: State, after: State, test: Str) -> Bool {
+  tree = after.tree()
+  was = inheritance.resolve(tree, before.entries(test))
+  now = inheritance.resolve(tree, after.entries(test))
+  decision = after.decisions.get(test)
+  every id, node in tree.nodes {
+    node.kind is :group
+      or now[id].answer == was[id].answer
+      or now[id].answer == decision?.answer_for(id)
+  }
+}
+
+// Whatever a change does to the tree or the entries, each platform has the answer that it had, or
+// the one that a maintainer chose for it.
+spec fn keeps_answers(before: State, after: State, test: Str) -> Bool {
+  every id, node in tree_in(before.nodes).nodes {
+    if node.kind is :platform and after.answer(test, id) != before.answer(test, id) {
+      match after.decisions.row(test) {
+        some(:accept(chosen, file)) => chosen.has(id) and after.answer(test, id) == :file(file)
+        some(:remove) => after.tests.row(test) is none
+        none => false
+      }
     }
   }
 }

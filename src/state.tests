@@ -84,7 +84,11 @@ test "a file is kept just as long as it's in use" {
     == ""
   expect broken_rule(machine, state => state.files.remove(digest("new"))) == rule
   expect broken_rule(machine, state => state.files.remove(digest("old"))) == rule
-  expect broken_rule(maintainer, state => state.tests.remove("t")) == rule
+  expect broken_rule(maintainer, state => {
+    state.decide("t", :remove)
+    state.tests.remove("t")
+  }) == rule
+
   expect broken_rule(maintainer, state => accept(edit state, [0], "never uploaded")) == rule
   expect broken_rule(machine, state => state.outputs.remove(("t", 1))) == rule
   expect broken_rule(machine, state => state.files.put(digest("spare"), file("spare"))) == rule
@@ -101,4 +105,39 @@ test "only a maintainer changes an expectation" {
   expect broken_rule(maintainer, state => accept(edit state, [0, 1], "new")) == ""
   expect broken_rule(machine, state => accept(edit state, [0, 1], "new"))
     == "only a maintainer changes an expectation"
+}
+
+fn put_entries(edit state: State, test: Str, pairs: [(NodeId, Str)]) {
+  entries = Map.of(pairs, ((id, contents)) => (id, Answer.file(digest(contents))))
+  state.tests.put(test, Test { entries })
+}
+
+test "an expectation changes only as a maintainer decided" {
+  rule = "an expectation changes only as a maintainer decided"
+
+  // Android inherits the file that was accepted for Linux alone.
+  expect broken_rule(maintainer, state => {
+    accept(edit state, [0], "new")
+    put_entries(edit state, "t", [(0, "new")])
+  }) == rule
+
+  // Linux gets another file than the one that was accepted.
+  expect broken_rule(maintainer, state => {
+    accept(edit state, [0], "old")
+    put_entries(edit state, "t", [(0, "new"), (1, "old")])
+  }) == rule
+
+  // Another test gets the file too.
+  expect broken_rule(maintainer, state => {
+    accept(edit state, [0, 1], "new")
+    put_entries(edit state, "other", [(0, "new")])
+  }) == rule
+
+  // The sample's own acceptance named Android, but that allows nothing more.
+  expect broken_rule(maintainer, state => put_entries(edit state, "t", [(0, "old"), (1, "new")]))
+    == rule
+  expect broken_rule(maintainer, state => state.tests.remove("t")) == rule
+
+  expect broken_rule(maintainer, state => accept(edit state, [0], "new")) == ""
+  expect broken_rule(maintainer, state => { _ = state.remove_test("t") }) == ""
 }
