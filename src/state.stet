@@ -274,15 +274,15 @@ pub State is saved_state.Stored {
     )
     proved require kept_size
 
-    tx.guard_rule(
-      "only a maintainer changes the tree",
-      nodes.all_changes(before.nodes, (_, _, _) => by_maintainer),
-    )
+    tree_by_maintainer = nodes.all_changes(before.nodes, (_, _, _) => by_maintainer)
+    kept_tree_by_maintainer =
+      tx.keeps_rule("only a maintainer changes the tree", tree_by_maintainer)
+    proved require kept_tree_by_maintainer
 
-    tx.guard_rule(
-      "only a maintainer changes an expectation",
-      tests.all_changes(before.tests, (_, _, _) => by_maintainer),
-    )
+    tests_by_maintainer = tests.all_changes(before.tests, (_, _, _) => by_maintainer)
+    kept_tests_by_maintainer =
+      tx.keeps_rule("only a maintainer changes an expectation", tests_by_maintainer)
+    proved require kept_tests_by_maintainer
 
     as_decided = tests.all_changes(before.tests, (test, _, _) => is_as_decided(before, after, test))
     kept_as_decided =
@@ -291,7 +291,8 @@ pub State is saved_state.Stored {
 
     true_digests =
       files.all_changes(before.files, (digest, _, file) => file is none or file?.sha256 == digest)
-    tx.guard_rule("a file is stored under its own hash", true_digests)
+    kept_true_digests = tx.keeps_rule("a file is stored under its own hash", true_digests)
+    proved require kept_true_digests
 
     is_kept_if_used = files.all_changes(before.files, (digest, _, _) => after.is_in_step(digest))
       and tests.all_changes(before.tests, (_, was, now) => {
