@@ -3,7 +3,7 @@
 part proofs/arrangement
 
 import ./coloring { Color, Puzzle }
-import ./inheritance { Answer, Digest, Entries, answer_above, answer_at }
+import ./inheritance { Answer, Digest, Entries, answer_above, answer_at, holds_file }
 import ./tree { NodeId, Tree }
 
 // Returns the entries that a test should have once `file` is accepted for some platforms.
@@ -22,6 +22,11 @@ pub fn accept(tree: Tree, entries: Entries, chosen: [NodeId], file: Digest) -> E
   claim is_smallest(tree, result)
   claim inherits_on_ties(tree, result)
   claim is_within(tree, result)
+
+  // No file comes from nowhere.
+  claim every digest: Digest {
+    if holds_file(result, digest) { digest == file or holds_file(entries, digest) }
+  }
 
   current = inheritance.resolve(tree, entries)
   wanted = List.filled_by(current.size, id => if chosen.has(id) {
@@ -108,6 +113,7 @@ fn arrange(tree: Tree, wanted: [Answer]) -> Entries {
   claim is_smallest(tree, result)
   claim inherits_on_ties(tree, result)
   claim is_within(tree, result)
+  claim every _, answer in result { answer == :no_file or wanted.has(answer) }
 
   (palette, fixed) = number_answers(tree, wanted)
   puzzle = Puzzle { tree, fixed, color_count: palette.size }
@@ -153,6 +159,7 @@ fn arrange(tree: Tree, wanted: [Answer]) -> Entries {
 fn number_answers(tree: Tree, wanted: [Answer]) -> (List<Answer>, List<Color?>) {
   require wanted.size == tree.nodes.size
   claim is_palette(result.0) and result.1.size == wanted.size
+  claim every answer in result.0 { answer == :no_file or wanted.has(answer) }
   claim every id, fixed in result.1 {
     match tree.nodes[id].kind {
       :platform => fixed is some(color) and result.0.get(color) == wanted[id]

@@ -25,7 +25,7 @@ data Acceptance is Json { test: TestName, sha256: Text, platforms: Platforms }
 fn accept(caller: Staff<Text>, request: Request, wanted: Acceptance) -> Response {
   database.write(request, caller, (state, _) => {
     tree = state.tree()
-    chosen = Set.of(wanted.platforms).map(name => lookup.platform(tree, name))
+    chosen = lookup.platforms(tree, wanted.platforms)
     if not state.files_of(wanted.test).has(wanted.sha256) {
       fail error.conflict(
         "that test has no such file, so a later upload may have replaced it",

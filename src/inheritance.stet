@@ -14,6 +14,10 @@ pub fn Answer.digest(self) -> Digest? {
 // One test's entries, by the node that each sits on.
 pub type Entries = Map<NodeId, Answer>
 
+pub spec fn holds_file(entries: Entries, digest: Str) -> Bool {
+  any _, answer in entries { answer is :file(held) and held == digest }
+}
+
 // A node uses its own entry, or else its nearest ancestor's.
 pub spec fn answer_at(tree: Tree, entries: Entries, id: Int) -> Answer {
   decreases max(id, 0)
@@ -24,12 +28,12 @@ pub spec fn answer_at(tree: Tree, entries: Entries, id: Int) -> Answer {
   answer_at(tree, entries, parent)
 }
 
-pub proof fn nothing_to_inherit(tree: Tree, entries: Entries, id: Int) {
-  require entries.is_empty()
+// A node gets only a file that some entry holds.
+pub proof fn answer_is_held(tree: Tree, entries: Entries, id: Int) {
   decreases max(id, 0)
-  claim answer_at(tree, entries, id) == :no_file
+  claim if answer_at(tree, entries, id) is :file(digest) { holds_file(entries, digest) }
 
-  if tree.nodes.get(id)?.parent is some(parent) { nothing_to_inherit(tree, entries, parent) }
+  if tree.nodes.get(id)?.parent is some(parent) { answer_is_held(tree, entries, parent) }
 }
 
 // What a node would get if it had no entry of its own.

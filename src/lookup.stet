@@ -18,6 +18,25 @@ pub fn platform(tree: Tree, name: Str) -> NodeId {
   id
 }
 
+// A name may be given more than once.
+pub fn platforms(tree: Tree, names: [Text]) -> List<NodeId> {
+  claim if succeeds {
+    every id in result {
+      tree.nodes.get(id) is some(node) and node.kind is :platform and names.has(node.name)
+    }
+  }
+
+  claim if succeeds {
+    every name in names {
+      any id in result { tree.nodes.get(id)?.name == name }
+    }
+  }
+
+  var ids = List<NodeId>()
+  for name in Set.of(names) { ids.push(platform(tree, name)) }
+  ids
+}
+
 // A test's name is the rest of the path, since most have slashes.
 pub fn test(path: http.Rest) -> TestName {
   TestName.of(path.text) else fail error.bad_request(

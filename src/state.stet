@@ -6,7 +6,7 @@ import server/saved_state { Tx }
 import server/store
 import ./access
 import ./arrangement
-import ./inheritance { Answer, Digest, Entries, answer_at }
+import ./inheritance { Answer, Digest, Entries, answer_at, holds_file }
 import ./tree { Node, NodeId, Tree, max_nodes }
 
 pub type TestName = Text
@@ -22,7 +22,11 @@ pub data Output { file: Digest, uploaded_by: Text, uploaded_at: Moment }
 // A test that has an accepted file on some platform.
 pub data Test { entries: Entries }
 
-fn Test.files(self) -> List<Digest> { @entries.filter_map((_, answer) => answer.digest()) }
+fn Test.files(self) -> List<Digest> {
+  claim every digest: Digest { result.has(digest) == holds_file(@entries, digest) }
+
+  @entries.filter_map((_, answer) => answer.digest())
+}
 
 // What a maintainer asked to have done to a test.
 type Decision = accept(chosen: List<NodeId>, file: Digest) | remove
@@ -60,6 +64,10 @@ pub data TestIndexes { file: store.Index<Digest> }
 
 TestIndexes is store.Indexes<Text, Test> {
   fn add_keys(edit self, _name: Text, test: Test) {
+    claim every digest: Digest {
+      @file.has(digest) == ((old @file).has(digest) or holds_file(test.entries, digest))
+    }
+
     for digest in test.files() { @file.add(digest) }
   }
 }
@@ -142,7 +150,7 @@ pub fn State.file(self, digest: Str) -> File {
 
 pub fn State.entries(self, test: Str) -> Entries {
   claim every id: Int { answer_at(tree_in(@nodes), result, id) == @answer(test, id) } by {
-    if result.is_empty() { inheritance.nothing_to_inherit(tree_in(@nodes), result, id) }
+    inheritance.answer_is_held(tree_in(@nodes), result, id)
   }
 
   claim if @tests.row(test) is some(row) {
@@ -169,6 +177,9 @@ pub fn State.expected(self, test: Str, platform: NodeId) -> Answer {
 // Returns whether the output is what the platform expects. If not, it's kept for review. Either way
 // it replaces the platform's last one.
 pub fn State.record_output(edit self, tx: Tx, test: Str, platform: NodeId, file: File) -> Bool {
+  claim if (old self).has_needed_files() { @has_needed_files() }
+  claim identical(self, State { ..old self, outputs: @outputs, files: @files })
+
   is_expected = @expected(test, platform) == :file(file.sha256)
   replaced = @outputs.get((test, platform))
   if is_expected {
@@ -179,20 +190,31 @@ pub fn State.record_output(edit self, tx: Tx, test: Str, platform: NodeId, file:
     @outputs.put((test, platform), output)
   }
 
-  if replaced is some(earlier) { @free_if_unused(earlier.file) }
+  if replaced is some(earlier) { @free_unused([earlier.file]) }
   is_expected
 }
 
 // The files that a test expects or that wait for review, on any platform. Only these can be
 // accepted.
 pub fn State.files_of(self, test: Str) -> List<Digest> {
+  claim every digest: Digest { result.has(digest) == @offers(test, digest) }
+
   waiting = @outputs.all().under(test).values().map(output => copy output.file)
   waiting + (@tests.get(test)?.files() else [])
+}
+
+pub spec fn State.offers(self, test: Str, digest: Str) -> Bool {
+  (@tests.row(test) is some(row) and holds_file(row.entries, digest)) or any key: (Text, Int) {
+    key.0 == test and @outputs.row(key) is some(output) and output.file == digest
+  }
 }
 
 // Makes `file` what the chosen platforms expect, and rearranges the test's entries.
 pub fn State.accept(edit self, tree: Tree, test: Str, chosen: [NodeId], file: Digest) {
   proved require identical(tree, tree_in(@nodes))
+  proved require @offers(test, file)
+  proved require chosen.size > 0, every id in chosen { tree.nodes.get(id)?.kind == :platform }
+  claim if (old self).has_needed_files() { @has_needed_files() }
   claim @tests.differs_only_at(old @tests, test)
   claim arrangement.is_smallest(tree, @entries(test))
   claim arrangement.inherits_on_ties(tree, @entries(test))
@@ -207,20 +229,36 @@ pub fn State.accept(edit self, tree: Tree, test: Str, chosen: [NodeId], file: Di
   @decide(test, :accept(chosen, file))
   before = Test { entries: @entries(test) }
   @tests.put(test, Test { entries: arrangement.accept(tree, before.entries, chosen, file) })
+  @clear_outputs(test, chosen, file)
+  @free_unused(before.files())
+  prove has_entry_for(@tests, file) by {
+    inheritance.answer_is_held(tree, @entries(test), chosen[0])
+  }
+}
+
+// An output that has been accepted no longer waits for review.
+fn State.clear_outputs(edit self, test: Str, chosen: [NodeId], file: Digest) {
+  claim identical(self, State { ..old self, outputs: @outputs })
+  claim every key: (Text, Int) {
+    is_accepted =
+      key.0 == test and chosen.any(id => id == key.1) and (old @outputs).row(key)?.file == file
+    identical(@outputs.row(key), if is_accepted { none } else { (old @outputs).row(key) })
+  }
+
   for platform in chosen {
     if @outputs.get((test, platform))?.file == file { @outputs.remove((test, platform)) }
   }
-
-  for digest in before.files() { @free_if_unused(digest) }
 }
 
 // Removes a test's entries and its waiting outputs. Returns false if it had neither.
 pub fn State.remove_test(edit self, test: Str) -> Bool {
+  claim if (old self).has_needed_files() { @has_needed_files() }
+
   digests = @files_of(test)
   @decide(test, :remove)
   @tests.remove(test)
   _ = @outputs.remove_range(:under(test))
-  for digest in digests { @free_if_unused(digest) }
+  @free_unused(digests)
   not digests.is_empty()
 }
 
@@ -229,12 +267,61 @@ fn State.decide(edit self, test: Str, take decision: Decision) {
   @decisions.put(test, decision)
 }
 
+// Some test has an entry with this file, or it waits for review.
+pub spec fn State.needs(self, digest: Str) -> Bool {
+  has_entry_for(@tests, digest) or has_output_for(@outputs, digest)
+}
+
+spec fn has_entry_for(
+  tests: store.Table<Text, Test, store.InMemory, TestIndexes>,
+  digest: Str,
+) -> Bool {
+  any test: Text {
+    tests.row(test) is some(row) and holds_file(row.entries, digest)
+  }
+}
+
+spec fn has_output_for(
+  outputs: store.Table<(Text, Int), Output, store.InMemory, OutputIndexes>,
+  digest: Str,
+) -> Bool {
+  any key: (Text, Int) { outputs.row(key) is some(output) and output.file == digest }
+}
+
+spec fn State.has_needed_files(self) -> Bool {
+  every digest: Digest { (@files.row(digest) is not none) == @needs(digest) }
+}
+
 fn State.is_used(self, digest: Str) -> Bool {
+  claim result == @needs(digest)
+
   @tests.count_by(it => it.file, digest) > 0 or @outputs.count_by(it => it.file, digest) > 0
 }
 
-fn State.free_if_unused(edit self, digest: Str) {
-  if not @is_used(digest) { @files.remove(digest) }
+fn State.free_unused(edit self, digests: [Digest]) {
+  claim identical(self, State { ..old self, files: @files })
+  claim every digest: Digest {
+    identical(
+      @files.row(digest),
+      if digests.has(digest) and not @needs(digest) { none } else { (old @files).row(digest) },
+    )
+  }
+
+  for done, digest in digests {
+    invariant identical(self, State { ..old self, files: @files })
+    invariant every other: Digest {
+      identical(
+        @files.row(other),
+        if digests[..done].has(other) and not (old self).needs(other) {
+          none
+        } else {
+          (old @files).row(other)
+        },
+      )
+    }
+
+    if not @is_used(digest) { @files.remove(digest) }
+  }
 }
 
 pub State is saved_state.Stored {
@@ -307,6 +394,7 @@ pub State is saved_state.Stored {
     // These are proved of every route, and never run.
     if not tx.skips_proof {
       proved require if before.has_sound_tree() { after.has_sound_tree() }
+      proved require if before.has_needed_files() { after.has_needed_files() }
       proved require every test: Text { keeps_answers(before, after, test) }
       proved require every test: Text { stays_smallest(before, after, test) }
       proved require every test: Text { stays_settled(before, after, test) }
@@ -379,6 +467,8 @@ spec fn State.has_sound_tree(self) -> Bool {
   holds_tree(@nodes, tree) and tree.has_one_root() and tree.has_unique_names()
 }
 
-pub proof fn new_state_is_sound() { claim State {}.has_sound_tree() }
+pub proof fn new_state_is_sound() {
+  claim State {}.has_sound_tree() and State {}.has_needed_files()
+}
 
 fn State.is_in_step(self, digest: Str) -> Bool { @files.has(digest) == @is_used(digest) }
