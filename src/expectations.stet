@@ -1,13 +1,14 @@
 // The routes that accept, serve and explain expected outputs.
 import error
 import json { Json }
+import server/attachments { File }
 import server/http { Anyone, Request, Response, Staff }
 import server/verbs { Verbs }
 import ./downloads
 import ./explanation { Explanation, explain }
 import ./lookup
 import ./paging
-import ./state { database, TestName }
+import ./state { database, State, TestName, tree_in }
 
 pub fn add_routes(edit router: http.Router<Text>) {
   router.write("POST /accept", accept)
@@ -23,30 +24,75 @@ type Platforms = List<Text> where not it.is_empty(), "must name a platform"
 data Acceptance is Json { test: TestName, sha256: Text, platforms: Platforms }
 
 fn accept(caller: Staff<Text>, request: Request, wanted: Acceptance) -> Response {
-  database.write(request, caller, (state, _) => {
-    tree = state.tree()
-    chosen = lookup.platforms(tree, wanted.platforms)
-    if not state.files_of(wanted.test).has(wanted.sha256) {
-      fail error.conflict(
-        "that test has no such file, so a later upload may have replaced it",
-        code: "unknown_file",
-      )
-    }
+  database.write(request, caller, (state, _) => http.json_of(200, apply(edit state, wanted)))
+}
 
-    state.accept(tree, wanted.test, chosen, wanted.sha256)
-    http.json_of(200, explain(tree, wanted.test, state.entries(wanted.test)))
-  })
+fn apply(edit state: State, wanted: Acceptance) -> Explanation {
+  spec stored = tree_in(old state.nodes)
+
+  // Only an unknown file, or a name that isn't a platform's, is refused.
+  claim if stored.has_unique_names() {
+    succeeds
+      == ((old state).offers(wanted.test, wanted.sha256)
+        and every name in wanted.platforms { stored.has_platform(name) })
+  }
+
+  // The platforms that the request names get its file, and every other one keeps what it had.
+  claim if succeeds and stored.has_unique_names() {
+    every id, node in stored.nodes {
+      if node.kind is :platform {
+        state.answer(wanted.test, id)
+          == if wanted.platforms.has(node.name) {
+            :file(wanted.sha256)
+          } else {
+            (old state).answer(wanted.test, id)
+          }
+      }
+    }
+  }
+
+  claim identical(state.nodes, old state.nodes)
+  claim if succeeds { state.tests.differs_only_at(old state.tests, wanted.test) }
+  claim if succeeds {
+    result == explain(stored, wanted.test, state.entries(wanted.test))
+  }
+
+  tree = state.tree()
+  chosen = lookup.platforms(tree, wanted.platforms)
+  if not state.files_of(wanted.test).has(wanted.sha256) {
+    fail error.conflict(
+      "that test has no such file, so a later upload may have replaced it",
+      code: "unknown_file",
+    )
+  }
+
+  state.accept(tree, wanted.test, chosen, wanted.sha256)
+  explain(tree, wanted.test, state.entries(wanted.test))
 }
 
 fn download(_: Anyone, edit out: http.Stream, request: Request, platform: Str, path: http.Rest) {
   test = lookup.test(path)
-  downloads.send(request, edit out, state => {
-    match state.expected(test, lookup.platform(state.tree(), platform)) {
-      :file(digest) => state.file(digest)
-      :no_file =>
-        fail error.new(404, "that platform has no file for that test", code: "no_expectation")
+  downloads.send(request, edit out, state => expected_file(state, test, platform))
+}
+
+fn expected_file(state: State, test: Str, platform: Str) -> File {
+  spec stored = tree_in(state.nodes)
+  claim if stored.has_unique_names() {
+    every id, node in stored.nodes {
+      if node.kind is :platform and node.name == platform {
+        match state.answer(test, id) {
+          :file(digest) => succeeds and state.has_file(digest, result)
+          :no_file => fails
+        }
+      }
     }
-  })
+  }
+
+  match state.expected(test, lookup.platform(state.tree(), platform)) {
+    :file(digest) => state.file(digest)
+    :no_file =>
+      fail error.new(404, "that platform has no file for that test", code: "no_expectation")
+  }
 }
 
 fn show(_: Anyone, request: Request, path: http.Rest) -> Explanation {

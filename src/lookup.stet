@@ -5,6 +5,7 @@ import ./state { TestName }
 import ./tree { NodeId, Tree }
 
 pub fn platform(tree: Tree, name: Str) -> NodeId {
+  claim if tree.has_unique_names() { succeeds == tree.has_platform(name) }
   claim if succeeds {
     tree.nodes.get(result) is some(node) and node.name == name and node.kind is :platform
   }
@@ -20,6 +21,10 @@ pub fn platform(tree: Tree, name: Str) -> NodeId {
 
 // A name may be given more than once.
 pub fn platforms(tree: Tree, names: [Text]) -> List<NodeId> {
+  claim if tree.has_unique_names() {
+    succeeds == every name in names { tree.has_platform(name) }
+  }
+
   claim if succeeds {
     every id in result {
       tree.nodes.get(id) is some(node) and node.kind is :platform and names.has(node.name)

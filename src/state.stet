@@ -144,7 +144,13 @@ pub fn State.add_node(edit self, take node: Node) {
   }
 }
 
+pub spec fn State.has_file(self, digest: Str, file: File) -> Bool {
+  identical(@files.row(digest), some(file))
+}
+
 pub fn State.file(self, digest: Str) -> File {
+  claim @has_file(digest, result)
+
   @files.get(digest) else panic("the rules keep every file that's in use")
 }
 
@@ -179,6 +185,9 @@ pub fn State.expected(self, test: Str, platform: NodeId) -> Answer {
 pub fn State.record_output(edit self, tx: Tx, test: Str, platform: NodeId, file: File) -> Bool {
   claim if (old self).has_needed_files() { @has_needed_files() }
   claim identical(self, State { ..old self, outputs: @outputs, files: @files })
+  claim result == (@answer(test, platform) == :file(file.sha256))
+  claim @outputs.differs_only_at(old @outputs, (test, platform))
+  claim @outputs.row((test, platform))?.file == if result { none } else { some(file.sha256) }
 
   is_expected = @expected(test, platform) == :file(file.sha256)
   replaced = @outputs.get((test, platform))
@@ -215,6 +224,7 @@ pub fn State.accept(edit self, tree: Tree, test: Str, chosen: [NodeId], file: Di
   proved require @offers(test, file)
   proved require chosen.size > 0, every id in chosen { tree.nodes.get(id)?.kind == :platform }
   claim if (old self).has_needed_files() { @has_needed_files() }
+  claim clears_accepted(old self, self, test, chosen, file)
   claim @tests.differs_only_at(old @tests, test)
   claim arrangement.is_smallest(tree, @entries(test))
   claim arrangement.inherits_on_ties(tree, @entries(test))
@@ -236,14 +246,24 @@ pub fn State.accept(edit self, tree: Tree, test: Str, chosen: [NodeId], file: Di
   }
 }
 
-// An output that has been accepted no longer waits for review.
+// An output that has been accepted no longer waits for review, and every other one still does.
+spec fn clears_accepted(
+  before: State,
+  after: State,
+  test: Str,
+  chosen: [NodeId],
+  file: Digest,
+) -> Bool {
+  every key: (Text, Int) {
+    was = before.outputs.row(key)
+    is_accepted = key.0 == test and chosen.any(id => id == key.1) and was?.file == file
+    identical(after.outputs.row(key), if is_accepted { none } else { was })
+  }
+}
+
 fn State.clear_outputs(edit self, test: Str, chosen: [NodeId], file: Digest) {
   claim identical(self, State { ..old self, outputs: @outputs })
-  claim every key: (Text, Int) {
-    is_accepted =
-      key.0 == test and chosen.any(id => id == key.1) and (old @outputs).row(key)?.file == file
-    identical(@outputs.row(key), if is_accepted { none } else { (old @outputs).row(key) })
-  }
+  claim clears_accepted(old self, self, test, chosen, file)
 
   for platform in chosen {
     if @outputs.get((test, platform))?.file == file { @outputs.remove((test, platform)) }
@@ -253,6 +273,10 @@ fn State.clear_outputs(edit self, test: Str, chosen: [NodeId], file: Digest) {
 // Removes a test's entries and its waiting outputs. Returns false if it had neither.
 pub fn State.remove_test(edit self, test: Str) -> Bool {
   claim if (old self).has_needed_files() { @has_needed_files() }
+  claim @tests.row(test) is none and @tests.differs_only_at(old @tests, test)
+  claim every key: (Text, Int) {
+    identical(@outputs.row(key), if key.0 == test { none } else { (old @outputs).row(key) })
+  }
 
   digests = @files_of(test)
   @decide(test, :remove)

@@ -39,3 +39,7 @@ pub spec fn Tree.has_unique_names(self) -> Bool {
     every earlier in 0..id { @nodes[earlier].name != node.name }
   }
 }
+
+pub spec fn Tree.has_platform(self, name: Str) -> Bool {
+  any node in @nodes { node.kind is :platform and node.name == name }
+}
