@@ -27,6 +27,38 @@ pub fn explain(tree: Tree, test: Str, entries: Entries) -> Explanation {
     }
   }
 
+  // Each entry that's listed is one of the test's, and none is left out.
+  claim every listed in result.entries {
+    any id in 0..tree.nodes.size { describes(tree, entries, id, listed) }
+  }
+
+  claim every id in 0..tree.nodes.size {
+    if entries.has(id) {
+      any listed in result.entries { describes(tree, entries, id, listed) }
+    }
+  }
+
+  // Nothing is there twice.
+  claim result.platforms.size == tree.nodes.count(node => node.kind is :platform)
+  claim result.entries.size == range_list(0, tree.nodes.size).count(id => entries.has(id))
+
+  // Whoever looks up a line's `from` among the entries finds that line's file, and no other.
+  claim every told in result.platforms {
+    if told.from is some(name) {
+      any listed in result.entries { listed.at == name }
+    }
+  }
+
+  claim if tree.has_unique_names() {
+    every told in result.platforms {
+      every listed in result.entries {
+        if told.from == listed.at { told.sha256 == listed.sha256 }
+      }
+    }
+  }
+
+  claim result.test == test
+
   var explanation = Explanation { test, entries: [], platforms: [] }
   for id, resolved in inheritance.resolve(tree, entries) {
     node = tree.nodes[id]
@@ -38,6 +70,14 @@ pub fn explain(tree: Tree, test: Str, entries: Entries) -> Explanation {
   }
 
   explanation
+}
+
+pub spec fn describes(tree: Tree, entries: Entries, id: NodeId, listed: Entry) -> Bool {
+  tree.nodes.get(id)?.name == listed.at and match entries.get(id) {
+    some(:file(digest)) => listed.sha256 == digest
+    some(:no_file) => listed.sha256 is none
+    none => false
+  }
 }
 
 pub spec fn is_true_of(tree: Tree, entries: Entries, id: Int, told: Origin) -> Bool {

@@ -48,6 +48,9 @@ pub spec fn answer_above(tree: Tree, entries: Entries, id: Int) -> Answer {
 // The first node with an entry, on the way from this one up to the root.
 pub spec fn nearest_entry(tree: Tree, entries: Entries, id: Int) -> NodeId? {
   decreases max(id, 0)
+  claim if result is some(source) {
+    source < tree.nodes.size and entries.get(source) == answer_at(tree, entries, id)
+  }
 
   if not (0 <= id < tree.nodes.size) { return none }
   if entries.has(id) { return id }
