@@ -410,18 +410,33 @@ test "removing a test keeps the files that it shared with another" {
 
 type Contents = red | green | blue
 
+// The tests share their three files, and one's name begins with the other's.
+table Subject | test: Str {
+  outer       | "t"
+  inner       | "t/u"
+}
+
 type Action =
   | grow(parent: u8, is_group: Bool)
-  | produce(node: u8, contents: Contents)
-  | approve(nodes: u8, contents: Contents)
-  | remove
+  | produce(subject: Subject, node: u8, contents: Contents)
+  | approve(subject: Subject, nodes: u8, contents: Contents)
+  | remove(subject: Subject)
   | crash
 
-type Actions = List<Action> where it.size <= 20
+type Actions = List<Action> where it.size <= 30
 
-// What SPEC.md says that the server knows of test "t", with no thought for entries. Each list has a
+// What SPEC.md says that the server knows of one test, with no thought for entries. Each list has a
 // place for each node, and "" is no file.
-data World { nodes: List<tree.Node>, expected: List<Text>, waiting: List<Text> }
+data Known { test: Text, expected: List<Text>, waiting: List<Text> }
+
+fn Known.empty(test: Str, size: Size) -> Known {
+  Known { test, expected: List.filled(size, ""), waiting: List.filled(size, "") }
+}
+
+fn Known.has(self, contents: Contents) -> Bool { (@waiting + @expected).has(contents.name) }
+
+// `tests` has a place for each Subject.
+data World { nodes: List<tree.Node>, tests: List<Known> }
 
 fn World.act(edit self, action: Action) {
   match action {
@@ -429,48 +444,45 @@ fn World.act(edit self, action: Action) {
       if @nodes.size == 8 { return }  // The model tries every arrangement.
       (name, parent) = ("n{@nodes.size}", Int(pick) % @nodes.size)
       node = if is_group { samples.group(name, parent) } else { samples.platform(name, parent) }
-
-      // A group holds whatever the server chose, so that's read from its entries.
-      inherited = if @nodes[parent].kind is :platform {
-        copy @expected[parent]
-      } else {
-        model.received(@nodes, @served_entries(), parent)
+      for edit known in @tests {
+        entries = model.arrangement(@nodes, known.expected)
+        known.expected.push(if is_group { "" } else { model.received(@nodes, entries, parent) })
+        known.waiting.push("")
       }
 
       expect add_node(name, @nodes[parent].name, node.kind.name).status() == 201
       @nodes.push(node)
-      @expected.push(if is_group { "" } else { inherited })
-      @waiting.push("")
     }
-    :produce(pick, contents) => {
+    :produce(subject, pick, contents) => {
       id = Int(pick) % @nodes.size
-      reply = upload(@nodes[id].name, "t", contents.name)
+      reply = upload(@nodes[id].name, subject.test, contents.name)
       if @nodes[id].kind is :group {
         expect reply.status() == 409
         return
       }
 
-      matches = @expected[id] == contents.name
+      edit known = @tests[Int(subject)]
+      matches = known.expected[id] == contents.name
       expect reply.json_at("matches") == "{matches}"
-      @waiting[id] = if matches { "" } else { contents.name }
+      known.waiting[id] = if matches { "" } else { contents.name }
     }
-    :approve(bits, contents) => {
+    :approve(subject, bits, contents) => {
       chosen = @platform_ids().filter(id => (bits >> id) & 1 == 1)
       if chosen.is_empty() { return }
-      is_known = @waiting.has(contents.name) or @expected.has(contents.name)
-      reply = accept("t", contents.name, chosen.map(id => @nodes[id].name[..]))
-      expect reply.status() == if is_known { 200 } else { 409 }
-      if not is_known { return }
+      reply = accept(subject.test, contents.name, chosen.map(id => @nodes[id].name[..]))
+      edit known = @tests[Int(subject)]
+      expect reply.status() == if known.has(contents) { 200 } else { 409 }
+      if not known.has(contents) { return }
       for id in chosen {
-        @expected[id] = contents.name
-        if @waiting[id] == contents.name { @waiting[id] = "" }
+        known.expected[id] = contents.name
+        if known.waiting[id] == contents.name { known.waiting[id] = "" }
       }
     }
-    :remove => {
-      is_known = (@waiting + @expected).any(contents => contents != "")
-      expect maintainer().delete("/tests/t").status() == if is_known { 204 } else { 404 }
-      @expected = List.filled(@nodes.size, "")
-      @waiting = List.filled(@nodes.size, "")
+    :remove(subject) => {
+      is_known = Contents.all.any(contents => @tests[Int(subject)].has(contents))
+      expect maintainer().delete("/tests/{subject.test}").status()
+        == if is_known { 204 } else { 404 }
+      @tests[Int(subject)] = Known.empty(subject.test, @nodes.size)
     }
     :crash => {
       kill()
@@ -483,8 +495,8 @@ fn World.platform_ids(self) -> List<Int> {
   List.filled_by(@nodes.size, id => id).filter(id => @nodes[id].kind is :platform)
 }
 
-fn served_explanation() -> explanation.Explanation? {
-  reply = anonymous().get("/tests/t")
+fn served_explanation(test: Str = "t") -> explanation.Explanation? {
+  reply = anonymous().get("/tests/{test}")
   if reply.status() == 404 { none } else { json.decode<explanation.Explanation>(reply.body) }
 }
 
@@ -493,29 +505,57 @@ fn contents_of(hash: Str?) -> Text {
   (Contents.all.first_where(each => digest(each.name) == given) else panic("an unknown hash")).name
 }
 
-fn World.served_entries(self) -> List<Text?> {
-  entries = served_explanation()?.entries else []
-  @nodes.map(
-    node => entries
-      .first_where(entry => entry.at == node.name)
-      .map(entry => contents_of(entry.sha256))
+// Returns a line for each item of a list, with these of its fields.
+fn listed(path: Str, list: Str, fields: [Str]) -> List<Text> {
+  page = anonymous().get(path)
+  List.filled_by(
+    page.int_at("{list}.size"),
+    at => fields.map(field => page.text_at("{list}.{at}.{field}")).join(" "),
   )
 }
 
 fn World.expect_server_agrees(self) {
-  entries = @served_entries()
-  expect entries == model.arrangement(@nodes, @expected)
-  for id in @platform_ids() {
-    expect expected(@nodes[id].name, "t") == @expected[id]
-    expect model.received(@nodes, entries, id) == @expected[id]
-    waiting = anonymous().get("/actual/{@nodes[id].name}/t")
-    expect (if waiting.status() == 404 { "" } else { waiting.body }) == @waiting[id]
+  var summaries = List<Text>(), outputs = List<Text>()
+  for known in @tests {
+    entries = model.arrangement(@nodes, known.expected)
+    @expect_test_agrees(known, entries)
+    count = entries.count(entry => entry is not none)
+    if count > 0 { summaries.push("{known.test} {count}") }
+    for id, contents in known.waiting {
+      if contents != "" {
+        outputs.push("{known.test} {@nodes[id].name} {digest(contents)}")
+      }
+    }
   }
 
-  if served_explanation() is some(told) {
-    expect told.platforms.map(origin => "{origin.platform} {contents_of(origin.sha256)}")
-      == @platform_ids().map(id => "{@nodes[id].name} {@expected[id]}")
+  expect listed("/tests", "tests", ["test", "entry_count"]) == summaries
+  expect listed("/actual", "outputs", ["test", "platform", "sha256"]) == outputs
+
+  // A file is stored once, for as long as any test has it.
+  expect scenarios.stored_rows("files").size
+    == Contents.all.count(contents => @tests.any(known => known.has(contents)))
+}
+
+fn World.expect_test_agrees(self, known: Known, entries: [Text?]) {
+  for id in @platform_ids() {
+    expect expected(@nodes[id].name, known.test) == known.expected[id]
+    expect model.received(@nodes, entries, id) == known.expected[id]
+    waiting = anonymous().get("/actual/{@nodes[id].name}/{known.test}")
+    expect (if waiting.status() == 404 { "" } else { waiting.body }) == known.waiting[id]
   }
+
+  served = served_explanation(known.test)
+  expect (served is none) == entries.all(entry => entry is none)
+  told = served else return
+  expect told.entries.map(entry => "{entry.at} {contents_of(entry.sha256)}")
+    == List
+      .filled_by(@nodes.size, id => id)
+      .filter_map(id => entries[id].map(contents => "{@nodes[id].name} {contents}"))
+  expect told.platforms.map(
+    origin => "{origin.platform} {contents_of(origin.sha256)} {origin.from else ""}"
+  )
+    == @platform_ids()
+      .map(id => "{@nodes[id].name} {known.expected[id]} {model.source(@nodes, entries, id)}")
 }
 
 test "the server agrees with a plain list of what each platform expects" (actions: Actions) {
@@ -528,10 +568,12 @@ test "the server agrees with a plain list of what each platform expects" (action
       samples.platform("n3", 1),
     ]
     add_nodes(nodes)
-    var world = World { nodes, expected: List.filled(4, ""), waiting: List.filled(4, "") }
+    var world = World { nodes, tests: Subject.all.map(subject => Known.empty(subject.test, 4)) }
 
-    // With something to accept from the start, more of the actions do something.
-    for contents in Contents.all { world.act(:produce(u8(Int(contents) + 1), contents)) }
+    // With something to accept from the start, more of the actions do something. Only green is
+    // shared at first, so the others show that one test can't accept another's file.
+    for contents in Contents.all { world.act(:produce(:outer, u8(Int(contents) + 1), contents)) }
+    world.act(:produce(:inner, 1, :green))
     for action in actions {
       world.act(action)
       world.expect_server_agrees()

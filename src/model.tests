@@ -8,6 +8,12 @@ pub fn received(nodes: [Node], entries: [Text?], id: Int) -> Text {
   if nodes[id].parent is some(parent) { received(nodes, entries, parent) } else { "" }
 }
 
+// Returns the name of the node whose entry this one uses, or "" if there's none.
+pub fn source(nodes: [Node], entries: [Text?], id: Int) -> Text {
+  if entries[id] is not none { return nodes[id].name }
+  if nodes[id].parent is some(parent) { source(nodes, entries, parent) } else { "" }
+}
+
 // Tries every way of placing entries that gives each platform what it wants, and keeps the
 // smallest. Then each node from the root down takes its first choice that one of those allows: no
 // entry, "no file", or a file, with the earliest platform's first.
