@@ -1,11 +1,12 @@
 // These tests run the real server on a simulated network, disk and clock.
 import codec
+import concurrency_check
 import json
 import sha256
 import tasks
 import server/access_test { Customer }
 import server/request_search
-import server/scenarios { Reply, TestClient, anonymous, as_user, checkpoint, kill, start }
+import server/scenarios { Reply, TestClient, anonymous, as_user, checkpoint, kill, start, wait }
 import ./explanation
 import ./model
 import ./samples
@@ -581,15 +582,111 @@ test "the server agrees with a plain list of what each platform expects" (action
   })
 }
 
-test "maintainers who accept for different platforms at once all get their way" {
+// Each input is run in another order of the tasks, and starts the three requests at other times.
+test "maintainers who accept for different platforms at once all get their way" (delays: [u8; 3]) {
+  set_time_limit(5m)
   with_sample_tree(() => {
     upload_and_accept("t", "old", every_platform)
     for name in every_platform { _ = upload(name, "t", "for {name}") }
-    simulate(only: [], () => {
-      _ = tasks.map(every_platform[..3], name => accept("t", "for {name}", [name]).status())
+    statuses = simulate(only: [], () => {
+      tasks.map_index(3, i => {
+        wait(10us * Int(delays[i]))
+        accept("t", "for {every_platform[i]}", [every_platform[i]]).status()
+      })
     })
 
+    expect statuses == [200, 200, 200]
     expect all_expected("t") == ["for linux", "for android", "for mac-13", "old", "old"]
+  })
+}
+
+// This scene is as short as it can be, so that many orders are tried. Each platform inherits from
+// the one before it, so each acceptance has to see what the others did.
+test "three acceptances at once for a chain of platforms leave one entry, in any order" {
+  with_server(() => {
+    chain = [samples.platform("a", none), samples.platform("b", 0), samples.platform("c", 1)]
+    add_nodes(chain)
+    _ = upload("a", "t", "x")
+    replies = simulate(only: [], () => tasks.map(chain, node => accept("t", "x", [node.name])))
+    for reply in replies { expect reply.status() == 200 }
+    expect_entries([("a", "x")])
+  })
+}
+
+type Side = parent | child
+type Shade = light | dark
+type Step = send(Side, Shade) | choose(Side, Shade) | fetch(Side) | review(Side) | drop
+type Steps = List<Step> where 1 <= it.size <= 4
+
+// Returns the file that was downloaded, whether an upload matched, or else the status.
+fn take_step(step: Step) -> Text {
+  reply = match step {
+    :send(side, shade) => upload(side.name, "t", shade.name)
+    :choose(side, shade) => accept("t", shade.name, [side.name])
+    :fetch(side) => anonymous().get("/expected/{side.name}/t")
+    :review(side) => anonymous().get("/actual/{side.name}/t")
+    :drop => maintainer().delete("/tests/t")
+  }
+
+  if reply.status() != 200 { return "{reply.status()}" }
+  match step {
+    :send(_, _) => reply.json_at("matches")
+    :fetch(_) | :review(_) => reply.body
+    :choose(_, _) | :drop => "200"
+  }
+}
+
+// Returns what `take_step` would, if nobody else were calling.
+fn Known.take_step(edit self, step: Step) -> Text {
+  match step {
+    :send(side, shade) => {
+      matches = @expected[Int(side)] == shade.name
+      @waiting[Int(side)] = if matches { "" } else { shade.name }
+      "{matches}"
+    }
+    :choose(side, shade) => {
+      if not (@waiting + @expected).has(shade.name) { return "409" }
+      @expected[Int(side)] = shade.name
+      if @waiting[Int(side)] == shade.name { @waiting[Int(side)] = "" }
+      "200"
+    }
+    :fetch(side) => if @expected[Int(side)] == "" { "404" } else { @expected[Int(side)] }
+    :review(side) => if @waiting[Int(side)] == "" { "404" } else { @waiting[Int(side)] }
+    :drop => {
+      is_known = (@waiting + @expected).any(contents => contents != "")
+      self = Known.empty("t", 2)
+      if is_known { "204" } else { "404" }
+    }
+  }
+}
+
+test "three callers at once get replies that taking turns would give" (callers: [Steps; 3]) {
+  set_time_limit(5m)
+  with_server(() => {
+    add_nodes([samples.platform("parent", none), samples.platform("child", 0)])
+    var known = Known.empty("t", 2)
+    for step in [Step.send(:parent, :light), :send(:child, :dark), :choose(:parent, :light)] {
+      expect take_step(step) == known.take_step(step)
+    }
+
+    pace = concurrency_check.Timing {}
+    var calls = simulate(only: [], () => tasks.map(callers, steps => {
+      steps.map(step => concurrency_check.call(step, pace, each_step => take_step(each_step)))
+    }))
+
+    // What's left at the end has to fit the same order.
+    wait(1s)
+    reads = Side.all.flat_map(side => [Step.fetch(side), :review(side)])
+    calls.push(
+      reads.map(step => concurrency_check.call(step, pace, each_step => take_step(each_step)))
+    )
+    history = concurrency_check.merge(calls)
+    expect history.all(call => call.result is not none)
+    expect concurrency_check.find_violation(
+      known,
+      history,
+      (turn, call) => call.result == turn.take_step(call.request),
+    ) is none
   })
 }
 
