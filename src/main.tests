@@ -6,7 +6,10 @@ import sha256
 import tasks
 import server/access_test { Customer }
 import server/request_search
-import server/scenarios { Reply, TestClient, anonymous, as_user, checkpoint, kill, start, wait }
+import server/scenarios {
+  Reply, TestClient, anonymous, as_user, checkpoint, count_files_containing, kill, power_loss,
+  start, wait,
+}
 import ./explanation
 import ./model
 import ./samples
@@ -71,6 +74,14 @@ test "the server doesn't start if a machine has a maintainer's name or token" {
     kill()
     since = checkpoint()
     start(["MACHINE_TOKENS={each("ann:token-of-bot-0123456789", "bot:token-of-ann-0123456789")}"])
+    expect since.exit_codes() == [2]
+  })
+}
+
+test "the server doesn't start without both lists of tokens" {
+  scenarios.run(main, autostart: false, () => {
+    since = checkpoint()
+    start([tokens[each(0, 1)]])
     expect since.exit_codes() == [2]
   })
 }
@@ -406,6 +417,69 @@ test "removing a test keeps the files that it shared with another" {
     expect maintainer().delete("/tests/a").status() == 404
     expect expected("linux", "a") == "" and anonymous().get("/actual/linux/a").status() == 404
     expect expected("linux", "a/b") == "old" and anonymous().get("/actual/linux/a/b").body == "new"
+  })
+}
+
+// Makes one write of each kind, under the same keys each time, and returns the replies.
+fn write_with_keys() -> List<(Int, Text)> {
+  replies = [
+    with_key("add").post("/platforms", `{"name":"bsd","parent":"all"}`),
+    with_key("remove").delete("/tests/t"),
+    with_key("upload").call_with_bytes("PUT", "/actual/linux/t", "first"),
+    with_key("accept").post("/accept", acceptance("t", "first", ["linux"])),
+  ]
+
+  replies.map(reply => (reply.status(), copy reply.body))
+}
+
+fn with_key(key: Str) -> TestClient { maintainer().with_header("idempotency-key", key) }
+
+test "a write that repeats an idempotency key doesn't undo later ones, even after a crash" {
+  with_sample_tree(() => {
+    _ = upload("linux", "t", "to be removed")
+    replies = write_with_keys()
+    expect replies.map(reply => reply.0) == [201, 204, 200, 200]
+    upload_and_accept("t", "first", ["windows"])
+    upload_and_accept("t", "second", ["linux"])
+    kill()
+    start([])
+    expect write_with_keys() == replies
+    expect all_expected("t") == ["second", "", "", "", "first"]
+    expect anonymous().get("/actual/linux/t").status() == 404
+  })
+}
+
+test "a file's bytes are on the disk once, and leave it when the last test stops needing them" {
+  with_sample_tree(() => {
+    contents = "the bytes that two tests share"
+    for test in ["a", "b"] { upload_and_accept(test, contents, ["linux"]) }
+    expect upload("linux", "a", contents).json_at("matches") == "true"
+    upload_and_accept("a", "another file", ["linux"])
+    wait(1h, jumps: 10)
+    expect count_files_containing(contents) == 1
+
+    upload_and_accept("b", "another file", ["linux"])
+    wait(1h, jumps: 10)
+    expect count_files_containing(contents) == 0
+    power_loss()
+    start([])
+    expect expected("linux", "a") == "another file" and expected("linux", "b") == "another file"
+  })
+}
+
+test "a page has 100 items unless it asks for more, and an odd prefix or cursor does no harm" {
+  with_server(() => {
+    add_nodes([samples.platform("a", none)])
+    for test in 0..101 { _ = upload("a", "{test}", "x") }
+    expect anonymous().get("/actual").int_at("outputs.size") == 100
+    expect anonymous().get("/actual?limit=1000").int_at("outputs.size") == 101
+    for (path, list) in [("/actual", "outputs"), ("/tests", "tests")] {
+      expect anonymous().get("{path}?limit=1001").status() == 400
+      expect anonymous().get("{path}?from=!").body == anonymous().get(path).body
+      for prefix in ["%00", "1".repeat(10_000)] {
+        expect anonymous().get("{path}?prefix={prefix}").int_at("{list}.size") == 0
+      }
+    }
   })
 }
 
