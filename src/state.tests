@@ -1,5 +1,5 @@
-// These tests break each rule in `State.rules` on purpose. The routes never do, so nothing else
-// would notice if a rule were weakened or removed.
+// These tests break, on purpose, each rule that `State.rules` checks at run time. The routes never
+// do, so nothing else would notice if a rule were weakened or removed.
 
 import ./samples { platform }
 
