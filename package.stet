@@ -6,5 +6,7 @@ limits src/main.stet
   may read $BACKUP_SENT
   // `including` lets an operator link a subfolder to another disk, which they name in MORE_DATA.
   may edit ($DATA or data) including $MORE_DATA
+  // The rules take these two as a maintainer's decision, so no other module's routes may call them.
+  only src/expectations may use src/state.State.accept, src/state.State.remove_test
   // No route may opt out of the proofs of `State.rules`.
   nobody may use saved_state.Tx.skip_proof
