@@ -132,6 +132,8 @@ pub fn State.add_node(edit self, take node: Node) {
   spec grown = Tree { nodes: tree_in(@nodes).nodes + [node] }
   @nodes.insert(@nodes.size(), node)
   proof is_the_tree(@nodes, grown)
+
+  // Whatever entries a test has, they give the same answers, and stay as well arranged.
   proof arrangement.growing_changes_no_answer(tree, grown)
   prove every entries: Entries {
     if arrangement.is_within(tree, entries) and arrangement.is_smallest(tree, entries) {

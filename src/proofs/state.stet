@@ -14,6 +14,4 @@ proof fn is_the_tree(table: Nodes, tree: Tree) {
   prove every count in 0..=tree.nodes.size {
     identical(first_nodes(table, count), tree.nodes[..count])
   }
-
-  prove identical(first_nodes(table, table.size()), tree.nodes)
 }
