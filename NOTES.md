@@ -23,6 +23,8 @@
 6. An expected file is never lost, even if the server crashes.
 7. An acceptance leaves a group an entry only where, with the entries above it as they are, doing
    without would take more entries. Adding a node keeps that true.
+8. The tree has one root, no two nodes have the same name, and adding a node changes no other
+   node's answer.
 
 ## Other rules
 - A platform has at most one waiting output for each test. Its next upload replaces that, or clears
@@ -42,10 +44,11 @@
   no other time. Until then, one that an earlier version stored may have a group's entry that saves
   nothing, and a new platform below that group inherits it.
 - Naming a group where a platform is needed gets 409 `is_group`. An empty file is a file.
-- The tree has one root and at most 1,000 nodes. A node's name is 1 to 64 of `a-z`, `0-9`, `.`, `_`
-  and `-`, and doesn't begin with `.`.
+- The tree has at most 1,000 nodes. A node's name is 1 to 64 of `a-z`, `0-9`, `.`, `_` and `-`, and
+  doesn't begin with `.`.
 - A test's name is 1 to 1,000 bytes with no control characters. It's percent-encoded in a path, apart
   from its slashes, and can't have `.`, `..` or nothing before a slash, or end in `/.` or `/..`.
 - A file is at most 64 MiB. Each uploader may be the first to store 100 GiB and a million files.
-- A page of a list has 100 items, or up to 1,000 by `limit`.
+- A page of a list has 100 items, or up to 1,000 by `limit`. A `from` that isn't one of that list's
+  gets the first page.
 - The server doesn't start without both lists of tokens, or if they share a name or a token.

@@ -74,25 +74,51 @@ begins, `limit`, and `from`, which is the last page's `next`. An error is
 
 ## What's proved, and what's only tested
 
-**Proved,** for every tree and every set of entries, of each call that returns:
-- An acceptance gives the chosen platforms the file. Every other platform, descendants included,
-  keeps the file that it had, or keeps having none. No other test's entries change.
-- After it, no other entries that give every platform the same answers are fewer.
-- After it, a group has an entry only where inheriting what's above it would take more entries.
-- Adding a node changes no other node's answer. Entries that were the fewest still are, and if no
-  group could do without its entry, none can afterward.
-- A platform's expected hash is its own entry's, or else its nearest ancestor's.
-- An explanation covers every platform, with its real hash and the node that it comes from.
+**Proved of every route,** including any that's added later (src/rules.stet):
+- A platform's expectation changes only to the file that was accepted for it, or to none when its
+  test is removed. Nothing else changes it, whether that's rearranging, an upload or a new node.
+- A test whose entries change has the fewest that give its platforms those answers, and it still has
+  as the tree grows.
+- A group in such a test has an entry only where inheriting what's above it would take more entries.
+  A test from before the fix to ties may break this until its next acceptance.
+- The tree only grows, and has one root, unique names and at most 1,000 nodes.
+- Only a caller with a maintainer's role changes the tree or an expectation.
+- The table of files has a file just as long as an entry or a waiting output needs it, and has it
+  under the hash that was worked out when it was uploaded.
 
-The proofs are about hashes, and take the store's word for its tables.
+All but the two about the number of entries are also checked on every change, which is refused if it
+breaks one. Stored data isn't checked at startup, so these say that no change spoils data that was
+sound, as a new server's is.
 
-**Checked on every change,** and refused otherwise: only a maintainer changes the tree or an
-expectation, the tree only grows, and a file is stored under its own hash for just as long as
-something uses it.
+**Proved of the functions that the routes call,** for each call that returns:
+- An acceptance gives its file to the platforms that it names. Every other platform, descendants
+  included, keeps the file that it had, or keeps having none. No other test's entries change. It's
+  refused only if a name isn't a platform's, or if the test has no such file.
+- A node is added with the name, kind and parent that were asked for, and starts with its parent's
+  answers. It's refused only if the name is taken, the tree is full, or the parent is unknown or
+  missing.
+- A download of an expectation picks the file of the named platform's own entry, or else of its
+  nearest ancestor's.
+- An upload waits for review just if it isn't what its platform expects. It stops waiting when it's
+  accepted for that platform, and uploads, acceptances and removals leave the other waiting outputs
+  alone. Removing a test leaves it no entries and no waiting outputs.
+- An explanation has each platform once, with its real hash and the node that it comes from. Its
+  `entries` has each of the test's entries once and no others, and looking up a platform's `from`
+  there finds that platform's hash.
 
-**Only tested:** that the routes pass the right names and hashes to the proved code and send the
-right bytes, and which of several equally good files a group takes, all of which is compared with a
-model that tries every arrangement; signing in; which outputs wait for review and can be accepted;
-an explanation's `reason` and `entries`; lists and removal; and what happens in races, in crashes
-and on a failing disk. test/run.stet runs the built server with the largest tree and the largest
-file.
+The proofs are about hashes and rows, and not about HTTP or the bytes on disk. They take the server
+library's word for its tables, its indexes and a caller's role.
+
+**Only tested:**
+- That the routes hand those functions what the request said, and send the right replies and bytes.
+  A model that tries every arrangement checks this, with two tests that share their files. It also
+  checks which of several equally good files a group takes, the order of an explanation, and the
+  lists.
+- Signing in, the rules for names, an explanation's `reason`, pages and idempotency keys.
+- That a file's bytes stay on the disk while they're needed, and are then deleted.
+- Races, in which three callers' replies have to be ones that taking turns would give, crashes, and
+  a failing disk.
+- That data from before the fix to ties opens. src/golden has a data folder that such a build wrote.
+- The largest tree and the largest file, on the built server (test/run.stet).
+
+**Neither:** the limits on how much one uploader may store are left to the server library.
