@@ -467,6 +467,53 @@ test "a file's bytes are on the disk once, and leave it when the last test stops
   })
 }
 
+type Damage = changed | cut_short | deleted
+
+// Harms the one stored copy of these contents, as a bad disk or an incomplete restore would.
+fn damage_file(contents: Str, damage: Damage) {
+  paths = scenarios.main_host().edit_disk(disk => {
+    disk.files.keys().filter(path => disk.files[path].starts_with(contents))
+  })
+
+  [path] = paths else panic("a file is stored once")
+  stored = scenarios.read_file_bytes(path) else panic("it was just listed")
+  match damage {
+    :changed => scenarios.write_file(path, concat(["?", stored[1..]]))
+    :cut_short => scenarios.write_file(path, stored[..1])
+    :deleted => scenarios.remove_file(path)
+  }
+}
+
+// Linux expects "shared bytes" of test "t", but the disk no longer has them.
+fn with_damaged_file(damage: Damage, scene: fn()) {
+  with_sample_tree(() => {
+    upload_and_accept("t", "shared bytes", ["linux"])
+    damage_file("shared bytes", damage)
+    expect anonymous().get("/expected/linux/t").status() == 503
+    scene()
+  })
+}
+
+test "a new output isn't lost because an earlier copy of its bytes is damaged" {
+  with_damaged_file(each(Damage.all), () => {
+    expect upload("windows", "new", "shared bytes").json_at("matches") == "false"
+    expect anonymous().get("/actual/windows/new").body == "shared bytes"
+    expect accept("new", "shared bytes", ["windows"]).status() == 200
+    power_loss()
+    start([])
+    expect expected("windows", "new") == "shared bytes" and expected("linux", "t") == "shared bytes"
+  })
+}
+
+test "a maintainer mends a damaged expectation by uploading it again" {
+  with_damaged_file(each(Damage.all), () => {
+    reply = maintainer().call_with_bytes("PUT", "/actual/linux/t", "shared bytes")
+    expect reply.json_at("matches") == "true"
+    expect expected("linux", "t") == "shared bytes"
+    expect anonymous().get("/actual").int_at("outputs.size") == 0
+  })
+}
+
 test "a page has 100 items unless it asks for more, and an odd prefix or cursor does no harm" {
   with_server(() => {
     add_nodes([samples.platform("a", none)])
