@@ -191,6 +191,9 @@ pub fn State.record_output(edit self, tx: Tx, test: Str, platform: NodeId, file:
   claim @outputs.differs_only_at(old @outputs, (test, platform))
   claim @outputs.row((test, platform))?.file == if result { none } else { some(file.sha256) }
 
+  // What's served for review, or after a maintainer's upload, doesn't depend on any earlier copy.
+  claim if not result or tx.role >= access.maintainer_role { @has_file(file.sha256, file) }
+
   is_expected = @expected(test, platform) == :file(file.sha256)
   replaced = @outputs.get((test, platform))
   if is_expected {
