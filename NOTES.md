@@ -48,7 +48,9 @@
   doesn't begin with `.`.
 - A test's name is 1 to 1,000 bytes with no control characters. It's percent-encoded in a path, apart
   from its slashes, and can't have `.`, `..` or nothing before a slash, or end in `/.` or `/..`.
-- A file is at most 64 MiB. Each uploader may be the first to store 100 GiB and a million files.
+- A file is at most 64 MiB. Each uploader may store 100 GiB and a million files.
+- The same bytes are stored once. An upload that waits for review, or that a maintainer sent, becomes
+  the stored copy, and counts against its sender. A machine's upload that matches stores nothing.
 - A page of a list has 100 items, or up to 1,000 by `limit`. A `from` that isn't one of that list's
   gets the first page.
 - The server doesn't start without both lists of tokens, or if they share a name or a token.

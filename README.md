@@ -52,6 +52,9 @@ Android still gets `old`, and the acceptance's reply says why (it's shortened he
       {"platform":"mac","sha256":"cba0…","from":"all","reason":"inherits the file at all, its nearest ancestor with an entry"},
       …]}
 
+If the disk has damaged or lost a file, its download gets 503 or is cut short. To mend it for every
+test that shares it, upload the same bytes again with a maintainer's token.
+
 ## Routes
 
 | Route | Who | What it does |
@@ -102,6 +105,8 @@ sound, as a new server's is.
 - An upload waits for review just if it isn't what its platform expects. It stops waiting when it's
   accepted for that platform, and uploads, acceptances and removals leave the other waiting outputs
   alone. Removing a test leaves it no entries and no waiting outputs.
+- An upload that waits for review, or that a maintainer sent, takes the place of any earlier copy of
+  its bytes.
 - An explanation has each platform once, with its real hash and the node that it comes from. Its
   `entries` has each of the test's entries once and no others, and looking up a platform's `from`
   there finds that platform's hash.
@@ -115,7 +120,8 @@ library's word for its tables, its indexes and a caller's role.
   checks which of several equally good files a group takes, the order of an explanation, and the
   lists.
 - Signing in, the rules for names, an explanation's `reason`, pages and idempotency keys.
-- That a file's bytes stay on the disk while they're needed, and are then deleted.
+- That a file's bytes stay on the disk while they're needed, and are then deleted, and that an
+  upload mends a damaged copy.
 - Races, in which three callers' replies have to be ones that taking turns would give, crashes, and
   a failing disk.
 - That data from before the fix to ties opens. src/golden has a data folder that such a build wrote.

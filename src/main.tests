@@ -514,6 +514,30 @@ test "a maintainer mends a damaged expectation by uploading it again" {
   })
 }
 
+test "a machine's match leaves the stored copy alone, and a copy that's replaced is deleted" {
+  with_sample_tree(() => {
+    upload_and_accept("t", "shared bytes", ["linux"])
+    version = anonymous().get("/expected/linux/t").header("etag")
+    expect upload("linux", "t", "shared bytes").json_at("matches") == "true"
+    expect anonymous().get("/expected/linux/t").header("etag") == version
+
+    expect upload("windows", "t", "shared bytes").json_at("matches") == "false"
+    wait(1h, jumps: 10)
+    expect count_files_containing("shared bytes") == 1
+  })
+}
+
+test "whatever fails while a stored copy is being replaced, its file isn't lost" {
+  set_time_limit(5m)
+  with_server(() => {
+    add_nodes([samples.platform("a", none)])
+    upload_and_accept("t", "shared bytes", ["a"])
+    _ = simulate(() => upload("a", "other", "shared bytes"))
+    wait(1h, jumps: 10)
+    expect expected("a", "t") == "shared bytes"
+  })
+}
+
 test "a page has 100 items unless it asks for more, and an odd prefix or cursor does no harm" {
   with_server(() => {
     add_nodes([samples.platform("a", none)])

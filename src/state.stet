@@ -195,11 +195,15 @@ pub fn State.record_output(edit self, tx: Tx, test: Str, platform: NodeId, file:
   claim if not result or tx.role >= access.maintainer_role { @has_file(file.sha256, file) }
 
   is_expected = @expected(test, platform) == :file(file.sha256)
+
+  // The disk may have damaged an earlier copy, so this one takes its place. A machine's match is
+  // the exception, or every run of the tests would rewrite every expected file.
+  if not is_expected or tx.role >= access.maintainer_role { @files.put(file.sha256, file) }
+
   replaced = @outputs.get((test, platform))
   if is_expected {
     @outputs.remove((test, platform))
   } else {
-    if not @files.has(file.sha256) { @files.insert(file.sha256, file) }
     output = Output { file: file.sha256, uploaded_by: tx.user_id, uploaded_at: tx.now }
     @outputs.put((test, platform), output)
   }
