@@ -146,6 +146,19 @@ test "an upload needs a token, a platform and a test's name" {
   })
 }
 
+test "an upload can't put a control character in a test's name, even one beyond ASCII" {
+  with_sample_tree(() => {
+    for code in 1..=0xff {
+      reply = upload("linux", "a{Char(u8(code))}b".percent_encode().replace("%2F", "/"), "x")
+      if code < 0x20 or 0x7f <= code <= 0x9f {
+        expect reply.status() == 400
+      } else {
+        expect reply.status() == 200
+      }
+    }
+  })
+}
+
 fn acceptance(test: Str, contents: Str, platforms: [Str]) -> Text {
   json.object()
     .put("test", test)
