@@ -48,6 +48,8 @@
   doesn't begin with `.`.
 - A test's name is 1 to 1,000 bytes with no control characters. It's percent-encoded in a path, apart
   from its slashes, and can't have `.`, `..` or nothing before a slash, or end in `/.` or `/..`.
+- A test that an earlier version stored with U+0080 to U+009F in its name can still be read, accepted
+  and removed, but takes no more uploads.
 - A file is at most 64 MiB. Each uploader may store 100 GiB and a million files.
 - The same bytes are stored once. An upload that waits for review, or that a maintainer sent, becomes
   the stored copy, and counts against its sender. A machine's upload that matches stores nothing.

@@ -43,8 +43,16 @@ pub fn platforms(tree: Tree, names: [Text]) -> List<NodeId> {
 }
 
 // A test's name is the rest of the path, since most have slashes.
-pub fn test(path: http.Rest) -> TestName {
-  TestName.of(path.text) else fail error.bad_request(
+pub fn test(path: http.Rest) -> TestName { TestName.of(path.text) else fail bad_test_name() }
+
+// Only an upload brings in a new name, so it has to meet the whole rule.
+pub fn test_to_upload(path: http.Rest) -> TestName {
+  if path.text.has_controls() { fail bad_test_name() }
+  test(path)
+}
+
+fn bad_test_name() -> error.Error {
+  error.bad_request(
     "a test's name must be 1 to 1,000 bytes, with no control characters",
     code: "bad_test_name",
   )

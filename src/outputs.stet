@@ -36,7 +36,7 @@ fn upload(
   platform: Str,
   path: http.Rest,
 ) {
-  test = lookup.test(path)
+  test = lookup.test_to_upload(path)
   attachments.receive(
     request,
     rules.caller(caller),

@@ -9,6 +9,8 @@ import ./arrangement
 import ./inheritance { Answer, Digest, Entries, answer_at, holds_file }
 import ./tree { Node, NodeId, Tree, max_nodes }
 
+// This allows the control characters beyond ASCII, since an earlier version may have stored a test
+// that has one. `lookup.test_to_upload` keeps new ones out.
 pub type TestName = Text
   where is_test_name(it), "must be 1 to 1,000 bytes, with no control characters"
 
