@@ -12,6 +12,19 @@
 - **May the tree be changed?** SPEC.md doesn't say. It can only grow: nothing is renamed, moved or
   removed. Moving or removing a platform would have to rearrange every test.
 - **Who may read?** Anyone who can reach the server, since the project is open source.
+- **Are test machines trusted not to fill the server?** They're taken to be. Files have a quota, but
+  waiting outputs don't, so one machine can upload under new names until memory is full. Then every
+  machine's new outputs get 507 until a maintainer removes those tests, one at a time. A quota or
+  an expiry would stop that, but could also refuse or drop a large run's real outputs.
+- **Is 100,000 idempotency keys a day enough for one token?** Past that, a write with a new key gets
+  429. Each key's reply also stays in memory for the day, and an acceptance's is over 400 KB in the
+  largest tree. Raising the limit costs memory, and clients can instead leave the key off.
+- **Should a stray query be refused?** It's ignored, so a client that doesn't encode the `?` in a test
+  named `a.html?v=1` uploads to, downloads or removes `a.html`, with no warning. Refusing it would
+  catch that, but break clients that add a query for another reason.
+- **Should a machine's matching upload mend a damaged file?** It doesn't, and nothing looks for damage
+  until a download fails. Keeping every upload would mend it, but each run of the tests would then
+  rewrite every expected file.
 
 ## What must always hold
 1. Rearranging never changes the bytes that any platform receives.
@@ -31,6 +44,8 @@
   it if the upload matches. Accepting that output for that platform clears it too.
 - A hash can be accepted if that test expects it, or has it waiting, on any platform. Otherwise the
   reply is 409 `unknown_file`, as it is when a later upload has replaced the reviewed one.
+- A waiting output can be replaced between being listed and being downloaded. So the hash to accept is
+  the download's, which is also the file name that it's sent under.
 - No history is kept. A file that nothing expects and that isn't waiting is deleted, so going back
   to it takes a new upload.
 - A new platform starts with whatever its parent has for each test. Under a group, that's the file
@@ -47,7 +62,8 @@
 - The tree has at most 1,000 nodes. A node's name is 1 to 64 of `a-z`, `0-9`, `.`, `_` and `-`, and
   doesn't begin with `.`.
 - A test's name is 1 to 1,000 bytes with no control characters. It's percent-encoded in a path, apart
-  from its slashes, and can't have `.`, `..` or nothing before a slash, or end in `/.` or `/..`.
+  from its slashes, and can't have `.`, `..` or nothing before a slash, or end in `/.` or `/..`. Nor can
+  it have a part that could be read as `..`, as in `a\..\b` or `..;/a`.
 - A test that an earlier version stored with U+0080 to U+009F in its name can still be read, accepted
   and removed, but takes no more uploads.
 - A file is at most 64 MiB. Each uploader may store 100 GiB and a million files.

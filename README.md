@@ -73,7 +73,8 @@ test that shares it, upload the same bytes again with a maintainer's token.
 
 A test's name may have slashes. `GET /actual` and `GET /tests` take `prefix`, for how the name
 begins, `limit`, and `from`, which is the last page's `next`. An error is
-`{"error": CODE, "message": …}`. A write that repeats an `Idempotency-Key` header is done only once.
+`{"error": CODE, "message": …}`. A write that repeats an `Idempotency-Key` header within a day is done
+only once.
 
 ## What's proved, and what's only tested
 
