@@ -567,6 +567,94 @@ test "a page has 100 items unless it asks for more, and an odd prefix or cursor 
   })
 }
 
+// Both platforms expect "plain" of the test a.html, and "one" of its variant a.html?v=1.
+fn with_variant(scene: fn()) {
+  with_server(() => {
+    add_nodes([
+      samples.group("all", none),
+      samples.platform("linux", 0),
+      samples.platform("mac", 0),
+    ])
+    upload_and_accept("a.html", "plain", ["linux", "mac"])
+    expect upload("linux", "a.html%3Fv=1", "one").status() == 200
+    expect accept("a.html?v=1", "one", ["linux", "mac"]).status() == 200
+    scene()
+  })
+}
+
+fn is_stray_query(reply: Reply) -> Bool {
+  is_refused(reply, 400, "stray_query") and reply.text_at("message").contains("%3F")
+}
+
+test "a removal with a stray query removes neither a test nor its variant" {
+  with_variant(() => {
+    expect is_stray_query(maintainer().delete("/tests/a.html?v=1"))
+    expect listed("/tests", "tests", ["test"]) == ["a.html", "a.html?v=1"]
+    expect maintainer().delete("/tests/a.html%3Fv=1").status() == 204
+    expect listed("/tests", "tests", ["test"]) == ["a.html"]
+  })
+}
+
+test "a read with a stray query is refused, whatever follows the question mark" {
+  with_variant(() => {
+    for path in ["/expected/linux/a.html", "/actual/linux/a.html", "/tests/a.html"] {
+      for query in ["?v=1", "?1-10", "?limit=1", "?%zz", "?"] {
+        expect is_stray_query(anonymous().get("{path}{query}"))
+        expect anonymous().call("HEAD", "{path}{query}", "").status() == 400
+      }
+    }
+
+    expect expected("linux", "a.html%3Fv=1") == "one"
+  })
+}
+
+test "an upload with a stray query neither replaces nor clears another test's output" {
+  with_variant(() => {
+    expect upload("linux", "a.html", "x").status() == 200
+    for contents in ["y", "plain"] {
+      expect is_stray_query(upload("linux", "a.html?v=1", contents))
+    }
+
+    expect is_stray_query(anonymous().get("/actual/linux/a.html?v=1"))
+    expect listed("/actual", "outputs", ["test", "platform", "sha256"])
+      == ["a.html linux {digest("x")}"]
+  })
+}
+
+test "a stray query is refused after the token is checked, and before any name is" {
+  with_variant(() => {
+    expect anonymous().delete("/tests/a.html?v=1").status() == 401
+    expect machine().delete("/tests/a.html?v=1").status() == 403
+    expect anonymous().call_with_bytes("PUT", "/actual/linux/a.html?v=1", "x").status() == 401
+    for path in ["/expected/nope/a.html", "/expected/all/a.html", "/tests/missing", "/tests/"] {
+      expect is_stray_query(anonymous().get("{path}?v=1"))
+    }
+
+    expect is_stray_query(upload("nope", "a.html?v=1", "x"))
+    expect is_stray_query(upload("linux", "a%C2%9B?v=1", "x"))
+  })
+}
+
+test "a stray query doesn't use up its idempotency key" {
+  with_variant(() => {
+    expect is_stray_query(with_key("remove").delete("/tests/a.html?v=1"))
+    expect with_key("remove").delete("/tests/a.html%3Fv=1").status() == 204
+  })
+}
+
+test "a route whose path names no test still takes a query" {
+  with_variant(() => {
+    expect listed("/tests?prefix=a.html%3F&limit=1&x=1", "tests", ["test"]) == ["a.html?v=1"]
+    for path in ["/platforms", "/actual", "/healthz"] {
+      expect anonymous().get("{path}?x=1").status() == 200
+    }
+
+    expect maintainer().post("/platforms?x=1", `{"name":"bsd","parent":"all"}`).status() == 201
+    expect maintainer().post("/accept?x=1", acceptance("a.html?v=1", "one", ["bsd"])).status()
+      == 200
+  })
+}
+
 type Contents = red | green | blue
 
 // The tests share their three files, and one's name begins with the other's.
