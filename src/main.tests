@@ -655,6 +655,106 @@ test "a route whose path names no test still takes a query" {
   })
 }
 
+// Parts of an address that a server might drop, stop at or misread. One that `needs_encoding` isn't
+// a way to write a name.
+table Piece        | written: Str | needs_encoding: Bool {
+  question         | "?"          | true
+  encoded_question | "%3F"        | false
+  twice_encoded    | "%253F"      | false
+  hash             | "#"          | true
+  encoded_hash     | "%23"        | false
+  backslash        | "\\"         | true
+  semicolon        | ";"          | false
+  ampersand        | "&"          | false
+  plus             | "+"          | false
+  space            | "%20"        | false
+  slash            | "/"          | false
+  dot              | "."          | false
+  small            | "v=1"        | false
+  capital          | "V=1"        | false
+}
+
+type Pieces = List<Piece> where 1 <= it.size <= 4
+
+// Every route whose path names a test.
+table TestRoute | method: Str | prefix: Str {
+  expectation   | "GET"       | "/expected/linux/"
+  output        | "GET"       | "/actual/linux/"
+  explanation   | "GET"       | "/tests/"
+  upload        | "PUT"       | "/actual/linux/"
+  removal       | "DELETE"    | "/tests/"
+}
+
+// Gives a test an expectation and a waiting output that say whose they are. Returns false if no
+// test may have that name.
+fn add_test(name: Str) -> Bool {
+  encoded = name.percent_encode().replace("%2F", "/")
+  if upload("linux", encoded, "expected of {name}").status() == 400 { return false }
+  expect accept(name, "expected of {name}", ["linux"]).status() == 200
+  expect upload("linux", encoded, "output of {name}").status() == 200
+  true
+}
+
+// Each test's name with its number of entries, and then with its waiting output's hash.
+fn holdings() -> List<(Text, Text)> {
+  lines = listed("/tests", "tests", ["test", "entry_count"])
+    + listed("/actual", "outputs", ["test", "sha256"])
+  lines.map(line => {
+    (name, held) = line.cut_last(' ')
+    (copy name, copy (held else panic("a line has two fields")))
+  })
+}
+
+// Writes "t" and then these pieces as the name, on each route. A request has to reach the test with
+// that whole name and no other, or else be refused and change nothing.
+fn expect_whole_name_reached(pieces: [Piece]) {
+  with_server(() => {
+    add_nodes([samples.platform("linux", none)])
+
+    // Wherever the name is cut short, there's another test to be mistaken for it.
+    var written = "t", name = "t", exists = add_test(name)
+    for piece in pieces {
+      written.add(piece.written)
+      name = written.percent_decode() else panic("every piece decodes")
+      exists = add_test(name)
+    }
+
+    is_well_written = exists and not pieces.any(piece => piece.needs_encoding)
+    for route in TestRoute.all {
+      before = holdings()
+      body = if route is :upload { "new" } else { "" }
+      reply = maintainer().call(route.method, "{route.prefix}{written}", body, :text)
+      if reply.status() >= 300 {
+        expect not is_well_written and holdings() == before
+        continue
+      }
+
+      var wanted = copy before
+      match route {
+        :expectation => expect reply.body == "expected of {name}"
+        :output => expect reply.body == "output of {name}"
+        :explanation => expect reply.text_at("test") == name
+        :upload => {
+          at = wanted.find((name, digest("output of {name}"))) else panic("it had an output")
+          wanted[at] = (name, digest("new"))
+        }
+        :removal => wanted.retain(held => held.0 != name)
+      }
+
+      expect holdings() == wanted
+    }
+  })
+}
+
+test "no piece of an address leads to a test without that whole name" {
+  expect_whole_name_reached([each(Piece.all)])
+}
+
+test "no run of pieces leads to a test without that whole name" (pieces: Pieces) {
+  set_time_limit(5m)
+  expect_whole_name_reached(pieces)
+}
+
 type Contents = red | green | blue
 
 // The tests share their three files, and one's name begins with the other's.
