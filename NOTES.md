@@ -19,9 +19,6 @@
 - **Is 100,000 idempotency keys a day enough for one token?** Past that, a write with a new key gets
   429. Each key's reply also stays in memory for the day, and an acceptance's is over 400 KB in the
   largest tree. Raising the limit costs memory, and clients can instead leave the key off.
-- **Should a stray query be refused?** It's ignored, so a client that doesn't encode the `?` in a test
-  named `a.html?v=1` uploads to, downloads or removes `a.html`, with no warning. Refusing it would
-  catch that, but break clients that add a query for another reason.
 - **Should a machine's matching upload mend a damaged file?** It doesn't, and nothing looks for damage
   until a download fails. Keeping every upload would mend it, but each run of the tests would then
   rewrite every expected file.
@@ -38,6 +35,8 @@
    without would take more entries. Adding a node keeps that true.
 8. The tree has one root, no two nodes have the same name, and adding a node changes no other
    node's answer.
+9. A request never reads, uploads to or removes a test other than the one whose whole name I wrote.
+10. A refused request changes nothing.
 
 ## Other rules
 - A platform has at most one waiting output for each test. Its next upload replaces that, or clears
@@ -64,6 +63,9 @@
 - A test's name is 1 to 1,000 bytes with no control characters. It's percent-encoded in a path, apart
   from its slashes, and can't have `.`, `..` or nothing before a slash, or end in `/.` or `/..`. Nor can
   it have a part that could be read as `..`, as in `a\..\b` or `..;/a`.
+- Where the path names a test, an unencoded `?` gets 400 `stray_query`, even with nothing after it,
+  and on HEAD too. That comes after a token's 401 or 403, and before the platform or the test is
+  looked up. Other routes ignore what they don't know in a query.
 - A test that an earlier version stored with U+0080 to U+009F in its name can still be read, accepted
   and removed, but takes no more uploads.
 - A file is at most 64 MiB. Each uploader may store 100 GiB and a million files.

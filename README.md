@@ -71,10 +71,14 @@ test that shares it, upload the same bytes again with a maintainer's token.
 | `DELETE /tests/TEST` | maintainer | Removes a test's entries and its waiting outputs |
 | `GET /healthz` | anyone | Says whether the server is up |
 
-A test's name may have slashes. `GET /actual` and `GET /tests` take `prefix`, for how the name
-begins, `limit`, and `from`, which is the last page's `next`. An error is
-`{"error": CODE, "message": …}`. A write that repeats an `Idempotency-Key` header within a day is done
-only once.
+A test's name may have slashes, and the rest of it is percent-encoded in a path. So write `?` as
+`%3F`, `#` as `%23` and `%` as `%25`: the test `a.html?v=1` is at `/tests/a.html%3Fv=1`. On a route
+with TEST in its path, an unencoded `?` gets 400 `stray_query`, whatever follows it. An acceptance's
+body has the name as it is, with no percent-encoding.
+
+`GET /actual` and `GET /tests` take `prefix`, for how the name begins, `limit`, and `from`, which is
+the last page's `next`. An error is `{"error": CODE, "message": …}`. A write that repeats an
+`Idempotency-Key` header within a day is done only once.
 
 ## What's proved, and what's only tested
 
@@ -120,6 +124,8 @@ library's word for its tables, its indexes and a caller's role.
   A model that tries every arrangement checks this, with two tests that share their files. It also
   checks which of several equally good files a group takes, the order of an explanation, and the
   lists.
+- That a request reaches only the test whose whole name is in its path, or is refused and changes
+  nothing. Each route is tried with names made of `?`, `#`, `;` and other parts that could be misread.
 - Signing in, the rules for names, an explanation's `reason`, pages and idempotency keys.
 - That a file's bytes stay on the disk while they're needed, and are then deleted, and that an
   upload mends a damaged copy.

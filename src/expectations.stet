@@ -71,7 +71,7 @@ fn apply(edit state: State, wanted: Acceptance) -> Explanation {
 }
 
 fn download(_: Anyone, edit out: http.Stream, request: Request, platform: Str, path: http.Rest) {
-  test = lookup.test(path)
+  test = lookup.test(request.target(), path)
   downloads.send(request, edit out, state => expected_file(state, test, platform))
 }
 
@@ -96,7 +96,7 @@ fn expected_file(state: State, test: Str, platform: Str) -> File {
 }
 
 fn show(_: Anyone, request: Request, path: http.Rest) -> Explanation {
-  test = lookup.test(path)
+  test = lookup.test(request.target(), path)
   database.read(
     request,
     state => explain(state.tree(), test, error.found(state.tests.get(test)).entries),
@@ -104,7 +104,7 @@ fn show(_: Anyone, request: Request, path: http.Rest) -> Explanation {
 }
 
 fn remove(caller: Staff<Text>, request: Request, path: http.Rest) -> Response {
-  test = lookup.test(path)
+  test = lookup.test(request.target(), path)
   database.write(request, caller, (state, _) => {
     if not state.remove_test(test) { fail error.not_found() }
     http.empty(204)

@@ -42,13 +42,24 @@ pub fn platforms(tree: Tree, names: [Text]) -> List<NodeId> {
   ids
 }
 
-// A test's name is the rest of the path, since most have slashes.
-pub fn test(path: http.Rest) -> TestName { TestName.of(path.text) else fail bad_test_name() }
+// A test's name is the rest of the path, since most have slashes. `target` is the request's address
+// as it was sent. The path ends at a `?` there, and what's before that may name another test.
+pub fn test(target: Str, path: http.Rest) -> TestName {
+  if target.has('?') {
+    fail error.bad_request(
+      "this route takes no query, and a ? in a test's name is written %3F",
+      code: "stray_query",
+    )
+  }
+
+  TestName.of(path.text) else fail bad_test_name()
+}
 
 // Only an upload brings in a new name, so it has to meet the whole rule.
-pub fn test_to_upload(path: http.Rest) -> TestName {
-  if path.text.has_controls() { fail bad_test_name() }
-  test(path)
+pub fn test_to_upload(target: Str, path: http.Rest) -> TestName {
+  name = test(target, path)
+  if name.has_controls() { fail bad_test_name() }
+  name
 }
 
 fn bad_test_name() -> error.Error {

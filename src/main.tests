@@ -719,7 +719,10 @@ fn expect_whole_name_reached(pieces: [Piece]) {
       exists = add_test(name)
     }
 
-    is_well_written = exists and not pieces.any(piece => piece.needs_encoding)
+    // A `;` only needs encoding before a slash, where a proxy might split the path.
+    is_well_written = exists
+      and not pieces.any(piece => piece.needs_encoding)
+      and not (written.cut(';').1 else "").has('/')
     for route in TestRoute.all {
       before = holdings()
       body = if route is :upload { "new" } else { "" }
@@ -753,6 +756,10 @@ test "no piece of an address leads to a test without that whole name" {
 test "no run of pieces leads to a test without that whole name" (pieces: Pieces) {
   set_time_limit(5m)
   expect_whole_name_reached(pieces)
+}
+
+test "a semicolon before a slash leads to no other test" {
+  expect_whole_name_reached([:semicolon, :slash])
 }
 
 type Contents = red | green | blue

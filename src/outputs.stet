@@ -36,7 +36,7 @@ fn upload(
   platform: Str,
   path: http.Rest,
 ) {
-  test = lookup.test_to_upload(path)
+  test = lookup.test_to_upload(request.target(), path)
   attachments.receive(
     request,
     rules.caller(caller),
@@ -86,7 +86,7 @@ fn list(_: Anyone, request: Request, wanted: paging.Wanted) -> Listing {
 }
 
 fn download(_: Anyone, edit out: http.Stream, request: Request, platform: Str, path: http.Rest) {
-  test = lookup.test(path)
+  test = lookup.test(request.target(), path)
   downloads.send(request, edit out, state => {
     output =
       state.outputs.get((test, lookup.platform(state.tree(), platform))) else fail no_output()
