@@ -116,6 +116,9 @@ sound, as a new server's is.
   `entries` has each of the test's entries once and no others, and looking up a platform's `from`
   there finds that platform's hash.
 
+**Proved of `main`:** the store is opened with a quota of exactly 100 GiB and a million files for each
+uploader, and with no limit on all of them together.
+
 The proofs are about hashes and rows, and not about HTTP or the bytes on disk. They take the server
 library's word for its tables, its indexes and a caller's role.
 
@@ -132,6 +135,8 @@ library's word for its tables, its indexes and a caller's role.
 - Races, in which three callers' replies have to be ones that taking turns would give, crashes, and
   a failing disk.
 - That data from before the fix to ties opens. src/golden has a data folder that such a build wrote.
-- The largest tree and the largest file, on the built server (test/run.stet).
+- The largest tree and the largest file, on the built server (test/run.stet), and that one machine
+  can store seventeen such files, which is over the library's default quota of 1 GiB.
 
-**Neither:** the limits on how much one uploader may store are left to the server library.
+**Neither:** that a file counts against its uploader, and that an upload is refused once a quota is
+full. Nothing here stores 100 GiB or a million files, so the counting is left to the server library.

@@ -11,7 +11,7 @@ import ./access
 import ./expectations
 import ./outputs
 import ./platforms
-import ./state { database }
+import ./state { database, State }
 
 fn add_routes(edit router: http.Router<Text>) {
   platforms.add_routes(edit router)
@@ -21,6 +21,14 @@ fn add_routes(edit router: http.Router<Text>) {
 }
 
 fn main() {
+  // Each uploader may store 100 GiB and a million files, however much the others have. That's too
+  // much for a test to store, so the numbers are written out again here, from NOTES.md.
+  claim before saved_state.Database<State>.open(_, options) {
+    options.files.max_bytes_per_owner == 100 * 1_024 * 1_024 * 1_024
+      and options.files.max_files_per_owner == 1_000_000
+      and options.files.max_bytes_total == system.no_limit
+  }
+
   system.private_file_modes()
   host = settings.host("HOST") else "127.0.0.1"
   port = settings.port("PORT") else 8080

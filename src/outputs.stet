@@ -12,7 +12,7 @@ import ./state { database }
 
 const max_file_bytes = 64 << 20
 
-// A file counts against whoever first uploaded it.
+// A file counts against whoever uploaded the copy that's stored.
 pub const quotas = attachments.Options {
   max_bytes_per_owner: 100 << 30,
   max_files_per_owner: 1_000_000,

@@ -1,5 +1,6 @@
 // Runs the built server at its limits, on real sockets and files: the largest tree, with the
-// longest names and a different file on every platform, and the largest file.
+// longest names and a different file on every platform, the largest file, and over 1 GiB from one
+// machine.
 import codec
 import exec
 import json { Json }
@@ -9,6 +10,7 @@ import tasks
 import web
 
 const token: Literal = "token-of-ann-0123456789"
+const machine_token: Literal = "token-of-bot-0123456789"
 const max_nodes = 1_000
 const max_file_bytes = 64 << 20
 
@@ -16,6 +18,8 @@ data NewNode is Json { name: Text, kind: Text, parent: Text? }
 data Acceptance is Json { test: Text, sha256: Text, platforms: List<Text> }
 data Entry is Json { at: Text }
 data Explanation is Json { entries: List<Entry> }
+data Waiting is Json { test: Text }
+data Listing is Json { outputs: List<Waiting> }
 
 fn check(holds: Bool, what: Str) {
   if not holds { panic("expected that {what}") }
@@ -26,7 +30,7 @@ fn start() -> exec.Child {
   program = settings.program("PROGRAM") else panic("PROGRAM isn't set")
   tokens: List<exec.EnvVar> = [
     exec.EnvVar { name: "MAINTAINER_TOKENS", value: "ann:{token}" },
-    exec.EnvVar { name: "MACHINE_TOKENS", value: "bot:token-of-bot-0123456789" },
+    exec.EnvVar { name: "MACHINE_TOKENS", value: "bot:{machine_token}" },
   ]
 
   options = exec.Start {
@@ -85,6 +89,19 @@ fn publish(api: web.Client, platform: Text, version: Int) {
   _ = accept(api, "race", "{version}", [platform])
 }
 
+// Together these are over the 1 GiB that the library allows an uploader by default.
+fn upload_seventeen_largest(machine: web.Client, platform: Str) {
+  for i in 0..17 {
+    _ = machine.request("/actual/{platform}/big/{i}", web.Request {
+      method: "PUT",
+      body: :bytes("application/octet-stream", List.filled(max_file_bytes, u8(i))),
+    })
+  }
+
+  waiting = machine.get_json<Listing>("/actual?prefix=big/").outputs.map(output => copy output.test)
+  check(waiting == List.filled_by(17, i => "big/{i}").sorted(), "all seventeen wait for review")
+}
+
 fn main() {
   url = settings.url("URL") else panic("URL isn't set")
   api = web.Client { site: web.site(url), auth: web.bearer_from_secret(token, url) }
@@ -123,6 +140,9 @@ fn main() {
     api.send("/actual/{platforms[0]}/{test}", too_large).status() == 413,
     "a larger file is refused",
   )
+
+  machine = web.Client { site: web.site(url), auth: web.bearer_from_secret(machine_token, url) }
+  upload_seventeen_largest(machine, platforms[0])
 
   _ = exec.stop(server, :kill, 0s)
   server = start()
