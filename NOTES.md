@@ -1,27 +1,10 @@
 # Notes
 
 ## Open questions
-- **Does every node of the tree receive a file?** SPEC.md speaks only of platforms. But if every
-  node's bytes are fixed, a file that Linux, Mac and Windows share can never move up to their parent
-  unless the parent wants it too. So a node may also be a *group*, which no machine runs and which
-  receives nothing, and files move to groups when that saves entries. A tree without groups behaves
-  exactly as SPEC.md reads.
-- **Is having no expectation an expectation?** It's taken to be one. Accepting a new test's output
-  for a parent leaves its children without a file, by an entry that says "no file". Such an entry
-  counts like any other. To give the children the file too, name them in the same request.
-- **May the tree be changed?** SPEC.md doesn't say. It can only grow: nothing is renamed, moved or
-  removed. Moving or removing a platform would have to rearrange every test.
-- **Who may read?** Anyone who can reach the server, since the project is open source.
-- **Are test machines trusted not to fill the server?** They're taken to be. Files have a quota, but
-  waiting outputs don't, so one machine can upload under new names until memory is full. Then every
-  machine's new outputs get 507 until a maintainer removes those tests, one at a time. A quota or
-  an expiry would stop that, but could also refuse or drop a large run's real outputs.
-- **Is 100,000 idempotency keys a day enough for one token?** Past that, a write with a new key gets
-  429. Each key's reply also stays in memory for the day, and an acceptance's is over 400 KB in the
-  largest tree. Raising the limit costs memory, and clients can instead leave the key off.
-- **Should a machine's matching upload mend a damaged file?** It doesn't, and nothing looks for damage
-  until a download fails. Keeping every upload would mend it, but each run of the tests would then
-  rewrite every expected file.
+- **Should a read with a doubled slash be refused?** No test's name has one. An upload or a removal
+  gets 400, but the server library answers `GET /expected/linux/a//b` with a 308 to `…/a/b`. That
+  request reads nothing, so it's taken to keep rule 9, but a client that follows the redirect gets
+  the file of `a/b`. Refusing it would break clients that double a slash when they join an address.
 
 ## What must always hold
 1. Rearranging never changes the bytes that any platform receives.
@@ -39,6 +22,16 @@
 10. A refused request changes nothing.
 
 ## Other rules
+- A node is a platform or a group. A group receives nothing, so files move to groups when that saves
+  entries. A tree without groups behaves exactly as SPEC.md reads.
+- Having no file is an expectation. Accepting a new test's output for a parent leaves its children
+  without a file, by an entry that says "no file", which counts like any other. To give the children
+  the file too, name them in the same request.
+- The tree only grows: nothing is renamed, moved or removed.
+- Anyone who can reach the server may read.
+- Test machines are trusted, so waiting outputs have no quota or expiry of their own. A real run's
+  outputs matter more. If they fill memory, every machine's new outputs get 507.
+- A token may use 100,000 idempotency keys in a day. Past that, a write with a new key gets 429.
 - A platform has at most one waiting output for each test. Its next upload replaces that, or clears
   it if the upload matches. Accepting that output for that platform clears it too.
 - A hash can be accepted if that test expects it, or has it waiting, on any platform. Otherwise the
@@ -65,12 +58,15 @@
   it have a part that could be read as `..`, as in `a\..\b` or `..;/a`.
 - Where the path names a test, an unencoded `?` gets 400 `stray_query`, even with nothing after it,
   and on HEAD too. That comes after a token's 401 or 403, and before the platform or the test is
-  looked up. Other routes ignore what they don't know in a query.
+  looked up. The server library refuses some requests sooner, with its own error: an address that
+  isn't valid HTTP, an ambiguous path, or a body that's too large. Other routes ignore what they don't
+  know in a query.
 - A test that an earlier version stored with U+0080 to U+009F in its name can still be read, accepted
   and removed, but takes no more uploads.
 - A file is at most 64 MiB. Each uploader may store 100 GiB and a million files.
 - The same bytes are stored once. An upload that waits for review, or that a maintainer sent, becomes
-  the stored copy, and counts against its sender. A machine's upload that matches stores nothing.
+  the stored copy, and counts against its sender. A machine's upload that matches stores nothing,
+  so it doesn't mend a damaged file. Nothing looks for damage before a download.
 - A page of a list has 100 items, or up to 1,000 by `limit`. A `from` that isn't one of that list's
   gets the first page.
 - The server doesn't start without both lists of tokens, or if they share a name or a token.

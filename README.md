@@ -52,8 +52,27 @@ Android still gets `old`, and the acceptance's reply says why (it's shortened he
       {"platform":"mac","sha256":"cba0…","from":"all","reason":"inherits the file at all, its nearest ancestor with an entry"},
       …]}
 
-If the disk has damaged or lost a file, its download gets 503 or is cut short. To mend it for every
-test that shares it, upload the same bytes again with a maintainer's token.
+### If requests start to fail
+
+**Uploads get 507 `memory`.** Each waiting output takes memory and never expires, so a machine that
+keeps uploading under new names can fill it. Then every machine's new outputs are refused, though
+reads, acceptances and removals still work. The log warns once half of memory is used.
+- Restart with more memory. The limit is `STET_MEMORY`, as in `STET_MEMORY=4G`, or else the
+  container's or the machine's.
+- Or find the outputs and who sent them with `GET /actual`, stop that machine, and remove its stray
+  tests one at a time with `DELETE /tests/TEST`. That removes a test's expectations too, so don't use
+  it on a real test. A real test's output stops waiting once it's accepted, or its platform uploads
+  one that matches.
+
+Then upload the refused outputs again.
+
+**Writes get 429 `too_many`.** That token has used 100,000 idempotency keys in the last day, and a
+restart doesn't clear them. Leave the `Idempotency-Key` header off, or wait for the keys to be a day
+old. To avoid it, give each busy machine its own name and token. A key's reply stays in memory for
+that day, and an acceptance's is over 400 KB in the largest tree, so keys can lead to the 507 too.
+
+**A download gets 503, or is cut short.** The disk may have damaged or lost the file. To mend it for
+every test that shares it, upload the same bytes again with a maintainer's token.
 
 ## Routes
 
