@@ -1,10 +1,7 @@
 # Notes
 
 ## Open questions
-- **Should a read with a doubled slash be refused?** No test's name has one. An upload or a removal
-  gets 400, but the server library answers `GET /expected/linux/a//b` with a 308 to `…/a/b`. That
-  request reads nothing, so it's taken to keep rule 9, but a client that follows the redirect gets
-  the file of `a/b`. Refusing it would break clients that double a slash when they join an address.
+None.
 
 ## What must always hold
 1. Rearranging never changes the bytes that any platform receives.
@@ -14,12 +11,17 @@
 4. The explanation names the entry that a platform's answer really comes from.
 5. Only a maintainer changes an expectation, and gets the very bytes that they reviewed.
 6. An expected file is never lost, even if the server crashes.
-7. An acceptance leaves a group an entry only where, with the entries above it as they are, doing
-   without would take more entries. Adding a node keeps that true.
-8. The tree has one root, no two nodes have the same name, and adding a node changes no other
-   node's answer.
+7. An acceptance, a removal or a move leaves a group an entry only where, with the entries above it
+   as they are, doing without would take more entries. Adding or renaming a node keeps that true.
+8. The tree has no cycle, and one root unless it's empty. No two nodes have the same name, and adding
+   a node changes no other node's answer.
 9. A request never reads, uploads to or removes a test other than the one whose whole name I wrote.
-10. A refused request changes nothing.
+10. A refused request changes nothing, and nor does a dry run.
+11. Removing, moving or renaming a node never changes what any remaining platform receives, whether
+    that's a file or no file.
+12. After a removal or a move, every test has the fewest entries for the new tree.
+13. A change to the tree happens whole or not at all, even in a crash, and no request sees half of
+    one.
 
 ## Other rules
 - A node is a platform or a group. A group receives nothing, so files move to groups when that saves
@@ -27,7 +29,23 @@
 - Having no file is an expectation. Accepting a new test's output for a parent leaves its children
   without a file, by an entry that says "no file", which counts like any other. To give the children
   the file too, name them in the same request.
-- The tree only grows: nothing is renamed, moved or removed.
+- A removed node's children take its parent. The root can go only if it has at most one child, which
+  becomes the root. The node's expectations and waiting outputs go with it, and a node that later
+  takes its name gets nothing of them.
+- A test that a removal leaves with no file on any platform is no longer listed or explained. Its
+  outputs on other platforms still wait.
+- A node moves with everything below it, and its expectations and waiting outputs follow a move or a
+  rename. Giving the name or the parent that it already has counts as no change.
+- Nodes keep the order in which they were added, in lists, in explanations and for "the earliest
+  platform", so a parent may be listed after its child. Paging across a change to the tree skips and
+  repeats nothing that remains.
+- A removal or a patch of a node is refused with the first of these that applies: 401 or 403, 400
+  `stray_query` for any query but exactly `dry_run=true`, 400 for a bad body, 404 `unknown_platform`,
+  409 `needs_root`, 409 `name_taken`, 422 `unknown_parent`, 409 `cycle`. A `parent` that breaks the
+  rule for names is a bad body, as it is when a node is added.
+- A dry run gives the reply or the refusal that the real request would, and ignores its
+  `Idempotency-Key`.
+- With 100,000 tests, a removal, a move or a rename takes under ten seconds.
 - Anyone who can reach the server may read.
 - Test machines are trusted, so waiting outputs have no quota or expiry of their own. A real run's
   outputs matter more. If they fill memory, every machine's new outputs get 507.
@@ -47,9 +65,10 @@
   one. A group that must have an entry takes "no file" if that's as good, and otherwise the file
   that the earliest platform has among those that are best. That's the earliest in the whole tree,
   even if it isn't below the group.
-- A test is rearranged by every acceptance for it, even one that changes no platform's file, and at
-  no other time. Until then, one that an earlier version stored may have a group's entry that saves
-  nothing, and a new platform below that group inherits it.
+- A test is rearranged by every acceptance for it, even one that changes no platform's file, by every
+  removal of a node or change of a parent, and at no other time. Until then, one that an earlier
+  version stored may have a group's entry that saves nothing, and a new platform below that group
+  inherits it.
 - Naming a group where a platform is needed gets 409 `is_group`. An empty file is a file.
 - The tree has at most 1,000 nodes. A node's name is 1 to 64 of `a-z`, `0-9`, `.`, `_` and `-`, and
   doesn't begin with `.`.
@@ -59,8 +78,10 @@
 - Where the path names a test, an unencoded `?` gets 400 `stray_query`, even with nothing after it,
   and on HEAD too. That comes after a token's 401 or 403, and before the platform or the test is
   looked up. The server library refuses some requests sooner, with its own error: an address that
-  isn't valid HTTP, an ambiguous path, or a body that's too large. Other routes ignore what they don't
-  know in a query.
+  isn't valid HTTP, an ambiguous path, or a body that's too large. Routes that name no test or node in
+  their path ignore what they don't know in a query.
+- A read whose path has a doubled slash, such as `GET /expected/linux/a//b`, reads nothing and gets a
+  308 to `…/a/b`. An upload or a removal gets 400.
 - A test that an earlier version stored with U+0080 to U+009F in its name can still be read, accepted
   and removed, but takes no more uploads.
 - A file is at most 64 MiB. Each uploader may store 100 GiB and a million files.
