@@ -3,7 +3,7 @@
 part proofs/arrangement
 
 import ./coloring { Color, Puzzle }
-import ./inheritance { Answer, Digest, Entries, answer_above, answer_at, holds_file }
+import ./inheritance { Answer, Digest, Entries, answer_above, Resolution, answer_at, holds_file }
 import ./tree { NodeId, Tree }
 
 // Returns the entries that a test should have once `file` is accepted for some platforms.
@@ -28,45 +28,44 @@ pub fn accept(tree: Tree, entries: Entries, chosen: [NodeId], file: Digest) -> E
     if holds_file(result, digest) { digest == file or holds_file(entries, digest) }
   }
 
-  current = inheritance.resolve(tree, entries)
-  wanted = List.filled_by(current.size, id => if chosen.has(id) {
-    Answer.file(file)
-  } else {
-    copy current[id].answer
-  })
-
+  var wanted = Wanted.current(tree, entries)
+  for id in chosen { wanted.picks[tree.place(id)] = wanted.answers.size }
+  wanted.answers.push(:file(file))
   arrange(tree, wanted)
 }
 
-// A new node takes nothing from the others, and inherits from its parent.
-pub proof fn growing_changes_no_answer(tree: Tree, grown: Tree) {
-  require grown.nodes.size == tree.nodes.size + 1, tree.nodes.is_prefix_of(grown.nodes)
-  claim every entries: Entries {
-    every id in 0..tree.nodes.size {
-      answer_at(grown, entries, id) == answer_at(tree, entries, id)
-    }
-  }
+// An answer for each place in a tree, as its position in `answers`. Those of groups are ignored.
+data Wanted { answers: List<Answer>, picks: List<Size> }
 
+fn Wanted.current(tree: Tree, entries: Entries) -> Wanted {
+  Resolution { found, picks } = take inheritance.resolve(tree, entries)
+  Wanted { answers: found.map(resolved => copy resolved.answer), picks }
+}
+
+spec fn Wanted.at(self, place: Int) -> Answer? { @answers.get(try @picks.get(place)) }
+
+// A new node or a new name takes nothing from the others.
+pub proof fn growing_changes_no_answer(tree: Tree, grown: Tree) {
+  require grown.extends(tree)
   claim every entries: Entries {
-    if is_within(tree, entries) and grown.nodes[tree.nodes.size].parent is some(parent) {
-      answer_at(grown, entries, tree.nodes.size) == answer_at(tree, entries, parent)
+    every id, _ in tree.nodes {
+      answer_at(grown, entries, id) == answer_at(tree, entries, id)
     }
   }
 }
 
-// So no test has to be rearranged when the tree grows.
+// So no test has to be rearranged for one.
 pub proof fn growing_needs_no_rearranging(tree: Tree, grown: Tree, entries: Entries) {
-  require grown.nodes.size == tree.nodes.size + 1, tree.nodes.is_prefix_of(grown.nodes)
-  require is_smallest(tree, entries), is_within(tree, entries)
-  claim is_smallest(grown, entries)
+  require grown.extends(tree), is_smallest(tree, entries), is_within(tree, entries)
+  claim is_smallest(grown, entries) and is_within(grown, entries)
   claim if inherits_on_ties(tree, entries) { inherits_on_ties(grown, entries) }
 
   growing_changes_no_answer(tree, grown)
 }
 
-// An entry past the end of the tree would take effect once a node was added there.
+// An entry that sat on no node would take effect once a node was given its id.
 pub spec fn is_within(tree: Tree, entries: Entries) -> Bool {
-  every id, _ in entries { id < tree.nodes.size }
+  every id, _ in entries { tree.nodes.has(id) }
 }
 
 // No other entries, wherever they sit and whatever they hold, give every platform the same answers
@@ -80,7 +79,7 @@ pub spec fn is_smallest(tree: Tree, entries: Entries) -> Bool {
 // A node has an entry only where inheriting what's above it would take more entries, however the
 // rest were arranged.
 pub spec fn inherits_on_ties(tree: Tree, entries: Entries) -> Bool {
-  every id in 0..tree.nodes.size {
+  every id, _ in tree.nodes {
     every rival: Entries {
       if looks_the_same(tree, entries, rival) and does_without(tree, entries, rival, id) {
         entries.size < rival.size
@@ -90,7 +89,7 @@ pub spec fn inherits_on_ties(tree: Tree, entries: Entries) -> Bool {
 }
 
 // The rival hands this node the same answer from above, and lacks the entry that sits on it.
-pub spec fn does_without(tree: Tree, entries: Entries, rival: Entries, id: Int) -> Bool {
+pub spec fn does_without(tree: Tree, entries: Entries, rival: Entries, id: NodeId) -> Bool {
   entries.has(id)
     and not rival.has(id)
     and answer_above(tree, rival, id) == answer_above(tree, entries, id)
@@ -102,81 +101,86 @@ pub spec fn looks_the_same(tree: Tree, these: Entries, those: Entries) -> Bool {
   }
 }
 
-// Returns the fewest entries that give each platform its answer. `wanted` has an answer for each
-// node, and those of groups are ignored.
-fn arrange(tree: Tree, wanted: [Answer]) -> Entries {
-  require wanted.size == tree.nodes.size
-  claim every id, node in tree.nodes {
-    if node.kind is :platform { answer_at(tree, result, id) == wanted[id] }
+// Returns the fewest entries that give each platform its answer.
+fn arrange(tree: Tree, wanted: Wanted) -> Entries {
+  claim every place in tree.platforms {
+    answer_at(tree, result, tree.outline.ids[place]) == wanted.at(place)
   }
 
   claim is_smallest(tree, result)
   claim inherits_on_ties(tree, result)
   claim is_within(tree, result)
-  claim every _, answer in result { answer == :no_file or wanted.has(answer) }
+  claim every _, answer in result { answer == :no_file or wanted.answers.has(answer) }
 
   (palette, fixed) = number_answers(tree, wanted)
-  puzzle = Puzzle { tree, fixed, color_count: palette.size }
+  puzzle = Puzzle { parents: tree.outline.parents, fixed, color_count: palette.size }
   colors = puzzle.solve()
   var entries = Entries()
-  for id, node in tree.nodes {
-    invariant entries.size == puzzle.changes(colors, id)
-    invariant every other: NodeId {
-      entries.get(other)
-        == if other < id { entry_for(puzzle, palette, colors, other) } else { none }
+  for place, parent in tree.outline.parents {
+    invariant entries.size == puzzle.changes(colors, place)
+    invariant every id: NodeId {
+      entries.get(id)
+        == if tree.outline.places.get(id) is some(other) and other < place {
+          entry_for(puzzle, palette, colors, other)
+        } else {
+          none
+        }
     }
 
-    inherited = if node.parent is some(parent) { colors[parent] } else { 0 }
-    if colors[id] != inherited { entries[id] = palette[colors[id]] }
+    inherited = if parent is some(above) { colors[above] } else { 0 }
+    if colors[place] != inherited { entries[tree.outline.ids[place]] = palette[colors[place]] }
   }
 
-  prove every id in 0..tree.nodes.size { answer_at(tree, entries, id) == palette[colors[id]] } by {
-    entries_give_colors(puzzle, palette, colors, entries, id)
+  prove every place, id in tree.outline.ids {
+    answer_at(tree, entries, id) == palette[colors[place]]
+  } by {
+    entries_give_colors(tree, puzzle, palette, colors, entries, place)
   }
 
   prove every rival: Entries {
     if looks_the_same(tree, entries, rival) { entries.size <= rival.size }
   } by {
-    rival_is_a_coloring(puzzle, palette, rival)
+    rival_is_a_coloring(tree, puzzle, palette, rival)
   }
 
-  prove every id in 0..tree.nodes.size {
+  prove every id, _ in tree.nodes {
     every rival: Entries {
       if looks_the_same(tree, entries, rival) and does_without(tree, entries, rival, id) {
         entries.size < rival.size
       }
     }
   } by {
-    rival_is_a_coloring(puzzle, palette, rival)
-    rival_skips_change(puzzle, palette, colors, entries, rival, id)
+    rival_is_a_coloring(tree, puzzle, palette, rival)
+    rival_skips_change(tree, puzzle, palette, colors, entries, rival, tree.rank(id))
   }
 
   entries
 }
 
-// Returns the distinct answers, and each platform's position among them. `no_file` comes first,
-// since it's what the root inherits. A group that needs an entry prefers the earlier answers.
-fn number_answers(tree: Tree, wanted: [Answer]) -> (List<Answer>, List<Color?>) {
-  require wanted.size == tree.nodes.size
-  claim is_palette(result.0) and result.1.size == wanted.size
-  claim every answer in result.0 { answer == :no_file or wanted.has(answer) }
-  claim every id, fixed in result.1 {
-    match tree.nodes[id].kind {
-      :platform => fixed is some(color) and result.0.get(color) == wanted[id]
-      :group => fixed is none
+// Returns the distinct answers, and for each platform's place, its position among them. `no_file`
+// comes first, since it's what the root inherits. A group that needs an entry prefers the earlier
+// answers, so the rest are in the order in which their platforms were added.
+fn number_answers(tree: Tree, wanted: Wanted) -> (List<Answer>, List<Color?>) {
+  claim is_palette(result.0) and result.1.size == tree.outline.ids.size
+  claim every answer in result.0 { answer == :no_file or wanted.answers.has(answer) }
+  claim every place, fixed in result.1 {
+    match fixed {
+      some(color) => tree.platforms.has(place) and wanted.at(place) == result.0[color]
+      none => not tree.platforms.has(place)
     }
   }
 
-  var palette: List<Answer> = [:no_file], fixed = List<Color?>()
-  for id, node in tree.nodes {
-    if node.kind is :group {
-      fixed.push(none)
-    } else if palette.find(wanted[id]) is some(color) {
-      fixed.push(color)
-    } else {
-      fixed.push(palette.size)
-      palette.push(wanted[id])
+  var palette: List<Answer> = [:no_file]
+  var color_of_pick = List<Color?>.filled(wanted.answers.size, none)
+  var fixed = List<Color?>.filled(tree.outline.ids.size, none)
+  for place in tree.platforms {
+    pick = wanted.picks[place]
+    if color_of_pick[pick] is none {
+      palette.push_unique(wanted.answers[pick])
+      color_of_pick[pick] = palette.find(wanted.answers[pick])
     }
+
+    fixed[place] = color_of_pick[pick]
   }
 
   (palette, fixed)

@@ -1,5 +1,7 @@
 import ./model
-import ./samples { all, android, group, linux, mac, mac_13, mac_14, platform, sample_tree, windows }
+import ./samples {
+  all, android, group, linux, mac, mac_13, mac_14, platform, sample_tree, tree_of, windows,
+}
 import ./tree { Node }
 
 fn answer(text: Str) -> Answer {
@@ -14,10 +16,15 @@ fn entries_of(pairs: [(NodeId, Str)]) -> Entries {
   Map.of(pairs, ((id, text)) => (id, answer(text)))
 }
 
+// `wanted` has each node's answer, by its id.
+fn arrange_by_id(tree: Tree, wanted: [Answer]) -> Entries {
+  arrange(tree, Wanted { answers: wanted, picks: tree.outline.ids })
+}
+
 // The answers are those of linux, android, mac-13, mac-14 and windows.
 fn arrange_sample(wanted: [Str; 5]) -> Entries {
   by_node = ["", wanted[0], wanted[1], "", wanted[2], wanted[3], wanted[4]]
-  arrange(sample_tree(), by_node.map(text => answer(text)))
+  arrange_by_id(sample_tree(), by_node.map(text => answer(text)))
 }
 
 test "a file that every platform wants sits at the root" {
@@ -38,20 +45,33 @@ test "the root does without a file if that's as few entries" {
 
 test "of equally good files, a group takes the earliest platform's, wherever that platform is" {
   nodes = [platform("root", none), platform("first", 0), group("g", 0)]
-  tree = Tree { nodes: nodes[..] + ["a", "b", "c", "d"].map(name => platform(name, 2)) }
+  tree = tree_of(nodes[..] + ["a", "b", "c", "d"].map(name => platform(name, 2)))
   wanted = ["", "y", "", "x", "x", "y", "y"].map(text => answer(text))
-  expect arrange(tree, wanted) == entries_of([(1, "y"), (2, "y"), (3, "x"), (4, "x")])
+  expect arrange_by_id(tree, wanted) == entries_of([(1, "y"), (2, "y"), (3, "x"), (4, "x")])
+}
+
+test "the earliest platform is the first that was added, even if it's the deepest" {
+  wanted = ["x", "y", "y", "x", "", ""].map(text => answer(text))
+  nodes = [
+    platform("a", 5),
+    platform("b", 4),
+    platform("c", 4),
+    platform("d", 4),
+    group("g", none),
+    group("h", 4),
+  ]
+  expect arrange_by_id(tree_of(nodes), wanted) == entries_of([(4, "x"), (1, "y"), (2, "y")])
 }
 
 test "a platform keeps its own file, whatever its children want" {
-  tree = Tree { nodes: [platform("a", none), platform("b", 0), platform("c", 0)] }
+  tree = tree_of([platform("a", none), platform("b", 0), platform("c", 0)])
   wanted = ["x", "y", "y"].map(text => answer(text))
-  expect arrange(tree, wanted) == entries_of([(0, "x"), (1, "y"), (2, "y")])
+  expect arrange_by_id(tree, wanted) == entries_of([(0, "x"), (1, "y"), (2, "y")])
 }
 
 test "a test without files has no entries, and nor has a group without platforms" {
   expect arrange_sample(["", "", "", "", ""]).is_empty()
-  expect arrange(Tree { nodes: [group("a", none), group("b", 0)] }, [:file("x"), :file("y")])
+  expect arrange_by_id(tree_of([group("a", none), group("b", 0)]), [:file("x"), :file("y")])
     .is_empty()
 }
 
@@ -87,8 +107,23 @@ test "a generated tree gets the smallest arrangement, with ties settled likewise
   expect_as_in_model(nodes, wanted)
 }
 
+type Ages = [u8; 9]
+
+test "the same goes if the nodes were added in any order" (sketch: Sketch, ages: Ages) {
+  order = List.filled_by(sketch.size, at => at).sorted_by(at => ages[at])
+  var nodes = List<Node>(), wanted = List<Text>()
+  for at in order {
+    (above, wish) = sketch[at]
+    parent: NodeId? = if at == 0 { none } else { order.find(Int(above) % at) }
+    nodes.push(if wish is :is_group { group("n{at}", parent) } else { platform("n{at}", parent) })
+    wanted.push(if wish is :is_group | :nothing { "" } else { wish.name })
+  }
+
+  expect_as_in_model(nodes, wanted)
+}
+
 fn expect_as_in_model(nodes: [Node], wanted: [Text]) {
-  entries = arrange(Tree { nodes }, wanted.map(text => answer(text)))
+  entries = arrange_by_id(tree_of(nodes), wanted.map(text => answer(text)))
   placed = List.filled_by(nodes.size, id => entries.get(id).map(entry => text_of(entry)))
   expect placed == model.arrangement(nodes, wanted)
   expect entries.size == placed.count(entry => entry is not none)

@@ -7,15 +7,13 @@
 // keeping the parent's would take more changes.
 part proofs/coloring
 
-import ./tree { Tree }
-
 // A number below a puzzle's `color_count`.
 pub type Color = Size
 
-// `fixed` has the color that each node must get, or none where any will do.
-pub data Puzzle { tree: Tree, fixed: List<Color?>, color_count: Size }
-  where color_count > 0 and fixed.size == tree.nodes.size and every each in fixed {
-    if each is some(color) { color < color_count }
+// Each node comes after its parent. `fixed` has the color that it must get, or none if any will do.
+pub data Puzzle { parents: [Size?], fixed: List<Color?>, color_count: Size }
+  where color_count > 0 and fixed.size == parents.size and every id in 0..fixed.size {
+    (parents[id] else -1) < id and (fixed[id] else 0) < color_count
   }
 
 pub spec fn Puzzle.allows(self, colors: [Int]) -> Bool {
@@ -26,7 +24,7 @@ pub spec fn Puzzle.allows(self, colors: [Int]) -> Bool {
 
 // The root is compared with color 0.
 pub spec fn Puzzle.color_above(self, colors: [Int], id: Int) -> Int {
-  if @tree.nodes.get(id)?.parent is some(parent) { colors.get(parent) else 0 } else { 0 }
+  if @parents.get(id) is some(some(parent)) { colors.get(parent) else 0 } else { 0 }
 }
 
 // How many of the first `end` nodes differ from their parents.
@@ -63,13 +61,13 @@ pub fn Puzzle.solve(self) -> List<Int> {
 
   costs = @costs()
   var colors = List<Int>()
-  for id, node in @tree.nodes {
+  for id, above in @parents {
     invariant colors.size == id
 
     // This is all that the proof needs to know about the coloring.
     invariant every done in 0..id { is_wise(self, colors, done) }
 
-    inherited = if node.parent is some(parent) { colors[parent] } else { 0 }
+    inherited = if above is some(parent) { colors[parent] } else { 0 }
     best = @best_color(id, costs[id])
     colors.push(if @should_inherit(id, inherited, best, costs[id]) { inherited } else { best })
   }
@@ -86,7 +84,7 @@ fn Puzzle.costs(self) -> List<List<Int>> {
   for id in reverse 0..@fixed.size {
     invariant every other, row in costs { is_cost_row(self, other, row, max(id, other + 1)) }
 
-    parent = @tree.nodes[id].parent else continue
+    parent = @parents[id] else continue
     best = @best_color(id, costs[id])
     costs[parent] = List.filled_by(@color_count, color => {
       costs[parent][color] + if @suits(id, color, best, costs[id]) { 0 } else { 1 }

@@ -2,7 +2,8 @@ import ./samples { sample_tree }
 
 // The colors are those of all, linux, android, mac, mac-13, mac-14 and windows.
 fn solve_sample(take fixed: List<Color?>) -> List<Int> {
-  Puzzle { tree: sample_tree(), fixed, color_count: 4 }.solve()
+  tree = sample_tree()
+  Puzzle { parents: tree.outline.parents, fixed, color_count: 4 }.solve()
 }
 
 test "a free node takes the color that most of its children want" {
@@ -23,5 +24,5 @@ test "a node keeps its parent's color if switching would save only the change th
 
 test "nothing changes color if nothing has to" {
   expect solve_sample(List.filled(7, none)) == List.filled(7, 0)
-  expect Puzzle { tree: Tree { nodes: [] }, fixed: [], color_count: 1 }.solve() == []
+  expect Puzzle { parents: [], fixed: [], color_count: 1 }.solve() == []
 }

@@ -88,7 +88,8 @@ fn expected_file(state: State, test: Str, platform: Str) -> File {
     }
   }
 
-  match state.expected(test, lookup.platform(state.tree(), platform)) {
+  tree = state.tree()
+  match state.expected(tree, test, lookup.platform(tree, platform)) {
     :file(digest) => state.file(digest)
     :no_file =>
       fail error.new(404, "that platform has no file for that test", code: "no_expectation")

@@ -17,7 +17,7 @@ pub Origin is Json { writes_null = true }
 pub fn explain(tree: Tree, test: Str, entries: Entries) -> Explanation {
   // Each line is about a platform, and gives its real answer and the entry that it comes from.
   claim every told in result.platforms {
-    any id in 0..tree.nodes.size { is_true_of(tree, entries, id, told) }
+    any id, _ in tree.nodes { is_true_of(tree, entries, id, told) }
   }
 
   // No platform is left out.
@@ -29,18 +29,18 @@ pub fn explain(tree: Tree, test: Str, entries: Entries) -> Explanation {
 
   // Each entry that's listed is one of the test's, and none is left out.
   claim every listed in result.entries {
-    any id in 0..tree.nodes.size { describes(tree, entries, id, listed) }
+    any id, _ in tree.nodes { describes(tree, entries, id, listed) }
   }
 
-  claim every id in 0..tree.nodes.size {
+  claim every id, _ in tree.nodes {
     if entries.has(id) {
       any listed in result.entries { describes(tree, entries, id, listed) }
     }
   }
 
   // Nothing is there twice.
-  claim result.platforms.size == tree.nodes.count(node => node.kind is :platform)
-  claim result.entries.size == range_list(0, tree.nodes.size).count(id => entries.has(id))
+  claim result.platforms.size == tree.nodes.count((_, node) => node.kind is :platform)
+  claim result.entries.size == tree.nodes.count((id, _) => entries.has(id))
 
   // Whoever looks up a line's `from` among the entries finds that line's file, and no other.
   claim every told in result.platforms {
@@ -60,13 +60,15 @@ pub fn explain(tree: Tree, test: Str, entries: Entries) -> Explanation {
   claim result.test == test
 
   var explanation = Explanation { test, entries: [], platforms: [] }
-  for id, resolved in inheritance.resolve(tree, entries) {
-    node = tree.nodes[id]
+  resolution = inheritance.resolve(tree, entries)
+  for id, node in tree.nodes {
     if entries.get(id) is some(answer) {
       explanation.entries.push(Entry { at: node.name, sha256: answer.digest() })
     }
 
-    if node.kind is :platform { explanation.platforms.push(origin(tree, id, resolved)) }
+    if node.kind is :platform {
+      explanation.platforms.push(origin(tree, id, resolution.at(tree.place(id))))
+    }
   }
 
   explanation
@@ -80,7 +82,7 @@ pub spec fn describes(tree: Tree, entries: Entries, id: NodeId, listed: Entry) -
   }
 }
 
-pub spec fn is_true_of(tree: Tree, entries: Entries, id: Int, told: Origin) -> Bool {
+pub spec fn is_true_of(tree: Tree, entries: Entries, id: NodeId, told: Origin) -> Bool {
   node = tree.nodes.get(id) else return false
   is_right_file = match answer_at(tree, entries, id) {
     :file(digest) => told.sha256 == digest

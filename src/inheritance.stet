@@ -1,5 +1,5 @@
 // What each node gets from one test's entries, and why.
-import ./tree { NodeId, Tree }
+import ./tree { NodeId, Place, Tree }
 
 // The SHA-256 hash of a file's bytes, in lower-case hex.
 pub type Digest = Text
@@ -19,25 +19,25 @@ pub spec fn holds_file(entries: Entries, digest: Str) -> Bool {
 }
 
 // A node uses its own entry, or else its nearest ancestor's.
-pub spec fn answer_at(tree: Tree, entries: Entries, id: Int) -> Answer {
-  decreases max(id, 0)
+pub spec fn answer_at(tree: Tree, entries: Entries, id: NodeId) -> Answer {
+  decreases tree.rank(id)
 
-  if not (0 <= id < tree.nodes.size) { return :no_file }
+  node = tree.nodes.get(id) else return :no_file
   if entries.get(id) is some(own) { return own }
-  parent = tree.nodes[id].parent else return :no_file
+  parent = node.parent else return :no_file
   answer_at(tree, entries, parent)
 }
 
 // A node gets only a file that some entry holds.
-pub proof fn answer_is_held(tree: Tree, entries: Entries, id: Int) {
-  decreases max(id, 0)
+pub proof fn answer_is_held(tree: Tree, entries: Entries, id: NodeId) {
+  decreases tree.rank(id)
   claim if answer_at(tree, entries, id) is :file(digest) { holds_file(entries, digest) }
 
   if tree.nodes.get(id)?.parent is some(parent) { answer_is_held(tree, entries, parent) }
 }
 
 // What a node would get if it had no entry of its own.
-pub spec fn answer_above(tree: Tree, entries: Entries, id: Int) -> Answer {
+pub spec fn answer_above(tree: Tree, entries: Entries, id: NodeId) -> Answer {
   if tree.nodes.get(id)?.parent is some(parent) {
     answer_at(tree, entries, parent)
   } else {
@@ -46,45 +46,56 @@ pub spec fn answer_above(tree: Tree, entries: Entries, id: Int) -> Answer {
 }
 
 // The first node with an entry, on the way from this one up to the root.
-pub spec fn nearest_entry(tree: Tree, entries: Entries, id: Int) -> NodeId? {
-  decreases max(id, 0)
-  claim if result is some(source) {
-    source < tree.nodes.size and entries.get(source) == answer_at(tree, entries, id)
+pub spec fn nearest_entry(tree: Tree, entries: Entries, id: NodeId) -> NodeId? {
+  decreases tree.rank(id)
+  claim match result {
+    some(source) => tree.nodes.has(source) and entries.get(source) == answer_at(tree, entries, id)
+    none => answer_at(tree, entries, id) == :no_file
   }
 
-  if not (0 <= id < tree.nodes.size) { return none }
+  node = tree.nodes.get(id) else return none
   if entries.has(id) { return id }
-  parent = tree.nodes[id].parent else return none
+  parent = node.parent else return none
   nearest_entry(tree, entries, parent)
 }
 
 // `source` is the node whose entry gives the answer, or none if there's no entry up to the root.
 pub data Resolved { answer: Answer, source: NodeId? }
 
-// Returns what each node gets, by its id.
-pub fn resolve(tree: Tree, entries: Entries) -> List<Resolved> {
-  claim result.size == tree.nodes.size
-  claim every id, resolved in result { resolved.answer == answer_at(tree, entries, id) }
-  claim every id, resolved in result { resolved.source == nearest_entry(tree, entries, id) }
+// What each node gets. `picks` has a position in `found` for each place, so that a hash is copied
+// once for each entry, and not for each node.
+pub data Resolution { found: List<Resolved>, picks: List<Size> }
+
+pub fn Resolution.at(self, place: Place) -> read Resolved { @found[@picks[place]] }
+
+pub fn resolve(tree: Tree, entries: Entries) -> Resolution {
+  claim result.picks.size == tree.outline.ids.size
+  claim every place, id in tree.outline.ids {
+    result.found.get(result.picks[place]) is some(resolved)
+      and resolved.answer == answer_at(tree, entries, id)
+      and resolved.source == nearest_entry(tree, entries, id)
+  }
 
   // Whoever follows the explanation finds that very answer.
-  claim every resolved in result {
+  claim every resolved in result.found {
     match resolved.source {
       some(source) => entries.get(source) == resolved.answer
       none => resolved.answer == :no_file
     }
   }
 
-  var all = List<Resolved>()
-  for id, node in tree.nodes {
-    resolved = match (entries.get(id), node.parent) {
-      (some(own), _) => Resolved { answer: own, source: id }
-      (none, some(parent)) => copy all[parent]
-      (none, none) => Resolved { answer: :no_file, source: none }
+  var found: List<Resolved> = [Resolved { answer: :no_file, source: none }]
+  var picks = List<Size>.filled(tree.outline.ids.size, 0)
+  for id, answer in entries {
+    if tree.outline.places.get(id) is some(place) {
+      picks[place] = found.size
+      found.push(Resolved { answer, source: id })
     }
-
-    all.push(resolved)
   }
 
-  all
+  for place, parent in tree.outline.parents {
+    if picks[place] == 0 and parent is some(above) { picks[place] = picks[above] }
+  }
+
+  Resolution { found, picks }
 }

@@ -97,7 +97,7 @@ test "of two roots that are added at once, only one is kept" {
 // The tree of samples.tests, in which "all" and "mac" are groups.
 fn with_sample_tree(scene: fn()) {
   with_server(() => {
-    add_nodes(samples.sample_tree().nodes)
+    add_nodes(samples.sample_nodes())
     scene()
   })
 }

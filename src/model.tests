@@ -1,5 +1,6 @@
 // A slow, plain version of SPEC.md and NOTES.md, which calls none of the program's code. A file is
-// its text, and "" is no file.
+// its text, and "" is no file. Nodes are in the order in which they were added, and a parent is a
+// position among them.
 import ./tree { Node }
 
 // `entries` has a place for each node.
@@ -23,9 +24,10 @@ pub fn arrangement(nodes: [Node], wanted: [Text]) -> List<Text?> {
     if node.kind is :platform { choices.push_unique(some(wanted[id])) }
   }
 
-  var entries = List<Text?>(), smallest = List<List<Text?>>()
-  search(nodes, wanted, choices, edit entries, edit smallest)
-  for id in 0..nodes.size {
+  order = List.filled_by(nodes.size, id => id).sorted_by(id => depth(nodes, id))
+  var entries = List<Text?>.filled(nodes.size, none), smallest = List<List<Text?>>()
+  search(nodes, wanted, choices, order, edit entries, edit smallest)
+  for id in order {
     choice = choices.first_where(each => smallest.any(way => way[id] == each))
       else panic("there's always a way")
     smallest.retain(way => way[id] == choice)
@@ -34,27 +36,30 @@ pub fn arrangement(nodes: [Node], wanted: [Text]) -> List<Text?> {
   smallest[0]
 }
 
+fn depth(nodes: [Node], id: Int) -> Int {
+  if nodes[id].parent is some(parent) { depth(nodes, parent) + 1 } else { 0 }
+}
+
+// `left` has the nodes that are still to be settled, each after its parent.
 fn search(
   nodes: [Node],
   wanted: [Text],
   choices: [Text?],
+  left: [Int],
   edit entries: List<Text?>,
   edit smallest: List<List<Text?>>,
 ) {
-  id = entries.size
-  if id == nodes.size {
+  id = left.first() else {
     if smallest.first() is some(best) and size_of(entries) < size_of(best) { smallest.clear() }
     if smallest.is_empty() or size_of(entries) == size_of(smallest[0]) { smallest.push(entries) }
     return
   }
 
   for choice in choices {
-    entries.push(choice)
+    entries[id] = choice
     if nodes[id].kind is :group or received(nodes, entries, id) == wanted[id] {
-      search(nodes, wanted, choices, edit entries, edit smallest)
+      search(nodes, wanted, choices, left[1..], edit entries, edit smallest)
     }
-
-    _ = entries.pop()
   }
 }
 

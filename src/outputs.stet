@@ -50,7 +50,8 @@ fn upload(
       tx.user_id
     },
     (state, tx, file) => {
-      matches = state.record_output(tx, test, lookup.platform(state.tree(), platform), file)
+      tree = state.tree()
+      matches = state.record_output(tx, tree, test, lookup.platform(tree, platform), file)
       http.json_of(200, Uploaded { sha256: file.sha256, matches })
     },
   )

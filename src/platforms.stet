@@ -4,7 +4,7 @@ import json { Json }
 import server/http { Anyone, Created, Reply, Request, Response, Staff }
 import server/verbs { Verbs }
 import ./state { database, State, tree_in }
-import ./tree { Kind, Name, Node, max_nodes }
+import ./tree { Kind, Name, Node, Tree, max_nodes }
 
 pub fn add_routes(edit router: http.Router<Text>) {
   router.read("GET /platforms", list)
@@ -18,7 +18,7 @@ data Listing is Json { platforms: List<NodeJson> }
 
 fn list(_: Anyone, request: Request) -> Listing {
   nodes = database.read(request, state => state.tree().nodes)
-  platforms = nodes.map(node => NodeJson {
+  platforms = nodes.map((_, node) => NodeJson {
     name: node.name,
     kind: node.kind,
     parent: node.parent.map(id => copy nodes[id].name),
@@ -35,16 +35,18 @@ fn add(caller: Staff<Text>, request: Request, new: NodeJson) -> Response {
 }
 
 fn add_node(edit state: State, new: NodeJson) {
-  spec nodes = tree_in(old state.nodes).nodes
-  claim succeeds == fits(nodes, new)
+  spec stored = tree_in(old state.nodes)
+  claim succeeds == fits(stored, new)
   claim if succeeds {
-    tree_in(state.nodes).nodes.last() is some(node)
-      and node.name == new.name
-      and node.kind == new.kind
-      and match new.parent {
-        some(name) => node.parent is some(parent) and nodes.get(parent)?.name == name
-        none => node.parent is none
-      }
+    any id, node in tree_in(state.nodes).nodes {
+      not stored.nodes.has(id)
+        and node.name == new.name
+        and node.kind == new.kind
+        and match new.parent {
+          some(name) => node.parent is some(parent) and stored.nodes.get(parent)?.name == name
+          none => node.parent is none
+        }
+    }
   }
 
   tree = state.tree()
@@ -61,13 +63,14 @@ fn add_node(edit state: State, new: NodeJson) {
     none => fail error.conflict("the tree has a root, so name a parent", code: "needs_parent")
   }
 
-  state.add_node(Node { name: new.name, kind: new.kind, parent })
+  state.add_node(tree, Node { name: new.name, kind: new.kind, parent })
 }
 
 // The tree has room, the name is free, and the parent exists unless this is the first node.
-spec fn fits(nodes: [Node], new: NodeJson) -> Bool {
-  nodes.size < 1_000 and (every node in nodes { node.name != new.name }) and match new.parent {
-    some(name) => any node in nodes { node.name == name }
+spec fn fits(stored: Tree, new: NodeJson) -> Bool {
+  nodes = stored.nodes
+  nodes.size < 1_000 and (every _, node in nodes { node.name != new.name }) and match new.parent {
+    some(name) => any _, node in nodes { node.name == name }
     none => nodes.size == 0
   }
 }

@@ -88,8 +88,8 @@ fn is_as_decided(before: State, after: State, test: Str) -> Bool {
   decision = after.decisions.get(test)
   every id, node in tree.nodes {
     node.kind is :group
-      or now[id].answer == was[id].answer
-      or now[id].answer == decision?.answer_for(id)
+      or now.at(tree.place(id)).answer == was.at(tree.place(id)).answer
+      or now.at(tree.place(id)).answer == decision?.answer_for(id)
   }
 }
 

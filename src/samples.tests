@@ -19,8 +19,8 @@ pub const windows = 6
 //     mac-13
 //     mac-14
 //   windows
-pub fn sample_tree() -> Tree {
-  nodes: List<Node> = [
+pub fn sample_nodes() -> List<Node> {
+  [
     group("all", none),
     platform("linux", all),
     platform("android", linux),
@@ -29,6 +29,13 @@ pub fn sample_tree() -> Tree {
     platform("mac-14", mac),
     platform("windows", all),
   ]
+}
 
-  Tree { nodes }
+pub fn sample_tree() -> Tree { tree_of(sample_nodes()) }
+
+// Each node's id is its position.
+pub fn tree_of(nodes: [Node]) -> Tree {
+  var by_id = Map<NodeId, Node>()
+  for id, node in nodes { by_id[id] = node }
+  Tree.of(by_id) else panic("those nodes aren't a tree")
 }

@@ -1,5 +1,5 @@
 // The stored data, and the ways in which it can change.
-part rules, proofs/state
+part rules
 
 import server/attachments { File }
 import server/saved_state { Tx }
@@ -42,7 +42,7 @@ fn Decision.answer_for(self, platform: NodeId) -> Answer? {
 }
 
 pub type State {
-  // By id, from 0 with no gaps.
+  // By id.
   pub nodes: store.Table<Int, Node> = store.Table(),
 
   // By name.
@@ -84,68 +84,56 @@ pub const database = saved_state.Database<State>.new()
 
 pub fn State.tree(self) -> Tree {
   claim holds_tree(@nodes, result)
-  claim identical(result, tree_in(@nodes)) by { is_the_tree(@nodes, result) }
+  claim identical(result, tree_in(@nodes))
 
-  var nodes = List<Node>()
-  for row in @nodes.all() {
-    if row.key() != nodes.size { panic("the rules leave no gap in the ids") }
-    nodes.push(row.value())
-  }
-
-  Tree { nodes }
+  read_tree(@nodes) else panic("the rules keep the nodes in a tree")
 }
 
 pub type Nodes = store.Table<Int, Node>
 
+fn read_tree(table: Nodes) -> Tree? {
+  claim if result is some(tree) { holds_tree(table, tree) }
+
+  var nodes = Map<NodeId, Node>()
+  nodes.reserve(table.size())
+  for row in table.all() { nodes[try NodeId.of(row.key())] = row.value() }
+  Tree.of(nodes)
+}
+
 pub spec fn holds_tree(table: Nodes, tree: Tree) -> Bool {
-  tree.nodes.size == table.size() and every id, node in tree.nodes { table.row(id) == node }
+  tree.nodes.size == table.size()
+    and (every id: NodeId { table.row(id) == tree.nodes.get(id) })
+    and every key: Int { table.row(key) is none or NodeId.of(key) is not none }
 }
 
 // The tree that a table holds. It's empty if the rows don't make one, and then `State.tree` panics.
 pub spec fn tree_in(table: Nodes) -> Tree {
   opaque
 
-  nodes = first_nodes(table, table.size())
-  is_tree = nodes.size <= 1 << 48 and every id, node in nodes { (node.parent else -1) < id }
-  Tree { nodes: if is_tree { nodes } else { [] } }
+  read_tree(table) else Tree.empty()
 }
 
-pub fn State.add_node(edit self, take node: Node) {
-  proved require holds_tree(@nodes, tree_in(@nodes)),
-    (node.parent else -1) < @nodes.size() < max_nodes
+pub fn State.add_node(edit self, tree: Tree, take node: Node) {
+  proved require identical(tree, tree_in(@nodes)), holds_tree(@nodes, tree)
+  spec id = tree.next_id()
   claim holds_tree(@nodes, tree_in(@nodes))
-  claim identical(tree_in(@nodes).nodes, tree_in(old @nodes).nodes + [node])
+  claim @nodes.row(id) == node and @nodes.differs_only_at(old @nodes, id)
   claim every test: Text {
     stays_smallest(old self, self, test) and stays_settled(old self, self, test)
   }
 
   claim every test: Text {
-    every id in 0..old @nodes.size() { @answer(test, id) == (old self).answer(test, id) }
+    every other, _ in tree.nodes { @answer(test, other) == (old self).answer(test, other) }
   }
 
   // The new node starts with what its parent has.
   claim every test: Text {
     if (old self).is_smallest(test) and node.parent is some(parent) {
-      @answer(test, old @nodes.size()) == (old self).answer(test, parent)
+      @answer(test, id) == (old self).answer(test, parent)
     }
   }
 
-  spec tree = tree_in(@nodes)
-  spec grown = Tree { nodes: tree_in(@nodes).nodes + [node] }
-  @nodes.insert(@nodes.size(), node)
-  proof is_the_tree(@nodes, grown)
-
-  // Whatever entries a test has, they give the same answers, and stay as well arranged.
-  proof arrangement.growing_changes_no_answer(tree, grown)
-  prove every entries: Entries {
-    if arrangement.is_within(tree, entries) and arrangement.is_smallest(tree, entries) {
-      arrangement.is_smallest(grown, entries)
-        and (not arrangement.inherits_on_ties(tree, entries)
-          or arrangement.inherits_on_ties(grown, entries))
-    }
-  } by {
-    arrangement.growing_needs_no_rearranging(tree, grown, entries)
-  }
+  @nodes.insert(tree.next_id(), node)
 }
 
 pub spec fn State.has_file(self, digest: Str, file: File) -> Bool {
@@ -159,7 +147,7 @@ pub fn State.file(self, digest: Str) -> File {
 }
 
 pub fn State.entries(self, test: Str) -> Entries {
-  claim every id: Int { answer_at(tree_in(@nodes), result, id) == @answer(test, id) } by {
+  claim every id: NodeId { answer_at(tree_in(@nodes), result, id) == @answer(test, id) } by {
     inheritance.answer_is_held(tree_in(@nodes), result, id)
   }
 
@@ -173,20 +161,29 @@ pub fn State.entries(self, test: Str) -> Entries {
 }
 
 // What a node gets from the stored tree and the stored entries.
-pub spec fn State.answer(self, test: Str, id: Int) -> Answer {
+pub spec fn State.answer(self, test: Str, id: NodeId) -> Answer {
   row = @tests.row(test) else return :no_file
   answer_at(tree_in(@nodes), row.entries, id)
 }
 
-pub fn State.expected(self, test: Str, platform: NodeId) -> Answer {
+pub fn State.expected(self, tree: Tree, test: Str, platform: NodeId) -> Answer {
+  proved require identical(tree, tree_in(@nodes))
   claim result == @answer(test, platform)
 
-  inheritance.resolve(@tree(), @entries(test))[platform].answer
+  inheritance.resolve(tree, @entries(test)).at(tree.place(platform)).answer
 }
 
 // Returns whether the output is what the platform expects. If not, it's kept for review. Either way
 // it replaces the platform's last one.
-pub fn State.record_output(edit self, tx: Tx, test: Str, platform: NodeId, file: File) -> Bool {
+pub fn State.record_output(
+  edit self,
+  tx: Tx,
+  tree: Tree,
+  test: Str,
+  platform: NodeId,
+  file: File,
+) -> Bool {
+  proved require identical(tree, tree_in(@nodes))
   claim if (old self).has_needed_files() { @has_needed_files() }
   claim identical(self, State { ..old self, outputs: @outputs, files: @files })
   claim result == (@answer(test, platform) == :file(file.sha256))
@@ -196,7 +193,7 @@ pub fn State.record_output(edit self, tx: Tx, test: Str, platform: NodeId, file:
   // What's served for review, or after a maintainer's upload, doesn't depend on any earlier copy.
   claim if not result or tx.role >= access.maintainer_role { @has_file(file.sha256, file) }
 
-  is_expected = @expected(test, platform) == :file(file.sha256)
+  is_expected = @expected(tree, test, platform) == :file(file.sha256)
 
   // The disk may have damaged an earlier copy, so this one takes its place. A machine's match is
   // the exception, or every run of the tests would rewrite every expected file.

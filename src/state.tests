@@ -10,6 +10,10 @@ fn file(contents: Str) -> File { attachments.fake_file(contents) }
 fn digest(contents: Str) -> Digest { file(contents).sha256 }
 fn any_tx() -> Tx { saved_state.fake_tx("bot", Moment.epoch()) }
 
+fn upload(edit state: State, test: Str, id: NodeId, contents: Str) {
+  _ = state.record_output(any_tx(), state.tree(), test, id, file(contents))
+}
+
 fn accept(edit state: State, chosen: [NodeId], contents: Str) {
   state.accept(state.tree(), "t", chosen, digest(contents))
 }
@@ -20,9 +24,9 @@ fn sample() -> State {
   var state = State {}
   state.nodes.insert(0, platform("linux", none))
   state.nodes.insert(1, platform("android", 0))
-  _ = state.record_output(any_tx(), "t", 0, file("old"))
+  upload(edit state, "t", 0, "old")
   accept(edit state, [0, 1], "old")
-  _ = state.record_output(any_tx(), "t", 1, file("new"))
+  upload(edit state, "t", 1, "new")
   state
 }
 
@@ -80,8 +84,7 @@ test "a file is stored under its own hash" {
 
 test "a file is kept just as long as it's in use" {
   rule = "a file is kept just as long as it's in use"
-  expect broken_rule(machine, state => { _ = state.record_output(any_tx(), "t", 1, file("newer")) })
-    == ""
+  expect broken_rule(machine, state => upload(edit state, "t", 1, "newer")) == ""
   expect broken_rule(machine, state => state.files.remove(digest("new"))) == rule
   expect broken_rule(machine, state => state.files.remove(digest("old"))) == rule
   expect broken_rule(maintainer, state => {
@@ -97,7 +100,7 @@ test "a file is kept just as long as it's in use" {
 test "the same bytes are stored once" {
   var state = sample()
   count = state.files.size()
-  _ = state.record_output(any_tx(), "other", 0, file("new"))
+  upload(edit state, "other", 0, "new")
   expect state.files.size() == count
 }
 

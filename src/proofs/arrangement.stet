@@ -7,100 +7,107 @@ spec fn is_palette(palette: [Answer]) -> Bool {
   }
 }
 
-spec fn entry_for(puzzle: Puzzle, palette: [Answer], colors: [Int], id: Int) -> Answer? {
-  color = try colors.get(id)
-  if color == puzzle.color_above(colors, id) { none } else { palette.get(color) }
+// The puzzle's nodes are the tree's places, and its colors are the palette's answers.
+spec fn is_puzzle_of(tree: Tree, puzzle: Puzzle, palette: [Answer]) -> Bool {
+  puzzle.parents == tree.outline.parents
+    and is_palette(palette)
+    and palette.size == puzzle.color_count
+}
+
+spec fn entry_for(puzzle: Puzzle, palette: [Answer], colors: [Int], place: Int) -> Answer? {
+  color = try colors.get(place)
+  if color == puzzle.color_above(colors, place) { none } else { palette.get(color) }
 }
 
 proof fn entries_give_colors(
+  tree: Tree,
   puzzle: Puzzle,
   palette: [Answer],
   colors: [Int],
   entries: Entries,
-  id: Int,
+  place: Int,
 ) {
-  require is_palette(palette),
-    palette.size == puzzle.color_count,
-    puzzle.allows(colors),
-    0 <= id < colors.size
-  require every other: NodeId {
-    if other < colors.size {
-      entries.get(other) == entry_for(puzzle, palette, colors, other)
-    }
+  require is_puzzle_of(tree, puzzle, palette), puzzle.allows(colors), 0 <= place < colors.size
+  require every other, id in tree.outline.ids {
+    entries.get(id) == entry_for(puzzle, palette, colors, other)
   }
 
-  decreases id
-  claim answer_at(puzzle.tree, entries, id) == palette[colors[id]]
+  decreases place
+  claim answer_at(tree, entries, tree.outline.ids[place]) == palette[colors[place]]
 
-  if puzzle.tree.nodes[id].parent is some(parent) {
-    entries_give_colors(puzzle, palette, colors, entries, parent)
+  if puzzle.parents[place] is some(above) {
+    entries_give_colors(tree, puzzle, palette, colors, entries, above)
   }
 }
 
 // A rival may hold answers that no platform wants. Any color will do for those.
 spec fn color_of(palette: [Answer], answer: Answer) -> Int { palette.find(answer) else 0 }
 
+spec fn coloring_of(tree: Tree, palette: [Answer], entries: Entries) -> [Int] {
+  tree.outline.ids.map(id => color_of(palette, answer_at(tree, entries, id)))
+}
+
 proof fn changes_need_entries(
+  tree: Tree,
   puzzle: Puzzle,
   palette: [Answer],
   colors: [Int],
   entries: Entries,
   end: Int,
 ) {
-  require is_palette(palette), colors.size == puzzle.tree.nodes.size, 0 <= end <= colors.size
-  require every id, color in colors {
-    color == color_of(palette, answer_at(puzzle.tree, entries, id))
+  require is_puzzle_of(tree, puzzle, palette), 0 <= end <= colors.size == tree.outline.ids.size
+  require every place, id in tree.outline.ids {
+    colors[place] == color_of(palette, answer_at(tree, entries, id))
   }
 
   decreases end
-  claim puzzle.changes(colors, end) <= range_list(0, end).count(id => entries.has(id))
+  claim puzzle.changes(colors, end) <= tree.outline.ids[..end].count(id => entries.has(id))
 
   if end > 0 {
-    changes_need_entries(puzzle, palette, colors, entries, end - 1)
+    changes_need_entries(tree, puzzle, palette, colors, entries, end - 1)
   }
 }
 
-proof fn count_is_at_most_size(entries: Entries, end: Size) {
-  claim range_list(0, end).count(id => entries.has(id)) <= entries.size
+proof fn count_is_at_most_size(tree: Tree, entries: Entries) {
+  claim tree.outline.ids.count(id => entries.has(id)) <= entries.size
 
-  pigeonhole(range_list(0, end).filter(id => entries.has(id)), id => id, entries.keys())
-}
-
-spec fn coloring_of(tree: Tree, palette: [Answer], entries: Entries) -> [Int] {
-  range_list(0, tree.nodes.size).map(id => color_of(palette, answer_at(tree, entries, id)))
+  pigeonhole(tree.outline.ids.filter(id => entries.has(id)), id => id, entries.keys())
 }
 
 // Any entries that give the platforms their answers are a coloring too, with an entry at each
 // change.
-proof fn rival_is_a_coloring(puzzle: Puzzle, palette: [Answer], rival: Entries) {
-  require is_palette(palette), palette.size == puzzle.color_count
-  require every id, fixed in puzzle.fixed {
-    if fixed is some(color) { answer_at(puzzle.tree, rival, id) == palette[color] }
+proof fn rival_is_a_coloring(tree: Tree, puzzle: Puzzle, palette: [Answer], rival: Entries) {
+  require is_puzzle_of(tree, puzzle, palette)
+  require every place, fixed in puzzle.fixed {
+    if fixed is some(color) {
+      answer_at(tree, rival, tree.outline.ids[place]) == palette[color]
+    }
   }
 
-  spec colors = coloring_of(puzzle.tree, palette, rival)
+  spec colors = coloring_of(tree, palette, rival)
   claim puzzle.allows(colors)
   claim puzzle.changes(colors, colors.size) <= rival.size
 
-  changes_need_entries(puzzle, palette, colors, rival, colors.size)
-  count_is_at_most_size(rival, colors.size)
+  changes_need_entries(tree, puzzle, palette, colors, rival, colors.size)
+  count_is_at_most_size(tree, rival)
 }
 
 // A rival that does without one of our entries skips that change of color.
 proof fn rival_skips_change(
+  tree: Tree,
   puzzle: Puzzle,
   palette: [Answer],
   ours: [Int],
   entries: Entries,
   rival: Entries,
-  id: Int,
+  place: Int,
 ) {
-  require is_palette(palette), palette.size == puzzle.color_count, puzzle.allows(ours)
-  require every other in 0..ours.size {
-    answer_at(puzzle.tree, entries, other) == palette[ours[other]]
+  require is_puzzle_of(tree, puzzle, palette), puzzle.allows(ours), 0 <= place < ours.size
+  require every other, id in tree.outline.ids {
+    answer_at(tree, entries, id) == palette[ours[other]]
   }
 
-  require 0 <= id < ours.size, entries.get(id) == entry_for(puzzle, palette, ours, id)
-  require does_without(puzzle.tree, entries, rival, id)
-  claim puzzle.skips_change(ours, coloring_of(puzzle.tree, palette, rival), id)
+  require entries.get(tree.outline.ids[place]) == entry_for(puzzle, palette, ours, place)
+  require does_without(tree, entries, rival, tree.outline.ids[place])
+  claim puzzle.skips_change(ours, coloring_of(tree, palette, rival), place)
 }

@@ -25,7 +25,7 @@ spec fn cost(puzzle: Puzzle, id: Int, color: Int, from: Int) -> Int {
   decreases (max(puzzle.fixed.size - from, 0), 1)
 
   if not (0 <= from < puzzle.fixed.size) { return 0 }
-  is_child = puzzle.tree.nodes[from].parent is some(parent) and parent == id
+  is_child = puzzle.parents[from] is some(parent) and parent == id
   cost(puzzle, id, color, from + 1) + if is_child { misfit(puzzle, from, color) } else { 0 }
 }
 
@@ -58,7 +58,7 @@ spec fn debt(puzzle: Puzzle, colors: [Int], end: Int, from: Int) -> Int {
   decreases max(puzzle.fixed.size - from, 0)
 
   if not (0 <= from < puzzle.fixed.size) { return 0 }
-  is_reached = (puzzle.tree.nodes[from].parent else -1) < end
+  is_reached = (puzzle.parents[from] else -1) < end
   debt(puzzle, colors, end, from + 1)
     + if is_reached { misfit(puzzle, from, puzzle.color_above(colors, from)) } else { 0 }
 }
