@@ -9,34 +9,65 @@ pub State is saved_state.Stored {
     State { nodes, tests, outputs, files, decisions: _ } = after
     by_maintainer = tx.role >= access.maintainer_role
 
-    // Editing or removing a node would change what platforms inherit.
-    only_grows = nodes.all_changes(before.nodes, (id, old_node, new_node) => {
-      old_node is none
-        and new_node is some(node)
-        and 0 <= id < nodes.size()
-        and (node.parent else -1) < id
-    })
+    keeps_nodes = nodes.all_changes(before.nodes, (_, _, _) => false)
+    if not keeps_nodes {
+      found = read_tree(nodes)
+      kept_is_tree =
+        tx.keeps_rule("every node's parent exists, and there's no cycle", found is not none)
+      proved require kept_is_tree
 
-    kept_only_grows = tx.keeps_rule("the tree only grows, below the nodes that it has", only_grows)
-    proved require kept_only_grows
+      // The other rules can't be checked without a tree.
+      tree = found else return
 
-    one_root = nodes.all_changes(before.nodes, (id, _, node) => id == 0 or node?.parent is not none)
-    kept_one_root = tx.keeps_rule("the tree has one root", one_root)
-    proved require kept_one_root
+      // Lists and ties go by id.
+      in_order = nodes.all_changes(before.nodes, (id, was, now) => match (was, now) {
+        (none, _) => before.nodes.all().from(id).count() == 0
+        (some(old_node), some(node)) => node.kind == old_node.kind
+        (some(_), none) => true
+      })
 
-    // Requests and explanations identify a node by its name.
-    unique_names = nodes.all_changes(before.nodes, (id, _, node) => {
-      every earlier in 0..id { nodes.get(earlier)?.name != node?.name }
-    })
+      kept_in_order = tx.keeps_rule("a new node comes last, and a node keeps its kind", in_order)
+      proved require kept_in_order
 
-    kept_unique_names = tx.keeps_rule("no two nodes have the same name", unique_names)
-    proved require kept_unique_names
+      one_root = nodes.all_changes(before.nodes, (id, _, now) => {
+        now is not some(node)
+          or node.parent is not none
+          or tree.nodes.all((other_id, other) => other_id == id or other.parent is not none)
+      })
+
+      tx.guard_rule("the tree has one root", one_root)
+      if not tx.skips_proof {
+        proved require if before.has_sound_tree() { one_root }
+      }
+
+      // Requests and explanations identify a node by its name.
+      unique_names = nodes.all_changes(before.nodes, (id, was, now) => {
+        now is not some(node)
+          or was?.name == node.name
+          or tree.nodes.all((other_id, other) => other_id == id or other.name != node.name)
+      })
+
+      kept_unique_names = tx.keeps_rule("no two nodes have the same name", unique_names)
+      proved require kept_unique_names
+    }
 
     kept_size = tx.keeps_rule(
       "the tree isn't over its limit",
-      nodes.all_changes(before.nodes, (id, _, _) => id < max_nodes),
+      nodes.all_changes(before.nodes, (_, was, _) => was is not none or nodes.size() <= max_nodes),
     )
     proved require kept_size
+
+    // Otherwise a later node could be given the id, and the outputs with it.
+    no_strays = outputs.all_changes(
+      before.outputs,
+      (key, _, now) => now is none or nodes.has(key.1),
+    )
+      and nodes.all_changes(before.nodes, (id, _, now) => {
+        now is not none or after.waiting_on(id).is_empty()
+      })
+
+    kept_no_strays = tx.keeps_rule("an output waits only on a node that exists", no_strays)
+    proved require kept_no_strays
 
     tree_by_maintainer = nodes.all_changes(before.nodes, (_, _, _) => by_maintainer)
     kept_tree_by_maintainer =
@@ -48,10 +79,30 @@ pub State is saved_state.Stored {
       tx.keeps_rule("only a maintainer changes an expectation", tests_by_maintainer)
     proved require kept_tests_by_maintainer
 
-    as_decided = tests.all_changes(before.tests, (test, _, _) => is_as_decided(before, after, test))
-    kept_as_decided =
-      tx.keeps_rule("an expectation changes only as a maintainer decided", as_decided)
-    proved require kept_as_decided
+    // Removing or moving a node could change any test's answers, even if its entries stay.
+    keeps_shape = nodes.all_changes(before.nodes, (_, was, now) => {
+      was is not some(old_node) or (now is some(node) and node.parent == old_node.parent)
+    })
+
+    keeps_tests = tests.all_changes(before.tests, (_, _, _) => false)
+    if not (keeps_shape and keeps_tests) {
+      change = TreeChange.between(before.tree(), after.tree())
+      as_decided = tests.all_changes(before.tests, (test, was, _) => {
+        decision = if keeps_nodes { after.decisions.get(test) } else { none }
+        (was is not none and not keeps_shape)
+          or is_as_decided(change, before, after, test, decision)
+      })
+
+      kept_as_decided =
+        tx.keeps_rule("an expectation changes only as a maintainer decided", as_decided)
+      proved require kept_as_decided
+
+      same_answers = keeps_shape
+        or before.tests.all().keys().all(test => is_as_decided(change, before, after, test, none))
+      kept_same_answers =
+        tx.keeps_rule("reshaping the tree changes no platform's file", same_answers)
+      proved require kept_same_answers
+    }
 
     true_digests =
       files.all_changes(before.files, (digest, _, file) => file is none or file?.sha256 == digest)
@@ -81,24 +132,30 @@ pub State is saved_state.Stored {
 
 fn State.is_in_step(self, digest: Str) -> Bool { @files.has(digest) == @is_used(digest) }
 
-fn is_as_decided(before: State, after: State, test: Str) -> Bool {
-  tree = after.tree()
-  was = inheritance.resolve(tree, before.entries(test))
-  now = inheritance.resolve(tree, after.entries(test))
-  decision = after.decisions.get(test)
-  every id, node in tree.nodes {
-    node.kind is :group
-      or now.at(tree.place(id)).answer == was.at(tree.place(id)).answer
-      or now.at(tree.place(id)).answer == decision?.answer_for(id)
-  }
+fn is_as_decided(
+  change: TreeChange,
+  before: State,
+  after: State,
+  test: Str,
+  decision: Decision?,
+) -> Bool {
+  was = inheritance.resolve(change.before, before.entries(test))
+  now = inheritance.resolve(change.after, after.entries(test))
+  change.after.platforms.all(place => {
+    change.origins[place] is not some(origin)
+      or now.at(place).answer == was.at(origin).answer
+      or now.at(place).answer == decision?.answer_for(change.after.outline.ids[place])
+  })
 }
 
-// Whatever a change does to the tree or the entries, each platform has the answer that it had, or
-// the one that a maintainer chose for it.
+// Each platform that remains has the answer that it had, or the one that a maintainer chose for it.
+// A change to the tree is never such a choice.
 spec fn keeps_answers(before: State, after: State, test: Str) -> Bool {
   every id, node in tree_in(before.nodes).nodes {
-    if node.kind is :platform and after.answer(test, id) != before.answer(test, id) {
-      match after.decisions.row(test) {
+    if node.kind is :platform
+        and after.nodes.row(id) is not none
+        and after.answer(test, id) != before.answer(test, id) {
+      identical(after.nodes, before.nodes) and match after.decisions.row(test) {
         some(:accept(chosen, file)) => chosen.has(id) and after.answer(test, id) == :file(file)
         some(:remove) => after.tests.row(test) is none
         none => false
@@ -107,7 +164,7 @@ spec fn keeps_answers(before: State, after: State, test: Str) -> Bool {
   }
 }
 
-// A test whose entries change has the fewest, and one that had the fewest still does.
+// A test that's rearranged has the fewest entries, and one that had the fewest still does.
 spec fn stays_smallest(before: State, after: State, test: Str) -> Bool {
   if before.is_smallest(test) or is_rearranged(before, after, test) {
     after.is_smallest(test)
@@ -117,7 +174,7 @@ spec fn stays_smallest(before: State, after: State, test: Str) -> Bool {
 }
 
 // The same goes for ties. An earlier version may have stored a test that doesn't settle them this
-// way, and that's allowed to stay until its entries change.
+// way, and that's allowed to stay until it's rearranged.
 spec fn stays_settled(before: State, after: State, test: Str) -> Bool {
   if before.is_settled(test) or is_rearranged(before, after, test) {
     after.is_settled(test)
@@ -126,8 +183,12 @@ spec fn stays_settled(before: State, after: State, test: Str) -> Bool {
   }
 }
 
+// Its entries changed, or a node was removed or moved.
 spec fn is_rearranged(before: State, after: State, test: Str) -> Bool {
-  not identical(after.tests.row(test), before.tests.row(test))
+  not identical(after.tests.row(test), before.tests.row(test)) or any id: Int {
+    before.nodes.row(id) is some(was)
+      and not (after.nodes.row(id) is some(now) and now.parent == was.parent)
+  }
 }
 
 spec fn State.is_smallest(self, test: Str) -> Bool {

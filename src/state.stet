@@ -7,7 +7,7 @@ import server/store
 import ./access
 import ./arrangement
 import ./inheritance { Answer, Digest, Entries, answer_at, holds_file }
-import ./tree { Node, NodeId, Tree, max_nodes }
+import ./tree { Node, NodeId, Tree, TreeChange, max_nodes }
 
 // This allows the control characters beyond ASCII, since an earlier version may have stored a test
 // that has one. `lookup.test_to_upload` keeps new ones out.
@@ -209,6 +209,19 @@ pub fn State.record_output(
 
   if replaced is some(earlier) { @free_unused([earlier.file]) }
   is_expected
+}
+
+// The tests that have an output waiting on this node.
+fn State.waiting_on(self, id: Int) -> List<Text> {
+  claim every test: Text { result.has(test) == (@outputs.row((test, id)) is not none) }
+
+  var tests = List<Text>()
+  for row in @outputs.all() {
+    (test, platform) = row.key()
+    if platform == id { tests.push(test) }
+  }
+
+  tests
 }
 
 // The files that a test expects or that wait for review, on any platform. Only these can be

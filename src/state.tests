@@ -1,7 +1,7 @@
 // These tests break, on purpose, each rule that `State.rules` checks at run time. The routes never
 // do, so nothing else would notice if a rule were weakened or removed.
 
-import ./samples { platform }
+import ./samples { group, platform }
 
 const machine = 0
 const maintainer = access.maintainer_role
@@ -32,25 +32,72 @@ fn sample() -> State {
 
 // Returns the name of the rule that this edit of the sample breaks, or "" if there's none.
 fn broken_rule(role: Int, make_edit: fn(edit State)) -> Text {
-  before = sample()
+  broken_in(sample(), role, make_edit)
+}
+
+fn broken_in(before: State, role: Int, make_edit: fn(edit State)) -> Text {
   var after = copy before, tx = saved_state.fake_tx("ann", Moment.epoch(), role)
   make_edit(edit after)
   saved_state.run_rules(before, after, edit tx)
   if tx.broken_rule is some(rule) { "{rule.text()}" } else { "" }
 }
 
-test "the tree only grows" {
-  rule = "the tree only grows, below the nodes that it has"
+test "every node's parent exists, and there's no cycle" {
+  rule = "every node's parent exists, and there's no cycle"
   expect broken_rule(maintainer, state => state.nodes.put(2, platform("mac", 0))) == ""
-  expect broken_rule(maintainer, state => state.nodes.put(2, platform("mac", 2))) == rule
-  expect broken_rule(maintainer, state => state.nodes.put(3, platform("mac", 0))) == rule
-  expect broken_rule(maintainer, state => state.nodes.put(1, platform("android", none))) == rule
-  expect broken_rule(maintainer, state => state.nodes.remove(1)) == rule
+  expect broken_rule(maintainer, state => state.nodes.put(2, platform("mac", each(2, 3)))) == rule
+  expect broken_rule(maintainer, state => state.nodes.put(0, platform("linux", 1))) == rule
+  expect broken_rule(maintainer, state => state.nodes.remove(0)) == rule
+}
+
+test "a new node comes last, and a node keeps its kind" {
+  rule = "a new node comes last, and a node keeps its kind"
+  expect broken_rule(maintainer, state => state.nodes.put(0, group("linux", none))) == rule
+
+  var before = sample()
+  before.nodes.put(3, platform("windows", 0))
+  expect broken_in(before, maintainer, state => state.nodes.put(2, platform("mac", 0))) == rule
+  expect broken_in(before, maintainer, state => state.nodes.put(4, platform("mac", 0))) == ""
 }
 
 test "the tree has one root" {
-  expect broken_rule(maintainer, state => state.nodes.put(2, platform("mac", none)))
-    == "the tree has one root"
+  rule = "the tree has one root"
+  expect broken_rule(maintainer, state => state.nodes.put(2, platform("mac", none))) == rule
+  expect broken_rule(maintainer, state => state.nodes.put(1, platform("android", none))) == rule
+}
+
+test "an output waits only on a node that exists" {
+  rule = "an output waits only on a node that exists"
+  output = sample().outputs.get(("t", 1)) else panic("the sample has it")
+  expect broken_rule(machine, state => state.outputs.put(("t", 2), output)) == rule
+  expect broken_rule(maintainer, state => state.nodes.remove(1)) == rule
+}
+
+test "reshaping the tree changes no platform's file" {
+  rule = "reshaping the tree changes no platform's file"
+
+  // Android becomes the root, so it no longer inherits from Linux.
+  expect broken_rule(maintainer, state => turn_over(edit state)) == rule
+  expect broken_rule(maintainer, state => {
+    turn_over(edit state)
+    put_entries(edit state, "t", [(1, "old")])
+  }) == ""
+
+  // Not even an acceptance allows it.
+  expect broken_rule(maintainer, state => {
+    turn_over(edit state)
+    accept(edit state, [0, 1], "new")
+  }) == rule
+
+  expect broken_rule(maintainer, state => {
+    turn_over(edit state)
+    for test in ["t", "other"] { put_entries(edit state, test, [(1, "old")]) }
+  }) == "an expectation changes only as a maintainer decided"
+}
+
+fn turn_over(edit state: State) {
+  state.nodes.put(0, platform("linux", 1))
+  state.nodes.put(1, platform("android", none))
 }
 
 test "no two nodes have the same name, even if they're added together" {
@@ -60,6 +107,9 @@ test "no two nodes have the same name, even if they're added together" {
   expect broken_rule(maintainer, state => {
     for id in 2..4 { state.nodes.put(id, platform("mac", 0)) }
   }) == rule
+
+  expect broken_rule(maintainer, state => state.nodes.put(1, platform("linux", 0))) == rule
+  expect broken_rule(maintainer, state => state.nodes.put(1, platform("phone", 0))) == ""
 }
 
 fn grow_to(edit state: State, size: Int) {

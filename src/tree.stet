@@ -158,3 +158,21 @@ pub spec fn Tree.has_unique_names(self) -> Bool {
 pub spec fn Tree.has_platform(self, name: Str) -> Bool {
   any _, node in @nodes { node.kind is :platform and node.name == name }
 }
+
+// A tree before and after a change, matched up once for all of the tests.
+pub type TreeChange {
+  pub readonly before: Tree,
+  pub readonly after: Tree,
+
+  // For each place in `after`, where that node was in `before`, or none if it's new.
+  pub readonly origins: List<Place?>,
+}
+  claim @origins.size == @after.outline.ids.size
+    and every place, id in @after.outline.ids { @origins[place] == @before.outline.places.get(id) }
+
+pub fn TreeChange.between(take before: Tree, take after: Tree) -> TreeChange {
+  claim identical(result.before, before) and identical(result.after, after)
+
+  origins: List<Place?> = after.outline.ids.map(id => copy before.outline.places.get(id))
+  TreeChange { before, after, origins }
+}
