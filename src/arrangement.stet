@@ -4,7 +4,7 @@ part proofs/arrangement
 
 import ./coloring { Color, Puzzle }
 import ./inheritance { Answer, Digest, Entries, answer_above, Resolution, answer_at, holds_file }
-import ./tree { NodeId, Tree }
+import ./tree { NodeId, Tree, TreeChange }
 
 // Returns the entries that a test should have once `file` is accepted for some platforms.
 pub fn accept(tree: Tree, entries: Entries, chosen: [NodeId], file: Digest) -> Entries {
@@ -32,6 +32,29 @@ pub fn accept(tree: Tree, entries: Entries, chosen: [NodeId], file: Digest) -> E
   for id in chosen { wanted.picks[tree.place(id)] = wanted.answers.size }
   wanted.answers.push(:file(file))
   arrange(tree, wanted)
+}
+
+// Returns the entries that a test should have once nodes have been removed or moved.
+pub fn carry_over(change: TreeChange, entries: Entries) -> Entries {
+  proved require every id, _ in change.after.nodes { change.before.nodes.has(id) }
+
+  // Every platform that remains gets what it did before.
+  claim every id, node in change.after.nodes {
+    if node.kind is :platform {
+      answer_at(change.after, result, id) == answer_at(change.before, entries, id)
+    }
+  }
+
+  claim is_smallest(change.after, result)
+  claim inherits_on_ties(change.after, result)
+  claim is_within(change.after, result)
+  claim every digest: Digest {
+    if holds_file(result, digest) { holds_file(entries, digest) }
+  }
+
+  Wanted { answers, picks } = take Wanted.current(change.before, entries)
+  carried = change.origins.map(origin => copy picks[origin else panic("no node is new")])
+  arrange(change.after, Wanted { answers, picks: carried })
 }
 
 // An answer for each place in a tree, as its position in `answers`. Those of groups are ignored.

@@ -4,14 +4,18 @@ import server/http
 import ./state { TestName }
 import ./tree { NodeId, Tree }
 
+// The name may be a platform's or a group's.
+pub fn any_node(tree: Tree, name: Str) -> NodeId {
+  tree.find(name) else fail error.new(404, "there's no such platform", code: "unknown_platform")
+}
+
 pub fn platform(tree: Tree, name: Str) -> NodeId {
   claim if tree.has_unique_names() { succeeds == tree.has_platform(name) }
   claim if succeeds {
     tree.nodes.get(result) is some(node) and node.name == name and node.kind is :platform
   }
 
-  id = tree.find(name)
-    else fail error.new(404, "there's no such platform", code: "unknown_platform")
+  id = any_node(tree, name)
   if tree.nodes[id].kind is :group {
     fail error.conflict("no machine runs a group, so name one of its platforms", code: "is_group")
   }

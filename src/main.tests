@@ -286,9 +286,9 @@ fn with_desktops(scene: fn()) {
 
 const every_desktop: [Str] = ["linux", "windows", "mac-13", "mac-14"]
 
-// These are all of test "t"'s entries, each as a node's name and a file's contents.
-fn expect_entries(wanted: [(Str, Str)]) {
-  expect served_explanation()?.entries
+// These are all of the test's entries, each as a node's name and a file's contents.
+fn expect_entries(wanted: [(Str, Str)], test: Str = "t") {
+  expect served_explanation(test)?.entries
     == wanted.map(((at, contents)) => explanation.Entry { at, sha256: digest(contents) })
 }
 
@@ -760,6 +760,160 @@ test "no run of pieces leads to a test without that whole name" (pieces: Pieces)
 
 test "a semicolon before a slash leads to no other test" {
   expect_whole_name_reached([:semicolon, :slash])
+}
+
+// The tree and the tests of the ticket about retiring platforms. They take eight entries.
+fn with_releases(scene: fn()) {
+  with_server(() => {
+    add_nodes([
+      samples.group("all", none),
+      samples.platform("linux", 0),
+      samples.platform("android", 1),
+      samples.platform("windows", 0),
+      samples.group("mac", 0),
+      samples.platform("mac-13", 4),
+      samples.platform("mac-14", 4),
+    ])
+
+    upload_and_accept("box", "old", ["android", "windows", "mac-13", "mac-14"])
+    upload_and_accept("box", "new", ["linux"])
+    upload_and_accept("font", "plain", ["linux", "android", "windows"])
+    upload_and_accept("font", "thirteen", ["mac-13"])
+    upload_and_accept("font", "fourteen", ["mac-14"])
+    upload_and_accept("legacy", "relic", ["mac-13"])
+    upload_and_accept("menu", "apple", ["mac-13", "mac-14"])
+    expect upload("mac-13", "font", "w").status() == 200
+    expect upload("linux", "legacy", "v").status() == 200
+    scene()
+  })
+}
+
+fn expect_first_entries() {
+  expect_entries([("all", "old"), ("linux", "new"), ("android", "old")], "box")
+  expect_entries([("all", "plain"), ("mac-13", "thirteen"), ("mac-14", "fourteen")], "font")
+  expect_entries([("mac-13", "relic")], "legacy")
+  expect_entries([("mac", "apple")], "menu")
+}
+
+fn remove_node(name: Str) -> Reply { maintainer().delete("/platforms/{name}") }
+
+fn tally(reply: Reply) -> List<Int> {
+  expect reply.status() == 200
+  ["entries_before", "entries_after", "tests_dropped", "outputs_dropped"].map(
+    field => reply.int_at(field)
+  )
+}
+
+// Each node's name, and then its parent's or "null".
+fn lineage() -> List<Text> {
+  page = anonymous().get("/platforms")
+  List.filled_by(page.int_at("platforms.size"), at => {
+    parent = page.json_at("platforms.{at}.parent").trim_chars("\"")
+    "{page.text_at("platforms.{at}.name")} {parent}"
+  })
+}
+
+fn waiting_outputs() -> List<Text> { listed("/actual", "outputs", ["test", "platform"]) }
+
+// Every list and every explanation.
+fn everything() -> List<Text> {
+  paths = listed("/tests", "tests", ["test"]).map(test => "/tests/{test}")
+  (paths + ["/platforms", "/tests", "/actual"]).map(path => copy anonymous().get(path).body)
+}
+
+test "a removed platform takes its files and outputs, and a new one of its name gets none of them" {
+  with_releases(() => {
+    expect_first_entries()
+    for _ in 0..2 {
+      expect tally(with_key("retire").delete("/platforms/mac-13")) == [8, 6, 1, 1]
+    }
+
+    expect_entries([("all", "plain"), ("mac-14", "fourteen")], "font")
+    expect_entries([("mac-14", "apple")], "menu")
+    expect anonymous().get("/tests/legacy").status() == 404
+    expect waiting_outputs() == ["legacy linux"]
+    expect is_refused(accept("font", "w", ["mac-14"]), 409, "unknown_file")
+
+    expect add_node("mac-13", "mac").status() == 201
+    expect ["font", "legacy", "menu"].map(test => expected("mac-13", test)) == ["plain", "", ""]
+    expect waiting_outputs() == ["legacy linux"]
+
+    // A late repeat doesn't remove the new one.
+    expect tally(with_key("retire").delete("/platforms/mac-13")) == [8, 6, 1, 1]
+    expect lineage().last() == "mac-13 mac"
+  })
+}
+
+test "a node that's added after the newest was removed gets nothing of that one's" {
+  with_releases(() => {
+    expect upload("mac-14", "box", "u").status() == 200
+    expect tally(remove_node("mac-14")) == [8, 7, 0, 1]
+    expect add_node("mac-14", "mac").status() == 201
+    expect ["font", "menu"].map(test => expected("mac-14", test)) == ["plain", ""]
+    expect waiting_outputs() == ["font mac-13", "legacy linux"]
+  })
+}
+
+test "a removed node's children take its parent" {
+  with_releases(() => {
+    expect tally(remove_node("linux")) == [8, 6, 0, 1]
+    expect lineage()[..2] == ["all null", "android all"]
+    expect_entries([("all", "old")], "box")
+    expect waiting_outputs() == ["font mac-13"]
+    expect is_refused(upload("linux", "box", "x"), 404, "unknown_platform")
+  })
+}
+
+test "the root goes only if it has at most one child, and the last node leaves an empty tree" {
+  with_releases(() => {
+    expect is_refused(remove_node("all"), 409, "needs_root")
+    for name in ["windows", "mac-13", "mac-14", "mac", "all"] {
+      expect remove_node(name).status() == 200
+    }
+
+    expect lineage() == ["linux null", "android linux"]
+    expect tally(remove_node("linux")) == [3, 2, 0, 1]
+    expect expected("android", "box") == "old"
+    expect tally(remove_node("android")) == [2, 0, 2, 0]
+    expect lineage().is_empty() and scenarios.stored_rows("files").is_empty()
+    expect add_node("linux", none).status() == 201
+    expect expected("linux", "box") == ""
+  })
+}
+
+test "a removal deletes the files that only its node needed" {
+  with_releases(() => {
+    upload_and_accept("own", "expected by it alone", ["mac-13"])
+    _ = upload("mac-13", "own", "waiting on it alone")
+    _ = upload("windows", "own", "thirteen")
+    expect remove_node("mac-13").status() == 200
+    wait(1h, jumps: 10)
+    for contents in ["expected by it alone", "waiting on it alone"] {
+      expect count_files_containing(contents) == 0
+    }
+
+    expect anonymous().get("/actual/windows/own").body == "thirteen"
+  })
+}
+
+test "a refused removal changes nothing" {
+  with_releases(() => {
+    before = everything()
+    expect anonymous().delete("/platforms/nope?x").status() == 401
+    expect machine().delete("/platforms/nope?x").status() == 403
+    for query in ["?dryrun=true", "?dry_run=1", "?", "?%zz"] {
+      for name in ["mac-13", "nope", "all"] {
+        expect is_refused(remove_node("{name}{query}"), 400, "stray_query")
+      }
+    }
+
+    for name in ["nope", "Mac", "mac-13%3F"] {
+      expect is_refused(remove_node(name), 404, "unknown_platform")
+    }
+
+    expect is_refused(remove_node("all"), 409, "needs_root")
+    expect everything() == before
+  })
 }
 
 type Contents = red | green | blue

@@ -3,12 +3,14 @@ import error
 import json { Json }
 import server/http { Anyone, Created, Reply, Request, Response, Staff }
 import server/verbs { Verbs }
-import ./state { database, State, tree_in }
+import ./lookup
+import ./state { database, State, Tally, tree_in }
 import ./tree { Kind, Name, Node, Tree, max_nodes }
 
 pub fn add_routes(edit router: http.Router<Text>) {
   router.read("GET /platforms", list)
   router.write("POST /platforms", add)
+  router.write("DELETE /platforms/:name", remove)
 }
 
 data NodeJson { name: Name, kind: Kind = :platform, parent: Name? }
@@ -73,4 +75,25 @@ spec fn fits(stored: Tree, new: NodeJson) -> Bool {
     some(name) => any _, node in nodes { node.name == name }
     none => nodes.size == 0
   }
+}
+
+fn remove(caller: Staff<Text>, request: Request, name: Str) -> Response {
+  if request.target().has('?') {
+    fail error.bad_request("this route takes no query", code: "stray_query")
+  }
+
+  database.write(request, caller, (state, _) => http.json_of(200, remove_node(edit state, name)))
+}
+
+fn remove_node(edit state: State, name: Str) -> Tally {
+  tree = state.tree()
+  id = lookup.any_node(tree, name)
+  if tree.nodes[id].parent is none and tree.children(id).size > 1 {
+    fail error.conflict(
+      "the root has several children, so none can take its place",
+      code: "needs_root",
+    )
+  }
+
+  state.remove_node(tree, id)
 }

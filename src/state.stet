@@ -1,6 +1,7 @@
 // The stored data, and the ways in which it can change.
-part rules
+part rules, reshaping
 
+import json { Json }
 import server/attachments { File }
 import server/saved_state { Tx }
 import server/store

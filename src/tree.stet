@@ -128,6 +128,12 @@ pub fn Tree.find(self, name: Str) -> NodeId? {
   none
 }
 
+pub fn Tree.children(self, parent: NodeId) -> List<NodeId> {
+  claim every id: NodeId { result.has(id) == (@nodes.get(id)?.parent == parent) }
+
+  @nodes.filter_map((id, node) => if node.parent == parent { some(id) } else { none })
+}
+
 // This falls with each step toward the root.
 pub spec fn Tree.rank(self, id: NodeId) -> Int { @outline.places.get(id) else 0 }
 

@@ -1,0 +1,58 @@
+// Removing, moving and renaming the tree's nodes.
+part of state
+
+// What a change to the tree did. The first two total every test's entries.
+pub data Tally is Json {
+  entries_before: Int,
+  entries_after: Int,
+  tests_dropped: Int = 0,
+  outputs_dropped: Int = 0,
+}
+
+// Removes a node and its waiting outputs, and gives its children its parent.
+pub fn State.remove_node(edit self, tree: Tree, id: NodeId) -> Tally {
+  for child in tree.children(id) {
+    @nodes.put(child, Node { ..tree.nodes[child], parent: tree.nodes[id].parent })
+  }
+
+  @nodes.remove(id)
+  outputs_dropped = @drop_outputs(id)
+  Tally { ..@rearrange_tests(tree), outputs_dropped }
+}
+
+// Returns how many there were.
+fn State.drop_outputs(edit self, id: NodeId) -> Int {
+  tests = @waiting_on(id)
+  for test in tests {
+    output = @outputs.get((test, id)) else panic("it was just listed")
+    @outputs.remove((test, id))
+    @free_unused([output.file])
+  }
+
+  tests.size
+}
+
+// Fits every test to the stored tree. Until now, their entries were for `previous`.
+fn State.rearrange_tests(edit self, previous: Tree) -> Tally {
+  // The last decision may name an id that's now free.
+  @decisions.clear()
+
+  change = TreeChange.between(previous, @tree())
+  var tally = Tally { entries_before: 0, entries_after: 0 }
+  for test in @tests.all().keys() {
+    before = Test { entries: @entries(test) }
+    entries = arrangement.carry_over(change, before.entries)
+    tally.entries_before += before.entries.size
+    tally.entries_after += entries.size
+    if entries.is_empty() {
+      @tests.remove(test)
+      tally.tests_dropped += 1
+    } else if entries != before.entries {
+      @tests.put(test, Test { entries })
+    }
+
+    @free_unused(before.files())
+  }
+
+  tally
+}
