@@ -8,7 +8,7 @@ limits src/main.stet
   may edit ($DATA or data) including $MORE_DATA
   // The rules take these two as a maintainer's decision, so no other module's routes may call them.
   only src/expectations may use src/state.State.accept, src/state.State.remove_test
-  // Removing a platform takes its expectations with it.
-  only src/platforms may use src/state.State.remove_node
+  // These two rearrange every test, and a removed platform's expectations are gone for good.
+  only src/platforms may use src/state.State.remove_node, src/state.State.edit_node
   // No route may opt out of the proofs of `State.rules`.
   nobody may use saved_state.Tx.skip_proof

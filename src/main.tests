@@ -360,10 +360,14 @@ test "of two files that save as much, a group takes the earliest platform's" {
 // `with_desktops`, and test "t" with mac-13's file on the group "mac", where that saves nothing.
 const old_data = embed "golden/before_ties_fix/"
 
-test "data from before the fix to ties opens, and stays as it is until its test's next acceptance" {
+fn with_old_data(scene: fn()) {
   paths = old_data.map(((name, _)) => "data/{name}")
   files = List.filled_by(paths.size, i => (paths[i][..], old_data[i].1))
-  scenarios.run(main, settings: tokens, files: files, () => {
+  scenarios.run(main, settings: tokens, files: files, scene)
+}
+
+test "data from before the fix to ties opens, and stays as it is until its test's next acceptance" {
+  with_old_data(() => {
     expect add_node("mac-15", "mac").status() == 201
     upload_and_accept("other", "thirteen", ["linux"])
     expect maintainer().delete("/tests/other").status() == 204
@@ -379,7 +383,19 @@ test "data from before the fix to ties opens, and stays as it is until its test'
   })
 }
 
-test "the tree is listed with each parent before its children" {
+test "a removal or a move settles the old data's ties, and a rename doesn't" {
+  with_old_data(() => {
+    expect tally(patch_node("mac", `{"name":"apple","parent":"all"}`)) == [3, 3, 0, 0]
+    expect_entries([("all", "generic"), ("apple", "thirteen"), ("mac-14", "fourteen")])
+    expect add_node("spare", "all", "group").status() == 201
+    reply = if each(true, false) { remove_node("spare") } else { move_node("spare", "linux") }
+    expect tally(reply) == [3, 3, 0, 0]
+    expect_entries([("all", "generic"), ("mac-13", "thirteen"), ("mac-14", "fourteen")])
+    expect anonymous().get("/actual/windows/t").body == "waiting"
+  })
+}
+
+test "the tree is listed in the order in which its nodes were added" {
   with_sample_tree(() => {
     listed = anonymous().get("/platforms")
     expect listed.int_at("platforms.size") == 7
@@ -912,6 +928,129 @@ test "a refused removal changes nothing" {
     }
 
     expect is_refused(remove_node("all"), 409, "needs_root")
+    expect everything() == before
+  })
+}
+
+fn patch_node(name: Str, body: Str) -> Reply { maintainer().patch("/platforms/{name}", body) }
+
+fn move_node(name: Str, parent: Str) -> Reply {
+  patch_node(name, json.object().put("parent", parent).finish())
+}
+
+fn rename_node(name: Str, new_name: Str) -> Reply {
+  patch_node(name, json.object().put("name", new_name).finish())
+}
+
+test "a moved platform keeps its files and its place in the list, and can be moved back" {
+  with_releases(() => {
+    expect tally(move_node("windows", "mac")) == [8, 9, 0, 0]
+    expect expected("windows", "menu") == ""
+    expect_entries([("mac-13", "apple"), ("mac-14", "apple")], "menu")
+    expect_entries([("linux", "new"), ("android", "old"), ("mac", "old")], "box")
+    expect lineage()[3..5] == ["windows mac", "mac all"]
+    kill()
+    start([])
+    expect lineage()[3..5] == ["windows mac", "mac all"]
+    expect tally(move_node("windows", "all")) == [9, 8, 0, 0]
+    expect_first_entries()
+  })
+}
+
+test "a later group can take in every other node, and then become the root" {
+  with_releases(() => {
+    expect add_node("unix", "all", "group").status() == 201
+    for name in ["linux", "mac"] { expect move_node(name, "unix").status() == 200 }
+    expect lineage().has("android linux")
+    expect is_refused(remove_node("all"), 409, "needs_root")
+    expect move_node("windows", "unix").status() == 200
+    expect_entries([("linux", "new"), ("android", "old"), ("unix", "old")], "box")
+    expect_entries([("mac-13", "thirteen"), ("mac-14", "fourteen"), ("unix", "plain")], "font")
+    expect tally(remove_node("all")) == [8, 8, 0, 0]
+    expect lineage().last() == "unix null"
+    expect is_refused(add_node("all", none, "group"), 409, "needs_parent")
+  })
+}
+
+test "a platform keeps what it inherited, wherever it moves and whatever is removed above it" {
+  with_releases(() => {
+    expect add_node("mac-15", "mac-14").status() == 201
+    expect tally(move_node("mac-15", "mac")) == [8, 8, 0, 0]
+    expect_entries([("all", "plain"), ("mac", "fourteen"), ("mac-13", "thirteen")], "font")
+    expect tally(remove_node("mac")) == [8, 11, 0, 0]
+    expect expected("mac-15", "font") == "fourteen" and expected("mac-15", "menu") == "apple"
+  })
+}
+
+test "files and outputs follow a rename, and the old name is free at once" {
+  with_releases(() => {
+    fields = ["test", "sha256", "uploaded_by", "uploaded_at"]
+    outputs = listed("/actual", "outputs", fields)
+    wait(1m)
+    expect tally(rename_node("mac-13", "ventura")) == [8, 8, 0, 0]
+    expect expected("ventura", "font") == "thirteen"
+    expect_entries([("all", "plain"), ("ventura", "thirteen"), ("mac-14", "fourteen")], "font")
+    expect waiting_outputs() == ["font ventura", "legacy linux"]
+    expect listed("/actual", "outputs", fields) == outputs
+    expect is_refused(anonymous().get("/expected/mac-13/font"), 404, "unknown_platform")
+    expect add_node("mac-13", "mac").status() == 201
+    expect expected("mac-13", "font") == "plain"
+  })
+}
+
+test "a patch may give both fields, a null for either, or what the node already has" {
+  with_releases(() => {
+    before = everything()
+    for body in [
+      `{"name":"mac","parent":"all"}`,
+      `{"name":null,"parent":"all"}`,
+      `{"name":"mac","parent":null}`,
+    ] {
+      expect tally(patch_node("mac", body)) == [8, 8, 0, 0]
+    }
+
+    expect tally(rename_node("all", "all")) == [8, 8, 0, 0]
+    expect everything() == before
+    for _ in 0..2 {
+      reply = with_key("patch").patch("/platforms/windows", `{"name":"wine","parent":"mac"}`)
+      expect tally(reply) == [8, 9, 0, 0]
+    }
+
+    expect lineage()[3] == "wine mac"
+  })
+}
+
+test "a refused patch changes nothing" {
+  with_releases(() => {
+    before = everything()
+    expect anonymous().patch("/platforms/nope?x", `{}`).status() == 401
+    expect machine().patch("/platforms/nope?x", `{}`).status() == 403
+    expect is_refused(patch_node("nope?x", `{"name":"Mac"}`), 400, "stray_query")
+    for body in [
+      `{}`,
+      `{"name":null,"parent":null}`,
+      `{"name":"Mac"}`,
+      `{"parent":""}`,
+      `{"name":"apple","kind":"group"}`,
+      `[]`,
+      "",
+    ] {
+      for name in ["mac", "nope"] { expect patch_node(name, body).status() == 400 }
+    }
+
+    expect is_refused(
+      patch_node("nope", `{"name":"linux","parent":"nope"}`),
+      404,
+      "unknown_platform",
+    )
+    expect is_refused(patch_node("mac", `{"name":"linux","parent":"nope"}`), 409, "name_taken")
+    expect is_refused(patch_node("mac", `{"name":"linux","parent":"mac"}`), 409, "name_taken")
+    expect is_refused(patch_node("mac", `{"name":"apple","parent":"apple"}`), 422, "unknown_parent")
+    expect is_refused(patch_node("mac", `{"name":"apple","parent":"mac"}`), 409, "cycle")
+    for (name, parent) in [("mac", "mac-13"), ("all", "all"), ("all", "android")] {
+      expect is_refused(move_node(name, parent), 409, "cycle")
+    }
+
     expect everything() == before
   })
 }

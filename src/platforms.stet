@@ -5,12 +5,13 @@ import server/http { Anyone, Created, Reply, Request, Response, Staff }
 import server/verbs { Verbs }
 import ./lookup
 import ./state { database, State, Tally, tree_in }
-import ./tree { Kind, Name, Node, Tree, max_nodes }
+import ./tree { Kind, Name, Node, NodeId, Tree, max_nodes }
 
 pub fn add_routes(edit router: http.Router<Text>) {
   router.read("GET /platforms", list)
   router.write("POST /platforms", add)
   router.write("DELETE /platforms/:name", remove)
+  router.write("PATCH /platforms/:name", patch)
 }
 
 data NodeJson { name: Name, kind: Kind = :platform, parent: Name? }
@@ -52,15 +53,10 @@ fn add_node(edit state: State, new: NodeJson) {
   }
 
   tree = state.tree()
-  if tree.find(new.name) is not none {
-    fail error.conflict("that name is taken", code: "name_taken")
-  }
-
+  if tree.find(new.name) is not none { fail name_taken() }
   if tree.nodes.size >= max_nodes { fail error.conflict("the tree is full", code: "tree_full") }
   parent = match new.parent {
-    some(name) => some(
-      tree.find(name) else fail error.new(422, "there's no such parent", code: "unknown_parent")
-    )
+    some(name) => some(find_parent(tree, name))
     none if tree.nodes.is_empty() => none
     none => fail error.conflict("the tree has a root, so name a parent", code: "needs_parent")
   }
@@ -78,10 +74,7 @@ spec fn fits(stored: Tree, new: NodeJson) -> Bool {
 }
 
 fn remove(caller: Staff<Text>, request: Request, name: Str) -> Response {
-  if request.target().has('?') {
-    fail error.bad_request("this route takes no query", code: "stray_query")
-  }
-
+  refuse_query(request)
   database.write(request, caller, (state, _) => http.json_of(200, remove_node(edit state, name)))
 }
 
@@ -97,3 +90,51 @@ fn remove_node(edit state: State, name: Str) -> Tally {
 
   state.remove_node(tree, id)
 }
+
+data Patch is Json { name: Name?, parent: Name? }
+
+fn patch(caller: Staff<Text>, request: Request, name: Str, body: http.Later<Patch>) -> Response {
+  refuse_query(request)
+  wanted = body.read()
+  if wanted.name is none and wanted.parent is none {
+    fail error.bad_request("give a name, a parent or both")
+  }
+
+  database.write(
+    request,
+    caller,
+    (state, _) => http.json_of(200, edit_node(edit state, name, wanted)),
+  )
+}
+
+fn edit_node(edit state: State, name: Str, wanted: Patch) -> Tally {
+  tree = state.tree()
+  id = lookup.any_node(tree, name)
+  node = tree.nodes[id]
+  new_name = wanted.name else node.name
+  if new_name != name and tree.find(new_name) is not none { fail name_taken() }
+
+  var parent = node.parent
+  if wanted.parent is some(parent_name) {
+    above = find_parent(tree, parent_name)
+    if tree.is_under(above, id) {
+      fail error.conflict("a node can't move under itself, or under a node below it", code: "cycle")
+    }
+
+    parent = above
+  }
+
+  state.edit_node(tree, id, new_name, parent)
+}
+
+fn refuse_query(request: Request) {
+  if request.target().has('?') {
+    fail error.bad_request("this route takes no query", code: "stray_query")
+  }
+}
+
+fn find_parent(tree: Tree, name: Str) -> NodeId {
+  tree.find(name) else fail error.new(422, "there's no such parent", code: "unknown_parent")
+}
+
+fn name_taken() -> error.Error { error.conflict("that name is taken", code: "name_taken") }

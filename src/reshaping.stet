@@ -20,6 +20,16 @@ pub fn State.remove_node(edit self, tree: Tree, id: NodeId) -> Tally {
   Tally { ..@rearrange_tests(tree), outputs_dropped }
 }
 
+// Gives a node a name and a parent, either of which may be the one that it has.
+pub fn State.edit_node(edit self, tree: Tree, id: NodeId, name: Name, parent: NodeId?) -> Tally {
+  @nodes.put(id, Node { ..tree.nodes[id], name, parent })
+  if parent != tree.nodes[id].parent { return @rearrange_tests(tree) }
+
+  var total = 0
+  for row in @tests.all() { total += row.value().entries.size }
+  Tally { entries_before: total, entries_after: total }
+}
+
 // Returns how many there were.
 fn State.drop_outputs(edit self, id: NodeId) -> Int {
   tests = @waiting_on(id)

@@ -8,7 +8,7 @@ import server/store
 import ./access
 import ./arrangement
 import ./inheritance { Answer, Digest, Entries, answer_at, holds_file }
-import ./tree { Node, NodeId, Tree, TreeChange, max_nodes }
+import ./tree { Name, Node, NodeId, Tree, TreeChange, max_nodes }
 
 // This allows the control characters beyond ASCII, since an earlier version may have stored a test
 // that has one. `lookup.test_to_upload` keeps new ones out.

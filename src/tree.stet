@@ -134,6 +134,13 @@ pub fn Tree.children(self, parent: NodeId) -> List<NodeId> {
   @nodes.filter_map((id, node) => if node.parent == parent { some(id) } else { none })
 }
 
+// Returns whether the node is `top` itself, or is anywhere below it.
+pub fn Tree.is_under(self, id: NodeId, top: NodeId) -> Bool {
+  var at = id
+  while at != top { at = @nodes[at].parent else return false }
+  true
+}
+
 // This falls with each step toward the root.
 pub spec fn Tree.rank(self, id: NodeId) -> Int { @outline.places.get(id) else 0 }
 
