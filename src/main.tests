@@ -840,6 +840,9 @@ fn everything() -> List<Text> {
 test "a removed platform takes its files and outputs, and a new one of its name gets none of them" {
   with_releases(() => {
     expect_first_entries()
+    before = everything()
+    expect tally(with_key("retire").delete("/platforms/mac-13?dry_run=true")) == [8, 6, 1, 1]
+    expect everything() == before
     for _ in 0..2 {
       expect tally(with_key("retire").delete("/platforms/mac-13")) == [8, 6, 1, 1]
     }
@@ -1052,6 +1055,68 @@ test "a refused patch changes nothing" {
     }
 
     expect everything() == before
+  })
+}
+
+test "a dry run leaves every file on the disk, and nothing for a restart to find" {
+  with_releases(() => {
+    before = everything()
+    expect tally(remove_node("mac-13?dry_run=true")) == [8, 6, 1, 1]
+    expect tally(move_node("windows?dry_run=true", "mac")) == [8, 9, 0, 0]
+    expect tally(rename_node("mac-13?dry_run=true", "ventura")) == [8, 8, 0, 0]
+    wait(1h, jumps: 10)
+    expect everything() == before
+    kill()
+    start([])
+    expect everything() == before
+    expect expected("mac-13", "legacy") == "relic"
+    expect anonymous().get("/actual/mac-13/font").body == "w"
+  })
+}
+
+test "a dry run is refused as the real request would be" {
+  with_releases(() => {
+    before = everything()
+    expect anonymous().delete("/platforms/mac-13?dry_run=true").status() == 401
+    expect machine().delete("/platforms/mac-13?dry_run=true").status() == 403
+    expect machine().patch("/platforms/mac?dry_run=true", `{"name":"apple"}`).status() == 403
+    expect patch_node("mac?dry_run=true", `{}`).status() == 400
+    expect is_refused(remove_node("nope?dry_run=true"), 404, "unknown_platform")
+    expect is_refused(remove_node("all?dry_run=true"), 409, "needs_root")
+    expect is_refused(move_node("mac?dry_run=true", "mac-13"), 409, "cycle")
+    expect everything() == before
+  })
+}
+
+test "a query that's nearly a dry run's changes nothing" {
+  with_releases(() => {
+    before = everything()
+    for query in [
+      "dry_run", "dry_run=false", "dry_run=TRUE", "dry_run=true&", "dry_run=true&dry_run=true",
+      "x=1&dry_run=true", "dry%5Frun=true", "?dry_run=true", "dry_run=true?",
+    ] {
+      expect is_refused(remove_node("mac-13?{query}"), 400, "stray_query")
+      expect is_refused(move_node("windows?{query}", "mac"), 400, "stray_query")
+    }
+
+    expect everything() == before
+  })
+}
+
+test "a dry run ignores its idempotency key, even one that's used or malformed" {
+  with_releases(() => {
+    expect tally(with_key("k").delete("/platforms/mac-13?dry_run=true")) == [8, 6, 1, 1]
+    expect tally(with_key("k").delete("/platforms/linux")) == [8, 6, 0, 1]
+    for key in ["k", "", "a b", "k".repeat(2_000)] {
+      expect tally(with_key(key).delete("/platforms/mac-13?dry_run=true")) == [6, 4, 1, 1]
+    }
+
+    expect is_refused(
+      with_key("k").delete("/platforms/linux?dry_run=true"),
+      404,
+      "unknown_platform",
+    )
+    expect is_refused(with_key("k").delete("/platforms/mac-13"), 409, "key_reused")
   })
 }
 

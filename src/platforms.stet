@@ -2,6 +2,7 @@
 import error
 import json { Json }
 import server/http { Anyone, Created, Reply, Request, Response, Staff }
+import server/rules
 import server/verbs { Verbs }
 import ./lookup
 import ./state { database, State, Tally, tree_in }
@@ -74,8 +75,7 @@ spec fn fits(stored: Tree, new: NodeJson) -> Bool {
 }
 
 fn remove(caller: Staff<Text>, request: Request, name: Str) -> Response {
-  refuse_query(request)
-  database.write(request, caller, (state, _) => http.json_of(200, remove_node(edit state, name)))
+  reshape(caller, request, read_mode(request), state => remove_node(edit state, name))
 }
 
 fn remove_node(edit state: State, name: Str) -> Tally {
@@ -94,17 +94,13 @@ fn remove_node(edit state: State, name: Str) -> Tally {
 data Patch is Json { name: Name?, parent: Name? }
 
 fn patch(caller: Staff<Text>, request: Request, name: Str, body: http.Later<Patch>) -> Response {
-  refuse_query(request)
+  mode = read_mode(request)
   wanted = body.read()
   if wanted.name is none and wanted.parent is none {
     fail error.bad_request("give a name, a parent or both")
   }
 
-  database.write(
-    request,
-    caller,
-    (state, _) => http.json_of(200, edit_node(edit state, name, wanted)),
-  )
+  reshape(caller, request, mode, state => edit_node(edit state, name, wanted))
 }
 
 fn edit_node(edit state: State, name: Str, wanted: Patch) -> Tally {
@@ -127,10 +123,33 @@ fn edit_node(edit state: State, name: Str, wanted: Patch) -> Tally {
   state.edit_node(tree, id, new_name, parent)
 }
 
-fn refuse_query(request: Request) {
-  if request.target().has('?') {
-    fail error.bad_request("this route takes no query", code: "stray_query")
+type Mode = real | dry_run
+
+// The query is compared as it was sent, so that no typo is taken for a real request.
+fn read_mode(request: Request) -> Mode {
+  match request.target().cut('?').1 {
+    none => :real
+    some("dry_run=true") => :dry_run
+    some(_) => fail error.bad_request(
+      "the only query that this route takes is dry_run=true",
+      code: "stray_query",
+    )
   }
+}
+
+// A dry run makes the same change, and the store checks it and then discards it.
+fn reshape(
+  caller: Staff<Text>,
+  request: Request,
+  mode: Mode,
+  change: pure fn(edit State) -> Tally fails error.Error,
+) -> Response {
+  actor = rules.staff(caller)
+  author = if mode is :dry_run { actor.ignore_idempotency_key() } else { actor }
+  database.write(request, author, (state, tx) => {
+    if mode is :dry_run { tx.dry_run() }
+    http.json_of(200, change(edit state))
+  })
 }
 
 fn find_parent(tree: Tree, name: Str) -> NodeId {
