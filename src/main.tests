@@ -1133,6 +1133,8 @@ type Action =
   | produce(subject: Subject, node: u8, contents: Contents)
   | approve(subject: Subject, nodes: u8, contents: Contents)
   | remove(subject: Subject)
+  | retire(node: u8)
+  | patch(node: u8, name: u8?, parent: u8?)
   | crash
 
 type Actions = List<Action> where it.size <= 30
@@ -1147,6 +1149,9 @@ fn Known.empty(test: Str, size: Size) -> Known {
 
 fn Known.has(self, contents: Contents) -> Bool { (@waiting + @expected).has(contents.name) }
 
+// Names come from a small set, so that they clash, and are used again once they're free.
+fn node_name(pick: Int) -> Text { "n{pick % 10}" }
+
 // `tests` has a place for each Subject.
 data World { nodes: List<tree.Node>, tests: List<Known> }
 
@@ -1154,7 +1159,11 @@ fn World.act(edit self, action: Action) {
   match action {
     :grow(pick, is_group) => {
       if @nodes.size == 8 { return }  // The model tries every arrangement.
-      (name, parent) = ("n{@nodes.size}", Int(pick) % @nodes.size)
+      name = List
+          .filled_by(10, number => node_name(number))
+          .first_where(each => not @nodes.any(node => node.name == each))
+        else panic("one is free")
+      parent = Int(pick) % @nodes.size
       node = if is_group { samples.group(name, parent) } else { samples.platform(name, parent) }
       for edit known in @tests {
         entries = model.arrangement(@nodes, known.expected)
@@ -1196,11 +1205,79 @@ fn World.act(edit self, action: Action) {
         == if is_known { 204 } else { 404 }
       @tests[Int(subject)] = Known.empty(subject.test, @nodes.size)
     }
+    :retire(pick) => if @nodes.size > 1 { @retire(Int(pick) % @nodes.size) }
+    :patch(pick, name, parent) => if name is not none or parent is not none {
+      @patch(
+        Int(pick) % @nodes.size,
+        name.map(number => node_name(Int(number))),
+        parent.map(number => Int(number) % @nodes.size),
+      )
+    }
     :crash => {
       kill()
       start([])
     }
   }
+}
+
+// How many entries each test has.
+fn World.entry_counts(self) -> List<Int> {
+  @tests.map(known => model.arrangement(@nodes, known.expected).count(entry => entry is not none))
+}
+
+// Makes a request as a dry run and then for real, and returns the one reply that both get.
+fn rehearse(method: Str, name: Str, body: Str) -> Reply {
+  before = everything()
+  dry = maintainer().call(method, "/platforms/{name}?dry_run=true", body)
+  expect everything() == before
+  reply = maintainer().call(method, "/platforms/{name}", body)
+  expect (reply.status(), reply.body) == (dry.status(), dry.body)
+  reply
+}
+
+fn World.retire(edit self, id: Size) {
+  reply = rehearse("DELETE", @nodes[id].name, "")
+  parent = @nodes[id].parent
+  if parent is none and @nodes.count(node => node.parent == id) > 1 {
+    expect is_refused(reply, 409, "needs_root")
+    return
+  }
+
+  before = @entry_counts()
+  outputs = @tests.count(known => known.waiting[id] != "")
+  _ = @nodes.remove(id)
+  for edit node in @nodes {
+    if node.parent == id { node.parent = parent }
+    if node.parent is some(above) and above > id { node.parent = above - 1 }
+  }
+
+  for edit known in @tests {
+    _ = known.expected.remove(id)
+    _ = known.waiting.remove(id)
+  }
+
+  after = @entry_counts()
+  dropped = before.count(count => count > 0) - after.count(count => count > 0)
+  expect tally(reply) == [before.sum(), after.sum(), dropped, outputs]
+}
+
+fn World.patch(edit self, id: Size, name: Text?, parent: Size?) {
+  body = json.object().put("name", name).put("parent", parent.map(at => copy @nodes[at].name))
+  reply = rehearse("PATCH", @nodes[id].name, body.finish())
+  if name != @nodes[id].name and @nodes.any(node => node.name == name) {
+    expect is_refused(reply, 409, "name_taken")
+    return
+  }
+
+  if parent is some(above) and model.line_of(@nodes, above).has(id) {
+    expect is_refused(reply, 409, "cycle")
+    return
+  }
+
+  before = @entry_counts()
+  if name is some(new_name) { @nodes[id].name = new_name }
+  if parent is not none { @nodes[id].parent = parent }
+  expect tally(reply) == [before.sum(), @entry_counts().sum(), 0, 0]
 }
 
 fn World.platform_ids(self) -> List<Int> {
@@ -1227,6 +1304,9 @@ fn listed(path: Str, list: Str, fields: [Str]) -> List<Text> {
 }
 
 fn World.expect_server_agrees(self) {
+  expect lineage()
+    == @nodes.map(node => "{node.name} {node.parent.map(id => copy @nodes[id].name) else "null"}")
+
   var summaries = List<Text>(), outputs = List<Text>()
   for known in @tests {
     entries = model.arrangement(@nodes, known.expected)
@@ -1288,6 +1368,43 @@ test "the server agrees with a plain list of what each platform expects" (action
     world.act(:produce(:inner, 1, :green))
     for action in actions {
       world.act(action)
+      world.expect_server_agrees()
+    }
+  })
+}
+
+type Reshaping = retire(node: u8) | move(node: u8, parent: u8)
+type Reshapings = List<Reshaping> where it.size <= 8
+
+// Few drawn actions accept anything, so here every platform starts with a drawn answer.
+test "the server agrees with that list as a full tree is reshaped" (
+  parents: [u8; 6],
+  files: [[Contents?; 2]; 7],
+  groups: u8,
+  steps: Reshapings,
+) {
+  set_time_limit(5m)
+  with_server(() => {
+    nodes: List<tree.Node> = [samples.group("n0", none)]
+    add_nodes(nodes)
+    var world = World { nodes, tests: Subject.all.map(subject => Known.empty(subject.test, 1)) }
+    for at, parent in parents { world.act(:grow(parent, (groups >> at) & 1 == 1)) }
+    for id in world.platform_ids() {
+      for subject in Subject.all {
+        contents = files[id][Int(subject)] else continue
+        world.act(:produce(subject, u8(id), contents))
+        world.act(:approve(subject, u8(1) << id, contents))
+      }
+
+      world.act(:produce(:outer, u8(id), :red))
+    }
+
+    for step in steps {
+      world.act(match step {
+        :retire(node) => :retire(node)
+        :move(node, parent) => :patch(node, none, parent)
+      })
+
       world.expect_server_agrees()
     }
   })

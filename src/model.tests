@@ -24,7 +24,7 @@ pub fn arrangement(nodes: [Node], wanted: [Text]) -> List<Text?> {
     if node.kind is :platform { choices.push_unique(some(wanted[id])) }
   }
 
-  order = List.filled_by(nodes.size, id => id).sorted_by(id => depth(nodes, id))
+  order = List.filled_by(nodes.size, id => id).sorted_by(id => line_of(nodes, id).size)
   var entries = List<Text?>.filled(nodes.size, none), smallest = List<List<Text?>>()
   search(nodes, wanted, choices, order, edit entries, edit smallest)
   for id in order {
@@ -36,8 +36,10 @@ pub fn arrangement(nodes: [Node], wanted: [Text]) -> List<Text?> {
   smallest[0]
 }
 
-fn depth(nodes: [Node], id: Int) -> Int {
-  if nodes[id].parent is some(parent) { depth(nodes, parent) + 1 } else { 0 }
+// The node and its ancestors.
+pub fn line_of(nodes: [Node], id: Int) -> List<Int> {
+  above = if nodes[id].parent is some(parent) { line_of(nodes, parent) } else { List<Int>() }
+  above + [id]
 }
 
 // `left` has the nodes that are still to be settled, each after its parent.
