@@ -1120,6 +1120,45 @@ test "a dry run ignores its idempotency key, even one that's used or malformed" 
   })
 }
 
+type Upheaval = remove(name: Text) | move(name: Text, parent: Text) | rename(name: Text)
+
+// Reads a list's first items, makes the change, and returns the rest of the list. A renamed node
+// gets a name that sorts before every other.
+fn rest_after(change: Upheaval, path: Str, list: Str, fields: [Str], seen: Int) -> List<Text> {
+  cursor = anonymous().get("{path}?limit={seen}").text_at("next")
+  reply = match change {
+    :remove(name) => remove_node(name)
+    :move(name, parent) => move_node(name, parent)
+    :rename(name) => rename_node(name, "0")
+  }
+
+  expect reply.status() == 200
+  listed("{path}?from={cursor}", list, fields)
+}
+
+test "paging through the outputs across a change to the tree skips and repeats nothing" {
+  with_sample_tree(() => {
+    test = "t".repeat(each(1, 1_000))
+    for name in every_platform { _ = upload(name, test, name) }
+    seen = each(1..5)
+    name = every_platform[each(0..5)]
+    change = each(Upheaval.remove(name), :move(name, "mac"), :rename(name))
+    remaining = every_platform[seen..].filter(other => other != name or change is not :remove(_))
+    expect rest_after(change, "/actual", "outputs", ["sha256"], seen)
+      == remaining.map(other => digest(other))
+  })
+}
+
+test "paging through the tests goes on past one that a removal drops" {
+  with_releases(() => {
+    seen = each(1..4)
+    expect rest_after(:remove("mac-13"), "/tests", "tests", ["test"], seen)
+      == ["box", "font", "legacy", "menu"][seen..]
+        .filter(test => test != "legacy")
+        .map(test => Text(test))
+  })
+}
+
 type Contents = red | green | blue
 
 // The tests share their three files, and one's name begins with the other's.
@@ -1549,6 +1588,74 @@ test "whatever fails, an acceptance happens wholly or not at all, and no file is
   })
 }
 
+test "whatever fails, a removal or a move happens wholly or not at all" {
+  set_time_limit(5m)
+  with_server(() => {
+    add_nodes([samples.platform("a", none), samples.platform("b", 0), samples.platform("c", 1)])
+    upload_and_accept("t", "x", ["b", "c"])
+    upload_and_accept("u", "y", ["b"])
+    _ = upload("b", "t", "z")
+    before = everything()
+    is_removal = each(true, false)
+    reply = simulate(() => if is_removal { remove_node("b") } else { move_node("c", "a") })
+    wait(1h, jumps: 10)
+    expect expected("a", "t") == "" and expected("c", "t") == "x" and expected("c", "u") == ""
+    if reply.end is not :status(200) and everything() == before {
+      expect expected("b", "u") == "y" and anonymous().get("/actual/b/t").body == "z"
+    } else if is_removal {
+      expect lineage() == ["a null", "c a"] and waiting_outputs().is_empty()
+      expect listed("/tests", "tests", ["test", "entry_count"]) == ["t 1"]
+    } else {
+      expect lineage() == ["a null", "b a", "c a"] and waiting_outputs() == ["t b"]
+      expect listed("/tests", "tests", ["test", "entry_count"]) == ["t 2", "u 1"]
+    }
+  })
+}
+
+test "of two moves at once that would make a cycle together, one is refused" {
+  with_server(() => {
+    add_nodes([samples.group("all", none), samples.platform("a", 0), samples.platform("b", 0)])
+    replies = simulate(only: [], () => {
+      tasks.map([("a", "b"), ("b", "a")], ((name, parent)) => move_node(name, parent))
+    })
+
+    expect replies.map(reply => reply.status()).sorted() == [200, 409]
+  })
+}
+
+test "requests that race with a removal see all of it or none" (delays: [u8; 5]) {
+  set_time_limit(5m)
+  with_releases(() => {
+    before = anonymous().get("/tests/box").body
+    _ = upload("linux", "other", "u")
+    replies = simulate(only: [], () => tasks.map_index(5, i => {
+      wait(10us * Int(delays[i]))
+      match i {
+        0 => remove_node("linux")
+        1 => anonymous().get("/tests/box")
+        2 => upload("linux", "font", "late")
+        3 => accept("other", "u", ["linux", "android"])
+        else => anonymous().get("/expected/android/box")
+      }
+    }))
+
+    [removed, explained, uploaded, accepted, downloaded] = replies else panic("there are five")
+    expect explained.body == before or explained.body == anonymous().get("/tests/box").body
+    expect downloaded.body == "old"
+
+    // A write that got in first is counted, and one that came later finds no platform.
+    for reply in [uploaded, accepted] {
+      expect reply.status() == 200 or is_refused(reply, 404, "unknown_platform")
+    }
+
+    (late, other) =
+      (if uploaded.status() == 200 { 1 } else { 0 }, if accepted.status() == 200 { 1 } else { 0 })
+    expect tally(removed) == [8 + other, 6 + other, 0, 2 + late - other]
+    expect waiting_outputs() == ["font mac-13"]
+    expect expected("android", "other") == if other == 1 { "u" } else { "" }
+  })
+}
+
 // Everyone works on one project, so the search below starts from one tree and one test.
 fn with_project(scene: fn()) {
   with_sample_tree(() => {
@@ -1559,6 +1666,7 @@ fn with_project(scene: fn()) {
 
 fn set_up_people(name: Str) -> Customer {
   _ = add_node("of-{name}", "linux")
+  _ = move_node("of-{name}", "android")
   upload_and_accept("of-{name}", "first", ["linux"])
   _ = upload("android", "of-{name}", "second")
   for path in ["/tests", "/expected/linux", "/actual/android"] {
