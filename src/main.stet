@@ -29,15 +29,23 @@ fn main() {
       and options.files.max_bytes_total == system.no_limit
   }
 
+  // The library's default of 64 MiB would refuse a removal among 100,000 tests with long names.
+  claim before saved_state.Database<State>.open(_, options) {
+    options.max_change_bytes == system.no_limit
+  }
+
   system.private_file_modes()
   host = settings.host("HOST") else "127.0.0.1"
   port = settings.port("PORT") else 8080
   tokens = access.Tokens.from_settings()
   http_config = http.Config { max_body: 128 << 10, staff_role: access.maintainer_role }
 
+  // Removing or moving a node may rewrite every test, and has to be one change.
+  store_options = saved_state.Options { files: outputs.quotas, max_change_bytes: system.no_limit }
+
   // Check the settings first, since opening the data may upgrade it, and that can't be undone.
   http_config.validate(host)
-  with saved_state.Store = database.open(saved_state.Options { files: outputs.quotas }) {
+  with saved_state.Store = database.open(store_options) {
     cores.each(config.core_count(port), _ => {
       http.serve(
         host,

@@ -1,6 +1,7 @@
 // The routes for the tree of platforms.
 import error
 import json { Json }
+import system
 import server/http { Anyone, Created, Reply, Request, Response, Staff }
 import server/rules
 import server/verbs { Verbs }
@@ -11,8 +12,13 @@ import ./tree { Kind, Name, Node, NodeId, Tree, max_nodes }
 pub fn add_routes(edit router: http.Router<Text>) {
   router.read("GET /platforms", list)
   router.write("POST /platforms", add)
-  router.write("DELETE /platforms/:name", remove)
-  router.write("PATCH /platforms/:name", patch)
+
+  // These go through every test in one change, so they need memory in proportion. With a time
+  // limit, the change shares its core with other requests, and may compute for 40 times `cpu`.
+  router.with(http.Options { time_limit: 60s, cpu: 1s, memory: system.no_limit }, group => {
+    group.write("DELETE /platforms/:name", remove)
+    group.write("PATCH /platforms/:name", patch)
+  })
 }
 
 data NodeJson { name: Name, kind: Kind = :platform, parent: Name? }

@@ -33,12 +33,14 @@ pub fn State.edit_node(edit self, tree: Tree, id: NodeId, name: Name, parent: No
 // Returns how many there were.
 fn State.drop_outputs(edit self, id: NodeId) -> Int {
   tests = @waiting_on(id)
+  var digests = Set<Digest>()
   for test in tests {
     output = @outputs.get((test, id)) else panic("it was just listed")
     @outputs.remove((test, id))
-    @free_unused([output.file])
+    digests.add(output.file)
   }
 
+  @free_unused(digests.keys().sorted())
   tests.size
 }
 
@@ -48,21 +50,21 @@ fn State.rearrange_tests(edit self, previous: Tree) -> Tally {
   @decisions.clear()
 
   change = TreeChange.between(previous, @tree())
-  var tally = Tally { entries_before: 0, entries_after: 0 }
+  var tally = Tally { entries_before: 0, entries_after: 0 }, digests = Set<Digest>()
   for test in @tests.all().keys() {
     before = Test { entries: @entries(test) }
-    entries = arrangement.carry_over(change, before.entries)
+    after = Test { entries: arrangement.carry_over(change, before.entries) }
     tally.entries_before += before.entries.size
-    tally.entries_after += entries.size
-    if entries.is_empty() {
+    tally.entries_after += after.entries.size
+    digests.extend(files_only_in(before, after))
+    if after.entries.is_empty() {
       @tests.remove(test)
       tally.tests_dropped += 1
-    } else if entries != before.entries {
-      @tests.put(test, Test { entries })
+    } else if after != before {
+      @tests.put(test, after)
     }
-
-    @free_unused(before.files())
   }
 
+  @free_unused(digests.keys().sorted())
   tally
 }

@@ -109,14 +109,7 @@ pub State is saved_state.Stored {
     kept_true_digests = tx.keeps_rule("a file is stored under its own hash", true_digests)
     proved require kept_true_digests
 
-    is_kept_if_used = files.all_changes(before.files, (digest, _, _) => after.is_in_step(digest))
-      and tests.all_changes(before.tests, (_, was, now) => {
-        [was, now].all(test => (test?.files() else []).all(digest => after.is_in_step(digest)))
-      })
-      and outputs.all_changes(before.outputs, (_, was, now) => {
-        [was, now].all(output => output is not some(each) or after.is_in_step(each.file))
-      })
-
+    is_kept_if_used = touched_files(before, after).all(digest => after.is_in_step(digest))
     tx.guard_rule("a file is kept just as long as it's in use", is_kept_if_used)
 
     // These are proved of every route, and never run.
@@ -128,6 +121,28 @@ pub State is saved_state.Stored {
       proved require every test: Text { stays_settled(before, after, test) }
     }
   }
+}
+
+// The files whose own rows changed, and those that a test or an output gained or lost.
+fn touched_files(before: State, after: State) -> List<Digest> {
+  var digests = Set<Digest>()
+  _ = after.files.all_changes(before.files, (digest, _, _) => {
+    digests.add(digest)
+    true
+  })
+
+  _ = after.tests.all_changes(before.tests, (_, was, now) => {
+    digests.extend(files_only_in(was, now) + files_only_in(now, was))
+    true
+  })
+
+  _ = after.outputs.all_changes(before.outputs, (_, was, now) => {
+    if was is some(output) { digests.add(output.file) }
+    if now is some(output) { digests.add(output.file) }
+    true
+  })
+
+  digests.keys().sorted()
 }
 
 fn State.is_in_step(self, digest: Str) -> Bool { @files.has(digest) == @is_used(digest) }

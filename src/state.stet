@@ -31,6 +31,12 @@ fn Test.files(self) -> List<Digest> {
   @entries.filter_map((_, answer) => answer.digest())
 }
 
+// The files that one version of a test has, and another doesn't.
+fn files_only_in(one: Test?, other: Test?) -> List<Digest> {
+  kept = Set.of(other?.files() else [])
+  (one?.files() else []).filter(digest => not kept.has(digest))
+}
+
 // What a maintainer asked to have done to a test.
 type Decision = accept(chosen: List<NodeId>, file: Digest) | remove
 
@@ -338,6 +344,8 @@ spec fn State.has_needed_files(self) -> Bool {
   every digest: Digest { (@files.row(digest) is not none) == @needs(digest) }
 }
 
+// This may visit each of the file's rows that this change has edited, so ask once for each file.
+// For many files, it's fastest to ask in order.
 fn State.is_used(self, digest: Str) -> Bool {
   claim result == @needs(digest)
 

@@ -1,64 +1,20 @@
 // Runs the built server at its limits, on real sockets and files: the largest tree, with the
 // longest names and a different file on every platform, the largest file, and over 1 GiB from one
 // machine.
-import codec
 import exec
 import json { Json }
 import settings
-import sha256
 import tasks
 import web
+import ./support/server { NewNode, accept, check, machine_token, start, token, upload }
 
-const token: Literal = "token-of-ann-0123456789"
-const machine_token: Literal = "token-of-bot-0123456789"
 const max_nodes = 1_000
 const max_file_bytes = 64 << 20
 
-data NewNode is Json { name: Text, kind: Text, parent: Text? }
-data Acceptance is Json { test: Text, sha256: Text, platforms: List<Text> }
-data Entry is Json { at: Text }
-data Explanation is Json { entries: List<Entry> }
 data Waiting is Json { test: Text }
 data Listing is Json { outputs: List<Waiting> }
 
-fn check(holds: Bool, what: Str) {
-  if not holds { panic("expected that {what}") }
-}
-
-// Starts the server, and waits until it says that it's ready.
-fn start() -> exec.Child {
-  program = settings.program("PROGRAM") else panic("PROGRAM isn't set")
-  tokens: List<exec.EnvVar> = [
-    exec.EnvVar { name: "MAINTAINER_TOKENS", value: "ann:{token}" },
-    exec.EnvVar { name: "MACHINE_TOKENS", value: "bot:{machine_token}" },
-  ]
-
-  options = exec.Start {
-    output: :pipe,
-    error: :inherit,
-    settings: tokens,
-    overrides: exec.any_environment(),
-  }
-
-  :started(server) = exec.start(program, options) else panic("the server didn't start")
-  if Exec.stream(server, :output)?.next() is none { panic("the server didn't start") }
-  server
-}
-
 fn name(id: Int) -> Text { id.zero_pad(64) }
-
-fn upload(api: web.Client, platform: Str, test: Str, contents: [u8]) {
-  _ = api.request("/actual/{platform}/{test}", web.Request {
-    method: "PUT",
-    body: :bytes("application/octet-stream", contents),
-  })
-}
-
-// Returns how many entries the test has afterward.
-fn accept(api: web.Client, test: Str, contents: [u8], platforms: [Text]) -> Int {
-  body = Acceptance { test, sha256: codec.hex(sha256.sha256(contents)), platforms }
-  api.post_json<Explanation>("/accept", json.encode(body)).entries.size
-}
 
 fn expected(api: web.Client, platform: Str, test: Str) -> List<u8> {
   api.request("/expected/{platform}/{test}", web.Request { max_body: max_file_bytes }).body

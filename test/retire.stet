@@ -1,0 +1,96 @@
+// Reshapes the tree of the built server while it holds 100,000 tests, which all share one file.
+import exec
+import json { Json }
+import settings
+import tasks
+import web
+import ./support/server { NewNode, accept, check, start, token, upload }
+
+const test_count = 100_000
+const uploaders = 100
+
+data Tally is Json {
+  entries_before: Int,
+  entries_after: Int,
+  tests_dropped: Int,
+  outputs_dropped: Int,
+}
+
+fn add_node(api: web.Client, name: Str, parent: Text?, kind: Str = "platform") {
+  _ = api.post_json<NewNode>("/platforms", json.encode(NewNode { name, kind, parent }))
+}
+
+fn publish(api: web.Client, test: Str, contents: Str, platforms: List<Text>) {
+  upload(api, platforms[0], test, contents)
+  _ = accept(api, test, contents, platforms)
+}
+
+// The ticket's tree, and its four tests with eight entries.
+fn add_releases(api: web.Client) {
+  add_node(api, "all", none, "group")
+  add_node(api, "linux", "all")
+  add_node(api, "android", "linux")
+  add_node(api, "windows", "all")
+  add_node(api, "mac", "all", "group")
+  add_node(api, "mac-13", "mac")
+  add_node(api, "mac-14", "mac")
+  publish(api, "box", "old", ["android", "windows", "mac-13", "mac-14"])
+  publish(api, "box", "new", ["linux"])
+  publish(api, "font", "plain", ["linux", "android", "windows"])
+  publish(api, "font", "thirteen", ["mac-13"])
+  publish(api, "font", "fourteen", ["mac-14"])
+  publish(api, "legacy", "relic", ["mac-13"])
+  publish(api, "menu", "apple", ["mac-13", "mac-14"])
+  upload(api, "mac-13", "font", "w")
+  upload(api, "linux", "legacy", "v")
+}
+
+// It's a patch if there's a body, and otherwise a removal.
+fn reshape(api: web.Client, name: Str, body: Str, wanted: [Int; 4], is_dry_run: Bool = false) {
+  request = web.Request {
+    method: if body == "" { "DELETE" } else { "PATCH" },
+    body: :bytes("application/json", body),
+    timeout: 60s,
+  }
+
+  began = Clock.monotonic()
+  reply = if is_dry_run {
+    api.request("/platforms/{name}?dry_run=true", request)
+  } else {
+    api.request("/platforms/{name}", request)
+  }
+
+  took = Clock.monotonic() - began
+  Log.line("{name} {body} took {took}")
+  got = json.decode<Tally>(reply.body)
+  check(
+    [got.entries_before, got.entries_after, got.tests_dropped, got.outputs_dropped] == wanted,
+    "{name} {body} gives {wanted}",
+  )
+  check(took < 10s, "{name} {body} takes under ten seconds")
+}
+
+fn main() {
+  url = settings.url("URL") else panic("URL isn't set")
+  api = web.Client { site: web.site(url), auth: web.bearer_from_secret(token, url) }
+  var server = start()
+  add_releases(api)
+  _ = tasks.map_index(uploaders, first => {
+    for number in first..test_count by uploaders {
+      publish(api, "menu-{number}", "apple", ["mac-13", "mac-14"])
+    }
+  })
+
+  reshape(api, "mac", "", [100_008, 200_009, 0, 0], is_dry_run: true)
+  reshape(api, "mac", "", [100_008, 200_009, 0, 0])
+  _ = exec.stop(server, :kill, 0s)
+  server = start()
+
+  // The rest is in the largest tree.
+  for number in 6..1_000 { add_node(api, "n{number}", "windows") }
+  reshape(api, "mac-13", `{"name":"ventura"}`, [200_009, 200_009, 0, 0])
+  reshape(api, "mac-14", `{"parent":"ventura"}`, [200_009, 100_009, 0, 0])
+  reshape(api, "mac-14", "", [100_009, 100_007, 0, 0])
+  reshape(api, "ventura", "", [100_007, 4, 100_002, 1])
+  check(exec.stop(server, :term, 20s) is :exited(0), "the server stops cleanly")
+}
