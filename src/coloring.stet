@@ -75,27 +75,45 @@ pub fn Puzzle.solve(self) -> List<Int> {
   colors
 }
 
-// For each node and each color, returns how many of the node's children that color doesn't suit.
+// For each free node and each color, returns how many of the node's children that color doesn't
+// suit. Only the differences between colors matter, so this counts down from 0 for those that do.
+// A fixed node has no choice to make, and its row is empty.
 fn Puzzle.costs(self) -> List<List<Int>> {
   claim result.size == @fixed.size
   claim every id, row in result { is_cost_row(self, id, row, id + 1) }
 
-  var costs = List.filled(@fixed.size, List.filled(@color_count, 0))
+  var costs = @fixed.map(fixed => List.filled(if fixed is none { @color_count } else { 0 }, 0))
   for id in reverse 0..@fixed.size {
     invariant every other, row in costs { is_cost_row(self, other, row, max(id, other + 1)) }
 
     parent = @parents[id] else continue
-    best = @best_color(id, costs[id])
-    costs[parent] = List.filled_by(@color_count, color => {
-      costs[parent][color] + if @suits(id, color, best, costs[id]) { 0 } else { 1 }
-    })
+    if @fixed[parent] is not none { continue }
+    if @fixed[id] is some(color) {
+      costs[parent][color] -= 1
+    } else {
+      costs.edit_two(parent, id, (row, below) => favor_cheapest(edit row, below))
+    }
   }
 
   costs
 }
 
+// The colors that suit a free node are those that cost the least below it.
+fn favor_cheapest(edit row: List<Int>, below: [Int]) {
+  require row.size == below.size
+  claim row.size == below.size
+  claim every color in 0..row.size {
+    row[color] == (old row)[color] - if below.all(cost => below[color] <= cost) { 1 } else { 0 }
+  }
+
+  least = below.min()
+  for color, cost in below {
+    if cost == least { row[color] -= 1 }
+  }
+}
+
 fn Puzzle.best_color(self, id: Size, costs: [Int]) -> Color {
-  require id < @fixed.size, costs.size == @color_count
+  require id < @fixed.size, @fixed[id] is not none or costs.size == @color_count
   claim result < @color_count
   claim if @fixed[id] is some(color) {
     result == color
@@ -104,11 +122,6 @@ fn Puzzle.best_color(self, id: Size, costs: [Int]) -> Color {
   }
 
   @fixed[id] else (costs.find_min_by(cost => cost) else panic("there's always a color"))
-}
-
-// Returns whether a node may have this color, with as few changes below it as with its best.
-fn Puzzle.suits(self, id: Size, color: Int, best: Color, costs: [Int]) -> Bool {
-  if @fixed[id] is none { costs[color] == costs[best] } else { color == best }
 }
 
 // Switching to the best color is a change too, so it has to save more than one among the children.

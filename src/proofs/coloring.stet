@@ -30,8 +30,10 @@ spec fn cost(puzzle: Puzzle, id: Int, color: Int, from: Int) -> Int {
 }
 
 spec fn is_cost_row(puzzle: Puzzle, id: Int, row: [Int], from: Int) -> Bool {
-  row.size == puzzle.color_count
-    and every color in 0..row.size { row[color] == cost(puzzle, id, color, from) }
+  if puzzle.fixed.get(id) is some(some(_)) { return true }
+  row.size == puzzle.color_count and every color in 0..row.size {
+    row[color] - row[0] == cost(puzzle, id, color, from) - cost(puzzle, id, 0, from)
+  }
 }
 
 // The node keeps its parent's color unless it isn't allowed to, or another color saves more than
