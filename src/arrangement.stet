@@ -29,8 +29,17 @@ pub fn accept(tree: Tree, entries: Entries, chosen: [NodeId], file: Digest) -> E
   }
 
   var wanted = Wanted.current(tree, entries)
-  for id in chosen { wanted.picks[tree.place(id)] = wanted.answers.size }
   wanted.answers.push(:file(file))
+  for done, id in chosen {
+    invariant wanted.picks.size == tree.outline.ids.size
+    invariant every place, other in tree.outline.ids {
+      wanted.at(place)
+        == if chosen[..done].has(other) { :file(file) } else { answer_at(tree, entries, other) }
+    }
+
+    wanted.picks[tree.place(id)] = wanted.answers.size - 1
+  }
+
   arrange(tree, wanted)
 }
 
@@ -61,6 +70,12 @@ pub fn carry_over(change: TreeChange, entries: Entries) -> Entries {
 data Wanted { answers: List<Answer>, picks: List<Size> }
 
 fn Wanted.current(tree: Tree, entries: Entries) -> Wanted {
+  claim result.picks.size == tree.outline.ids.size
+  claim every place, id in tree.outline.ids { result.at(place) == answer_at(tree, entries, id) }
+  claim every answer in result.answers {
+    if answer is :file(digest) { holds_file(entries, digest) }
+  }
+
   Resolution { found, picks } = take inheritance.resolve(tree, entries)
   Wanted { answers: found.map(resolved => copy resolved.answer), picks }
 }
@@ -75,6 +90,14 @@ pub proof fn growing_changes_no_answer(tree: Tree, grown: Tree) {
       answer_at(grown, entries, id) == answer_at(tree, entries, id)
     }
   }
+
+  prove every entries: Entries {
+    every id, _ in tree.nodes {
+      answer_at(grown, entries, id) == answer_at(tree, entries, id)
+    }
+  } by {
+    same_answer(tree, grown, entries, entries, id)
+  }
 }
 
 // So no test has to be rearranged for one.
@@ -84,6 +107,18 @@ pub proof fn growing_needs_no_rearranging(tree: Tree, grown: Tree, entries: Entr
   claim if inherits_on_ties(tree, entries) { inherits_on_ties(grown, entries) }
 
   growing_changes_no_answer(tree, grown)
+}
+
+// Two maps are equal if they have the same entries in any order.
+pub proof fn order_is_ignored(tree: Tree, these: Entries, those: Entries) {
+  require these == those
+  claim every id: NodeId { answer_at(tree, these, id) == answer_at(tree, those, id) }
+  claim if is_smallest(tree, these) { is_smallest(tree, those) }
+  claim if inherits_on_ties(tree, these) { inherits_on_ties(tree, those) }
+
+  prove every id: NodeId { answer_at(tree, these, id) == answer_at(tree, those, id) } by {
+    same_answer(tree, tree, these, those, id)
+  }
 }
 
 // An entry that sat on no node would take effect once a node was given its id.
@@ -126,8 +161,8 @@ pub spec fn looks_the_same(tree: Tree, these: Entries, those: Entries) -> Bool {
 
 // Returns the fewest entries that give each platform its answer.
 fn arrange(tree: Tree, wanted: Wanted) -> Entries {
-  claim every place in tree.platforms {
-    answer_at(tree, result, tree.outline.ids[place]) == wanted.at(place)
+  claim every id, node in tree.nodes {
+    if node.kind is :platform { answer_at(tree, result, id) == wanted.at(tree.rank(id)) }
   }
 
   claim is_smallest(tree, result)
@@ -188,7 +223,7 @@ fn number_answers(tree: Tree, wanted: Wanted) -> (List<Answer>, List<Color?>) {
   claim every answer in result.0 { answer == :no_file or wanted.answers.has(answer) }
   claim every place, fixed in result.1 {
     match fixed {
-      some(color) => tree.platforms.has(place) and wanted.at(place) == result.0[color]
+      some(color) => tree.platforms.has(place) and is_color_of(result.0, color, wanted.at(place))
       none => not tree.platforms.has(place)
     }
   }
@@ -196,7 +231,20 @@ fn number_answers(tree: Tree, wanted: Wanted) -> (List<Answer>, List<Color?>) {
   var palette: List<Answer> = [:no_file]
   var color_of_pick = List<Color?>.filled(wanted.answers.size, none)
   var fixed = List<Color?>.filled(tree.outline.ids.size, none)
-  for place in tree.platforms {
+  for done, place in tree.platforms {
+    invariant is_palette(palette)
+    invariant fixed.size == tree.outline.ids.size and color_of_pick.size == wanted.answers.size
+    invariant every pick, known in color_of_pick {
+      if known is some(color) { is_color_of(palette, color, wanted.answers[pick]) }
+    }
+
+    invariant every other, known in fixed {
+      match known {
+        some(color) => tree.platforms.has(other) and is_color_of(palette, color, wanted.at(other))
+        none => not tree.platforms[..done].has(other)
+      }
+    }
+
     pick = wanted.picks[place]
     if color_of_pick[pick] is none {
       palette.push_unique(wanted.answers[pick])

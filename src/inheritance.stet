@@ -62,6 +62,12 @@ pub spec fn nearest_entry(tree: Tree, entries: Entries, id: NodeId) -> NodeId? {
 // `source` is the node whose entry gives the answer, or none if there's no entry up to the root.
 pub data Resolved { answer: Answer, source: NodeId? }
 
+pub spec fn is_resolved(tree: Tree, entries: Entries, id: NodeId, resolved: Resolved?) -> Bool {
+  resolved is some(found)
+    and found.answer == answer_at(tree, entries, id)
+    and found.source == nearest_entry(tree, entries, id)
+}
+
 // What each node gets. `picks` has a position in `found` for each place, so that a hash is copied
 // once for each entry, and not for each node.
 pub data Resolution { found: List<Resolved>, picks: List<Size> }
@@ -71,9 +77,7 @@ pub fn Resolution.at(self, place: Place) -> read Resolved { @found[@picks[place]
 pub fn resolve(tree: Tree, entries: Entries) -> Resolution {
   claim result.picks.size == tree.outline.ids.size
   claim every place, id in tree.outline.ids {
-    result.found.get(result.picks[place]) is some(resolved)
-      and resolved.answer == answer_at(tree, entries, id)
-      and resolved.source == nearest_entry(tree, entries, id)
+    is_resolved(tree, entries, id, result.found.get(result.picks[place]))
   }
 
   // Whoever follows the explanation finds that very answer.
@@ -87,6 +91,16 @@ pub fn resolve(tree: Tree, entries: Entries) -> Resolution {
   var found: List<Resolved> = [Resolved { answer: :no_file, source: none }]
   var picks = List<Size>.filled(tree.outline.ids.size, 0)
   for id, answer in entries {
+    invariant picks.size == tree.outline.ids.size
+    invariant found.first() == Resolved { answer: :no_file, source: none }
+    invariant every place, other in tree.outline.ids {
+      if entries.has(other) and not _rest.has(other) {
+        picks[place] > 0 and is_resolved(tree, entries, other, found.get(picks[place]))
+      } else {
+        picks[place] == 0
+      }
+    }
+
     if tree.outline.places.get(id) is some(place) {
       picks[place] = found.size
       found.push(Resolved { answer, source: id })
@@ -94,6 +108,15 @@ pub fn resolve(tree: Tree, entries: Entries) -> Resolution {
   }
 
   for place, parent in tree.outline.parents {
+    invariant picks.size == tree.outline.ids.size
+    invariant every other, id in tree.outline.ids {
+      if other < place or picks[other] > 0 {
+        is_resolved(tree, entries, id, found.get(picks[other]))
+      } else {
+        not entries.has(id)
+      }
+    }
+
     if picks[place] == 0 and parent is some(above) { picks[place] = picks[above] }
   }
 

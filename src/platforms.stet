@@ -5,8 +5,9 @@ import system
 import server/http { Anyone, Created, Reply, Request, Response, Staff }
 import server/rules
 import server/verbs { Verbs }
+import ./access
 import ./lookup
-import ./state { database, State, Tally, tree_in }
+import ./state { database, State, Tally, gives_same_files, is_without, tree_in }
 import ./tree { Kind, Name, Node, NodeId, Tree, max_nodes }
 
 pub fn add_routes(edit router: http.Router<Text>) {
@@ -85,6 +86,25 @@ fn remove(caller: Staff<Text>, request: Request, name: Str) -> Response {
 }
 
 fn remove_node(edit state: State, name: Str) -> Tally {
+  spec stored = tree_in(old state.nodes)
+
+  // Only an unknown name, or a root with several children, is refused.
+  claim if stored.has_unique_names() {
+    succeeds == any id, node in stored.nodes {
+      node.name == name and (node.parent is not none or not stored.has_several_children(id))
+    }
+  }
+
+  claim if succeeds {
+    any id, node in stored.nodes {
+      node.name == name and is_without(old state.nodes, state.nodes, id)
+    }
+  }
+
+  claim if succeeds {
+    every test: Text { gives_same_files(old state, state, test) }
+  }
+
   tree = state.tree()
   id = lookup.any_node(tree, name)
   if tree.nodes[id].parent is none and tree.children(id).size > 1 {
@@ -110,6 +130,29 @@ fn patch(caller: Staff<Text>, request: Request, name: Str, body: http.Later<Patc
 }
 
 fn edit_node(edit state: State, name: Str, wanted: Patch) -> Tally {
+  spec stored = tree_in(old state.nodes)
+  claim if stored.has_unique_names() {
+    succeeds == any id, node in stored.nodes { node.name == name and allows(stored, id, wanted) }
+  }
+
+  // The named node gets what was asked for, and no other changes.
+  claim if succeeds {
+    any id, was in stored.nodes {
+      was.name == name
+        and state.nodes.differs_only_at(old state.nodes, id)
+        and state.nodes.row(id) is some(node)
+        and node.name == (wanted.name else was.name)
+        and match wanted.parent {
+          some(above) => node.parent is some(parent) and stored.nodes.get(parent)?.name == above
+          none => node.parent == was.parent
+        }
+    }
+  }
+
+  claim if succeeds {
+    every test: Text { gives_same_files(old state, state, test) }
+  }
+
   tree = state.tree()
   id = lookup.any_node(tree, name)
   node = tree.nodes[id]
@@ -127,6 +170,13 @@ fn edit_node(edit state: State, name: Str, wanted: Patch) -> Tally {
   }
 
   state.edit_node(tree, id, new_name, parent)
+}
+
+// No other node has the new name, and the new parent exists and is outside what's moving.
+spec fn allows(stored: Tree, id: NodeId, wanted: Patch) -> Bool {
+  (every other_id, other in stored.nodes { other_id == id or wanted.name != other.name })
+    and (wanted.parent is not some(name)
+      or any parent, node in stored.nodes { node.name == name and not stored.leads_to(parent, id) })
 }
 
 type Mode = real | dry_run
@@ -153,6 +203,8 @@ fn reshape(
   actor = rules.staff(caller)
   author = if mode is :dry_run { actor.ignore_idempotency_key() } else { actor }
   database.write(request, author, (state, tx) => {
+    // Every `Staff` passes this, but an `Actor` doesn't tell the rules' proofs its role.
+    if tx.role < access.maintainer_role { fail error.forbidden() }
     if mode is :dry_run { tx.dry_run() }
     http.json_of(200, change(edit state))
   })

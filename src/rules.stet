@@ -12,16 +12,14 @@ pub State is saved_state.Stored {
     keeps_nodes = nodes.all_changes(before.nodes, (_, _, _) => false)
     if not keeps_nodes {
       found = read_tree(nodes)
-      kept_is_tree =
-        tx.keeps_rule("every node's parent exists, and there's no cycle", found is not none)
-      proved require kept_is_tree
+      tx.guard_rule("every node's parent exists, and there's no cycle", found is not none)
 
       // The other rules can't be checked without a tree.
       tree = found else return
 
       // Lists and ties go by id.
       in_order = nodes.all_changes(before.nodes, (id, was, now) => match (was, now) {
-        (none, _) => before.nodes.all().from(id).count() == 0
+        (none, _) => id >= before.tree().next_id()
         (some(old_node), some(node)) => node.kind == old_node.kind
         (some(_), none) => true
       })
@@ -36,9 +34,6 @@ pub State is saved_state.Stored {
       })
 
       tx.guard_rule("the tree has one root", one_root)
-      if not tx.skips_proof {
-        proved require if before.has_sound_tree() { one_root }
-      }
 
       // Requests and explanations identify a node by its name.
       unique_names = nodes.all_changes(before.nodes, (id, was, now) => {
@@ -154,6 +149,16 @@ fn is_as_decided(
   test: Str,
   decision: Decision?,
 ) -> Bool {
+  claim if identical(change.before, tree_in(before.nodes))
+      and identical(change.after, tree_in(after.nodes)) {
+    result == every id, node in change.after.nodes {
+      node.kind is :group
+        or not change.before.nodes.has(id)
+        or after.answer(test, id) == before.answer(test, id)
+        or after.answer(test, id) == decision?.answer_for(id)
+    }
+  }
+
   was = inheritance.resolve(change.before, before.entries(test))
   now = inheritance.resolve(change.after, after.entries(test))
   change.after.platforms.all(place => {

@@ -1,5 +1,5 @@
 // The stored data, and the ways in which it can change.
-part rules, reshaping
+part rules, reshaping, proofs/state
 
 import json { Json }
 import server/attachments { File }
@@ -33,6 +33,10 @@ fn Test.files(self) -> List<Digest> {
 
 // The files that one version of a test has, and another doesn't.
 fn files_only_in(one: Test?, other: Test?) -> List<Digest> {
+  claim every digest: Digest {
+    result.has(digest) == (has_file_in(one, digest) and not has_file_in(other, digest))
+  }
+
   kept = Set.of(other?.files() else [])
   (one?.files() else []).filter(digest => not kept.has(digest))
 }
@@ -103,7 +107,18 @@ fn read_tree(table: Nodes) -> Tree? {
 
   var nodes = Map<NodeId, Node>()
   nodes.reserve(table.size())
-  for row in table.all() { nodes[try NodeId.of(row.key())] = row.value() }
+  rows = table.all().to_list()
+  spec listed = rows
+  for done, (key, node) in take rows {
+    invariant nodes.size == done
+    invariant every row in listed[..done] { NodeId.of(row.0) is not none }
+    invariant every id: NodeId {
+      nodes.get(id) == if listed[..done].any(row => row.0 == id) { table.row(id) } else { none }
+    }
+
+    nodes[try NodeId.of(key)] = node
+  }
+
   Tree.of(nodes)
 }
 
@@ -115,13 +130,14 @@ pub spec fn holds_tree(table: Nodes, tree: Tree) -> Bool {
 
 // The tree that a table holds. It's empty if the rows don't make one, and then `State.tree` panics.
 pub spec fn tree_in(table: Nodes) -> Tree {
-  opaque
-
+  // The rules need a value for every table, and can't see that there is one if this is `opaque`.
+  if not (read_tree(table) returns _) { return Tree.empty() }
   read_tree(table) else Tree.empty()
 }
 
 pub fn State.add_node(edit self, tree: Tree, take node: Node) {
   proved require identical(tree, tree_in(@nodes)), holds_tree(@nodes, tree)
+  proved require node.parent is not some(parent) or tree.nodes.has(parent)
   spec id = tree.next_id()
   claim holds_tree(@nodes, tree_in(@nodes))
   claim @nodes.row(id) == node and @nodes.differs_only_at(old @nodes, id)
@@ -140,7 +156,14 @@ pub fn State.add_node(edit self, tree: Tree, take node: Node) {
     }
   }
 
-  @nodes.insert(tree.next_id(), node)
+  @nodes.insert(tree.next_id(), copy node)
+  _ = @tree()  // Only building the tree shows the proofs that it is one.
+  proof growing_keeps_tests(old self, self)
+  prove every test: Text {
+    if (old self).is_smallest(test) and node.parent is some(parent) {
+      tree.nodes.has(parent) and @answer(test, id) == @answer(test, parent)
+    }
+  }
 }
 
 pub spec fn State.has_file(self, digest: Str, file: File) -> Bool {
@@ -221,6 +244,7 @@ pub fn State.record_output(
 // The tests that have an output waiting on this node.
 fn State.waiting_on(self, id: Int) -> List<Text> {
   claim every test: Text { result.has(test) == (@outputs.row((test, id)) is not none) }
+  claim if result.first() is some(test) { @outputs.row((test, id)) is not none }
 
   var tests = List<Text>()
   for row in @outputs.all() {

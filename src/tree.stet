@@ -71,7 +71,7 @@ fn Outline.add(edit self, nodes: Map<NodeId, Node>, id: NodeId) -> Bool {
   proved require @follows(nodes)
   claim @follows(nodes)
   claim if result { @places.has(id) }
-  claim every other, _ in old @places { @places.has(other) }
+  claim every other, place in old @places { @places.get(other) == place }
 
   var descendants = List<NodeId>(), next = id
   while not @places.has(next) {
@@ -97,7 +97,19 @@ pub fn Tree.of(take nodes: Map<NodeId, Node>) -> Tree? {
   claim if result is some(tree) { identical(tree.nodes, nodes) }
 
   var outline = Outline {}, platforms = List<Place>()
+  outline.places.reserve(nodes.size)
   for id, node in nodes {
+    invariant outline.follows(nodes)
+    invariant every place in platforms {
+      outline.ids.get(place) is some(other) and nodes.get(other)?.kind == :platform
+    }
+
+    invariant every other, done in nodes {
+      _rest.has(other)
+        or (outline.places.get(other) is some(place)
+          and (done.kind is :group or platforms.has(place)))
+    }
+
     if not outline.add(nodes, id) { return none }
     if node.kind is :platform { platforms.push(outline.places[id]) }
   }
@@ -105,7 +117,7 @@ pub fn Tree.of(take nodes: Map<NodeId, Node>) -> Tree? {
   Tree { nodes, outline, platforms }
 }
 
-pub fn Tree.empty() -> Tree { Tree { nodes: Map(), outline: Outline {}, platforms: [] } }
+pub spec fn Tree.empty() -> Tree { Tree { nodes: Map(), outline: Outline {}, platforms: [] } }
 
 pub fn Tree.place(self, id: NodeId) -> Place { @outline.places[id] }
 
@@ -130,15 +142,29 @@ pub fn Tree.find(self, name: Str) -> NodeId? {
 
 pub fn Tree.children(self, parent: NodeId) -> List<NodeId> {
   claim every id: NodeId { result.has(id) == (@nodes.get(id)?.parent == parent) }
+  claim (result.size > 1) == @has_several_children(parent)
 
   @nodes.filter_map((id, node) => if node.parent == parent { some(id) } else { none })
 }
 
 // Returns whether the node is `top` itself, or is anywhere below it.
 pub fn Tree.is_under(self, id: NodeId, top: NodeId) -> Bool {
+  claim result == @leads_to(id, top)
+
   var at = id
-  while at != top { at = @nodes[at].parent else return false }
+  while at != top {
+    invariant @leads_to(at, top) == @leads_to(id, top)
+
+    at = @nodes[at].parent else return false
+  }
+
   true
+}
+
+pub spec fn Tree.leads_to(self, id: NodeId, top: NodeId) -> Bool {
+  decreases @rank(id)
+
+  id == top or (@nodes.get(id)?.parent is some(parent) and @leads_to(parent, top))
 }
 
 // This falls with each step toward the root.
@@ -148,6 +174,14 @@ pub spec fn Tree.rank(self, id: NodeId) -> Int { @outline.places.get(id) else 0 
 pub spec fn Tree.extends(self, smaller: Tree) -> Bool {
   every id, node in smaller.nodes {
     @nodes.get(id) is some(ours) and ours.kind == node.kind and ours.parent == node.parent
+  }
+}
+
+pub spec fn Tree.has_several_children(self, parent: NodeId) -> Bool {
+  any id, node in @nodes {
+    any other_id, other in @nodes {
+      id != other_id and node.parent == parent and other.parent == parent
+    }
   }
 }
 

@@ -7,6 +7,10 @@ spec fn is_palette(palette: [Answer]) -> Bool {
   }
 }
 
+spec fn is_color_of(palette: [Answer], color: Color, answer: Answer?) -> Bool {
+  color < palette.size and answer == palette[color]
+}
+
 // The puzzle's nodes are the tree's places, and its colors are the palette's answers.
 spec fn is_puzzle_of(tree: Tree, puzzle: Puzzle, palette: [Answer]) -> Bool {
   puzzle.parents == tree.outline.parents
@@ -110,4 +114,13 @@ proof fn rival_skips_change(
   require entries.get(tree.outline.ids[place]) == entry_for(puzzle, palette, ours, place)
   require does_without(tree, entries, rival, tree.outline.ids[place])
   claim puzzle.skips_change(ours, coloring_of(tree, palette, rival), place)
+}
+
+// A node's answer depends only on the nodes above it, and on their entries.
+proof fn same_answer(tree: Tree, grown: Tree, these: Entries, those: Entries, id: NodeId) {
+  require grown.extends(tree), every other: NodeId { these.get(other) == those.get(other) }
+  decreases tree.rank(id)
+  claim if tree.nodes.has(id) { answer_at(tree, these, id) == answer_at(grown, those, id) }
+
+  if tree.nodes.get(id)?.parent is some(parent) { same_answer(tree, grown, these, those, parent) }
 }
