@@ -232,8 +232,6 @@ fn number_answers(tree: Tree, wanted: Wanted) -> (List<Answer>, List<Color?>) {
   var color_of_pick = List<Color?>.filled(wanted.answers.size, none)
   var fixed = List<Color?>.filled(tree.outline.ids.size, none)
   for done, place in tree.platforms {
-    invariant is_palette(palette)
-    invariant fixed.size == tree.outline.ids.size and color_of_pick.size == wanted.answers.size
     invariant every pick, known in color_of_pick {
       if known is some(color) { is_color_of(palette, color, wanted.answers[pick]) }
     }

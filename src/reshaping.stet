@@ -123,7 +123,6 @@ fn State.drop_outputs(edit self, id: NodeId) -> Int {
   tests = @waiting_on(id)
   var digests = Set<Digest>()
   for done, test in tests {
-    invariant identical(self, State { ..old self, outputs: @outputs })
     invariant every key: (Text, Int) {
       was = (old @outputs).row(key)
       if key.1 == id and tests[..done].has(key.0) {

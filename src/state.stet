@@ -385,19 +385,7 @@ fn State.free_unused(edit self, digests: [Digest]) {
     )
   }
 
-  for done, digest in digests {
-    invariant identical(self, State { ..old self, files: @files })
-    invariant every other: Digest {
-      identical(
-        @files.row(other),
-        if digests[..done].has(other) and not (old self).needs(other) {
-          none
-        } else {
-          (old @files).row(other)
-        },
-      )
-    }
-
+  for digest in digests {
     if not @is_used(digest) { @files.remove(digest) }
   }
 }
