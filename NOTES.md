@@ -42,7 +42,8 @@ None.
 - A removal or a patch of a node is refused with the first of these that applies: 401 or 403, 400
   `stray_query` for any query but exactly `dry_run=true`, 400 for a bad body, 404 `unknown_platform`,
   409 `needs_root`, 409 `name_taken`, 422 `unknown_parent`, 409 `cycle`. A `parent` that breaks the
-  rule for names is a bad body, as it is when a node is added.
+  rule for names is a bad body, as it is when a node is added. A removal has no fields, so any body
+  but `{}` is bad too, and `{"dry_run":true}` there removes nothing.
 - A dry run gives the reply or the refusal that the real request would, and ignores its
   `Idempotency-Key`.
 - With 100,000 tests, a removal, a move or a rename takes under ten seconds.

@@ -1103,6 +1103,19 @@ test "a query that's nearly a dry run's changes nothing" {
   })
 }
 
+test "a dry run that's asked for in the body is refused, and removes nothing" {
+  with_releases(() => {
+    before = everything()
+    for body in [`{"dry_run":true}`, "dry_run=true"] {
+      expect maintainer().call("DELETE", "/platforms/mac-13", body).status() == 400
+    }
+
+    expect patch_node("windows", `{"parent":"mac","dry_run":true}`).status() == 400
+    expect everything() == before
+    expect tally(maintainer().call("DELETE", "/platforms/mac-13", `{}`)) == [8, 6, 1, 1]
+  })
+}
+
 test "a dry run ignores its idempotency key, even one that's used or malformed" {
   with_releases(() => {
     expect tally(with_key("k").delete("/platforms/mac-13?dry_run=true")) == [8, 6, 1, 1]

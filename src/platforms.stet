@@ -81,8 +81,15 @@ spec fn fits(stored: Tree, new: NodeJson) -> Bool {
   }
 }
 
-fn remove(caller: Staff<Text>, request: Request, name: Str) -> Response {
-  reshape(caller, request, read_mode(request), state => remove_node(edit state, name))
+fn remove(caller: Staff<Text>, request: Request, name: Str, body: http.Body) -> Response {
+  mode = read_mode(request)
+
+  // Ignoring a body such as {"dry_run":true} would remove the node for good.
+  if not body.bytes.is_empty() and body.bytes != "\{}" {
+    fail error.bad_request("a removal has no fields, and a dry run is written ?dry_run=true")
+  }
+
+  reshape(caller, request, mode, state => remove_node(edit state, name))
 }
 
 fn remove_node(edit state: State, name: Str) -> Tally {
