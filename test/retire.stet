@@ -91,6 +91,7 @@ fn main() {
   reshape(api, "mac-13", `{"name":"ventura"}`, [200_009, 200_009, 0, 0])
   reshape(api, "mac-14", `{"parent":"ventura"}`, [200_009, 100_009, 0, 0])
   reshape(api, "mac-14", "", [100_009, 100_007, 0, 0])
+  add_node(api, "mac-14", "windows")  // The tree was full, and now has room again.
   reshape(api, "ventura", "", [100_007, 4, 100_002, 1])
   check(exec.stop(server, :term, 20s) is :exited(0), "the server stops cleanly")
 }
