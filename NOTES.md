@@ -46,7 +46,8 @@ None.
   but `{}` is bad too, and `{"dry_run":true}` there removes nothing.
 - A dry run gives the reply or the refusal that the real request would, and ignores its
   `Idempotency-Key`.
-- With 100,000 tests, a removal, a move or a rename takes under ten seconds.
+- With 100,000 tests, a removal, a move or a rename takes under ten seconds, up to the sizes that
+  README.md gives. It holds up other writes, but not reads.
 - Anyone who can reach the server may read.
 - Test machines are trusted, so waiting outputs have no quota or expiry of their own. A real run's
   outputs matter more. If they fill memory, every machine's new outputs get 507.

@@ -52,6 +52,48 @@ Android still gets `old`, and the acceptance's reply says why (it's shortened he
       {"platform":"mac","sha256":"cba0…","from":"all","reason":"inherits the file at all, its nearest ancestor with an entry"},
       …]}
 
+### Retiring a platform
+
+A removal can't be undone, so first ask what it would do:
+
+    curl -X DELETE "$url/platforms/linux?dry_run=true" -H "$ann"
+    {"entries_before":3,"entries_after":1,"tests_dropped":0,"outputs_dropped":0}
+
+The first two numbers total every test's entries. The others count the tests that would be left with
+no file on any platform, and the platform's waiting outputs. Leave the query off to do it:
+
+    curl -X DELETE $url/platforms/linux -H "$ann"
+
+Linux's files and waiting outputs go, and `android` moves up to `all` and still gets `old`. The root
+can go only if it has at most one child. Moving and renaming have the same reply, and dry runs too,
+so you can compare parents before you choose one:
+
+    curl -X PATCH "$url/platforms/android?dry_run=true" -H "$ann" --json '{"parent":"mac"}'
+    curl -X PATCH $url/platforms/mac -H "$ann" --json '{"name":"macos"}'
+
+None of these changes what any remaining platform receives.
+
+**Limits on size.** A removal or a move goes through every test in one change, and so does its dry
+run. Reads go on meanwhile, and other writes wait. These times are for 100,000 tests:
+
+| What the change does | Seconds | Extra memory |
+|-|-|-|
+| A rename | under 0.1 | little |
+| Rewrites every test, in a tree of 7 nodes | 0.5 | 110 MB |
+| The same, in a tree of 1,000 nodes | 2 to 3 | 110 MB |
+| The same, with names of 1,000 bytes and 7 nodes | 2 to 3 | 600 MB |
+| Leaves five million entries | 3 | 1.5 GB |
+| Deletes 100,000 different files | 6 to 8 | 450 MB |
+
+So it takes under ten seconds for up to about five million entries, or about 100,000 deleted files.
+Past that it takes longer, as it may if that many files are deleted from tests with names of 1,000
+bytes. A change that needs over three quarters of the server's memory gets 507 `over_memory`, and
+one that computes for 40 seconds gets 422 `over_cpu`. Neither changes anything. Then restart with
+more memory, or move a group's children away one at a time before you remove it. A dry run saves
+nothing, so it can't tell you that the disk or the store would be too full for the real change.
+
+Builds from before these routes can't serve data in which a node has been removed or moved.
+
 ### If requests start to fail
 
 **Uploads get 507 `memory`.** Each waiting output takes memory and never expires, so a machine that
@@ -78,8 +120,10 @@ every test that shares it, upload the same bytes again with a maintainer's token
 
 | Route | Who | What it does |
 |-|-|-|
-| `GET /platforms` | anyone | Lists the tree |
+| `GET /platforms` | anyone | Lists the tree's nodes, in the order in which they were added |
 | `POST /platforms` | maintainer | Adds `{name, parent, kind}`. The root has no parent, and `kind` is `platform` unless it says `group` |
+| `DELETE /platforms/NAME` | maintainer | Removes a platform or a group, whose children take its parent |
+| `PATCH /platforms/NAME` | maintainer | Renames or moves it, by `{name, parent}` with either or both |
 | `PUT /actual/PLATFORM/TEST` | machine or maintainer | Uploads an output, and returns `{sha256, matches}`. One that doesn't match the expectation waits for review |
 | `GET /actual` | anyone | Lists the outputs that wait for review |
 | `GET /actual/PLATFORM/TEST` | anyone | Downloads one of those |
@@ -95,27 +139,33 @@ A test's name may have slashes, and the rest of it is percent-encoded in a path.
 with TEST in its path, an unencoded `?` gets 400 `stray_query`, whatever follows it. An acceptance's
 body has the name as it is, with no percent-encoding.
 
+The two routes with NAME take `?dry_run=true`, and any other query gets 400 `stray_query`. NOTES.md
+has the order of their refusals.
+
 `GET /actual` and `GET /tests` take `prefix`, for how the name begins, `limit`, and `from`, which is
 the last page's `next`. An error is `{"error": CODE, "message": …}`. A write that repeats an
-`Idempotency-Key` header within a day is done only once.
+`Idempotency-Key` header within a day is done only once. A dry run ignores that header.
 
 ## What's proved, and what's only tested
 
 **Proved of every route,** including any that's added later (src/rules.stet):
 - A platform's expectation changes only to the file that was accepted for it, or to none when its
-  test is removed. Nothing else changes it, whether that's rearranging, an upload or a new node.
-- A test whose entries change has the fewest that give its platforms those answers, and it still has
-  as the tree grows.
+  test is removed. Nothing else changes it while the platform remains, whether that's rearranging, an
+  upload, or adding, removing, moving or renaming a node.
+- A test whose entries change has the fewest that give its platforms those answers, and so has every
+  test after a removal or a move. It still has when a node is added or renamed.
 - A group in such a test has an entry only where inheriting what's above it would take more entries.
-  A test from before the fix to ties may break this until its next acceptance.
-- The tree only grows, and has one root, unique names and at most 1,000 nodes.
+  A test from before the fix to ties may break this until it's next rearranged.
+- The tree has no second root, unique names and at most 1,000 nodes, and a node keeps its kind.
+- No output waits on a node that's gone.
 - Only a caller with a maintainer's role changes the tree or an expectation.
 - The table of files has a file just as long as an entry or a waiting output needs it, and has it
   under the hash that was worked out when it was uploaded.
 
 All but the two about the number of entries are also checked on every change, which is refused if it
 breaks one. Stored data isn't checked at startup, so these say that no change spoils data that was
-sound, as a new server's is.
+sound, as a new server's is. That every parent exists and that there's no cycle isn't proved, but is
+checked on every change to the tree.
 
 **Proved of the functions that the routes call,** for each call that returns:
 - An acceptance gives its file to the platforms that it names. Every other platform, descendants
@@ -124,6 +174,12 @@ sound, as a new server's is.
 - A node is added with the name, kind and parent that were asked for, and starts with its parent's
   answers. It's refused only if the name is taken, the tree is full, or the parent is unknown or
   missing.
+- A removal takes out the named node and its waiting outputs, gives its children its parent, and
+  leaves the other nodes and outputs alone. It's refused only for an unknown name, or a root with
+  several children.
+- A patch gives the named node the name and the parent that were asked for, and changes no other node
+  and no output. Without a new parent, it changes no entry. It's refused only if the node or the
+  parent is unknown, another node has the name, or the parent is the node or is below it.
 - A download of an expectation picks the file of the named platform's own entry, or else of its
   nearest ancestor's.
 - An upload waits for review just if it isn't what its platform expects. It stops waiting when it's
@@ -136,7 +192,7 @@ sound, as a new server's is.
   there finds that platform's hash.
 
 **Proved of `main`:** the store is opened with a quota of exactly 100 GiB and a million files for each
-uploader, and with no limit on all of them together.
+uploader, and with no limit on all of them together, or on the size of a change.
 
 The proofs are about hashes and rows, and not about HTTP or the bytes on disk. They take the server
 library's word for its tables, its indexes and a caller's role.
@@ -146,16 +202,21 @@ library's word for its tables, its indexes and a caller's role.
   A model that tries every arrangement checks this, with two tests that share their files. It also
   checks which of several equally good files a group takes, the order of an explanation, and the
   lists.
+- The four numbers in the reply to a removal or a patch, that a test with no file left is dropped,
+  and which refusal comes first. That a dry run gives the real reply and changes nothing.
 - That a request reaches only the test whose whole name is in its path, or is refused and changes
   nothing. Each route is tried with names made of `?`, `#`, `;` and other parts that could be misread.
-- Signing in, the rules for names, an explanation's `reason`, pages and idempotency keys.
+- Signing in, the rules for names, an explanation's `reason`, pages, even across a change to the
+  tree, and idempotency keys.
 - That a file's bytes stay on the disk while they're needed, and are then deleted, and that an
   upload mends a damaged copy.
 - Races, in which three callers' replies have to be ones that taking turns would give, crashes, and
-  a failing disk.
+  a failing disk. That includes a change to the tree happening whole or not at all.
 - That data from before the fix to ties opens. src/golden has a data folder that such a build wrote.
 - The largest tree and the largest file, on the built server (test/run.stet), and that one machine
   can store seventeen such files, which is over the library's default quota of 1 GiB.
+- That reshaping a tree of 100,000 tests that share a file takes under ten seconds, with 7 nodes and
+  with 1,000 (test/retire.stet). The other sizes above were measured by hand.
 
 **Neither:** that a file counts against its uploader, and that an upload is refused once a quota is
 full. Nothing here stores 100 GiB or a million files, so the counting is left to the server library.
