@@ -1,7 +1,11 @@
 # Notes
 
 ## Open questions
-None.
+- **What should renaming a test do if the new name already has expected files?** The ticket lists no
+  refusal for it, but going ahead would delete them for good, against rule 6. So for now it gets 409
+  `name_taken` if any platform would lose its file there, and a maintainer who means to replace that
+  test removes it first. If no platform would, as when the files were partly carried over by hand,
+  the rename goes ahead.
 
 ## What must always hold
 1. Rearranging never changes the bytes that any platform receives.
@@ -22,6 +26,9 @@ None.
 12. After a removal or a move, every test has the fewest entries for the new tree.
 13. A change to the tree happens whole or not at all, even in a crash, and no request sees half of
     one.
+14. After a test is renamed, each platform receives under the new name exactly what it received under
+    the old one, whether that's a file or no file.
+15. A test's rename happens whole or not at all, even in a crash.
 
 ## Other rules
 - A node is a platform or a group. A group receives nothing, so files move to groups when that saves
@@ -44,10 +51,18 @@ None.
   409 `needs_root`, 409 `name_taken`, 422 `unknown_parent`, 409 `cycle`. A `parent` that breaks the
   rule for names is a bad body, as it is when a node is added. A removal has no fields, so any body
   but `{}` is bad too, and `{"dry_run":true}` there removes nothing.
+- A renamed test's waiting outputs follow it, with their uploader and time, and its old name is then
+  as if it had never been used. An output that already waits under the new name counts as uploaded
+  just after the rename, but keeps its uploader and time. So it replaces its platform's output from
+  the old name, even a newer one, and stops waiting if it's what that platform now expects.
+- Renaming a test to the name that it has gets 200, and keeps its files and its waiting outputs.
+- A test's rename has no dry run. It's refused with the first of these that applies: 401 or 403, 400
+  `stray_query`, 400 for a bad body or `bad_test_name` for a name that no upload could use, 404 if
+  no platform has a file for the test, even if outputs wait, and 409 `name_taken`.
 - A dry run gives the reply or the refusal that the real request would, and ignores its
   `Idempotency-Key`.
-- With 100,000 tests, a removal, a move or a rename takes under ten seconds, up to the sizes that
-  README.md gives. It holds up other writes, but not reads.
+- With 100,000 tests, removing, moving or renaming a node takes under ten seconds, up to the sizes
+  that README.md gives. It holds up other writes, but not reads.
 - Anyone who can reach the server may read.
 - Test machines are trusted, so waiting outputs have no quota or expiry of their own. A real run's
   outputs matter more. If they fill memory, every machine's new outputs get 507.
@@ -68,24 +83,24 @@ None.
   that the earliest platform has among those that are best. That's the earliest in the whole tree,
   even if it isn't below the group.
 - A test is rearranged by every acceptance for it, even one that changes no platform's file, by every
-  removal of a node or change of a parent, and at no other time. Until then, one that an earlier
-  version stored may have a group's entry that saves nothing, and a new platform below that group
-  inherits it.
+  rename of it, by every removal of a node or change of a parent, and at no other time. Until then,
+  one that an earlier version stored may have a group's entry that saves nothing, and a new platform
+  below that group inherits it.
 - Naming a group where a platform is needed gets 409 `is_group`. An empty file is a file.
 - The tree has at most 1,000 nodes. A node's name is 1 to 64 of `a-z`, `0-9`, `.`, `_` and `-`, and
   doesn't begin with `.`.
 - A test's name is 1 to 1,000 bytes with no control characters. It's percent-encoded in a path, apart
-  from its slashes, and can't have `.`, `..` or nothing before a slash, or end in `/.` or `/..`. Nor can
-  it have a part that could be read as `..`, as in `a\..\b` or `..;/a`.
+  from its slashes, and can't begin with a slash or have two together. No part of it can be `.` or
+  `..`, where `\` and `;` divide parts as a slash does, as in `a\..\b` or `.;a`.
 - Where the path names a test, an unencoded `?` gets 400 `stray_query`, even with nothing after it,
   and on HEAD too. That comes after a token's 401 or 403, and before the platform or the test is
   looked up. The server library refuses some requests sooner, with its own error: an address that
   isn't valid HTTP, an ambiguous path, or a body that's too large. Routes that name no test or node in
   their path ignore what they don't know in a query.
 - A read whose path has a doubled slash, such as `GET /expected/linux/a//b`, reads nothing and gets a
-  308 to `…/a/b`. An upload or a removal gets 400.
-- A test that an earlier version stored with U+0080 to U+009F in its name can still be read, accepted
-  and removed, but takes no more uploads.
+  308 to `…/a/b`. An upload, a removal or a rename gets 400.
+- A test that an earlier version stored with U+0080 to U+009F in its name can still be read, accepted,
+  removed and given another name, but takes no more uploads.
 - A file is at most 64 MiB. Each uploader may store 100 GiB and a million files.
 - The same bytes are stored once. An upload that waits for review, or that a maintainer sent, becomes
   the stored copy, and counts against its sender. A machine's upload that matches stores nothing,
