@@ -86,6 +86,9 @@ pub State is saved_state.Stored {
         decision = if keeps_nodes { after.decisions.get(test) } else { none }
         (was is not none and not keeps_shape)
           or is_as_decided(change, before, after, test, decision)
+          or (decision is some(:rename(old_name, new_name))
+            and (test == old_name or test == new_name)
+            and is_renamed(change.after, before, after, old_name, new_name))
       })
 
       kept_as_decided =
@@ -168,6 +171,34 @@ fn is_as_decided(
   })
 }
 
+fn is_renamed(tree: Tree, before: State, after: State, old_name: Str, new_name: Str) -> Bool {
+  claim if identical(tree, tree_in(before.nodes)) and identical(tree, tree_in(after.nodes)) {
+    result == moves_answers(before, after, old_name, new_name)
+  }
+
+  moved = inheritance.resolve(tree, before.entries(old_name))
+  was = inheritance.resolve(tree, before.entries(new_name))
+  now = inheritance.resolve(tree, after.entries(new_name))
+  (old_name == new_name or not after.tests.has(old_name)) and tree.platforms.all(place => {
+    answer = now.at(place).answer
+    answer == moved.at(place).answer
+      and (was.at(place).answer is :no_file or was.at(place).answer == answer)
+  })
+}
+
+// The old name is left with nothing. Each platform gets under the new name what it got under the
+// old one, and none loses a file that it had under the new one.
+pub spec fn moves_answers(before: State, after: State, old_name: Str, new_name: Str) -> Bool {
+  (old_name == new_name or after.tests.row(old_name) is none)
+    and every id, node in tree_in(before.nodes).nodes {
+      if node.kind is :platform {
+        after.answer(new_name, id) == before.answer(old_name, id)
+          and (before.answer(new_name, id) is :no_file
+            or before.answer(new_name, id) == after.answer(new_name, id))
+      }
+    }
+}
+
 // Each platform that remains has the answer that it had, or the one that a maintainer chose for it.
 // A change to the tree is never such a choice.
 spec fn keeps_answers(before: State, after: State, test: Str) -> Bool {
@@ -178,6 +209,8 @@ spec fn keeps_answers(before: State, after: State, test: Str) -> Bool {
       identical(after.nodes, before.nodes) and match after.decisions.row(test) {
         some(:accept(chosen, file)) => chosen.has(id) and after.answer(test, id) == :file(file)
         some(:remove) => after.tests.row(test) is none
+        some(:rename(old_name, new_name)) => (test == old_name or test == new_name)
+          and moves_answers(before, after, old_name, new_name)
         none => false
       }
     }

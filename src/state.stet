@@ -42,13 +42,18 @@ fn files_only_in(one: Test?, other: Test?) -> List<Digest> {
 }
 
 // What a maintainer asked to have done to a test.
-type Decision = accept(chosen: List<NodeId>, file: Digest) | remove
+type Decision =
+  | accept(chosen: List<NodeId>, file: Digest)
+  | remove
+  | rename(old_name: Text, new_name: Text)
 
-// Returns what the decision gives a platform, or none if it leaves that platform alone.
+// Returns what the decision gives a platform, or none if it leaves that platform alone. A rename
+// gives nothing by itself, since the rules judge its two names together.
 fn Decision.answer_for(self, platform: NodeId) -> Answer? {
   match self {
     :accept(chosen, file) => if chosen.has(platform) { :file(file) } else { none }
     :remove => :no_file
+    :rename(_, _) => none
   }
 }
 
@@ -66,8 +71,8 @@ pub type State {
   // By hash, so that the same bytes are stored only once.
   files: store.Table<Digest, File> = store.Table(),
 
-  // Only the latest one, by its test's name. The rules can't see a request, so this tells them
-  // whose expectations may change.
+  // Only the latest one, by its test's name, or both names for a rename. The rules can't see a
+  // request, so this tells them whose expectations may change.
   decisions: store.Table<Text, Decision, store.Unsaved> = store.Table(),
 }
 
@@ -340,6 +345,7 @@ pub fn State.remove_test(edit self, test: Str) -> Bool {
 
 fn State.decide(edit self, test: Str, take decision: Decision) {
   @decisions.clear()
+  if decision is :rename(_, new_name) { @decisions.put(new_name, decision) }
   @decisions.put(test, decision)
 }
 

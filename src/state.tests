@@ -194,3 +194,46 @@ test "an expectation changes only as a maintainer decided" {
   expect broken_rule(maintainer, state => accept(edit state, [0], "new")) == ""
   expect broken_rule(maintainer, state => { _ = state.remove_test("t") }) == ""
 }
+
+// Records a rename of "t" to "u", and gives "u" these entries.
+fn rename_by_hand(edit state: State, pairs: [(NodeId, Str)]) {
+  state.decide("t", :rename("t", "u"))
+  state.tests.remove("t")
+  put_entries(edit state, "u", pairs)
+}
+
+test "a rename moves every platform's answer, and does nothing else" {
+  rule = "an expectation changes only as a maintainer decided"
+  expect broken_rule(maintainer, state => rename_by_hand(edit state, [(0, "old")])) == ""
+  expect broken_rule(machine, state => rename_by_hand(edit state, [(0, "old")]))
+    == "only a maintainer changes an expectation"
+
+  // Linux's file is dropped on the way, or Android gets another.
+  expect broken_rule(maintainer, state => rename_by_hand(edit state, [(1, "old")])) == rule
+  expect broken_rule(maintainer, state => rename_by_hand(edit state, [(0, "old"), (1, "new")]))
+    == rule
+
+  // The files arrive nowhere, stay under the old name, or reach a third test too.
+  expect broken_rule(maintainer, state => {
+    rename_by_hand(edit state, [(0, "old")])
+    state.tests.remove("u")
+  }) == rule
+
+  expect broken_rule(maintainer, state => {
+    rename_by_hand(edit state, [(0, "old")])
+    put_entries(edit state, each("t", "other"), [(0, "old")])
+  }) == rule
+}
+
+test "a rename replaces no file under the new name, and allows no later change" {
+  rule = "an expectation changes only as a maintainer decided"
+  var before = sample()
+  put_entries(edit before, "u", [(1, "new")])
+  expect broken_in(before, maintainer, state => rename_by_hand(edit state, [(0, "old")])) == rule
+  put_entries(edit before, "u", [(1, "old")])
+  expect broken_in(before, maintainer, state => rename_by_hand(edit state, [(0, "old")])) == ""
+
+  rename_by_hand(edit before, [(0, "old")])
+  expect broken_in(before, maintainer, state => state.tests.remove("u")) == rule
+  expect broken_in(before, maintainer, state => put_entries(edit state, "t", [(0, "old")])) == rule
+}
