@@ -6,8 +6,9 @@ limits src/main.stet
   may read $BACKUP_SENT
   // `including` lets an operator link a subfolder to another disk, which they name in MORE_DATA.
   may edit ($DATA or data) including $MORE_DATA
-  // The rules take these two as a maintainer's decision, so no other module's routes may call them.
+  // The rules take these three as a maintainer's decision, so no other module's routes may call them.
   only src/expectations may use src/state.State.accept, src/state.State.remove_test
+  only src/expectations may use src/state.State.rename_test
   // These two rearrange every test, and a removed platform's expectations are gone for good.
   only src/platforms may use src/state.State.remove_node, src/state.State.edit_node
   // No route may opt out of the proofs of `State.rules`.

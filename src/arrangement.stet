@@ -43,6 +43,11 @@ pub fn accept(tree: Tree, entries: Entries, chosen: [NodeId], file: Digest) -> E
   arrange(tree, wanted)
 }
 
+// Returns the entries that a test should have if no platform's answer changes.
+pub fn rearrange(tree: Tree, entries: Entries) -> Entries {
+  arrange(tree, Wanted.current(tree, entries))
+}
+
 // Returns the entries that a test should have once nodes have been removed or moved.
 pub fn carry_over(change: TreeChange, entries: Entries) -> Entries {
   proved require every id, _ in change.after.nodes { change.before.nodes.has(id) }

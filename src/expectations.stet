@@ -1,4 +1,4 @@
-// The routes that accept, serve and explain expected outputs.
+// The routes that accept, serve and explain expected outputs, and that rename and remove tests.
 import error
 import json { Json }
 import server/attachments { File }
@@ -15,6 +15,7 @@ pub fn add_routes(edit router: http.Router<Text>) {
   router.stream("GET /expected/:platform/*", download)
   router.read("GET /tests", list)
   router.read("GET /tests/*", show)
+  router.write("PATCH /tests/*", rename)
   router.write("DELETE /tests/*", remove)
 }
 
@@ -102,6 +103,35 @@ fn show(_: Anyone, request: Request, path: http.Rest) -> Explanation {
     request,
     state => explain(state.tree(), test, error.found(state.tests.get(test)).entries),
   )
+}
+
+data Renaming is Json { name: Text }
+
+fn rename(
+  caller: Staff<Text>,
+  request: Request,
+  path: http.Rest,
+  body: http.Later<Renaming>,
+) -> Response {
+  old_name = lookup.test(request.target(), path)
+  new_name = lookup.new_test_name(body.read().name)
+  database.write(request, caller, (state, _) => {
+    http.json_of(200, rename_test(edit state, old_name, new_name))
+  })
+}
+
+fn rename_test(edit state: State, old_name: Str, new_name: Str) -> Explanation {
+  tree = state.tree()
+  if not state.tests.has(old_name) { fail error.not_found() }
+  if state.would_lose_file(tree, old_name, new_name) {
+    fail error.conflict(
+      "the test of that name has expected files that would be lost, so remove it first to replace it",
+      code: "name_taken",
+    )
+  }
+
+  state.rename_test(tree, old_name, new_name)
+  explain(tree, new_name, state.entries(new_name))
 }
 
 fn remove(caller: Staff<Text>, request: Request, path: http.Rest) -> Response {

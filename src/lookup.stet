@@ -59,10 +59,29 @@ pub fn test(target: Str, path: http.Rest) -> TestName {
   TestName.of(path.text) else fail bad_test_name()
 }
 
-// Only an upload brings in a new name, so it has to meet the whole rule.
+// An upload may bring in a new name, so it has to meet the whole rule.
 pub fn test_to_upload(target: Str, path: http.Rest) -> TestName {
   name = test(target, path)
   if name.has_controls() { fail bad_test_name() }
+  name
+}
+
+const part_dividers = ascii_set("/\\;")
+
+// A rename brings one in too. The server library refuses an upload whose path is ambiguous, but a
+// name in a body hasn't been through that, and no request could reach a test that was given one.
+pub fn new_test_name(text: Str) -> TestName {
+  name = TestName.of(text) else fail bad_test_name()
+  if name.has_controls() { fail bad_test_name() }
+  if name.starts_with("/")
+      or name.contains("//")
+      or name.split_in(part_dividers).any(part => part is "." | "..") {
+    fail error.bad_request(
+      "a test's name can't begin with a slash, have two together, or have . or .. as a part",
+      code: "bad_test_name",
+    )
+  }
+
   name
 }
 

@@ -778,19 +778,22 @@ test "a semicolon before a slash leads to no other test" {
   expect_whole_name_reached([:semicolon, :slash])
 }
 
+fn add_release_nodes() {
+  add_nodes([
+    samples.group("all", none),
+    samples.platform("linux", 0),
+    samples.platform("android", 1),
+    samples.platform("windows", 0),
+    samples.group("mac", 0),
+    samples.platform("mac-13", 4),
+    samples.platform("mac-14", 4),
+  ])
+}
+
 // The tree and the tests of the ticket about retiring platforms. They take eight entries.
 fn with_releases(scene: fn()) {
   with_server(() => {
-    add_nodes([
-      samples.group("all", none),
-      samples.platform("linux", 0),
-      samples.platform("android", 1),
-      samples.platform("windows", 0),
-      samples.group("mac", 0),
-      samples.platform("mac-13", 4),
-      samples.platform("mac-14", 4),
-    ])
-
+    add_release_nodes()
     upload_and_accept("box", "old", ["android", "windows", "mac-13", "mac-14"])
     upload_and_accept("box", "new", ["linux"])
     upload_and_accept("font", "plain", ["linux", "android", "windows"])
@@ -1169,6 +1172,148 @@ test "paging through the tests goes on past one that a removal drops" {
       == ["box", "font", "legacy", "menu"][seen..]
         .filter(test => test != "legacy")
         .map(test => Text(test))
+  })
+}
+
+// The tree and the tests of the ticket about renaming a test.
+fn with_fonts(scene: fn()) {
+  with_server(() => {
+    add_release_nodes()
+    upload_and_accept("font", "plain", ["linux", "android", "windows"])
+    upload_and_accept("font", "thirteen", ["mac-13"])
+    upload_and_accept("font", "fourteen", ["mac-14"])
+    upload_and_accept("font/bold", "plain", every_platform)
+    upload_and_accept("legacy", "relic", ["linux"])
+    expect upload("mac-13", "font", "w").status() == 200
+    expect upload("windows", "font", "x").status() == 200
+    wait(1m)
+    scene()
+  })
+}
+
+// What `all_expected` gives for "font".
+const font_files: List<Text> = ["plain", "plain", "thirteen", "fourteen", "plain"]
+
+fn renaming(name: Str) -> Text { json.object().put("name", name).finish() }
+
+fn rename_test(test: Str, name: Str) -> Reply {
+  maintainer().patch("/tests/{test}", renaming(name))
+}
+
+test "a renamed test has the same files and explanation, and can be renamed back" {
+  with_fonts(() => {
+    before = everything()
+    explained = anonymous().get("/tests/font").body
+    reply = rename_test("font", "text/font")
+    expect reply.status() == 200 and reply.body == explained.replace(`"font"`, `"text/font"`)
+    expect all_expected("text/font") == font_files
+    kill()
+    start([])
+    expect all_expected("text/font") == font_files
+    expect anonymous().get("/tests/font").status() == 404
+    expect all_expected("font").all(contents => contents == "")
+    expect listed("/tests", "tests", ["test"]) == ["font/bold", "legacy", "text/font"]
+
+    expect rename_test("text/font", "font").body == explained
+    expect everything() == before
+  })
+}
+
+test "a new name is taken as it is, and a platform with no file still has none" {
+  with_fonts(() => {
+    expect rename_test("legacy", "a b/é%3F?.html").text_at("test") == "a b/é%3F?.html"
+    expect all_expected("a%20b/%C3%A9%253F%3F.html") == ["relic", "", "", "", ""]
+    expect upload("linux", "legacy", "relic").json_at("matches") == "false"
+    expect anonymous().get("/actual/linux/legacy").body == "relic"
+  })
+}
+
+test "a rename that repeats its idempotency key gets the same reply, and isn't done again" {
+  with_fonts(() => {
+    first = with_key("rename").patch("/tests/font", renaming("text/font"))
+    repeat = with_key("rename").patch("/tests/font", renaming("text/font"))
+    expect first.status() == 200 and repeat.status() == 200 and repeat.body == first.body
+    expect rename_test("font", "text/font").status() == 404
+
+    // A late repeat leaves a new test of the old name alone.
+    upload_and_accept("font", "plain", ["linux"])
+    before = everything()
+    expect with_key("rename").patch("/tests/font", renaming("text/font")).body == first.body
+    expect everything() == before
+  })
+}
+
+test "a refused rename changes nothing" {
+  with_fonts(() => {
+    expect rename_test("nope", "other").status() == 404
+    expect upload("linux", "nope", "n").status() == 200
+    before = everything()
+    for body in [renaming("other"), `{}`] {
+      expect anonymous().patch("/tests/font?dry_run=true", body).status() == 401
+      expect machine().patch("/tests/font?dry_run=true", body).status() == 403
+      for target in ["font?dry_run=true", "font?", "nope?x"] {
+        expect is_stray_query(maintainer().patch("/tests/{target}", body))
+      }
+    }
+
+    for test in ["font", "nope"] {
+      for body in [`{}`, `{"name":null}`, `{"name":"x","parent":"all"}`, `[]`, ""] {
+        expect maintainer().patch("/tests/{test}", body).status() == 400
+      }
+
+      for name in ["a//b", "../a", "a/.", "", "a".repeat(1_001)[..], "a\u{85}b", "a\nb", "/a"] {
+        expect is_refused(rename_test(test, name), 400, "bad_test_name")
+      }
+    }
+
+    expect rename_test("font//bold", "other").status() == 400
+    for name in ["other", "nope", "font"] { expect rename_test("nope", name).status() == 404 }
+    expect everything() == before
+  })
+}
+
+test "a rename that would take a platform's file from another test is refused" {
+  with_fonts(() => {
+    before = everything()
+    for (test, name) in [("font", "font/bold"), ("font", "legacy"), ("legacy", "font")] {
+      expect is_refused(rename_test(test, name), 409, "name_taken")
+    }
+
+    expect everything() == before
+
+    // Linux has the same file in both, but Android would be left with none.
+    upload_and_accept("new", "relic", ["linux", "android"])
+    expect is_refused(rename_test("legacy", "new"), 409, "name_taken")
+
+    expect maintainer().delete("/tests/legacy").status() == 204
+    expect rename_test("font", "legacy").status() == 200
+    expect all_expected("legacy") == font_files
+  })
+}
+
+test "a rename finishes carrying over a test that was begun by hand" {
+  with_fonts(() => {
+    upload_and_accept("text/font", "thirteen", ["mac-13"])
+    expect rename_test("font", "text/font").status() == 200
+    expect all_expected("text/font") == font_files
+    expect anonymous().get("/tests/font").status() == 404
+  })
+}
+
+test "renaming a test to the name that it has loses nothing" {
+  with_fonts(() => {
+    before = everything()
+    expect rename_test("font", "font").body == anonymous().get("/tests/font").body
+    expect everything() == before
+    expect all_expected("font") == font_files
+  })
+}
+
+test "renaming a test settles the old data's ties" {
+  with_old_data(() => {
+    name = each("t", "u")
+    expect rename_test("t", name).status() == 200
+    expect_entries([("all", "generic"), ("mac-13", "thirteen"), ("mac-14", "fourteen")], name)
   })
 }
 

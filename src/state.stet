@@ -1,5 +1,5 @@
 // The stored data, and the ways in which it can change.
-part rules, reshaping, proofs/state
+part rules, renaming, reshaping, proofs/state
 
 import json { Json }
 import server/attachments { File }
@@ -11,7 +11,7 @@ import ./inheritance { Answer, Digest, Entries, answer_at, holds_file }
 import ./tree { Name, Node, NodeId, Tree, TreeChange, max_nodes }
 
 // This allows the control characters beyond ASCII, since an earlier version may have stored a test
-// that has one. `lookup.test_to_upload` keeps new ones out.
+// that has one. `lookup.test_to_upload` and `lookup.new_test_name` keep new ones out.
 pub type TestName = Text
   where is_test_name(it), "must be 1 to 1,000 bytes, with no control characters"
 
