@@ -1219,6 +1219,71 @@ test "a renamed test has the same files and explanation, and can be renamed back
   })
 }
 
+// Each waiting output of just this test, with all that's known of it but the test's name.
+fn outputs_of(test: Str) -> List<Text> {
+  listed("/actual", "outputs", ["test", "platform", "sha256", "uploaded_by", "uploaded_at"])
+    .filter_map(line => line.strip_prefix("{test} ").map(rest => Text(rest)))
+}
+
+test "waiting outputs follow a renamed test, with their uploader and time" {
+  with_fonts(() => {
+    expect upload("windows", "font/bold", "b").status() == 200
+    outputs = outputs_of("font")
+    expect rename_test("font", "text/font").status() == 200
+    kill()
+    start([])
+    expect waiting_outputs() == ["font/bold windows", "text/font windows", "text/font mac-13"]
+    expect outputs_of("text/font") == outputs
+    expect anonymous().get("/actual/mac-13/text/font").body == "w"
+    expect is_refused(accept("font", "w", ["mac-13"]), 409, "unknown_file")
+    expect maintainer().delete("/tests/font").status() == 404
+  })
+}
+
+test "an output under the new name stops waiting if it's now expected, and so does the old name's" {
+  with_fonts(() => {
+    for (platform, contents) in [("linux", "plain"), ("mac-14", "plain"), ("mac-13", "thirteen")] {
+      expect upload(platform, "text/font", contents).json_at("matches") == "false"
+    }
+
+    expect rename_test("font", "text/font").status() == 200
+    expect listed("/actual", "outputs", ["test", "platform", "sha256"])
+      == ["text/font windows {digest("x")}", "text/font mac-14 {digest("plain")}"]
+    expect all_expected("text/font") == font_files
+    expect is_refused(accept("text/font", "w", ["mac-13"]), 409, "unknown_file")
+  })
+}
+
+test "an output under the new name replaces the old name's, and keeps its uploader and time" {
+  with_fonts(() => {
+    expect maintainer().call_with_bytes("PUT", "/actual/windows/text/font", "y").status() == 200
+    wait(1m)
+
+    // It does so even if the old name's is the newer.
+    if each(false, true) { expect upload("windows", "font", "x").status() == 200 }
+    kept = [copy outputs_of("text/font")[0], copy outputs_of("font")[1]]
+    expect kept[0].starts_with("windows {digest("y")} ann ")
+    expect kept[1].starts_with("mac-13 {digest("w")} bot ")
+    expect rename_test("font", "text/font").status() == 200
+    expect outputs_of("text/font") == kept and outputs_of("font").is_empty()
+    expect is_refused(accept("text/font", "x", ["windows"]), 409, "unknown_file")
+    expect accept("text/font", "w", ["mac-13"]).status() == 200
+    expect expected("mac-13", "text/font") == "w"
+  })
+}
+
+test "a rename deletes the file of an output that it replaces, unless something else needs it" {
+  with_fonts(() => {
+    _ = upload("linux", "font", "replaced by the rename")
+    _ = upload("android", "font", "relic")
+    for platform in ["linux", "android"] { _ = upload(platform, "text/font", "y") }
+    expect rename_test("font", "text/font").status() == 200
+    wait(1h, jumps: 10)
+    expect count_files_containing("replaced by the rename") == 0
+    expect expected("linux", "legacy") == "relic" and all_expected("text/font") == font_files
+  })
+}
+
 test "a new name is taken as it is, and a platform with no file still has none" {
   with_fonts(() => {
     expect rename_test("legacy", "a b/é%3F?.html").text_at("test") == "a b/é%3F?.html"
