@@ -698,6 +698,7 @@ table TestRoute | method: Str | prefix: Str {
   output        | "GET"       | "/actual/linux/"
   explanation   | "GET"       | "/tests/"
   upload        | "PUT"       | "/actual/linux/"
+  rename        | "PATCH"     | "/tests/"
   removal       | "DELETE"    | "/tests/"
 }
 
@@ -741,8 +742,13 @@ fn expect_whole_name_reached(pieces: [Piece]) {
       and not (written.cut(';').1 else "").has('/')
     for route in TestRoute.all {
       before = holdings()
-      body = if route is :upload { "new" } else { "" }
-      reply = maintainer().call(route.method, "{route.prefix}{written}", body, :text)
+      target = "{route.prefix}{written}"
+      reply = match route {
+        :upload => maintainer().call(route.method, target, "new", :text)
+        :rename => maintainer().call(route.method, target, renaming("u"))
+        else => maintainer().call(route.method, target, "", :text)
+      }
+
       if reply.status() >= 300 {
         expect not is_well_written and holdings() == before
         continue
@@ -756,6 +762,14 @@ fn expect_whole_name_reached(pieces: [Piece]) {
         :upload => {
           at = wanted.find((name, digest("output of {name}"))) else panic("it had an output")
           wanted[at] = (name, digest("new"))
+        }
+        :rename => {
+          expect expected("linux", "u") == "expected of {name}"
+          expect holdings().sorted()
+            == before
+              .map(held => (Text(if held.0 == name { "u" } else { held.0 }), copy held.1))
+              .sorted()
+          expect rename_test("u", name).status() == 200
         }
         :removal => wanted.retain(held => held.0 != name)
       }
@@ -1334,6 +1348,33 @@ test "a refused rename changes nothing" {
     expect rename_test("font//bold", "other").status() == 400
     for name in ["other", "nope", "font"] { expect rename_test("nope", name).status() == 404 }
     expect everything() == before
+  })
+}
+
+// Neither the platform nor the test exists, so a name that's allowed gets 404.
+fn expect_judged_as_upload(name: Str) {
+  uploaded = upload("nope", name.percent_encode().replace("%2F", "/"), "")
+  expect uploaded.status() is 400 | 404
+  expect (name, rename_test("nope", name).status()) == (name, uploaded.status())
+}
+
+test "a rename allows just the names that an upload does, of dots and what may divide them" {
+  with_server(() => {
+    var names: List<Text> = [""]
+    for _ in 0..4 {
+      names = names.flat_map(name => ["a", ".", "/", "\\", ";"].map(piece => name + piece))
+      for name in names { expect_judged_as_upload(name) }
+    }
+
+    for code in 0..=0xff { expect_judged_as_upload("..{Char(u8(code))}") }
+    for name in ["%2e%2e/a", "a%2Fb", "%00", "%25252525252e"] { expect_judged_as_upload(name) }
+    for count in 500..=501 { expect_judged_as_upload("é".repeat(count)) }
+  })
+}
+
+test "a rename allows just the names that an upload does, of any text" (names: [Text; 8]) {
+  with_server(() => {
+    for name in names { expect_judged_as_upload(name) }
   })
 }
 
