@@ -1436,6 +1436,7 @@ type Action =
   | produce(subject: Subject, node: u8, contents: Contents)
   | approve(subject: Subject, nodes: u8, contents: Contents)
   | remove(subject: Subject)
+  | rename(from: Subject, to: Subject)
   | retire(node: u8)
   | patch(node: u8, name: u8?, parent: u8?)
   | crash
@@ -1508,6 +1509,7 @@ fn World.act(edit self, action: Action) {
         == if is_known { 204 } else { 404 }
       @tests[Int(subject)] = Known.empty(subject.test, @nodes.size)
     }
+    :rename(from, to) => @rename(from, to)
     :retire(pick) => if @nodes.size > 1 { @retire(Int(pick) % @nodes.size) }
     :patch(pick, name, parent) => if name is not none or parent is not none {
       @patch(
@@ -1519,6 +1521,32 @@ fn World.act(edit self, action: Action) {
     :crash => {
       kill()
       start([])
+    }
+  }
+}
+
+fn World.rename(edit self, from: Subject, to: Subject) {
+  reply = rename_test(from.test, to.test)
+  (moved, present) = (copy @tests[Int(from)], copy @tests[Int(to)])
+  if moved.expected.all(contents => contents == "") {
+    expect reply.status() == 404
+    return
+  }
+
+  if @platform_ids()
+      .any(id => present.expected[id] != "" and present.expected[id] != moved.expected[id]) {
+    expect is_refused(reply, 409, "name_taken")
+    return
+  }
+
+  expect reply.status() == 200 and reply.body == anonymous().get("/tests/{to.test}").body
+  @tests[Int(from)] = Known.empty(from.test, @nodes.size)
+  @tests[Int(to)] = Known { ..moved, test: to.test }
+
+  // What waited under the new name is now uploaded again.
+  for id, contents in present.waiting {
+    if contents != "" {
+      @tests[Int(to)].waiting[id] = if contents == moved.expected[id] { "" } else { contents }
     }
   }
 }
@@ -1708,6 +1736,46 @@ test "the server agrees with that list as a full tree is reshaped" (
         :move(node, parent) => :patch(node, none, parent)
       })
 
+      world.expect_server_agrees()
+    }
+  })
+}
+
+// What one platform has of each Subject.
+data Holding { expected: [Contents?; 2], waiting: [Contents?; 2] }
+
+// Here the outer test starts with drawn files, and the inner one has some only if `is_taken`.
+test "the server agrees with that list as tests with files and outputs are renamed" (
+  platforms: [Holding; 3],
+  is_taken: Bool,
+  later: [(Subject, Subject); 2],
+) {
+  set_time_limit(5m)
+  with_server(() => {
+    nodes: List<tree.Node> = [
+      samples.group("n0", none),
+      samples.platform("n1", 0),
+      samples.platform("n2", 0),
+      samples.platform("n3", 1),
+    ]
+    add_nodes(nodes)
+    var world = World { nodes, tests: Subject.all.map(subject => Known.empty(subject.test, 4)) }
+    for at, held in platforms {
+      id = u8(at + 1)
+      for subject in Subject.all {
+        if held.expected[Int(subject)] is some(contents) and (is_taken or subject is :outer) {
+          world.act(:produce(subject, id, contents))
+          world.act(:approve(subject, u8(1) << id, contents))
+        }
+
+        if held.waiting[Int(subject)] is some(contents) {
+          world.act(:produce(subject, id, contents))
+        }
+      }
+    }
+
+    for (from, to) in [(Subject.outer, Subject.inner), later[0], later[1]] {
+      world.act(:rename(from, to))
       world.expect_server_agrees()
     }
   })
@@ -1920,6 +1988,77 @@ test "requests that race with a removal see all of it or none" (delays: [u8; 5])
   })
 }
 
+test "whatever fails, a test's rename happens wholly or not at all" {
+  set_time_limit(5m)
+  with_server(() => {
+    add_nodes([samples.platform("a", none), samples.platform("b", 0)])
+    upload_and_accept("t", "x", ["a"])
+    for (platform, test, contents) in [("a", "t", "y"), ("b", "t", "z"), ("a", "u", "x")] {
+      _ = upload(platform, test, contents)
+    }
+
+    before = everything()
+    reply = simulate(() => rename_test("t", "u"))
+    wait(1h, jumps: 10)
+    is_undone = reply.end is not :status(200) and everything() == before
+    name = if is_undone { "t" } else { "u" }
+    expect listed("/tests", "tests", ["test"]) == [name]
+    expect expected("a", name) == "x" and expected("b", name) == ""
+    expect anonymous().get("/actual/b/{name}").body == "z"
+    if is_undone {
+      expect anonymous().get("/actual/a/t").body == "y"
+    } else {
+      expect waiting_outputs() == ["u b"]
+    }
+  })
+}
+
+test "of two tests that are given one name at once, one is refused and keeps its file" {
+  with_server(() => {
+    add_nodes([samples.platform("a", none)])
+    tests = ["s", "t"]
+    for test in tests { upload_and_accept(test, test, ["a"]) }
+    statuses = simulate(only: [], () => tasks.map(tests, test => rename_test(test, "u").status()))
+    expect statuses.sorted() == [200, 409]
+    for at, test in tests {
+      expect expected("a", if statuses[at] == 200 { "u" } else { test }) == test
+    }
+  })
+}
+
+test "requests that race with a test's rename see all of it or none" (delays: [u8; 5]) {
+  set_time_limit(5m)
+  with_fonts(() => {
+    before = anonymous().get("/tests").body
+    replies = simulate(only: [], () => tasks.map_index(5, i => {
+      wait(10us * Int(delays[i]))
+      match i {
+        0 => rename_test("font", "text/font")
+        1 => anonymous().get("/tests")
+        2 => upload("windows", "text/font", "plain")
+        3 => accept("font", "w", ["mac-13"])
+        else => anonymous().get("/expected/android/text/font")
+      }
+    }))
+
+    [renamed, seen, uploaded, accepted, downloaded] = replies else panic("there are five")
+    expect renamed.status() == 200 and uploaded.status() == 200
+    expect seen.body == before or seen.body == anonymous().get("/tests").body
+    expect downloaded.body == "plain" or is_refused(downloaded, 404, "no_expectation")
+
+    // The upload clears Windows's output in either order. An acceptance that got in first is
+    // carried over, and one that came later finds no file.
+    if accepted.status() == 200 {
+      expect expected("mac-13", "text/font") == "w" and waiting_outputs().is_empty()
+    } else {
+      expect is_refused(accepted, 409, "unknown_file")
+      expect all_expected("text/font") == font_files and waiting_outputs() == ["text/font mac-13"]
+    }
+
+    expect anonymous().get("/tests/font").status() == 404
+  })
+}
+
 // Everyone works on one project, so the search below starts from one tree and one test.
 fn with_project(scene: fn()) {
   with_sample_tree(() => {
@@ -1931,7 +2070,8 @@ fn with_project(scene: fn()) {
 fn set_up_people(name: Str) -> Customer {
   _ = add_node("of-{name}", "linux")
   _ = move_node("of-{name}", "android")
-  upload_and_accept("of-{name}", "first", ["linux"])
+  upload_and_accept("draft", "first", ["linux"])
+  _ = rename_test("draft", "of-{name}")
   _ = upload("android", "of-{name}", "second")
   for path in ["/tests", "/expected/linux", "/actual/android"] {
     _ = maintainer().get("{path}/of-{name}")
