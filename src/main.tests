@@ -2070,6 +2070,8 @@ fn with_project(scene: fn()) {
 fn set_up_people(name: Str) -> Customer {
   _ = add_node("of-{name}", "linux")
   _ = move_node("of-{name}", "android")
+  _ = add_node("spare", "linux")
+  _ = remove_node("spare")
   upload_and_accept("draft", "first", ["linux"])
   _ = rename_test("draft", "of-{name}")
   _ = upload("android", "of-{name}", "second")

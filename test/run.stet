@@ -1,6 +1,6 @@
 // Runs the built server at its limits, on real sockets and files: the largest tree, with the
-// longest names and a different file on every platform, the largest file, and over 1 GiB from one
-// machine.
+// longest names and a different file on every platform, a rename of that test, the largest file,
+// and over 1 GiB from one machine.
 import exec
 import json { Json }
 import settings
@@ -12,6 +12,7 @@ const max_nodes = 1_000
 const max_file_bytes = 64 << 20
 
 data Waiting is Json { test: Text }
+data Renaming is Json { name: Text }
 data Listing is Json { outputs: List<Waiting> }
 
 fn name(id: Int) -> Text { id.zero_pad(64) }
@@ -58,6 +59,27 @@ fn upload_seventeen_largest(machine: web.Client, platform: Str) {
   check(waiting == List.filled_by(17, i => "big/{i}").sorted(), "all seventeen wait for review")
 }
 
+// Each platform expects its own name, and gets an output under both of the test's names. Every
+// second one under the new name is what its platform is about to expect.
+fn rename_with_outputs(api: web.Client, platforms: [Text], old_name: Str, new_name: Str) {
+  for at, platform in platforms {
+    upload(api, platform, old_name, "earlier on {platform}")
+    upload(api, platform, new_name, if at % 2 == 0 { copy platform } else { "later on {platform}" })
+  }
+
+  body = json.encode(Renaming { name: new_name })
+  _ = api.request("/tests/{old_name}", web.Request { method: "PATCH", body: :json(body) })
+  for platform in platforms {
+    check(expected(api, platform, new_name) == platform.bytes, "each platform keeps its file")
+  }
+
+  waiting = api.get_json<Listing>("/actual?limit=1000").outputs
+  check(
+    waiting.size == platforms.size / 2 and waiting.all(output => output.test == new_name),
+    "only the outputs that differ still wait",
+  )
+}
+
 fn main() {
   url = settings.url("URL") else panic("URL isn't set")
   api = web.Client { site: web.site(url), auth: web.bearer_from_secret(token, url) }
@@ -78,11 +100,16 @@ fn main() {
   refusal = api.send("/platforms", web.Request { method: "POST", body: :json(one_more) })
   check(refusal.status() == 409, "the tree is full")
 
-  test = "t".repeat(1_000)
+  (draft, test) = ("d".repeat(1_000), "t".repeat(1_000))
   for done, platform in platforms {
-    upload(api, platform, test, platform)
-    check(accept(api, test, platform, [platform]) == done + 1, "each distinct file takes one entry")
+    upload(api, platform, draft, platform)
+    check(
+      accept(api, draft, platform, [platform]) == done + 1,
+      "each distinct file takes one entry",
+    )
   }
+
+  rename_with_outputs(api, platforms, draft, test)
 
   largest = List.filled_by(max_file_bytes, i => u8(i % 251))
   upload(api, platforms[0], test, largest)
