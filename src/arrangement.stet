@@ -45,6 +45,14 @@ pub fn accept(tree: Tree, entries: Entries, chosen: [NodeId], file: Digest) -> E
 
 // Returns the entries that a test should have if no platform's answer changes.
 pub fn rearrange(tree: Tree, entries: Entries) -> Entries {
+  claim looks_the_same(tree, result, entries)
+  claim is_smallest(tree, result)
+  claim inherits_on_ties(tree, result)
+  claim is_within(tree, result)
+  claim every digest: Digest {
+    if holds_file(result, digest) { holds_file(entries, digest) }
+  }
+
   arrange(tree, Wanted.current(tree, entries))
 }
 

@@ -8,7 +8,7 @@ import ./downloads
 import ./explanation { Explanation, explain }
 import ./lookup
 import ./paging
-import ./state { database, State, TestName, tree_in }
+import ./state { database, State, TestName, moves_answers, moves_outputs, tree_in }
 
 pub fn add_routes(edit router: http.Router<Text>) {
   router.write("POST /accept", accept)
@@ -121,6 +121,29 @@ fn rename(
 }
 
 fn rename_test(edit state: State, old_name: Str, new_name: Str) -> Explanation {
+  spec stored = tree_in(old state.nodes)
+
+  // Only a test with no entries, or a name under which a file would be lost, is refused.
+  claim succeeds
+    == ((old state).tests.row(old_name) is not none
+      and (old state).has_room_for(old_name, new_name))
+
+  claim if succeeds {
+    moves_answers(old state, state, old_name, new_name)
+      and moves_outputs(old state, state, old_name, new_name)
+      and result == explain(stored, new_name, state.entries(new_name))
+  }
+
+  // Whatever the names are, a platform still gets each file that it expected of any test.
+  claim every test: Text {
+    every id, node in stored.nodes {
+      if node.kind is :platform and (old state).answer(test, id) is :file(digest) {
+        state.answer(if succeeds and test == old_name { new_name } else { test }, id)
+          == :file(digest)
+      }
+    }
+  }
+
   tree = state.tree()
   if not state.tests.has(old_name) { fail error.not_found() }
   if state.would_lose_file(tree, old_name, new_name) {

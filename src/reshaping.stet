@@ -88,6 +88,8 @@ pub fn State.edit_node(edit self, tree: Tree, id: NodeId, name: Name, parent: No
   }
 
   proof growing_keeps_tests(old self, self)
+  prove every other, _ in edited.nodes { tree.nodes.has(other) }
+  prove every test: Text { gives_same_files(old self, self, test) }
   var total = 0
   for row in @tests.all() { total += row.value().entries.size }
   Tally { entries_before: total, entries_after: total }
