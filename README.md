@@ -52,6 +52,24 @@ Android still gets `old`, and the acceptance's reply says why (it's shortened he
       {"platform":"mac","sha256":"cba0…","from":"all","reason":"inherits the file at all, its nearest ancestor with an entry"},
       …]}
 
+### Renaming a test
+
+When a test is renamed or moves to another folder, carry its files over in one request:
+
+    curl -X PATCH $url/tests/css/box.html -H "$ann" --json '{"name":"layout/box.html"}'
+    curl $url/expected/android/layout/box.html
+
+The reply is the test's explanation. Each platform gets under the new name just what it got under the
+old one, and the old name is as if it had never been used. There's no dry run.
+
+Waiting outputs follow, with their uploader and time. If a machine has already uploaded one under the
+new name, that takes the place of its platform's output from the old name, and stops waiting if it's
+what the platform now expects.
+
+A test with no expectation gets 404, even if outputs wait for it. If a platform already has a file
+under the new name, and the rename would take it away, the reply is 409 `name_taken`. To replace that
+test, first remove it with `DELETE /tests/TEST`, which drops its waiting outputs too.
+
 ### Retiring a platform
 
 A removal can't be undone, so first ask what it would do:
@@ -78,7 +96,7 @@ run. Reads go on meanwhile, and other writes wait. These times are for 100,000 t
 
 | What the change does | Seconds | Extra memory |
 |-|-|-|
-| A rename | under 0.1 | little |
+| Renames a node | under 0.1 | little |
 | Rewrites every test, in a tree of 7 nodes | 0.5 | 110 MB |
 | The same, in a tree of 1,000 nodes | 2 to 3 | 110 MB |
 | The same, with names of 1,000 bytes and 7 nodes | 2 to 3 | 600 MB |
@@ -131,13 +149,14 @@ every test that shares it, upload the same bytes again with a maintainer's token
 | `GET /expected/PLATFORM/TEST` | anyone | Downloads the file that the platform expects |
 | `GET /tests` | anyone | Lists the tests that have an expectation, and how many entries each has |
 | `GET /tests/TEST` | anyone | Explains a test's entries. A `sha256` of null means no file |
+| `PATCH /tests/TEST` | maintainer | Renames a test to `{name}`, with its waiting outputs, and returns the explanation |
 | `DELETE /tests/TEST` | maintainer | Removes a test's entries and its waiting outputs |
 | `GET /healthz` | anyone | Says whether the server is up |
 
 A test's name may have slashes, and the rest of it is percent-encoded in a path. So write `?` as
 `%3F`, `#` as `%23` and `%` as `%25`: the test `a.html?v=1` is at `/tests/a.html%3Fv=1`. On a route
-with TEST in its path, an unencoded `?` gets 400 `stray_query`, whatever follows it. An acceptance's
-body has the name as it is, with no percent-encoding.
+with TEST in its path, an unencoded `?` gets 400 `stray_query`, whatever follows it. The body of an
+acceptance or a rename has the name as it is, with no percent-encoding.
 
 The two routes with NAME take `?dry_run=true`, and any other query gets 400 `stray_query`. NOTES.md
 has the order of their refusals.
@@ -149,9 +168,12 @@ the last page's `next`. An error is `{"error": CODE, "message": …}`. A write t
 ## What's proved, and what's only tested
 
 **Proved of every route,** including any that's added later (src/rules.stet):
-- A platform's expectation changes only to the file that was accepted for it, or to none when its
-  test is removed. Nothing else changes it while the platform remains, whether that's rearranging, an
-  upload, or adding, removing, moving or renaming a node.
+- A platform's expectation changes only to the file that was accepted for it, to none when its test
+  is removed, or by its test's rename. Nothing else changes it while the platform remains, whether
+  that's rearranging, an upload, or adding, removing, moving or renaming a node.
+- A rename that changes an expectation gives every platform under the new name what it had under the
+  old one, leaves the old name no entries, and takes away no file that a platform had under the new
+  one.
 - A test whose entries change has the fewest that give its platforms those answers, and so has every
   test after a removal or a move. It still has when a node is added or renamed.
 - A group in such a test has an entry only where inheriting what's above it would take more entries.
@@ -180,6 +202,12 @@ checked on every change to the tree.
 - A patch gives the named node the name and the parent that were asked for, and changes no other node
   and no output. Without a new parent, it changes no entry. It's refused only if the node or the
   parent is unknown, another node has the name, or the parent is the node or is below it.
+- A test's rename gives each platform under the new name exactly the file that it had under the old
+  one, or no file. No platform loses a file that it expected of any test, and no other test's entries
+  or outputs change. Each platform is left with the output that it had under the new name, or with
+  none if that's what it now expects. If it had none there, it's left with the old name's. Either one
+  keeps its uploader and time. Once the name has passed the rule for names, a rename is refused only
+  if the test isn't stored, or a file would be lost.
 - A download of an expectation picks the file of the named platform's own entry, or else of its
   nearest ancestor's.
 - An upload waits for review just if it isn't what its platform expects. It stops waiting when it's
@@ -206,15 +234,19 @@ library's word for its tables, its indexes and a caller's role.
   and which refusal comes first. That a dry run gives the real reply and changes nothing.
 - That a request reaches only the test whose whole name is in its path, or is refused and changes
   nothing. Each route is tried with names made of `?`, `#`, `;` and other parts that could be misread.
+- That a rename allows just the names that an upload does, and that a test is stored just while some
+  platform has a file for it.
 - Signing in, the rules for names, an explanation's `reason`, pages, even across a change to the
   tree, and idempotency keys.
 - That a file's bytes stay on the disk while they're needed, and are then deleted, and that an
   upload mends a damaged copy.
 - Races, in which three callers' replies have to be ones that taking turns would give, crashes, and
-  a failing disk. That includes a change to the tree happening whole or not at all.
+  a failing disk. That includes a change to the tree, or a test's rename, happening whole or not at
+  all.
 - That data from before the fix to ties opens. src/golden has a data folder that such a build wrote.
-- The largest tree and the largest file, on the built server (test/run.stet), and that one machine
-  can store seventeen such files, which is over the library's default quota of 1 GiB.
+- The largest tree, a test's rename in it and the largest file, on the built server (test/run.stet),
+  and that one machine can store seventeen such files, which is over the library's default quota of
+  1 GiB.
 - That reshaping a tree of 100,000 tests that share a file takes under ten seconds, with 7 nodes and
   with 1,000 (test/retire.stet). The other sizes above were measured by hand.
 
