@@ -206,8 +206,9 @@ checked on every change to the tree.
   one, or no file. No platform loses a file that it expected of any test, and no other test's entries
   or outputs change. Each platform is left with the output that it had under the new name, or with
   none if that's what it now expects. If it had none there, it's left with the old name's. Either one
-  keeps its uploader and time. Once the name has passed the rule for names, a rename is refused only
-  if the test isn't stored, or a file would be lost.
+  keeps its uploader and time, and if the two names are the same, every output stays. Once the name
+  has passed the rule for names, a rename is refused only if the test isn't stored, or a file would
+  be lost.
 - A download of an expectation picks the file of the named platform's own entry, or else of its
   nearest ancestor's.
 - An upload waits for review just if it isn't what its platform expects. It stops waiting when it's
