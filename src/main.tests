@@ -1353,9 +1353,15 @@ test "a refused rename changes nothing" {
 
 // Neither the platform nor the test exists, so a name that's allowed gets 404.
 fn expect_judged_as_upload(name: Str) {
-  uploaded = upload("nope", name.percent_encode().replace("%2F", "/"), "")
-  expect uploaded.status() is 400 | 404
-  expect (name, rename_test("nope", name).status()) == (name, uploaded.status())
+  encoded = name.percent_encode().replace("%2F", "/")
+  statuses = (upload("nope", encoded, "").status(), rename_test("nope", name).status())
+
+  // The server library refuses so long an address before any route sees it.
+  if "/actual/nope/{encoded}".size > 4_096 {
+    expect statuses == (414, 400)
+  } else {
+    expect statuses is (400, 400) | (404, 404)
+  }
 }
 
 test "a rename allows just the names that an upload does, of dots and what may divide them" {
@@ -1369,6 +1375,7 @@ test "a rename allows just the names that an upload does, of dots and what may d
     for code in 0..=0xff { expect_judged_as_upload("..{Char(u8(code))}") }
     for name in ["%2e%2e/a", "a%2Fb", "%00", "%25252525252e"] { expect_judged_as_upload(name) }
     for count in 500..=501 { expect_judged_as_upload("é".repeat(count)) }
+    for count in 4_083..=4_084 { expect_judged_as_upload("a".repeat(count)) }
   })
 }
 
