@@ -171,44 +171,45 @@ the last page's `next`. An error is `{"error": CODE, "message": …}`. A write t
 - A platform's expectation changes only to the file that was accepted for it, to none when its test
   is removed, or by its test's rename. Nothing else changes it while the platform remains, whether
   that's rearranging, an upload, or adding, removing, moving or renaming a node.
-- A rename that changes an expectation gives every platform under the new name what it had under the
-  old one, leaves the old name no entries, and takes away no file that a platform had under the new
-  one.
-- A test whose entries change has the fewest that give its platforms those answers, and so has every
-  test after a removal or a move. It still has when a node is added or renamed.
-- A group in such a test has an entry only where inheriting what's above it would take more entries.
-  A test from before the fix to ties may break this until it's next rearranged.
-- The tree has no second root, unique names and at most 1,000 nodes, and a node keeps its kind.
+- If a test's rename changes any expectation, every platform gets under the new name what it had under
+  the old one. The old name keeps no entries, and no file under the new name is lost.
+- Whenever a test's entries change, they're the fewest that give each platform its expectation. So are
+  every test's after a node is removed or moved. Adding or renaming a node keeps them the fewest.
+- A group has an entry only where inheriting what's above it would take more entries. Early builds
+  didn't keep this rule, so a test that one of them stored may break it until it's next rearranged.
+- The tree has at most one root and 1,000 nodes. No two nodes share a name, and a node keeps its kind.
 - No output waits on a node that's gone.
 - Only a caller with a maintainer's role changes the tree or an expectation.
-- The table of files has a file just as long as an entry or a waiting output needs it, and has it
-  under the hash that was worked out when it was uploaded.
+- A file stays on record just as long as an entry or a waiting output needs it, under the hash that
+  was worked out when it was uploaded.
 
 All but the two about the number of entries are also checked on every change, which is refused if it
 breaks one. Stored data isn't checked at startup, so these say that no change spoils data that was
 sound, as a new server's is. That every parent exists and that there's no cycle isn't proved, but is
 checked on every change to the tree.
 
-**Proved of the functions that the routes call,** for each call that returns:
+**Proved of the functions that the routes call,** for each call that returns. "Refused only" is about
+those functions. The server can still refuse any request for its token or its form, or for lack of
+memory, disk or time.
 - An acceptance gives its file to the platforms that it names. Every other platform, descendants
   included, keeps the file that it had, or keeps having none. No other test's entries change. It's
   refused only if a name isn't a platform's, or if the test has no such file.
 - A node is added with the name, kind and parent that were asked for, and starts with its parent's
   answers. It's refused only if the name is taken, the tree is full, or the parent is unknown or
   missing.
-- A removal takes out the named node and its waiting outputs, gives its children its parent, and
+- Removing a node takes out that node and its waiting outputs, gives its children its parent, and
   leaves the other nodes and outputs alone. It's refused only for an unknown name, or a root with
   several children.
-- A patch gives the named node the name and the parent that were asked for, and changes no other node
-  and no output. Without a new parent, it changes no entry. It's refused only if the node or the
+- Moving or renaming a node gives it the name and the parent that were asked for, and changes no other
+  node and no output. Without a new parent, it changes no entry. It's refused only if the node or the
   parent is unknown, another node has the name, or the parent is the node or is below it.
 - A test's rename gives each platform under the new name exactly the file that it had under the old
   one, or no file. No platform loses a file that it expected of any test, and no other test's entries
-  or outputs change. Each platform is left with the output that it had under the new name, or with
-  none if that's what it now expects. If it had none there, it's left with the old name's. Either one
-  keeps its uploader and time, and if the two names are the same, every output stays. Once the name
-  has passed the rule for names, a rename is refused only if the test isn't stored, or a file would
-  be lost.
+  or outputs change. With a valid new name, it's refused only if the test isn't stored, or an expected
+  file would be lost.
+- Waiting outputs follow a renamed test. One that already waits under the new name replaces its
+  platform's output from the old name, and stops waiting if the platform now expects it. Each keeps
+  its uploader and time. Renaming a test to the name that it has keeps them all.
 - A download of an expectation picks the file of the named platform's own entry, or else of its
   nearest ancestor's.
 - An upload waits for review just if it isn't what its platform expects. It stops waiting when it's
@@ -223,7 +224,8 @@ checked on every change to the tree.
 **Proved of `main`:** the store is opened with a quota of exactly 100 GiB and a million files for each
 uploader, and with no limit on all of them together, or on the size of a change.
 
-The proofs are about hashes and rows, and not about HTTP or the bytes on disk. They take the server
+The proofs are about hashes and records, and not about HTTP or the bytes on disk. So they don't say
+that a file can still be downloaded, and an acceptance doesn't check that. They take the server
 library's word for its tables, its indexes and a caller's role.
 
 **Only tested:**
@@ -244,7 +246,7 @@ library's word for its tables, its indexes and a caller's role.
 - Races, in which three callers' replies have to be ones that taking turns would give, crashes, and
   a failing disk. That includes a change to the tree, or a test's rename, happening whole or not at
   all.
-- That data from before the fix to ties opens. src/golden has a data folder that such a build wrote.
+- That an early build's data opens. src/golden has a data folder that such a build wrote.
 - The largest tree, a test's rename in it and the largest file, on the built server (test/run.stet),
   and that one machine can store seventeen such files, which is over the library's default quota of
   1 GiB.
