@@ -1,12 +1,5 @@
 # Notes
 
-## Open questions
-- **What should renaming a test do if the new name already has expected files?** The ticket lists no
-  refusal for it, but going ahead would delete them for good, against rule 6. So for now it gets 409
-  `name_taken` if any platform would lose its file there, and a maintainer who means to replace that
-  test removes it first. If no platform would, as when the files were partly carried over by hand,
-  the rename goes ahead.
-
 ## What must always hold
 1. Rearranging never changes the bytes that any platform receives.
 2. Accepting an output gives it to the platforms that I named, and leaves every other platform's
@@ -55,14 +48,16 @@
   as if it had never been used. An output that already waits under the new name counts as uploaded
   just after the rename, but keeps its uploader and time. So it replaces its platform's output from
   the old name, even a newer one, and stops waiting if it's what that platform now expects.
+- A rename gets 409 `name_taken` if any platform would lose the file that it has under the new name.
+  If none would, as when the files were partly carried over by hand, the rename goes ahead.
 - Renaming a test to the name that it has gets 200, and keeps its files and its waiting outputs.
 - A test's rename has no dry run. It's refused with the first of these that applies: 401 or 403, 400
   `stray_query`, 400 for a bad body or `bad_test_name` for a name that no upload could use, 404 if
   no platform has a file for the test, even if outputs wait, and 409 `name_taken`.
 - A dry run gives the reply or the refusal that the real request would, and ignores its
   `Idempotency-Key`.
-- With 100,000 tests, removing, moving or renaming a node takes under ten seconds, up to the sizes
-  that README.md gives. It holds up other writes, but not reads.
+- With 100,000 tests, removing, moving or renaming a node takes under ten seconds, up to any one of
+  the sizes that README.md gives. It holds up other writes, but not reads.
 - Anyone who can reach the server may read.
 - Test machines are trusted, so waiting outputs have no quota or expiry of their own. A real run's
   outputs matter more. If they fill memory, every machine's new outputs get 507.

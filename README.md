@@ -16,7 +16,8 @@ gets an entry only if that saves one, so a single platform's quirk stays on that
     MAINTAINER_TOKENS=ann:replace-this-ann-token MACHINE_TOKENS=bot:replace-this-bot-token tmp/main
 
 Each setting is a list of `name:token` pairs, separated by commas. `HOST` and `PORT` default to
-127.0.0.1 and 8080, and the data is kept in the folder `DATA`, which defaults to `data`.
+127.0.0.1 and 8080, and the data is kept in the folder `DATA`, which defaults to `data`. Keep backups
+of it, since data that's cut short after a crash may open with tests missing.
 
 In another shell, make a tree, upload an output, and accept it for every platform:
 
@@ -104,11 +105,15 @@ run. Reads go on meanwhile, and other writes wait. These times are for 100,000 t
 | Deletes 100,000 different files | 6 to 8 | 450 MB |
 
 So it takes under ten seconds for up to about five million entries, or about 100,000 deleted files.
-Past that it takes longer, as it may if that many files are deleted from tests with names of 1,000
-bytes. A change that needs over three quarters of the server's memory gets 507 `over_memory`, and
+That's for one of the table's sizes at a time, since their times add up, and not for millions of
+entries in tests with hundreds of different files each. A change that needs over three quarters of the server's memory gets 507 `over_memory`, and
 one that computes for 40 seconds gets 422 `over_cpu`. Neither changes anything. Then restart with
 more memory, or move a group's children away one at a time before you remove it. A dry run saves
 nothing, so it can't tell you that the disk or the store would be too full for the real change.
+
+A platform with about a million different waiting outputs can't be removed until most of them are
+cleared, by accepting them, uploading matches or removing their tests. After a removal deletes very
+many files, their sender's uploads may wait or get 503, and should be retried.
 
 Builds from before these routes can't serve data in which a node has been removed or moved.
 
