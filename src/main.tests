@@ -1430,6 +1430,71 @@ test "renaming a test settles the old data's ties" {
   })
 }
 
+// Linux expects "only" of test "t", and its machine's "newer" waits for review. Windows has
+// nothing.
+fn with_newer_output(scene: fn()) {
+  with_server(() => {
+    add_nodes([
+      samples.group("all", none),
+      samples.platform("linux", 0),
+      samples.platform("windows", 0),
+    ])
+    upload_and_accept("t", "only", ["linux"])
+    expect upload("linux", "t", "newer").status() == 200
+    scene()
+  })
+}
+
+// Every list, every explanation and every download of test "t".
+fn everything_and_files() -> List<Text> {
+  paths = ["/expected/linux/t", "/expected/windows/t", "/actual/linux/t", "/actual/windows/t"]
+  everything() + paths.map(path => copy anonymous().get(path).body)
+}
+
+fn expect_no_change(requests: fn()) {
+  before = everything_and_files()
+  requests()
+  expect everything_and_files() == before
+  kill()
+  start([])
+  expect everything_and_files() == before
+}
+
+test "an acceptance or a new node with a query is refused, after its token and before its body" {
+  with_newer_output(() => expect_no_change(() => {
+    for (path, body) in [
+      ("/accept", acceptance("t", "newer", ["linux"])),
+      ("/platforms", Text(`{"name":"ios","parent":"all"}`)),
+    ] {
+      for query in ["?dry_run=true", "?x=1", "?"] {
+        target = "{path}{query}"
+        expect anonymous().post(target, body).status() == 401
+        expect machine().post(target, body).status() == 403
+        for sent in [body[..], `{}`, "junk"] {
+          expect is_refused(maintainer().post(target, sent), 400, "stray_query")
+        }
+      }
+    }
+  }))
+}
+
+test "a test's removal with a body is refused, after a stray query and before an unknown name" {
+  with_newer_output(() => {
+    expect_no_change(() => {
+      for body in [`{"dry_run":true}`, `{"platforms":["windows"]}`, "junk"] {
+        expect machine().call("DELETE", "/tests/t", body).status() == 403
+        expect is_stray_query(maintainer().call("DELETE", "/tests/t?x=1", body))
+        for path in ["/tests/t", "/tests/nope"] {
+          expect maintainer().call("DELETE", path, body).status() == 400
+        }
+      }
+    })
+
+    expect maintainer().call("DELETE", "/tests/t", each(`{}`, "")).status() == 204
+    expect expected("linux", "t") == ""
+  })
+}
+
 type Contents = red | green | blue
 
 // The tests share their three files, and one's name begins with the other's.
