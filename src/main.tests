@@ -1495,6 +1495,60 @@ test "a test's removal with a body is refused, after a stray query and before an
   })
 }
 
+// A request for each route that writes, which would change what `with_newer_output` sets up.
+table Write | method: Str | pattern: Str          | path: Str {
+  add_node  | "POST"      | "/platforms"          | "/platforms"
+  edit_node | "PATCH"     | "/platforms/:name"    | "/platforms/linux"
+  retire    | "DELETE"    | "/platforms/:name"    | "/platforms/linux"
+  upload    | "PUT"       | "/actual/:platform/*" | "/actual/linux/t"
+  accept    | "POST"      | "/accept"             | "/accept"
+  rename    | "PATCH"     | "/tests/*"            | "/tests/t"
+  remove    | "DELETE"    | "/tests/*"            | "/tests/t"
+}
+
+fn Write.body(self) -> Text {
+  match self {
+    :add_node => `{"name":"ios","parent":"all"}`
+    :edit_node | :rename => renaming("other")
+    :upload => "newest"
+    :accept => acceptance("t", "newer", ["linux"])
+    :retire | :remove => ""
+  }
+}
+
+// The ways in which someone might ask for a dry run, whether or not the route has one.
+fn Write.ask_for_dry_runs(self, word: Str) {
+  body = @body()
+  for query in [Text(word), "{word}=true", "{word}=1", "x=1&{word}=true"] {
+    _ = maintainer().call(@method, "{@path}?{query}", body)
+  }
+
+  if self is :upload { return }  // Its body is the file, whatever that says.
+  other_fields = if body == "" { Text("}") } else { ",{body[1..]}" }
+  _ = maintainer().call(@method, @path, "\{\"{word}\":true{other_fields}")
+  for body_type in scenarios.BodyType.all {
+    _ = maintainer().call(@method, @path, "{word}=true", body_type)
+  }
+}
+
+test "a write that asks for a dry run changes nothing, on every route" {
+  with_newer_output(() => {
+    // A new route fails here until it has a row in `Write`.
+    expect scenarios.served_routes().filter(route => route.0 != "GET").sorted()
+      == Write.all.map(write => (Text(write.method), Text(write.pattern))).sorted()
+
+    write = each(Write.all)
+    expect_no_change(() => {
+      for word in ["dry_run", "dry-run", "dryRun"] { write.ask_for_dry_runs(word) }
+    })
+
+    // The same request does change something if it doesn't ask.
+    before = everything_and_files()
+    expect maintainer().call(write.method, write.path, write.body()).status() < 300
+    expect everything_and_files() != before
+  })
+}
+
 type Contents = red | green | blue
 
 // The tests share their three files, and one's name begins with the other's.
