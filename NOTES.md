@@ -13,7 +13,7 @@
 8. The tree has no cycle, and one root unless it's empty. No two nodes have the same name, and adding
    a node changes no other node's answer.
 9. A request never reads, uploads to or removes a test other than the one whose whole name I wrote.
-10. A refused request changes nothing, and nor does a dry run.
+10. A refused request changes nothing, and nor does a write that asks for a dry run, on any route.
 11. Removing, moving or renaming a node never changes what any remaining platform receives, whether
     that's a file or no file.
 12. After a removal or a move, every test has the fewest entries for the new tree.
@@ -90,8 +90,11 @@
 - Where the path names a test, an unencoded `?` gets 400 `stray_query`, even with nothing after it,
   and on HEAD too. That comes after a token's 401 or 403, and before the platform or the test is
   looked up. The server library refuses some requests sooner, with its own error: an address that
-  isn't valid HTTP, an ambiguous path, or a body that's too large. Routes that name no test or node in
-  their path ignore what they don't know in a query.
+  isn't valid HTTP, an ambiguous path, or a body that's too large. Reads that name no test in their
+  path ignore what they don't know in a query.
+- Any `?` on `POST /accept` or `POST /platforms` gets 400 `stray_query`, after 401 or 403 and before
+  the body's fields are judged. Removing a test with any body but exactly `{}` gets 400, after
+  `stray_query` and before 404.
 - A read whose path has a doubled slash, such as `GET /expected/linux/a//b`, reads nothing and gets a
   308 to `…/a/b`. An upload, a removal or a rename gets 400.
 - A test that an earlier version stored with U+0080 to U+009F in its name can still be read, accepted,

@@ -163,8 +163,9 @@ A test's name may have slashes, and the rest of it is percent-encoded in a path.
 with TEST in its path, an unencoded `?` gets 400 `stray_query`, whatever follows it. The body of an
 acceptance or a rename has the name as it is, with no percent-encoding.
 
-The two routes with NAME take `?dry_run=true`, and any other query gets 400 `stray_query`. NOTES.md
-has the order of their refusals.
+Only the two routes with NAME have a dry run, which is written `?dry_run=true`. Any other query on a
+write gets 400 `stray_query`, and a `DELETE` with any body but `{}` gets 400. NOTES.md has the order
+of the refusals.
 
 `GET /actual` and `GET /tests` take `prefix`, for how the name begins, `limit`, and `from`, which is
 the last page's `next`. An error is `{"error": CODE, "message": …}`. A write that repeats an
@@ -239,7 +240,8 @@ library's word for its tables, its indexes and a caller's role.
   checks which of several equally good files a group takes, the order of an explanation, and the
   lists.
 - The four numbers in the reply to a removal or a patch, that a test with no file left is dropped,
-  and which refusal comes first. That a dry run gives the real reply and changes nothing.
+  and which refusal comes first. That a dry run gives the real reply, and that on every route a write
+  that asks for one changes nothing.
 - That a request reaches only the test whose whole name is in its path, or is refused and changes
   nothing. Each route is tried with names made of `?`, `#`, `;` and other parts that could be misread.
 - That a rename allows just the names that an upload does, and that a test is stored just while some

@@ -6,6 +6,7 @@ import server/http { Anyone, Request, Response, Staff }
 import server/verbs { Verbs }
 import ./downloads
 import ./explanation { Explanation, explain }
+import ./extras
 import ./lookup
 import ./paging
 import ./state { database, State, TestName, moves_answers, moves_outputs, tree_in }
@@ -24,7 +25,9 @@ type Platforms = List<Text> where not it.is_empty(), "must name a platform"
 // The file is named by its hash, so that a later upload can't take the reviewed one's place.
 data Acceptance is Json { test: TestName, sha256: Text, platforms: Platforms }
 
-fn accept(caller: Staff<Text>, request: Request, wanted: Acceptance) -> Response {
+fn accept(caller: Staff<Text>, request: Request, body: http.Later<Acceptance>) -> Response {
+  extras.refuse_query(request)
+  wanted = body.read()
   database.write(request, caller, (state, _) => http.json_of(200, apply(edit state, wanted)))
 }
 
@@ -157,8 +160,9 @@ fn rename_test(edit state: State, old_name: Str, new_name: Str) -> Explanation {
   explain(tree, new_name, state.entries(new_name))
 }
 
-fn remove(caller: Staff<Text>, request: Request, path: http.Rest) -> Response {
+fn remove(caller: Staff<Text>, request: Request, path: http.Rest, body: http.Body) -> Response {
   test = lookup.test(request.target(), path)
+  extras.refuse_fields(body, "a test's removal has no fields, and no dry run")
   database.write(request, caller, (state, _) => {
     if not state.remove_test(test) { fail error.not_found() }
     http.empty(204)

@@ -658,16 +658,12 @@ test "a stray query doesn't use up its idempotency key" {
   })
 }
 
-test "a route whose path names no test still takes a query" {
+test "a read whose path names no test still takes a query" {
   with_variant(() => {
     expect listed("/tests?prefix=a.html%3F&limit=1&x=1", "tests", ["test"]) == ["a.html?v=1"]
-    for path in ["/platforms", "/actual", "/healthz"] {
+    for path in ["/platforms", "/tests", "/actual", "/healthz"] {
       expect anonymous().get("{path}?x=1").status() == 200
     }
-
-    expect maintainer().post("/platforms?x=1", `{"name":"bsd","parent":"all"}`).status() == 201
-    expect maintainer().post("/accept?x=1", acceptance("a.html?v=1", "one", ["bsd"])).status()
-      == 200
   })
 }
 

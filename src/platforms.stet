@@ -6,6 +6,7 @@ import server/http { Anyone, Created, Reply, Request, Response, Staff }
 import server/rules
 import server/verbs { Verbs }
 import ./access
+import ./extras
 import ./lookup
 import ./state { database, State, Tally, gives_same_files, is_without, tree_in }
 import ./tree { Kind, Name, Node, NodeId, Tree, max_nodes }
@@ -38,7 +39,9 @@ fn list(_: Anyone, request: Request) -> Listing {
   Listing { platforms }
 }
 
-fn add(caller: Staff<Text>, request: Request, new: NodeJson) -> Response {
+fn add(caller: Staff<Text>, request: Request, body: http.Later<NodeJson>) -> Response {
+  extras.refuse_query(request)
+  new = body.read()
   database.write(request, caller, (state, _) => {
     add_node(edit state, new)
     Created(new).respond()
@@ -83,12 +86,7 @@ spec fn fits(stored: Tree, new: NodeJson) -> Bool {
 
 fn remove(caller: Staff<Text>, request: Request, name: Str, body: http.Body) -> Response {
   mode = read_mode(request)
-
-  // Ignoring a body such as {"dry_run":true} would remove the node for good.
-  if not body.bytes.is_empty() and body.bytes != "\{}" {
-    fail error.bad_request("a removal has no fields, and a dry run is written ?dry_run=true")
-  }
-
+  extras.refuse_fields(body, "a removal has no fields, and a dry run is written ?dry_run=true")
   reshape(caller, request, mode, state => remove_node(edit state, name))
 }
 
