@@ -1545,6 +1545,49 @@ test "a write that asks for a dry run changes nothing, on every route" {
   })
 }
 
+fn is_damaged_file(reply: Reply) -> Bool {
+  is_refused(reply, 409, "damaged_file") and reply.text_at("message").contains("upload")
+}
+
+test "a damaged output isn't accepted until it's uploaded again, and other refusals come first" {
+  with_newer_output(() => {
+    expect upload("linux", "other", "x").status() == 200
+    damage_file("newer", each(Damage.all))
+    expect_no_change(() => {
+      expect is_damaged_file(accept("t", "newer", ["linux"]))
+      expect machine().post("/accept", acceptance("t", "newer", ["linux"])).status() == 403
+      expect is_refused(accept("t", "newer", ["nope"]), 404, "unknown_platform")
+      expect is_refused(accept("t", "newer", ["all"]), 409, "is_group")
+      expect is_refused(accept("other", "newer", ["linux"]), 409, "unknown_file")
+    })
+
+    expect expected("linux", "t") == "only"
+    upload_and_accept("t", "newer", ["linux"])
+    expect expected("linux", "t") == "newer"
+  })
+}
+
+test "a damaged expectation isn't given to another platform, and can be replaced" {
+  with_newer_output(() => {
+    damage = each(Damage.all)
+    damage_file("only", damage)
+    expect is_damaged_file(with_key("k").post("/accept", acceptance("t", "only", ["windows"])))
+    expect expected("windows", "t") == ""
+
+    body = acceptance("t", "newer", ["linux"])
+    first = with_key("k").post("/accept", body)
+    expect first.status() == 200
+    damage_file("newer", damage)
+    repeat = with_key("k").post("/accept", body)
+    expect repeat.status() == 200 and repeat.body == first.body
+    expect is_refused(
+      with_key("k").post("/accept", acceptance("t", "newer", ["windows"])),
+      409,
+      "key_reused",
+    )
+  })
+}
+
 type Contents = red | green | blue
 
 // The tests share their three files, and one's name begins with the other's.

@@ -4,7 +4,7 @@ import json { Json }
 import settings
 import tasks
 import web
-import ./support/server { NewNode, accept, check, start, token, upload }
+import ./support/server { accept, add_node, check, start, token, upload }
 
 const test_count = 100_000
 const uploaders = 100
@@ -14,10 +14,6 @@ data Tally is Json {
   entries_after: Int,
   tests_dropped: Int,
   outputs_dropped: Int,
-}
-
-fn add_node(api: web.Client, name: Str, parent: Text?, kind: Str = "platform") {
-  _ = api.post_json<NewNode>("/platforms", json.encode(NewNode { name, kind, parent }))
 }
 
 fn publish(api: web.Client, test: Str, contents: Str, platforms: List<Text>) {

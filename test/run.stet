@@ -6,20 +6,17 @@ import json { Json }
 import settings
 import tasks
 import web
-import ./support/server { NewNode, accept, check, machine_token, start, token, upload }
+import ./support/server {
+  NewNode, accept, check, expected, machine_token, max_file_bytes, start, token, upload,
+}
 
 const max_nodes = 1_000
-const max_file_bytes = 64 << 20
 
 data Waiting is Json { test: Text }
 data Renaming is Json { name: Text }
 data Listing is Json { outputs: List<Waiting> }
 
 fn name(id: Int) -> Text { id.zero_pad(64) }
-
-fn expected(api: web.Client, platform: Str, test: Str) -> List<u8> {
-  api.request("/expected/{platform}/{test}", web.Request { max_body: max_file_bytes }).body
-}
 
 // Each acceptance frees the file that a download may just have looked up. The simulator never
 // deletes it soon enough to show that.

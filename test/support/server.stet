@@ -8,11 +8,13 @@ import web
 
 pub const token: Literal = "token-of-ann-0123456789"
 pub const machine_token: Literal = "token-of-bot-0123456789"
+pub const max_file_bytes = 64 << 20
 
 pub data NewNode is Json { name: Text, kind: Text, parent: Text? }
 data Acceptance is Json { test: Text, sha256: Text, platforms: List<Text> }
 data Entry is Json { at: Text }
 data Explanation is Json { entries: List<Entry> }
+data Refusal is Json { error: Text }
 
 pub fn check(holds: Bool, what: Str) {
   if not holds { panic("expected that {what}") }
@@ -38,6 +40,22 @@ pub fn start() -> exec.Child {
   server
 }
 
+// Returns the reply's status, and its code if it's a refusal, as in "409 unknown_file".
+pub fn outcome(api: web.Client, method: Literal, path: Url, body: Str = "") -> Text {
+  request = web.Request { method, body: :bytes("application/json", body), timeout: 60s }
+  :response(reply) = api.send(path, request) else panic("the server didn't reply")
+  if reply.status < 300 { return "{reply.status}" }
+  "{reply.status} {json.decode<Refusal>(reply.body).error}"
+}
+
+pub fn add_node(api: web.Client, name: Str, parent: Text?, kind: Str = "platform") {
+  _ = api.post_json<NewNode>("/platforms", json.encode(NewNode { name, kind, parent }))
+}
+
+pub fn expected(api: web.Client, platform: Str, test: Str) -> List<u8> {
+  api.request("/expected/{platform}/{test}", web.Request { max_body: max_file_bytes }).body
+}
+
 pub fn upload(api: web.Client, platform: Str, test: Str, contents: [u8]) {
   _ = api.request("/actual/{platform}/{test}", web.Request {
     method: "PUT",
@@ -45,8 +63,11 @@ pub fn upload(api: web.Client, platform: Str, test: Str, contents: [u8]) {
   })
 }
 
+pub fn acceptance(test: Str, contents: [u8], platforms: [Text]) -> Text {
+  json.encode(Acceptance { test, sha256: codec.hex(sha256.sha256(contents)), platforms })
+}
+
 // Returns how many entries the test has afterward.
 pub fn accept(api: web.Client, test: Str, contents: [u8], platforms: [Text]) -> Int {
-  body = Acceptance { test, sha256: codec.hex(sha256.sha256(contents)), platforms }
-  api.post_json<Explanation>("/accept", json.encode(body)).entries.size
+  api.post_json<Explanation>("/accept", acceptance(test, contents, platforms)).entries.size
 }
