@@ -1588,6 +1588,93 @@ test "a damaged expectation isn't given to another platform, and can be replaced
   })
 }
 
+// What may have become of a stored copy. A position counts around from its start.
+type Mishap =
+  | spared
+  | lost
+  | flipped(at: u32, bit: u8)
+  | cut(at: u32)
+  | lengthened(u8)
+  | swapped
+  | disguised
+
+// The library stores a file in blocks of 64 KiB.
+type FileSize = Int where 0 <= it <= 140_000
+
+fn stored_paths() -> List<Text> {
+  scenarios.main_host().edit_disk(disk => disk.files.keys().filter(path => path.contains("blobs/")))
+}
+
+// Returns the path of the upload's stored copy.
+fn upload_and_find(test: Str, contents: [u8]) -> Text {
+  before = stored_paths()
+  expect upload("linux", test, contents).status() == 200
+  [path] = stored_paths().filter(each => not before.has(each)) else panic("a file is stored once")
+  path
+}
+
+// `other` is the path of another file's copy.
+fn Mishap.befall(self, path: Str, other: Str) {
+  var stored = scenarios.read_file_bytes(path) else panic("it was just listed")
+  match self {
+    :spared => {}
+    :lost => return scenarios.remove_file(path)
+    :flipped(at, bit) => stored[Int(at) % stored.size] ^= u8(1) << (bit % 8)
+    :cut(at) => stored.truncate(Int(at) % stored.size)
+    :lengthened(byte) => stored.push(byte)
+    :swapped => stored = scenarios.read_file_bytes(other) else panic("it was just listed")
+    // This is CRC-32C's polynomial, so the library's own checksum doesn't show the change.
+    :disguised => for at, bits in [u8(0xf1), 0x76, 0xec, 0x05, 0x01] { stored[at] ^= bits }
+  }
+
+  scenarios.write_file(path, stored)
+}
+
+// The file waits on Linux, or else Linux expects it. It's then accepted for Windows too.
+fn expect_only_sound_file_accepted(size: FileSize, mishap: Mishap, is_waiting: Bool) {
+  with_newer_output(() => {
+    upload_and_accept("t", "good", ["windows"])
+    contents = "x".repeat(size)
+    path = upload_and_find("t", contents)
+    if not is_waiting { expect accept("t", contents, ["linux"]).status() == 200 }
+    mishap.befall(path, upload_and_find("other", "y".repeat(max(size, 1))))
+
+    before = everything()
+    reply = accept("t", contents, ["linux", "windows"])
+    wait(1h, jumps: 10)
+    if mishap is :spared {
+      expect reply.status() == 200
+    } else {
+      expect is_damaged_file(reply) and everything() == before
+      expect expected("windows", "t") == "good"
+      if is_waiting { expect expected("linux", "t") == "only" }
+
+      // Doing as the message says mends it.
+      expect maintainer().call_with_bytes("PUT", "/actual/linux/t", contents).status() == 200
+      expect accept("t", contents, ["linux", "windows"]).status() == 200
+    }
+
+    for platform in ["linux", "windows"] {
+      download = anonymous().get("/expected/{platform}/t")
+      expect download.status() == 200 and download.body == contents
+    }
+  })
+}
+
+test "an acceptance gives out a file just if its copy is sound, whatever happened to that" (
+  size: FileSize,
+  mishap: Mishap,
+  is_waiting: Bool,
+) {
+  set_time_limit(5m)
+  expect_only_sound_file_accepted(size, mishap, is_waiting)
+}
+
+test "an empty file is checked too, and so is each end of a long one" {
+  mishap = each(Mishap.spared, :lost, :flipped(0, 0), :flipped(139_999, 7), :cut(0), :disguised)
+  expect_only_sound_file_accepted(each(0, 140_000), mishap, true)
+}
+
 type Contents = red | green | blue
 
 // The tests share their three files, and one's name begins with the other's.
