@@ -22,6 +22,7 @@
 14. After a test is renamed, each platform receives under the new name exactly what it received under
     the old one, whether that's a file or no file.
 15. A test's rename happens whole or not at all, even in a crash.
+16. An acceptance never gives a platform a file that was already missing or damaged.
 
 ## Other rules
 - A node is a platform or a group. A group receives nothing, so files move to groups when that saves
@@ -66,6 +67,10 @@
   it if the upload matches. Accepting that output for that platform clears it too.
 - A hash can be accepted if that test expects it, or has it waiting, on any platform. Otherwise the
   reply is 409 `unknown_file`, as it is when a later upload has replaced the reviewed one.
+- An acceptance first reads its file back. If the bytes are missing or wrong, it gets 409
+  `damaged_file`, even for a platform that already expects that file. If they can't be read for
+  another reason, such as the file's permissions, it gets 503. Every other refusal of the request
+  comes before those, and a repeated `Idempotency-Key` gets its first reply.
 - A waiting output can be replaced between being listed and being downloaded. So the hash to accept is
   the download's, which is also the file name that it's sent under.
 - No history is kept. A file that nothing expects and that isn't waiting is deleted, so going back
@@ -102,7 +107,7 @@
 - A file is at most 64 MiB. Each uploader may store 100 GiB and a million files.
 - The same bytes are stored once. An upload that waits for review, or that a maintainer sent, becomes
   the stored copy, and counts against its sender. A machine's upload that matches stores nothing,
-  so it doesn't mend a damaged file. Nothing looks for damage before a download.
+  so it doesn't mend a damaged file. Only a download or an acceptance looks for damage.
 - A page of a list has 100 items, or up to 1,000 by `limit`. A `from` that isn't one of that list's
   gets the first page.
 - The server doesn't start without both lists of tokens, or if they share a name or a token.

@@ -136,8 +136,9 @@ restart doesn't clear them. Leave the `Idempotency-Key` header off, or wait for 
 old. To avoid it, give each busy machine its own name and token. A key's reply stays in memory for
 that day, and an acceptance's is over 400 KB in the largest tree, so keys can lead to the 507 too.
 
-**A download gets 503, or is cut short.** The disk may have damaged or lost the file. To mend it for
-every test that shares it, upload the same bytes again with a maintainer's token.
+**A download gets 503 or is cut short, or an acceptance gets 409 `damaged_file`.** The disk may have
+damaged or lost the file. To mend it for every test that shares it, upload the same bytes again with
+a maintainer's token. A machine's upload mends it too, unless its platform already expects those bytes.
 
 ## Routes
 
@@ -199,7 +200,8 @@ those functions. The server can still refuse any request for its token or its fo
 memory, disk or time.
 - An acceptance gives its file to the platforms that it names. Every other platform, descendants
   included, keeps the file that it had, or keeps having none. No other test's entries change. It's
-  refused only if a name isn't a platform's, or if the test has no such file.
+  refused just if a name isn't a platform's, the test has no such file, or reading the file back
+  didn't find it sound. That reading is only tested.
 - A node is added with the name, kind and parent that were asked for, and starts with its parent's
   answers. It's refused only if the name is taken, the tree is full, or the parent is unknown or
   missing.
@@ -231,8 +233,8 @@ memory, disk or time.
 uploader, and with no limit on all of them together, or on the size of a change.
 
 The proofs are about hashes and records, and not about HTTP or the bytes on disk. So they don't say
-that a file can still be downloaded, and an acceptance doesn't check that. They take the server
-library's word for its tables, its indexes and a caller's role.
+that a file can still be downloaded. They take the server library's word for its tables, its indexes
+and a caller's role.
 
 **Only tested:**
 - That the routes hand those functions what the request said, and send the right replies and bytes.
@@ -250,6 +252,8 @@ library's word for its tables, its indexes and a caller's role.
   tree, and idempotency keys.
 - That a file's bytes stay on the disk while they're needed, and are then deleted, and that an
   upload mends a damaged copy.
+- That an acceptance notices a copy that's lost, cut short or changed, including the last byte of the
+  largest file (test/damage.stet).
 - Races, in which three callers' replies have to be ones that taking turns would give, crashes, and
   a failing disk. That includes a change to the tree, or a test's rename, happening whole or not at
   all.

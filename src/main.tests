@@ -1675,6 +1675,19 @@ test "an empty file is checked too, and so is each end of a long one" {
   expect_only_sound_file_accepted(each(0, 140_000), mishap, true)
 }
 
+test "a file that can't be read for another reason isn't accepted, or called damaged" {
+  with_newer_output(() => {
+    path = upload_and_find("t", "newest")
+    body = acceptance("t", "newest", ["windows"])
+    first = with_key("k").post("/accept", body)
+    scenarios.main_host().edit_disk(disk => disk.denied.push(path))
+    expect accept("t", "newest", ["linux"]).status() == 503
+    expect is_refused(accept("t", "newest", ["nope"]), 404, "unknown_platform")
+    expect first.status() == 200 and with_key("k").post("/accept", body).body == first.body
+    expect expected("linux", "t") == "only"
+  })
+}
+
 type Contents = red | green | blue
 
 // The tests share their three files, and one's name begins with the other's.
@@ -2151,6 +2164,37 @@ test "an upload that races with an acceptance is never accepted in the reviewed 
     expect replies[0].status() is 200 | 409
     expect expected("linux", "t") == if replies[0].status() == 200 { "reviewed" } else { "" }
     expect anonymous().get("/actual/linux/t").body == "unseen"
+  })
+}
+
+test "an acceptance that races with uploads of the same bytes isn't taken for damaged" (
+  delays: [u8; 3],
+) {
+  set_time_limit(5m)
+  with_newer_output(() => {
+    statuses = simulate(only: [], () => tasks.map_index(3, i => {
+      wait(10us * Int(delays[i]))
+      reply = if i == 0 { accept("t", "newer", ["linux"]) } else { upload("windows", "t", "newer") }
+      reply.status()
+    }))
+
+    expect statuses == [200, 200, 200] and expected("linux", "t") == "newer"
+  })
+}
+
+test "an acceptance that races with a mending upload is refused, or gives the mended file" (
+  delays: [u8; 2],
+) {
+  set_time_limit(5m)
+  with_newer_output(() => {
+    damage_file("newer", :deleted)
+    replies = simulate(only: [], () => tasks.map_index(2, i => {
+      wait(10us * Int(delays[i]))
+      if i == 0 { accept("t", "newer", ["linux"]) } else { upload("linux", "t", "newer") }
+    }))
+
+    expect replies[0].status() == 200 or is_damaged_file(replies[0])
+    expect expected("linux", "t") == if replies[0].status() == 200 { "newer" } else { "only" }
   })
 }
 
