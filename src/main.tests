@@ -1688,6 +1688,26 @@ test "a file that can't be read for another reason isn't accepted, or called dam
   })
 }
 
+fn accept_hash(hash: Str, platform: Str) -> Reply {
+  body = json.object().put("test", "t").put("sha256", hash).put("platforms", [platform])
+  maintainer().post("/accept", body.finish())
+}
+
+fn is_bad_hash(reply: Reply) -> Bool {
+  reply.status() == 400 and reply.text_at("message").contains("64 of 0-9 and a-f")
+}
+
+test "a mistyped hash is a bad body, and isn't blamed on a later upload" {
+  with_newer_output(() => expect_no_change(() => {
+    right = digest("newer")
+    for hash in [right.upper_ascii(), Text(right[..8]), "{right}\n", "z".repeat(64), Text()] {
+      for platform in ["linux", "nope"] { expect is_bad_hash(accept_hash(hash, platform)) }
+    }
+
+    expect is_refused(accept_hash("0".repeat(64), "linux"), 409, "unknown_file")
+  }))
+}
+
 type Contents = red | green | blue
 
 // The tests share their three files, and one's name begins with the other's.
