@@ -1708,6 +1708,32 @@ test "a mistyped hash is a bad body, and isn't blamed on a later upload" {
   }))
 }
 
+// Only a hash that some upload could have been given is looked up, or said to have been replaced.
+fn expect_hash_judged(hash: Str) {
+  reply = accept_hash(hash, "linux")
+  if hash == digest("newer") {
+    expect reply.status() == 200
+  } else if codec.from_hex(hash) is some(bytes) and bytes.size == 32 and codec.hex(bytes) == hash {
+    expect is_refused(reply, 409, "unknown_file")
+  } else {
+    expect is_bad_hash(reply)
+  }
+}
+
+test "a hash is looked up just if it's well formed, whatever takes the place of part of it" (
+  slips: [(u8, u8, Text); 8],
+) {
+  with_newer_output(() => {
+    right = digest("newer")
+    for (at, dropped, typed) in slips {
+      from = Int(at) % 65
+      expect_hash_judged("{right[..from]}{typed}{right[min(from + Int(dropped), 64)..]}")
+    }
+
+    for code in 0..=0xff { expect_hash_judged("{right[..63]}{Char(u8(code))}") }
+  })
+}
+
 type Contents = red | green | blue
 
 // The tests share their three files, and one's name begins with the other's.
