@@ -66,7 +66,8 @@
 - A platform has at most one waiting output for each test. Its next upload replaces that, or clears
   it if the upload matches. Accepting that output for that platform clears it too.
 - A hash can be accepted if that test expects it, or has it waiting, on any platform. Otherwise the
-  reply is 409 `unknown_file`, as it is when a later upload has replaced the reviewed one.
+  reply is 409 `unknown_file`, as it is when a later upload has replaced the reviewed one. A `sha256`
+  that isn't exactly 64 of `0-9` and `a-f` is a bad body, and gets a 400 that gives that form.
 - An acceptance first reads its file back. If the bytes are missing or wrong, it gets 409
   `damaged_file`, even for a platform that already expects that file. If they can't be read for
   another reason, such as the file's permissions, it gets 503. Every other refusal of the request

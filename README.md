@@ -248,8 +248,8 @@ and a caller's role.
   nothing. Each route is tried with names made of `?`, `#`, `;` and other parts that could be misread.
 - That a rename allows just the names that an upload does, and that a test is stored just while some
   platform has a file for it.
-- Signing in, the rules for names, an explanation's `reason`, pages, even across a change to the
-  tree, and idempotency keys.
+- Signing in, the rules for names and hashes, an explanation's `reason`, pages, even across a change
+  to the tree, and idempotency keys.
 - That a file's bytes stay on the disk while they're needed, and are then deleted, and that an
   upload mends a damaged copy.
 - That an acceptance notices a copy that's lost, cut short or changed, including the last byte of the

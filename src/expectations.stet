@@ -23,8 +23,14 @@ pub fn add_routes(edit router: http.Router<Text>) {
 
 type Platforms = List<Text> where not it.is_empty(), "must name a platform"
 
+type Hash = Text where is_hash(it), "must be exactly 64 of 0-9 and a-f"
+
+fn is_hash(text: Str) -> Bool {
+  text.size == 64 and text.bytes.all(byte => byte is '0'..='9' | 'a'..='f')
+}
+
 // The file is named by its hash, so that a later upload can't take the reviewed one's place.
-data Acceptance is Json { test: TestName, sha256: Text, platforms: Platforms }
+data Acceptance is Json { test: TestName, sha256: Hash, platforms: Platforms }
 
 fn accept(caller: Staff<Text>, request: Request, body: http.Later<Acceptance>) -> Response {
   extras.refuse_query(request)
