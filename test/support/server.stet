@@ -20,18 +20,19 @@ pub fn check(holds: Bool, what: Str) {
   if not holds { panic("expected that {what}") }
 }
 
-// Starts the server, and waits until it says that it's ready.
-pub fn start() -> exec.Child {
+// Starts the server, and waits until it says that it's ready. `memory` is its limit, as in "64M".
+pub fn start(memory: Str? = none) -> exec.Child {
   program = settings.program("PROGRAM") else panic("PROGRAM isn't set")
-  tokens: List<exec.EnvVar> = [
+  var variables: List<exec.EnvVar> = [
     exec.EnvVar { name: "MAINTAINER_TOKENS", value: "ann:{token}" },
     exec.EnvVar { name: "MACHINE_TOKENS", value: "bot:{machine_token}" },
   ]
 
+  if memory is some(limit) { variables.push(exec.any_env("STET_MEMORY", limit)) }
   options = exec.Start {
     output: :pipe,
     error: :inherit,
-    settings: tokens,
+    settings: variables,
     overrides: exec.any_environment(),
   }
 
@@ -45,7 +46,8 @@ pub fn outcome(api: web.Client, method: Literal, path: Url, body: Str = "") -> T
   request = web.Request { method, body: :bytes("application/json", body), timeout: 60s }
   :response(reply) = api.send(path, request) else panic("the server didn't reply")
   if reply.status < 300 { return "{reply.status}" }
-  "{reply.status} {json.decode<Refusal>(reply.body).error}"
+  refusal = json.decode<Refusal>(reply.body) catch _ { panic("a refusal has no code") }
+  "{reply.status} {refusal.error}"
 }
 
 pub fn add_node(api: web.Client, name: Str, parent: Text?, kind: Str = "platform") {

@@ -1,0 +1,93 @@
+// Fills the built server's memory with stray outputs, and then tries to use it and to recover.
+import exec
+import settings
+import tasks
+import web
+import ./support/readme { check_documented }
+import ./support/server {
+  accept, acceptance, add_node, check, expected, machine_token, outcome, start, token, upload,
+}
+
+const senders = 16
+const padding: Text = "x".repeat(980)
+
+// The names alone of this many would take more than the server's memory.
+const max_strays = 70_000
+
+// Sends a request for each number below `limit`, until each sender has had one refused. Returns the
+// numbers that were.
+fn until_refused(request: Str, limit: Int, send: concurrent fn(Int) -> Text) -> List<Int> {
+  refused: List<Int?> = tasks.map_index(senders, first => {
+    for number in first..limit by senders {
+      reply = send(number)
+      if reply != "200" {
+        check_documented(request, reply)
+        return some(number)
+      }
+    }
+
+    none
+  })
+
+  refused.filter_map(number => number)
+}
+
+// The tree, the start of each list, and the files of test "t".
+fn holdings(api: web.Client) -> List<List<u8>> {
+  paths: List<Url> = [
+    "/platforms", "/tests?limit=20", "/actual?limit=20", "/tests/t", "/expected/linux/t",
+    "/actual/linux/t",
+  ]
+
+  paths.map(path => api.request(path, web.Request {}).body)
+}
+
+fn main() {
+  url = settings.url("URL") else panic("URL isn't set")
+  api = web.Client { site: web.site(url), auth: web.bearer_from_secret(token, url) }
+  machine = web.Client { site: web.site(url), auth: web.bearer_from_secret(machine_token, url) }
+  var server = start("64M")
+  add_node(api, "all", none, "group")
+  for name in ["linux", "windows"] { add_node(api, name, "all") }
+  upload(machine, "linux", "t", "only")
+  _ = accept(api, "t", "only", ["linux"])
+  upload(machine, "linux", "t", "newer")
+
+  refused = until_refused("an upload", max_strays, number => {
+    outcome(machine, "PUT", "/actual/linux/stray/{number}/{padding}", "o")
+  })
+
+  stored = refused.min() else panic("memory didn't fill")
+  for number in until_refused("an acceptance", stored, number => {
+    outcome(api, "POST", "/accept", acceptance("stray/{number}/{padding}", "o", ["linux"]))
+  }) {
+    check(
+      outcome(api, "GET", "/tests/stray/{number}/{padding}") == "404 not_found"
+        and outcome(api, "GET", "/actual/linux/stray/{number}/{padding}") == "200",
+      "an output still waits if its acceptance was refused",
+    )
+  }
+
+  before = holdings(api)
+  dry_run = outcome(api, "DELETE", "/platforms/linux?dry_run=true")
+  for reply in [dry_run, outcome(api, "DELETE", "/platforms/linux")] {
+    check(reply.starts_with("507"), "linux has too many outputs to be removed now")
+    check_documented("removing or moving a node", reply)
+  }
+
+  check(holdings(api) == before, "the refused removal changes nothing")
+  check(expected(api, "linux", "t") == "only", "an expectation can be downloaded")
+  check(
+    outcome(api, "DELETE", "/tests/stray/{stored - 1}/{padding}") == "204",
+    "a stray test can be removed",
+  )
+
+  kept = holdings(api)
+  _ = exec.stop(server, :kill, 0s)
+  server = start("1G")
+  check(holdings(api) == kept, "a restart finds the same")
+  _ = accept(api, "t", "newer", ["windows"])
+  check(outcome(api, "DELETE", "/platforms/linux") == "200", "more memory lets linux be removed")
+  check(expected(api, "windows", "t") == "newer", "windows keeps its file")
+  check(exec.stop(server, :term, 20s) is :exited(0), "the server stops cleanly")
+}
