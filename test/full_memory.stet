@@ -32,14 +32,42 @@ fn until_refused(request: Str, limit: Int, send: concurrent fn(Int) -> Text) -> 
   refused.filter_map(number => number)
 }
 
-// The tree, the start of each list, and the files of test "t".
+// The tree, the start of each list, and the tests that aren't strays.
 fn holdings(api: web.Client) -> List<List<u8>> {
   paths: List<Url> = [
-    "/platforms", "/tests?limit=20", "/actual?limit=20", "/tests/t", "/expected/linux/t",
-    "/actual/linux/t",
+    "/platforms", "/tests?limit=20", "/actual?limit=20", "/tests?prefix=u", "/actual?prefix=u",
+    "/tests/t", "/tests/u1", "/expected/linux/t", "/actual/linux/t",
   ]
 
   paths.map(path => api.request(path, web.Request {}).body)
+}
+
+// A request either takes effect, or gets a reply that README.md gives and changes nothing.
+fn try_write(api: web.Client, request: Str, method: Literal, path: Url, body: Str = "") {
+  before = holdings(api)
+  reply = outcome(api, method, path, body)
+  is_done = reply.starts_with("2")
+  if not is_done { check_documented(request, reply) }
+  check((holdings(api) != before) == is_done, "{request} changes something just if it's done")
+  check(expected(api, "linux", "t") == "only", "linux gets its file after {request}")
+}
+
+// None of these depends on whether an earlier one was done.
+fn try_every_route(api: web.Client) {
+  lists: List<Url> = ["/actual?limit=1000", "/tests?limit=1000"]
+  for path in lists {
+    reply = outcome(api, "GET", path)
+    if reply != "200" { check_documented("a long list", reply) }
+  }
+
+  try_write(api, "an upload", "PUT", "/actual/windows/u3", "new")
+  try_write(api, "an acceptance", "POST", "/accept", acceptance("u1", "u", ["windows"]))
+  try_write(api, "renaming a test", "PATCH", "/tests/u2", `{"name":"u4"}`)
+  try_write(api, "removing a test", "DELETE", "/tests/u5")
+  try_write(api, "adding a node", "POST", "/platforms", `{"name":"ios","parent":"all"}`)
+  try_write(api, "renaming a node", "PATCH", "/platforms/bsd", `{"name":"freebsd"}`)
+  try_write(api, "removing or moving a node", "PATCH", "/platforms/mac", `{"parent":"linux"}`)
+  try_write(api, "removing or moving a node", "DELETE", "/platforms/mac")
 }
 
 fn main() {
@@ -48,7 +76,12 @@ fn main() {
   machine = web.Client { site: web.site(url), auth: web.bearer_from_secret(machine_token, url) }
   var server = start("64M")
   add_node(api, "all", none, "group")
-  for name in ["linux", "windows"] { add_node(api, name, "all") }
+  for name in ["linux", "windows", "mac", "bsd"] { add_node(api, name, "all") }
+  for test in ["u1", "u2", "u5"] {
+    upload(machine, "mac", test, "u")
+    _ = accept(api, test, "u", ["mac", "bsd"])
+  }
+
   upload(machine, "linux", "t", "only")
   _ = accept(api, "t", "only", ["linux"])
   upload(machine, "linux", "t", "newer")
@@ -82,6 +115,7 @@ fn main() {
     "a stray test can be removed",
   )
 
+  try_every_route(api)
   kept = holdings(api)
   _ = exec.stop(server, :kill, 0s)
   server = start("1G")
