@@ -1,5 +1,12 @@
 # Notes
 
+## Open questions
+- **With memory full, may removing a stray test be refused if it's on very many platforms?** Removing
+  one is meant to work then. But the runtime stops any request that needs more than about 1% of
+  memory, which with `STET_MEMORY=64M` is a test that waits on about 150 platforms if its name has
+  1,000 bytes, or 500 if it's short. Removing it in pieces could leave half of a change, against rule
+  17. So for now it gets 507 `memory` and changes nothing, and README.md gives that as a limit.
+
 ## What must always hold
 1. Rearranging never changes the bytes that any platform receives.
 2. Accepting an output gives it to the platforms that I named, and leaves every other platform's
@@ -23,6 +30,7 @@
     the old one, whether that's a file or no file.
 15. A test's rename happens whole or not at all, even in a crash.
 16. An acceptance never gives a platform a file that was already missing or damaged.
+17. Running short of memory never loses an expectation, or leaves half of a change.
 
 ## Other rules
 - A node is a platform or a group. A group receives nothing, so files move to groups when that saves
@@ -61,7 +69,8 @@
   the sizes that README.md gives. It holds up other writes, but not reads.
 - Anyone who can reach the server may read.
 - Test machines are trusted, so waiting outputs have no quota or expiry of their own. A real run's
-  outputs matter more. If they fill memory, every machine's new outputs get 507.
+  outputs matter more. If they fill memory, other requests may be refused as README.md says, but an
+  expectation can still be downloaded, and a stray test removed unless it's on very many platforms.
 - A token may use 100,000 idempotency keys in a day. Past that, a write with a new key gets 429.
 - A platform has at most one waiting output for each test. Its next upload replaces that, or clears
   it if the upload matches. Accepting that output for that platform clears it too.

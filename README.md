@@ -119,17 +119,26 @@ Builds from before these routes can't serve data in which a node has been remove
 
 ### If requests start to fail
 
-**Uploads get 507 `memory`.** Each waiting output takes memory and never expires, so a machine that
-keeps uploading under new names can fill it. Then every machine's new outputs are refused, though
-reads, acceptances and removals still work. The log warns once half of memory is used.
+**Memory is short.** Each waiting output takes memory and never expires, so a machine that keeps
+uploading under new names can fill it. The log warns once half of memory is used, and it counts as
+full at three quarters. Every machine's new outputs are refused first, and other requests may follow:
+
+| Reply | What can get it | What has changed |
+|-|-|-|
+| 507 `memory` | With memory full: an upload, an acceptance, adding a node, renaming a node, removing or moving a node and its dry run, renaming a test, or removing a test that's on very many platforms | Nothing |
+| 503 `unavailable` | With memory nearly used up: a long list, a large explanation, or removing or moving a node | Nothing |
+
+Running short never loses an expectation, or leaves half of a change. An expectation can still be
+downloaded, and a stray test can still be removed, unless it's on very many platforms. That can be as
+few as 150 with `STET_MEMORY=64M` and a name of 1,000 bytes, and is more with more memory. To recover:
 - Restart with more memory. The limit is `STET_MEMORY`, as in `STET_MEMORY=4G`, or else the
   container's or the machine's.
-- Or find the outputs and who sent them with `GET /actual`, stop that machine, and remove its stray
-  tests one at a time with `DELETE /tests/TEST`. That removes a test's expectations too, so don't use
-  it on a real test. A real test's output stops waiting once it's accepted, or its platform uploads
-  one that matches.
+- Or find the outputs and who sent them with `GET /actual`, using a small `limit`. Stop that machine,
+  and remove its stray tests one at a time with `DELETE /tests/TEST`, leaving any that's refused for
+  last. That removes a test's expectations too, so don't use it on a real test. Accepting the outputs
+  isn't a way out, since an expectation takes memory too.
 
-Then upload the refused outputs again.
+Then send the refused requests again.
 
 **Writes get 429 `too_many`.** That token has used 100,000 idempotency keys in the last day, and a
 restart doesn't clear them. Leave the `Idempotency-Key` header off, or wait for the keys to be a day
@@ -263,6 +272,8 @@ and a caller's role.
   1 GiB.
 - That reshaping a tree of 100,000 tests that share a file takes under ten seconds, with 7 nodes and
   with 1,000 (test/retire.stet). The other sizes above were measured by hand.
+- What a server with full memory refuses, that those refusals change nothing, and that more memory
+  ends them (test/full_memory.stet).
 
 **Neither:** that a file counts against its uploader, and that an upload is refused once a quota is
 full. Nothing here stores 100 GiB or a million files, so the counting is left to the server library.
