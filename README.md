@@ -126,6 +126,7 @@ full at three quarters. Every machine's new outputs are refused first, and other
 | Reply | What can get it | What has changed |
 |-|-|-|
 | 507 `memory` | With memory full: an upload, an acceptance, adding a node, renaming a node, removing or moving a node and its dry run, renaming a test, or removing a test that's on very many platforms | Nothing |
+| 507 `over_memory` | At any time: removing or moving a node, and its dry run, if that needs over three quarters of memory | Nothing |
 | 503 `unavailable` | With memory nearly used up: a long list, a large explanation, or removing or moving a node | Nothing |
 
 Running short never loses an expectation, or leaves half of a change. An expectation can still be
