@@ -63,8 +63,8 @@
 - A test's rename has no dry run. It's refused with the first of these that applies: 401 or 403, 400
   `stray_query`, 400 for a bad body or `bad_test_name` for a name that no upload could use, 404 if
   no platform has a file for the test, even if outputs wait, and 409 `name_taken`.
-- A dry run gives the reply or the refusal that the real request would, and ignores its
-  `Idempotency-Key`.
+- A dry run gives the reply or the refusal that the real request would, unless that would run out of
+  memory or disk while it's being saved. It ignores its `Idempotency-Key`.
 - With 100,000 tests, removing, moving or renaming a node takes under ten seconds, up to any one of
   the sizes that README.md gives. It holds up other writes, but not reads.
 - Anyone who can reach the server may read.

@@ -106,10 +106,13 @@ run. Reads go on meanwhile, and other writes wait. These times are for 100,000 t
 
 So it takes under ten seconds for up to about five million entries, or about 100,000 deleted files.
 That's for one of the table's sizes at a time, since their times add up, and not for millions of
-entries in tests with hundreds of different files each. A change that needs over three quarters of the server's memory gets 507 `over_memory`, and
-one that computes for 40 seconds gets 422 `over_cpu`. Neither changes anything. Then restart with
-more memory, or move a group's children away one at a time before you remove it. A dry run saves
-nothing, so it can't tell you that the disk or the store would be too full for the real change.
+entries in tests with hundreds of different files each.
+
+A change that needs over three quarters of the server's memory gets 507 `over_memory`, and one that
+computes for 40 seconds gets 422 `over_cpu`. Neither changes anything. Then restart with more memory,
+or move a group's children away one at a time before you remove it. Saving takes memory too, and a
+change that runs out then gets 500 `unsure`. "If requests start to fail" says how to see whether it
+happened. A dry run saves nothing, so it doesn't rule that out, or a disk or a store that's too full.
 
 A platform with about a million different waiting outputs can't be removed until most of them are
 cleared, by accepting them, uploading matches or removing their tests. After a removal deletes very
@@ -128,6 +131,7 @@ full at three quarters. Every machine's new outputs are refused first, and other
 | 507 `memory` | With memory full: an upload, an acceptance, adding a node, renaming a node, removing or moving a node and its dry run, renaming a test, or removing a test that's on very many platforms | Nothing |
 | 507 `over_memory` | At any time: removing or moving a node, and its dry run, if that needs over three quarters of memory | Nothing |
 | 503 `unavailable` | With memory nearly used up: a long list, a large explanation, or removing or moving a node | Nothing |
+| 500 `unsure` | A write that runs out of memory while it's being saved, most likely removing or moving a node. A dry run that got 200 doesn't rule this out | All of the change, or none of it |
 
 Running short never loses an expectation, or leaves half of a change. An expectation can still be
 downloaded, and a stray test can still be removed, unless it's on very many platforms. That can be as
@@ -139,7 +143,9 @@ few as 150 with `STET_MEMORY=64M` and a name of 1,000 bytes, and is more with mo
   last. That removes a test's expectations too, so don't use it on a real test. Accepting the outputs
   isn't a way out, since an expectation takes memory too.
 
-Then send the refused requests again.
+Then send the refused requests again. After a 500 `unsure`, first see whether the change happened:
+restart with more memory, and look for the node and its parent in `GET /platforms`, or for another
+write in `GET /tests/TEST` and `GET /actual`.
 
 **Writes get 429 `too_many`.** That token has used 100,000 idempotency keys in the last day, and a
 restart doesn't clear them. Leave the `Idempotency-Key` header off, or wait for the keys to be a day
@@ -274,7 +280,8 @@ and a caller's role.
 - That reshaping a tree of 100,000 tests that share a file takes under ten seconds, with 7 nodes and
   with 1,000 (test/retire.stet). The other sizes above were measured by hand.
 - What a server with full memory refuses, that those refusals change nothing, and that more memory
-  ends them (test/full_memory.stet).
+  ends them (test/full_memory.stet). That a removal that's short of memory happens whole or not at
+  all (test/short_memory.stet).
 
 **Neither:** that a file counts against its uploader, and that an upload is refused once a quota is
 full. Nothing here stores 100 GiB or a million files, so the counting is left to the server library.
