@@ -3,9 +3,9 @@
 ## Open questions
 - **With memory full, may removing a stray test be refused if it's on very many platforms?** Removing
   one is meant to work then. But the runtime stops any request that needs more than about 1% of
-  memory, which with `STET_MEMORY=64M` is a test that waits on about 150 platforms if its name has
-  1,000 bytes, or 500 if it's short. Removing it in pieces could leave half of a change, against rule
-  17. So for now it gets 507 `memory` and changes nothing, and README.md gives that as a limit.
+  memory, which with `STET_MEMORY=64M` is a test that waits on over 100 platforms if its name has
+  1,000 bytes, or over 300 if it's short. Removing it in pieces could leave half of a change, against
+  rule 17. So for now it gets 507 `memory` and changes nothing, and README.md gives that as a limit.
 
 ## What must always hold
 1. Rearranging never changes the bytes that any platform receives.
@@ -79,8 +79,9 @@
   that isn't exactly 64 of `0-9` and `a-f` is a bad body, and gets a 400 that gives that form.
 - An acceptance first reads its file back. If the bytes are missing or wrong, it gets 409
   `damaged_file`, even for a platform that already expects that file. If they can't be read for
-  another reason, such as the file's permissions, it gets 503. Every other refusal of the request
-  comes before those, and a repeated `Idempotency-Key` gets its first reply.
+  another reason, such as the file's permissions, it gets 503. Every other refusal comes before
+  those, except one that only saving would meet, such as a full disk's. A repeated `Idempotency-Key`
+  gets its first reply.
 - A waiting output can be replaced between being listed and being downloaded. So the hash to accept is
   the download's, which is also the file name that it's sent under.
 - No history is kept. A file that nothing expects and that isn't waiting is deleted, so going back

@@ -134,8 +134,8 @@ full at three quarters. Every machine's new outputs are refused first, and other
 | 500 `unsure` | A write that runs out of memory while it's being saved, most likely removing or moving a node. A dry run that got 200 doesn't rule this out | All of the change, or none of it |
 
 Running short never loses an expectation, or leaves half of a change. An expectation can still be
-downloaded, and a stray test can still be removed, unless it's on very many platforms. That can be as
-few as 150 with `STET_MEMORY=64M` and a name of 1,000 bytes, and is more with more memory. To recover:
+downloaded, and a stray test can still be removed, unless it's on very many platforms. With a name of
+1,000 bytes, that's over about 100 at `STET_MEMORY=64M`, and at 1G even 1,000 is fine. To recover:
 - Restart with more memory. The limit is `STET_MEMORY`, as in `STET_MEMORY=4G`, or else the
   container's or the machine's.
 - Or find the outputs and who sent them with `GET /actual`, using a small `limit`. Stop that machine,

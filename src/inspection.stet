@@ -22,7 +22,8 @@ pub fn inspect(digest: Str) -> Finding {
   }
 }
 
-// The library checks only a CRC of each block, so this works out the whole hash again.
+// `blobs.read` isn't in this kit's docs, but nothing else can read an upload without sending it. It
+// makes a download's checks, which are only CRCs, so this also works out the whole hash again.
 fn read_back(file: File) -> Finding {
   var hash = Sha256.new()
   blobs.read(database.upload_folder(), file.blob, 0, file.blob.size, chunk => {
