@@ -1,11 +1,7 @@
 # Notes
 
 ## Open questions
-- **With memory full, may removing a stray test be refused if it's on very many platforms?** Removing
-  one is meant to work then. But the runtime stops any request that needs more than about 1% of
-  memory, which with `STET_MEMORY=64M` is a test that waits on over 100 platforms if its name has
-  1,000 bytes, or over 300 if it's short. Removing it in pieces could leave half of a change, against
-  rule 17. So for now it gets 507 `memory` and changes nothing, and README.md gives that as a limit.
+None.
 
 ## What must always hold
 1. Rearranging never changes the bytes that any platform receives.
@@ -71,6 +67,7 @@
 - Test machines are trusted, so waiting outputs have no quota or expiry of their own. A real run's
   outputs matter more. If they fill memory, other requests may be refused as README.md says, but an
   expectation can still be downloaded, and a stray test removed unless it's on very many platforms.
+  Removing that one may get 507 `memory`, which changes nothing.
 - A token may use 100,000 idempotency keys in a day. Past that, a write with a new key gets 429.
 - A platform has at most one waiting output for each test. Its next upload replaces that, or clears
   it if the upload matches. Accepting that output for that platform clears it too.

@@ -130,7 +130,7 @@ full at three quarters. Every machine's new outputs are refused first, and other
 |-|-|-|
 | 507 `memory` | With memory full: an upload, an acceptance, adding a node, renaming a node, removing or moving a node and its dry run, renaming a test, or removing a test that's on very many platforms | Nothing |
 | 507 `over_memory` | At any time: removing or moving a node, and its dry run, if that needs over three quarters of memory | Nothing |
-| 503 `unavailable` | With memory nearly used up: a long list, a large explanation, or removing or moving a node | Nothing |
+| 503 `unavailable` | With memory nearly used up: a long list, a large explanation, removing or moving a node, or removing a test that's on very many platforms | Nothing |
 | 500 `unsure` | A write that runs out of memory while it's being saved, most likely removing or moving a node. A dry run that got 200 doesn't rule this out | All of the change, or none of it |
 
 Running short never loses an expectation, or leaves half of a change. An expectation can still be
@@ -280,8 +280,9 @@ and a caller's role.
 - That reshaping a tree of 100,000 tests that share a file takes under ten seconds, with 7 nodes and
   with 1,000 (test/retire.stet). The other sizes above were measured by hand.
 - What a server with full memory refuses, that those refusals change nothing, and that more memory
-  ends them (test/full_memory.stet). That a removal that's short of memory happens whole or not at
-  all (test/short_memory.stet).
+  ends them (test/full_memory.stet), including the removal of a test that's on 300 platforms
+  (test/wide_removal.stet). That a removal that's short of memory happens whole or not at all
+  (test/short_memory.stet).
 
 **Neither:** that a file counts against its uploader, and that an upload is refused once a quota is
 full. Nothing here stores 100 GiB or a million files, so the counting is left to the server library.

@@ -1,35 +1,11 @@
 // Fills the built server's memory with stray outputs, and then tries to use it and to recover.
 import exec
 import settings
-import tasks
 import web
+import ./support/filling { fill_with_strays, padding, until_refused }
 import ./support/readme { check_documented }
 import ./support/server {
   accept, acceptance, add_node, check, expected, machine_token, outcome, start, token, upload,
-}
-
-const senders = 16
-const padding: Text = "x".repeat(980)
-
-// The names alone of this many would take more than the server's memory.
-const max_strays = 70_000
-
-// Sends a request for each number below `limit`, until each sender has had one refused. Returns the
-// numbers that were.
-fn until_refused(request: Str, limit: Int, send: concurrent fn(Int) -> Text) -> List<Int> {
-  refused: List<Int?> = tasks.map_index(senders, first => {
-    for number in first..limit by senders {
-      reply = send(number)
-      if reply != "200" {
-        check_documented(request, reply)
-        return some(number)
-      }
-    }
-
-    none
-  })
-
-  refused.filter_map(number => number)
 }
 
 // The tree, the start of each list, and the tests that aren't strays.
@@ -86,11 +62,7 @@ fn main() {
   _ = accept(api, "t", "only", ["linux"])
   upload(machine, "linux", "t", "newer")
 
-  refused = until_refused("an upload", max_strays, number => {
-    outcome(machine, "PUT", "/actual/linux/stray/{number}/{padding}", "o")
-  })
-
-  stored = refused.min() else panic("memory didn't fill")
+  stored = fill_with_strays(machine)
   for number in until_refused("an acceptance", stored, number => {
     outcome(api, "POST", "/accept", acceptance("stray/{number}/{padding}", "o", ["linux"]))
   }) {
