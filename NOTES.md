@@ -67,7 +67,7 @@ None.
 - Test machines are trusted, so waiting outputs have no quota or expiry of their own. A real run's
   outputs matter more. If they fill memory, other requests may be refused as README.md says, but an
   expectation can still be downloaded, and a stray test removed unless it's on very many platforms.
-  Removing that one may get 507 `memory`, which changes nothing.
+  Removing that one may get 507 `memory`, which changes nothing. Any other may need another try.
 - A token may use 100,000 idempotency keys in a day. Past that, a write with a new key gets 429.
 - A platform has at most one waiting output for each test. Its next upload replaces that, or clears
   it if the upload matches. Accepting that output for that platform clears it too.

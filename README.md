@@ -131,11 +131,13 @@ full at three quarters. Every machine's new outputs are refused first, and other
 | 507 `memory` | With memory full: an upload, an acceptance, adding a node, renaming a node, removing or moving a node and its dry run, renaming a test, or removing a test that's on very many platforms | Nothing |
 | 507 `over_memory` | At any time: removing or moving a node, and its dry run, if that needs over three quarters of memory | Nothing |
 | 503 `unavailable` | With memory nearly used up: a long list, a large explanation, removing or moving a node, or removing a test that's on very many platforms | Nothing |
-| 500 `unsure` | A write that runs out of memory while it's being saved, most likely removing or moving a node. A dry run that got 200 doesn't rule this out | All of the change, or none of it |
+| 500 `unsure` | Any write that runs out of memory as it starts, or while it's being saved. That's most likely for removing or moving a node, where a dry run that got 200 doesn't rule this out | All of the change, or none of it |
 
 Running short never loses an expectation, or leaves half of a change. An expectation can still be
 downloaded, and a stray test can still be removed, unless it's on very many platforms. With a name of
-1,000 bytes, that's over about 100 at `STET_MEMORY=64M`, and at 1G even 1,000 is fine. To recover:
+1,000 bytes, that's over about 100 at `STET_MEMORY=64M`, and at 1G even 1,000 is fine. The last of the
+memory can also go for a moment, as when the store compacts its log. Even a short list or a small
+removal may then be refused, and need another try. To recover:
 - Restart with more memory. The limit is `STET_MEMORY`, as in `STET_MEMORY=4G`, or else the
   container's or the machine's.
 - Or find the outputs and who sent them with `GET /actual`, using a small `limit`. Stop that machine,

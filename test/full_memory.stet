@@ -1,11 +1,31 @@
 // Fills the built server's memory with stray outputs, and then tries to use it and to recover.
 import exec
 import settings
+import tasks
 import web
 import ./support/filling { fill_with_strays, padding, until_refused }
-import ./support/readme { check_documented }
+import ./support/readme { check_documented, check_write_documented }
 import ./support/server {
   accept, acceptance, add_node, check, expected, machine_token, outcome, start, token, upload,
+}
+
+// The last of the memory can go for a moment, as when the store compacts its log. So this asks
+// again, for up to five seconds, until `attempt` has an answer.
+fn patiently<T>(attempt: fn() -> T?) -> T {
+  for _ in 0..50 {
+    if attempt() is some(answer) { return answer }
+    _ = tasks.sleep(100ms)
+  }
+
+  panic("a request that should fit is still refused")
+}
+
+fn fetch(api: web.Client, path: Url) -> List<u8> {
+  patiently(() => {
+    :response(reply) = api.send(path, web.Request {}) else panic("the server didn't reply")
+    check(reply.status is 200 | 503, "a read doesn't get {reply.status}")
+    if reply.status == 200 { some(reply.body) } else { none }
+  })
 }
 
 // The tree, the start of each list, and the tests that aren't strays.
@@ -15,7 +35,7 @@ fn holdings(api: web.Client) -> List<List<u8>> {
     "/tests/t", "/tests/u1", "/expected/linux/t", "/actual/linux/t",
   ]
 
-  paths.map(path => api.request(path, web.Request {}).body)
+  paths.map(path => fetch(api, path))
 }
 
 // A request either takes effect, or gets a reply that README.md gives and changes nothing.
@@ -23,7 +43,7 @@ fn try_write(api: web.Client, request: Str, method: Literal, path: Url, body: St
   before = holdings(api)
   reply = outcome(api, method, path, body)
   is_done = reply.starts_with("2")
-  if not is_done { check_documented(request, reply) }
+  if not is_done { check_write_documented(request, reply) }
   check((holdings(api) != before) == is_done, "{request} changes something just if it's done")
   check(expected(api, "linux", "t") == "only", "linux gets its file after {request}")
 }
@@ -44,6 +64,14 @@ fn try_every_route(api: web.Client) {
   try_write(api, "renaming a node", "PATCH", "/platforms/bsd", `{"name":"freebsd"}`)
   try_write(api, "removing or moving a node", "PATCH", "/platforms/mac", `{"parent":"linux"}`)
   try_write(api, "removing or moving a node", "DELETE", "/platforms/mac")
+}
+
+fn remove_stray(api: web.Client, number: Int) {
+  _ = patiently(() => {
+    reply = outcome(api, "DELETE", "/tests/stray/{number}/{padding}")
+    check(reply is "204" | "507 memory" | "500 unsure", "a stray's removal doesn't get {reply}")
+    if reply == "204" { some(reply) } else { none }
+  })
 }
 
 fn main() {
@@ -76,16 +104,16 @@ fn main() {
   before = holdings(api)
   dry_run = outcome(api, "DELETE", "/platforms/linux?dry_run=true")
   for reply in [dry_run, outcome(api, "DELETE", "/platforms/linux")] {
-    check(reply.starts_with("507"), "linux has too many outputs to be removed now")
-    check_documented("removing or moving a node", reply)
+    check(
+      reply.starts_with("507") or reply == "500 unsure",
+      "linux has too many outputs to be removed now",
+    )
+    check_write_documented("removing or moving a node", reply)
   }
 
   check(holdings(api) == before, "the refused removal changes nothing")
   check(expected(api, "linux", "t") == "only", "an expectation can be downloaded")
-  check(
-    outcome(api, "DELETE", "/tests/stray/{stored - 1}/{padding}") == "204",
-    "a stray test can be removed",
-  )
+  remove_stray(api, stored - 1)
 
   try_every_route(api)
   kept = holdings(api)

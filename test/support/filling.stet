@@ -1,7 +1,7 @@
 // Fills the memory of a server that was started with 64M.
 import tasks
 import web
-import ./readme { check_documented }
+import ./readme { check_write_documented }
 import ./server { outcome }
 
 const senders = 16
@@ -17,7 +17,7 @@ pub fn until_refused(request: Str, limit: Int, send: concurrent fn(Int) -> Text)
     for number in first..limit by senders {
       reply = send(number)
       if reply != "200" {
-        check_documented(request, reply)
+        check_write_documented(request, reply)
         return some(number)
       }
     }

@@ -12,3 +12,8 @@ pub fn check_documented(request: Str, refusal: Str) {
     "README.md gives {refusal} for {request}",
   )
 }
+
+// The table doesn't list the writes that can get a 500, since all of them can.
+pub fn check_write_documented(request: Str, refusal: Str) {
+  check_documented(if refusal == "500 unsure" { "Any write" } else { request }, refusal)
+}
