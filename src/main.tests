@@ -1545,22 +1545,64 @@ test "a write that asks for a dry run changes nothing, on every route" {
   })
 }
 
-fn is_damaged_file(reply: Reply) -> Bool {
-  is_refused(reply, 409, "damaged_file") and reply.text_at("message").contains("upload")
+test "a sound output is downloaded and accepted for Linux alone, even if it's empty" {
+  with_newer_output(() => {
+    contents = each("newer", "")
+    if contents == "" { expect upload("linux", "t", contents).status() == 200 }
+    expect is_file("/actual/linux/t", contents)
+    expect accept("t", contents, ["linux"]).status() == 200
+    kill()
+    start([])
+    expect is_file("/expected/linux/t", contents)
+    expect is_refused(anonymous().get("/expected/windows/t"), 404, "no_expectation")
+  })
 }
 
-test "a damaged output isn't accepted until it's uploaded again, and other refusals come first" {
+fn is_file(path: Str, contents: Str) -> Bool {
+  download = anonymous().get(path)
+  download.status() == 200 and download.body == contents
+}
+
+test "a download notices a damaged output, which its machine can upload again" {
+  with_newer_output(() => {
+    damage_file("newer", each(Damage.all))
+    expect anonymous().get("/actual/linux/t").status() == 503
+    expect expected("linux", "t") == "only"
+
+    expect upload("linux", "t", "newer").status() == 200
+    expect is_file("/actual/linux/t", "newer")
+    expect accept("t", "newer", ["linux"]).status() == 200
+    expect expected("linux", "t") == "newer"
+  })
+}
+
+test "an acceptance of a damaged output is refused for whatever a sound one would be" {
   with_newer_output(() => {
     expect upload("linux", "other", "x").status() == 200
     damage_file("newer", each(Damage.all))
     expect_no_change(() => {
-      expect is_damaged_file(accept("t", "newer", ["linux"]))
-      expect machine().post("/accept", acceptance("t", "newer", ["linux"])).status() == 403
+      body = acceptance("t", "newer", ["linux"])
+      expect machine().post("/accept", body).status() == 403
+      expect is_refused(maintainer().post("/accept?dry_run=true", body), 400, "stray_query")
+      expect is_bad_hash(accept_hash(digest("newer").upper_ascii(), "linux"))
       expect is_refused(accept("t", "newer", ["nope"]), 404, "unknown_platform")
       expect is_refused(accept("t", "newer", ["all"]), 409, "is_group")
+      expect is_refused(accept_hash("0".repeat(64), "linux"), 409, "unknown_file")
       expect is_refused(accept("other", "newer", ["linux"]), 409, "unknown_file")
     })
 
+    expect expected("linux", "t") == "only"
+  })
+}
+
+fn is_damaged_file(reply: Reply) -> Bool {
+  is_refused(reply, 409, "damaged_file") and reply.text_at("message").contains("upload")
+}
+
+test "a damaged output isn't accepted until it's uploaded again" {
+  with_newer_output(() => {
+    damage_file("newer", each(Damage.all))
+    expect_no_change(() => expect is_damaged_file(accept("t", "newer", ["linux"])))
     expect expected("linux", "t") == "only"
     upload_and_accept("t", "newer", ["linux"])
     expect expected("linux", "t") == "newer"
@@ -1654,10 +1696,7 @@ fn expect_only_sound_file_accepted(size: FileSize, mishap: Mishap, is_waiting: B
       expect accept("t", contents, ["linux", "windows"]).status() == 200
     }
 
-    for platform in ["linux", "windows"] {
-      download = anonymous().get("/expected/{platform}/t")
-      expect download.status() == 200 and download.body == contents
-    }
+    for platform in ["linux", "windows"] { expect is_file("/expected/{platform}/t", contents) }
   })
 }
 

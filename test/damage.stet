@@ -17,17 +17,28 @@ fn change_last_byte() {
   }
 }
 
+// The last block is checked after the status has gone, so the body is cut short.
+fn is_refused_or_cut_short(api: web.Client, path: Url) -> Bool {
+  match api.send(path, web.Request { max_body: max_file_bytes }) {
+    :response(reply) => reply.status == 503
+    :truncated(_, _) => true
+    else => false
+  }
+}
+
 fn main() {
   url = settings.url("URL") else panic("URL isn't set")
   api = web.Client { site: web.site(url), auth: web.bearer_from_secret(token, url) }
   var server = start()
-  add_node(api, "linux", none)
+  add_node(api, "all", none, "group")
+  for name in ["linux", "windows"] { add_node(api, name, "all") }
   upload(api, "linux", "t", "only")
   _ = accept(api, "t", "only", ["linux"])
 
   largest = List.filled_by(max_file_bytes, i => u8(i % 251))
   upload(api, "linux", "t", largest)
   change_last_byte()
+  check(is_refused_or_cut_short(api, "/actual/linux/t"), "the damaged output doesn't arrive whole")
   check(
     outcome(api, "POST", "/accept", acceptance("t", largest, ["linux"])) == "409 damaged_file",
     "the damaged output is refused",
@@ -35,7 +46,13 @@ fn main() {
   check(expected(api, "linux", "t") == "only", "linux keeps its file")
 
   upload(api, "linux", "t", largest)
+  waiting = api.request("/actual/linux/t", web.Request { max_body: max_file_bytes })
+  check(waiting.body == largest, "the output arrives once it's mended")
   _ = accept(api, "t", largest, ["linux"])
-  check(expected(api, "linux", "t") == largest, "linux gets the output once it's mended")
+
+  _ = exec.stop(server, :kill, 0s)
+  server = start()
+  check(expected(api, "linux", "t") == largest, "linux gets the output after a restart")
+  check(outcome(api, "GET", "/expected/windows/t") == "404 no_expectation", "windows has no file")
   check(exec.stop(server, :term, 10s) is :exited(0), "the server stops cleanly")
 }
