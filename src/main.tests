@@ -1595,6 +1595,23 @@ test "an acceptance of a damaged output is refused for whatever a sound one woul
   })
 }
 
+test "a damaged output is accepted, and then it takes a maintainer's upload to mend it" {
+  with_newer_output(() => {
+    damage_file("newer", each(Damage.all))
+    expect accept("t", "newer", ["linux"]).status() == 200
+    expect anonymous().get("/expected/linux/t").status() == 503
+    expect is_refused(accept("t", "only", ["linux"]), 409, "unknown_file")
+
+    expect upload("linux", "t", "newer").json_at("matches") == "true"
+    expect anonymous().get("/expected/linux/t").status() == 503
+
+    expect maintainer().call_with_bytes("PUT", "/actual/linux/t", "newer").status() == 200
+    expect is_file("/expected/linux/t", "newer")
+    expect accept("t", "newer", ["linux"]).status() == 200
+    expect is_file("/expected/linux/t", "newer")
+  })
+}
+
 fn is_damaged_file(reply: Reply) -> Bool {
   is_refused(reply, 409, "damaged_file") and reply.text_at("message").contains("upload")
 }
