@@ -25,8 +25,10 @@ None.
 14. After a test is renamed, each platform receives under the new name exactly what it received under
     the old one, whether that's a file or no file.
 15. A test's rename happens whole or not at all, even in a crash.
-16. An acceptance never gives a platform a file that was already missing or damaged.
-17. Running short of memory never loses an expectation, or leaves half of a change.
+16. Running short of memory never loses an expectation, or leaves half of a change.
+17. The server uses only modules that the toolchain offers, and doesn't depend on private names or on
+    how the stored files are laid out.
+18. A damaged file can be mended by uploading the same bytes again with a maintainer's token.
 
 ## Other rules
 - A node is a platform or a group. A group receives nothing, so files move to groups when that saves
@@ -74,11 +76,8 @@ None.
 - A hash can be accepted if that test expects it, or has it waiting, on any platform. Otherwise the
   reply is 409 `unknown_file`, as it is when a later upload has replaced the reviewed one. A `sha256`
   that isn't exactly 64 of `0-9` and `a-f` is a bad body, and gets a 400 that gives that form.
-- An acceptance first reads its file back. If the bytes are missing or wrong, it gets 409
-  `damaged_file`, even for a platform that already expects that file. If they can't be read for
-  another reason, such as the file's permissions, it gets 503. Every other refusal comes before
-  those, except one that only saving would meet, such as a full disk's. A repeated `Idempotency-Key`
-  gets its first reply.
+- An acceptance doesn't look at the stored bytes, since the toolchain documents no way to read them
+  back. So a file that's missing, damaged or unreadable is accepted like any other.
 - A waiting output can be replaced between being listed and being downloaded. So the hash to accept is
   the download's, which is also the file name that it's sent under.
 - No history is kept. A file that nothing expects and that isn't waiting is deleted, so going back
@@ -115,7 +114,7 @@ None.
 - A file is at most 64 MiB. Each uploader may store 100 GiB and a million files.
 - The same bytes are stored once. An upload that waits for review, or that a maintainer sent, becomes
   the stored copy, and counts against its sender. A machine's upload that matches stores nothing,
-  so it doesn't mend a damaged file. Only a download or an acceptance looks for damage.
+  so it doesn't mend a damaged file. Only a download looks for damage.
 - A page of a list has 100 items, or up to 1,000 by `limit`. A `from` that isn't one of that list's
   gets the first page.
 - The server doesn't start without both lists of tokens, or if they share a name or a token.

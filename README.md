@@ -53,6 +53,27 @@ Android still gets `old`, and the acceptance's reply says why (it's shortened he
       {"platform":"mac","sha256":"cba0…","from":"all","reason":"inherits the file at all, its nearest ancestor with an entry"},
       …]}
 
+### Download an output before you accept it
+
+An acceptance doesn't look at the stored bytes. So an output that the disk has damaged or lost can be
+accepted, with a 200, and **the good file that it replaces may be deleted for good.** Download an
+output in full just before you accept it, since a download notices damage: it gets 503, or is cut
+short.
+
+    curl -f -o output $url/actual/PLATFORM/TEST && sha256sum output
+
+Accept the hash that this prints. A download checks only checksums, which rare damage can pass, but
+the hash is then wrong, and accepting it gets 409 `unknown_file`.
+
+If a damaged output was accepted anyway, its platforms' downloads fail. To mend it, get the same bytes
+again, as by running the test, and upload them for one of those platforms with a maintainer's token:
+
+    curl -X PUT $url/actual/PLATFORM/TEST -H "$ann" --data-binary @output
+
+That mends it for every platform and test that shares it, and drops any output of that test that was
+waiting on that platform. The machine's own upload won't do, since one that matches stores nothing. If
+you can't get those bytes, upload and accept a good file in their place.
+
 ### Renaming a test
 
 When a test is renamed or moves to another folder, carry its files over in one request:
@@ -154,9 +175,9 @@ restart doesn't clear them. Leave the `Idempotency-Key` header off, or wait for 
 old. To avoid it, give each busy machine its own name and token. A key's reply stays in memory for
 that day, and an acceptance's is over 400 KB in the largest tree, so keys can lead to the 507 too.
 
-**A download gets 503 or is cut short, or an acceptance gets 409 `damaged_file`.** The disk may have
-damaged or lost the file. To mend it for every test that shares it, upload the same bytes again with
-a maintainer's token. A machine's upload mends it too, unless its platform already expects those bytes.
+**A download gets 503, or is cut short.** The disk may have damaged or lost the file. To mend it for
+every test that shares it, upload the same bytes again with a maintainer's token. A machine's upload
+mends it too, unless its platform already expects those bytes.
 
 ## Routes
 
@@ -218,8 +239,7 @@ those functions. The server can still refuse any request for its token or its fo
 memory, disk or time.
 - An acceptance gives its file to the platforms that it names. Every other platform, descendants
   included, keeps the file that it had, or keeps having none. No other test's entries change. It's
-  refused just if a name isn't a platform's, the test has no such file, or reading the file back
-  didn't find it sound. That reading is only tested.
+  refused just if a name isn't a platform's, or the test has no such file.
 - A node is added with the name, kind and parent that were asked for, and starts with its parent's
   answers. It's refused only if the name is taken, the tree is full, or the parent is unknown or
   missing.
@@ -251,8 +271,8 @@ memory, disk or time.
 uploader, and with no limit on all of them together, or on the size of a change.
 
 The proofs are about hashes and records, and not about HTTP or the bytes on disk. So they don't say
-that a file can still be downloaded. They take the server library's word for its tables, its indexes
-and a caller's role.
+that a file can still be downloaded, and an acceptance doesn't check that. They take the server
+library's word for its tables, its indexes and a caller's role.
 
 **Only tested:**
 - That the routes hand those functions what the request said, and send the right replies and bytes.
@@ -269,9 +289,10 @@ and a caller's role.
 - Signing in, the rules for names and hashes, an explanation's `reason`, pages, even across a change
   to the tree, and idempotency keys.
 - That a file's bytes stay on the disk while they're needed, and are then deleted, and that an
-  upload mends a damaged copy.
-- That an acceptance notices a copy that's lost, cut short or changed, including the last byte of the
-  largest file (test/damage.stet).
+  upload mends a damaged copy, even one that was accepted.
+- That a download notices a copy that's lost, cut short or changed, including the last byte of the
+  largest file (test/damage.stet). A change that keeps its checksum shows only in the download's hash.
+- That the toolchain offers every module that the server imports (test/modules.stet).
 - Races, in which three callers' replies have to be ones that taking turns would give, crashes, and
   a failing disk. That includes a change to the tree, or a test's rename, happening whole or not at
   all.

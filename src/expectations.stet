@@ -7,7 +7,6 @@ import server/verbs { Verbs }
 import ./downloads
 import ./explanation { Explanation, explain }
 import ./extras
-import ./inspection { Finding }
 import ./lookup
 import ./paging
 import ./state { database, State, TestName, moves_answers, moves_outputs, tree_in }
@@ -35,24 +34,16 @@ data Acceptance is Json { test: TestName, sha256: Hash, platforms: Platforms }
 fn accept(caller: Staff<Text>, request: Request, body: http.Later<Acceptance>) -> Response {
   extras.refuse_query(request)
   wanted = body.read()
-
-  // A change can't read the disk. But it's the change that refuses a damaged file, so that the
-  // other refusals come first, and a repeat gets its first reply.
-  finding = inspection.inspect(wanted.sha256)
-  database.write(request, caller, (state, _) => {
-    http.json_of(200, apply(edit state, wanted, finding))
-  })
+  database.write(request, caller, (state, _) => http.json_of(200, apply(edit state, wanted)))
 }
 
-fn apply(edit state: State, wanted: Acceptance, finding: Finding) -> Explanation {
+fn apply(edit state: State, wanted: Acceptance) -> Explanation {
   spec stored = tree_in(old state.nodes)
 
-  // Only a file that's unknown or wasn't found sound, or a name that isn't a platform's, is
-  // refused.
+  // Only an unknown file, or a name that isn't a platform's, is refused.
   claim if stored.has_unique_names() {
     succeeds
       == ((old state).offers(wanted.test, wanted.sha256)
-        and finding is :sound
         and every name in wanted.platforms { stored.has_platform(name) })
   }
 
@@ -78,26 +69,15 @@ fn apply(edit state: State, wanted: Acceptance, finding: Finding) -> Explanation
 
   tree = state.tree()
   chosen = lookup.platforms(tree, wanted.platforms)
-  if not state.files_of(wanted.test).has(wanted.sha256) { fail unknown_file() }
-  match finding {
-    :sound => {}
-    :damaged => fail error.conflict(
-      "that file's stored copy is missing or damaged, so mend it by uploading the same bytes again with a maintainer's token",
-      code: "damaged_file",
+  if not state.files_of(wanted.test).has(wanted.sha256) {
+    fail error.conflict(
+      "that test has no such file, so a later upload may have replaced it",
+      code: "unknown_file",
     )
-    :not_stored => fail unknown_file()  // It was uploaded after this request arrived.
-    :unreadable(failure) => fail failure
   }
 
   state.accept(tree, wanted.test, chosen, wanted.sha256)
   explain(tree, wanted.test, state.entries(wanted.test))
-}
-
-fn unknown_file() -> error.Error {
-  error.conflict(
-    "that test has no such file, so a later upload may have replaced it",
-    code: "unknown_file",
-  )
 }
 
 fn download(_: Anyone, edit out: http.Stream, request: Request, platform: Str, path: http.Rest) {

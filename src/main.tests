@@ -1612,30 +1612,13 @@ test "a damaged output is accepted, and then it takes a maintainer's upload to m
   })
 }
 
-fn is_damaged_file(reply: Reply) -> Bool {
-  is_refused(reply, 409, "damaged_file") and reply.text_at("message").contains("upload")
-}
-
-test "a damaged output isn't accepted until it's uploaded again" {
-  with_newer_output(() => {
-    damage_file("newer", each(Damage.all))
-    expect_no_change(() => expect is_damaged_file(accept("t", "newer", ["linux"])))
-    expect expected("linux", "t") == "only"
-    upload_and_accept("t", "newer", ["linux"])
-    expect expected("linux", "t") == "newer"
-  })
-}
-
-test "a damaged expectation isn't given to another platform, and can be replaced" {
+test "a damaged expectation can be replaced, and a repeat gets its first reply despite damage" {
   with_newer_output(() => {
     damage = each(Damage.all)
     damage_file("only", damage)
-    expect is_damaged_file(with_key("k").post("/accept", acceptance("t", "only", ["windows"])))
-    expect expected("windows", "t") == ""
-
     body = acceptance("t", "newer", ["linux"])
     first = with_key("k").post("/accept", body)
-    expect first.status() == 200
+    expect first.status() == 200 and expected("linux", "t") == "newer"
     damage_file("newer", damage)
     repeat = with_key("k").post("/accept", body)
     expect repeat.status() == 200 and repeat.body == first.body
@@ -1690,7 +1673,7 @@ fn Mishap.befall(self, path: Str, other: Str) {
 }
 
 // The file waits on Linux, or else Linux expects it. It's then accepted for Windows too.
-fn expect_only_sound_file_accepted(size: FileSize, mishap: Mishap, is_waiting: Bool) {
+fn expect_damage_noticed_and_mended(size: FileSize, mishap: Mishap, is_waiting: Bool) {
   with_newer_output(() => {
     upload_and_accept("t", "good", ["windows"])
     contents = "x".repeat(size)
@@ -1698,49 +1681,45 @@ fn expect_only_sound_file_accepted(size: FileSize, mishap: Mishap, is_waiting: B
     if not is_waiting { expect accept("t", contents, ["linux"]).status() == 200 }
     mishap.befall(path, upload_and_find("other", "y".repeat(max(size, 1))))
 
-    before = everything()
-    reply = accept("t", contents, ["linux", "windows"])
-    wait(1h, jumps: 10)
-    if mishap is :spared {
-      expect reply.status() == 200
-    } else {
-      expect is_damaged_file(reply) and everything() == before
-      expect expected("windows", "t") == "good"
-      if is_waiting { expect expected("linux", "t") == "only" }
+    download = anonymous().get(if is_waiting { "/actual/linux/t" } else { "/expected/linux/t" })
+    match mishap {
+      :spared => expect download.status() == 200 and download.body == contents
+      :disguised => expect digest(download.bytes()) != digest(contents)
+      else => expect download.end is :status(503) | :truncated
+    }
 
-      // Doing as the message says mends it.
+    expect accept("t", contents, ["linux", "windows"]).status() == 200
+    wait(1h, jumps: 10)
+    if mishap is not :spared {
       expect maintainer().call_with_bytes("PUT", "/actual/linux/t", contents).status() == 200
-      expect accept("t", contents, ["linux", "windows"]).status() == 200
     }
 
     for platform in ["linux", "windows"] { expect is_file("/expected/{platform}/t", contents) }
   })
 }
 
-test "an acceptance gives out a file just if its copy is sound, whatever happened to that" (
+test "whatever happened to a copy, its download shows it, and an upload mends it once it's accepted" (
   size: FileSize,
   mishap: Mishap,
   is_waiting: Bool,
 ) {
   set_time_limit(5m)
-  expect_only_sound_file_accepted(size, mishap, is_waiting)
+  expect_damage_noticed_and_mended(size, mishap, is_waiting)
 }
 
-test "an empty file is checked too, and so is each end of a long one" {
+test "damage to an empty file shows too, and so does damage to each end of a long one" {
   mishap = each(Mishap.spared, :lost, :flipped(0, 0), :flipped(139_999, 7), :cut(0), :disguised)
-  expect_only_sound_file_accepted(each(0, 140_000), mishap, true)
+  expect_damage_noticed_and_mended(each(0, 140_000), mishap, true)
 }
 
-test "a file that can't be read for another reason isn't accepted, or called damaged" {
+test "an acceptance doesn't need to be able to read its file" {
   with_newer_output(() => {
     path = upload_and_find("t", "newest")
-    body = acceptance("t", "newest", ["windows"])
-    first = with_key("k").post("/accept", body)
     scenarios.main_host().edit_disk(disk => disk.denied.push(path))
-    expect accept("t", "newest", ["linux"]).status() == 503
-    expect is_refused(accept("t", "newest", ["nope"]), 404, "unknown_platform")
-    expect first.status() == 200 and with_key("k").post("/accept", body).body == first.body
-    expect expected("linux", "t") == "only"
+    expect accept("t", "newest", ["linux"]).status() == 200
+    expect anonymous().get("/expected/linux/t").status() == 503
+    scenarios.main_host().edit_disk(disk => disk.denied.clear())
+    expect is_file("/expected/linux/t", "newest")
   })
 }
 
@@ -2269,9 +2248,7 @@ test "an upload that races with an acceptance is never accepted in the reviewed 
   })
 }
 
-test "an acceptance that races with uploads of the same bytes isn't taken for damaged" (
-  delays: [u8; 3],
-) {
+test "an acceptance that races with uploads of the same bytes gives those bytes" (delays: [u8; 3]) {
   set_time_limit(5m)
   with_newer_output(() => {
     statuses = simulate(only: [], () => tasks.map_index(3, i => {
@@ -2284,7 +2261,7 @@ test "an acceptance that races with uploads of the same bytes isn't taken for da
   })
 }
 
-test "an acceptance that races with a mending upload is refused, or gives the mended file" (
+test "an acceptance that races with a maintainer's mending upload gives the mended file" (
   delays: [u8; 2],
 ) {
   set_time_limit(5m)
@@ -2292,11 +2269,14 @@ test "an acceptance that races with a mending upload is refused, or gives the me
     damage_file("newer", :deleted)
     replies = simulate(only: [], () => tasks.map_index(2, i => {
       wait(10us * Int(delays[i]))
-      if i == 0 { accept("t", "newer", ["linux"]) } else { upload("linux", "t", "newer") }
+      if i == 0 {
+        accept("t", "newer", ["linux"])
+      } else {
+        maintainer().call_with_bytes("PUT", "/actual/linux/t", "newer")
+      }
     }))
 
-    expect replies[0].status() == 200 or is_damaged_file(replies[0])
-    expect expected("linux", "t") == if replies[0].status() == 200 { "newer" } else { "only" }
+    expect replies.all(reply => reply.status() == 200) and is_file("/expected/linux/t", "newer")
   })
 }
 

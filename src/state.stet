@@ -181,8 +181,6 @@ pub fn State.file(self, digest: Str) -> File {
   @files.get(digest) else panic("the rules keep every file that's in use")
 }
 
-pub fn State.find_file(self, digest: Str) -> File? { @files.get(digest) }
-
 pub fn State.entries(self, test: Str) -> Entries {
   claim every id: NodeId { answer_at(tree_in(@nodes), result, id) == @answer(test, id) } by {
     inheritance.answer_is_held(tree_in(@nodes), result, id)

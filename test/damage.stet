@@ -1,10 +1,10 @@
-// Damages the last byte of the largest output on a real disk, and has the built server accept it.
+// Damages the last byte of the largest output on a real disk, and has the built server send it.
 import exec
 import io
 import settings
 import web
 import ./support/server {
-  accept, acceptance, add_node, check, expected, max_file_bytes, outcome, start, token, upload,
+  accept, add_node, check, expected, max_file_bytes, outcome, start, token, upload,
 }
 
 fn change_last_byte() {
@@ -39,10 +39,6 @@ fn main() {
   upload(api, "linux", "t", largest)
   change_last_byte()
   check(is_refused_or_cut_short(api, "/actual/linux/t"), "the damaged output doesn't arrive whole")
-  check(
-    outcome(api, "POST", "/accept", acceptance("t", largest, ["linux"])) == "409 damaged_file",
-    "the damaged output is refused",
-  )
   check(expected(api, "linux", "t") == "only", "linux keeps its file")
 
   upload(api, "linux", "t", largest)
