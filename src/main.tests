@@ -2,17 +2,28 @@
 import codec
 import concurrency_check
 import json
-import sha256
 import tasks
 import server/access_test { Customer }
 import server/request_search
 import server/scenarios {
-  Reply, TestClient, anonymous, as_user, checkpoint, count_files_containing, kill, power_loss,
-  start, wait,
+  Reply, anonymous, checkpoint, count_files_containing, kill, power_loss, start, wait,
 }
 import ./explanation
 import ./model
 import ./samples
+import ./scenes/support/fixtures {
+  all_expected, every_desktop, every_platform, font_files, with_desktops, with_fonts,
+  with_newer_output, with_releases, with_sample_tree,
+}
+import ./scenes/support/reading {
+  everything, everything_and_files, expect_entries, expect_no_change, expected, is_file, lineage,
+  listed, served_explanation, waiting_outputs,
+}
+import ./scenes/support/requests {
+  accept, accept_hash, acceptance, add_node, add_nodes, digest, is_bad_hash, is_refused,
+  is_stray_query, machine, maintainer, move_node, patch_node, remove_node, rename_node, rename_test,
+  renaming, signed_in, tally, upload, upload_and_accept, with_key,
+}
 import ./tree
 
 with scenarios
@@ -21,23 +32,7 @@ const tokens: [Str] = [
   "MAINTAINER_TOKENS=ann:token-of-ann-0123456789", "MACHINE_TOKENS=bot:token-of-bot-0123456789",
 ]
 
-fn with_server(scene: fn()) { scenarios.run(main, settings: tokens, scene) }
-
-fn signed_in(name: Str) -> TestClient {
-  as_user(name).with_header("authorization", "Bearer token-of-{name}-0123456789")
-}
-
-fn maintainer() -> TestClient { signed_in("ann") }
-fn machine() -> TestClient { signed_in("bot") }
-
-fn add_node(name: Str, parent: Str?, kind: Str = "platform") -> Reply {
-  body = json.object().put("name", name).put("parent", parent).put("kind", kind).finish()
-  maintainer().post("/platforms", body)
-}
-
-fn is_refused(reply: Reply, status: Int, code: Str) -> Bool {
-  reply.status() == status and reply.text_at("error") == code
-}
+pub fn with_server(scene: fn()) { scenarios.run(main, settings: tokens, scene) }
 
 test "the tree has one root, known parents and unique names, even after a crash" {
   with_server(() => {
@@ -94,27 +89,6 @@ test "of two roots that are added at once, only one is kept" {
   })
 }
 
-// The tree of samples.tests, in which "all" and "mac" are groups.
-fn with_sample_tree(scene: fn()) {
-  with_server(() => {
-    add_nodes(samples.sample_nodes())
-    scene()
-  })
-}
-
-fn add_nodes(nodes: [tree.Node]) {
-  for node in nodes {
-    parent = node.parent.map(id => copy nodes[id].name)
-    expect add_node(node.name, parent, node.kind.name).status() == 201
-  }
-}
-
-fn digest(contents: [u8]) -> Text { codec.hex(sha256.sha256(contents)) }
-
-fn upload(platform: Str, test: Str, contents: [u8]) -> Reply {
-  machine().call_with_bytes("PUT", "/actual/{platform}/{test}", contents)
-}
-
 test "an upload replaces the platform's last one, and comes back byte for byte after a crash" {
   with_sample_tree(() => {
     every_byte = List.filled_by(256, i => u8(i))
@@ -158,35 +132,6 @@ test "an upload can't put a control character in a test's name, even one beyond 
     }
   })
 }
-
-fn acceptance(test: Str, contents: Str, platforms: [Str]) -> Text {
-  json.object()
-    .put("test", test)
-    .put("sha256", digest(contents))
-    .put("platforms", platforms)
-    .finish()
-}
-
-fn accept(test: Str, contents: Str, platforms: [Str]) -> Reply {
-  maintainer().post("/accept", acceptance(test, contents, platforms))
-}
-
-fn upload_and_accept(test: Str, contents: Str, platforms: [Str]) {
-  expect upload(platforms[0], test, contents).status() == 200
-  expect accept(test, contents, platforms).status() == 200
-}
-
-const every_platform: [Str] = ["linux", "android", "mac-13", "mac-14", "windows"]
-
-// Returns "" if the platform has no file.
-fn expected(platform: Str, test: Str) -> Text {
-  reply = anonymous().get("/expected/{platform}/{test}")
-  if reply.status() == 200 { return reply.body }
-  expect is_refused(reply, 404, "no_expectation")
-  ""
-}
-
-fn all_expected(test: Str) -> List<Text> { every_platform.map(name => expected(name, test)) }
 
 test "accepting for one platform leaves its child, its siblings and other tests alone" {
   with_sample_tree(() => {
@@ -266,30 +211,6 @@ test "an acceptance and a test's page explain where each platform's answer comes
     expect accepted.text_at("platforms.1.from") == "all"
     expect anonymous().get("/tests/css/a%20b.html").body == accepted.body
   })
-}
-
-// The groups "all" and "mac", and four platforms without children.
-fn with_desktops(scene: fn()) {
-  with_server(() => {
-    add_nodes([
-      samples.group("all", none),
-      samples.platform("linux", 0),
-      samples.platform("windows", 0),
-      samples.group("mac", 0),
-      samples.platform("mac-13", 3),
-      samples.platform("mac-14", 3),
-    ])
-
-    scene()
-  })
-}
-
-const every_desktop: [Str] = ["linux", "windows", "mac-13", "mac-14"]
-
-// These are all of the test's entries, each as a node's name and a file's contents.
-fn expect_entries(wanted: [(Str, Str)], test: Str = "t") {
-  expect served_explanation(test)?.entries
-    == wanted.map(((at, contents)) => explanation.Entry { at, sha256: digest(contents) })
 }
 
 fn source_of(platform: Str) -> Text? {
@@ -461,8 +382,6 @@ fn write_with_keys() -> List<(Int, Text)> {
   replies.map(reply => (reply.status(), copy reply.body))
 }
 
-fn with_key(key: Str) -> TestClient { maintainer().with_header("idempotency-key", key) }
-
 test "a write that repeats an idempotency key doesn't undo later ones, even after a crash" {
   with_sample_tree(() => {
     _ = upload("linux", "t", "to be removed")
@@ -596,10 +515,6 @@ fn with_variant(scene: fn()) {
     expect accept("a.html?v=1", "one", ["linux", "mac"]).status() == 200
     scene()
   })
-}
-
-fn is_stray_query(reply: Reply) -> Bool {
-  is_refused(reply, 400, "stray_query") and reply.text_at("message").contains("%3F")
 }
 
 test "a removal with a stray query removes neither a test nor its variant" {
@@ -788,66 +703,11 @@ test "a semicolon before a slash leads to no other test" {
   expect_whole_name_reached([:semicolon, :slash])
 }
 
-fn add_release_nodes() {
-  add_nodes([
-    samples.group("all", none),
-    samples.platform("linux", 0),
-    samples.platform("android", 1),
-    samples.platform("windows", 0),
-    samples.group("mac", 0),
-    samples.platform("mac-13", 4),
-    samples.platform("mac-14", 4),
-  ])
-}
-
-// The tree and the tests of the ticket about retiring platforms. They take eight entries.
-fn with_releases(scene: fn()) {
-  with_server(() => {
-    add_release_nodes()
-    upload_and_accept("box", "old", ["android", "windows", "mac-13", "mac-14"])
-    upload_and_accept("box", "new", ["linux"])
-    upload_and_accept("font", "plain", ["linux", "android", "windows"])
-    upload_and_accept("font", "thirteen", ["mac-13"])
-    upload_and_accept("font", "fourteen", ["mac-14"])
-    upload_and_accept("legacy", "relic", ["mac-13"])
-    upload_and_accept("menu", "apple", ["mac-13", "mac-14"])
-    expect upload("mac-13", "font", "w").status() == 200
-    expect upload("linux", "legacy", "v").status() == 200
-    scene()
-  })
-}
-
 fn expect_first_entries() {
   expect_entries([("all", "old"), ("linux", "new"), ("android", "old")], "box")
   expect_entries([("all", "plain"), ("mac-13", "thirteen"), ("mac-14", "fourteen")], "font")
   expect_entries([("mac-13", "relic")], "legacy")
   expect_entries([("mac", "apple")], "menu")
-}
-
-fn remove_node(name: Str) -> Reply { maintainer().delete("/platforms/{name}") }
-
-fn tally(reply: Reply) -> List<Int> {
-  expect reply.status() == 200
-  ["entries_before", "entries_after", "tests_dropped", "outputs_dropped"].map(
-    field => reply.int_at(field)
-  )
-}
-
-// Each node's name, and then its parent's or "null".
-fn lineage() -> List<Text> {
-  page = anonymous().get("/platforms")
-  List.filled_by(page.int_at("platforms.size"), at => {
-    parent = page.json_at("platforms.{at}.parent").trim_chars("\"")
-    "{page.text_at("platforms.{at}.name")} {parent}"
-  })
-}
-
-fn waiting_outputs() -> List<Text> { listed("/actual", "outputs", ["test", "platform"]) }
-
-// Every list and every explanation.
-fn everything() -> List<Text> {
-  paths = listed("/tests", "tests", ["test"]).map(test => "/tests/{test}")
-  (paths + ["/platforms", "/tests", "/actual"]).map(path => copy anonymous().get(path).body)
 }
 
 test "a removed platform takes its files and outputs, and a new one of its name gets none of them" {
@@ -946,16 +806,6 @@ test "a refused removal changes nothing" {
     expect is_refused(remove_node("all"), 409, "needs_root")
     expect everything() == before
   })
-}
-
-fn patch_node(name: Str, body: Str) -> Reply { maintainer().patch("/platforms/{name}", body) }
-
-fn move_node(name: Str, parent: Str) -> Reply {
-  patch_node(name, json.object().put("parent", parent).finish())
-}
-
-fn rename_node(name: Str, new_name: Str) -> Reply {
-  patch_node(name, json.object().put("name", new_name).finish())
 }
 
 test "a moved platform keeps its files and its place in the list, and can be moved back" {
@@ -1185,31 +1035,6 @@ test "paging through the tests goes on past one that a removal drops" {
   })
 }
 
-// The tree and the tests of the ticket about renaming a test.
-fn with_fonts(scene: fn()) {
-  with_server(() => {
-    add_release_nodes()
-    upload_and_accept("font", "plain", ["linux", "android", "windows"])
-    upload_and_accept("font", "thirteen", ["mac-13"])
-    upload_and_accept("font", "fourteen", ["mac-14"])
-    upload_and_accept("font/bold", "plain", every_platform)
-    upload_and_accept("legacy", "relic", ["linux"])
-    expect upload("mac-13", "font", "w").status() == 200
-    expect upload("windows", "font", "x").status() == 200
-    wait(1m)
-    scene()
-  })
-}
-
-// What `all_expected` gives for "font".
-const font_files: List<Text> = ["plain", "plain", "thirteen", "fourteen", "plain"]
-
-fn renaming(name: Str) -> Text { json.object().put("name", name).finish() }
-
-fn rename_test(test: Str, name: Str) -> Reply {
-  maintainer().patch("/tests/{test}", renaming(name))
-}
-
 test "a renamed test has the same files and explanation, and can be renamed back" {
   with_fonts(() => {
     before = everything()
@@ -1426,36 +1251,6 @@ test "renaming a test settles the old data's ties" {
   })
 }
 
-// Linux expects "only" of test "t", and its machine's "newer" waits for review. Windows has
-// nothing.
-fn with_newer_output(scene: fn()) {
-  with_server(() => {
-    add_nodes([
-      samples.group("all", none),
-      samples.platform("linux", 0),
-      samples.platform("windows", 0),
-    ])
-    upload_and_accept("t", "only", ["linux"])
-    expect upload("linux", "t", "newer").status() == 200
-    scene()
-  })
-}
-
-// Every list, every explanation and every download of test "t".
-fn everything_and_files() -> List<Text> {
-  paths = ["/expected/linux/t", "/expected/windows/t", "/actual/linux/t", "/actual/windows/t"]
-  everything() + paths.map(path => copy anonymous().get(path).body)
-}
-
-fn expect_no_change(requests: fn()) {
-  before = everything_and_files()
-  requests()
-  expect everything_and_files() == before
-  kill()
-  start([])
-  expect everything_and_files() == before
-}
-
 test "an acceptance or a new node with a query is refused, after its token and before its body" {
   with_newer_output(() => expect_no_change(() => {
     for (path, body) in [
@@ -1556,11 +1351,6 @@ test "a sound output is downloaded and accepted for Linux alone, even if it's em
     expect is_file("/expected/linux/t", contents)
     expect is_refused(anonymous().get("/expected/windows/t"), 404, "no_expectation")
   })
-}
-
-fn is_file(path: Str, contents: Str) -> Bool {
-  download = anonymous().get(path)
-  download.status() == 200 and download.body == contents
 }
 
 test "a download notices a damaged output, which its machine can upload again" {
@@ -1721,15 +1511,6 @@ test "an acceptance doesn't need to be able to read its file" {
     scenarios.main_host().edit_disk(disk => disk.denied.clear())
     expect is_file("/expected/linux/t", "newest")
   })
-}
-
-fn accept_hash(hash: Str, platform: Str) -> Reply {
-  body = json.object().put("test", "t").put("sha256", hash).put("platforms", [platform])
-  maintainer().post("/accept", body.finish())
-}
-
-fn is_bad_hash(reply: Reply) -> Bool {
-  reply.status() == 400 and reply.text_at("message").contains("64 of 0-9 and a-f")
 }
 
 test "a mistyped hash is a bad body, and isn't blamed on a later upload" {
@@ -1961,23 +1742,9 @@ fn World.platform_ids(self) -> List<Int> {
   List.filled_by(@nodes.size, id => id).filter(id => @nodes[id].kind is :platform)
 }
 
-fn served_explanation(test: Str = "t") -> explanation.Explanation? {
-  reply = anonymous().get("/tests/{test}")
-  if reply.status() == 404 { none } else { json.decode<explanation.Explanation>(reply.body) }
-}
-
 fn contents_of(hash: Str?) -> Text {
   given = hash else return ""
   (Contents.all.first_where(each => digest(each.name) == given) else panic("an unknown hash")).name
-}
-
-// Returns a line for each item of a list, with these of its fields.
-fn listed(path: Str, list: Str, fields: [Str]) -> List<Text> {
-  page = anonymous().get(path)
-  List.filled_by(
-    page.int_at("{list}.size"),
-    at => fields.map(field => page.text_at("{list}.{at}.{field}")).join(" "),
-  )
 }
 
 fn World.expect_server_agrees(self) {
