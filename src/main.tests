@@ -11,6 +11,7 @@ import server/scenarios {
 import ./explanation
 import ./samples
 import ./scenes/against_model { Known }
+import ./scenes/damage { damage_file }
 import ./scenes/support/fixtures {
   all_expected, every_desktop, every_platform, font_files, with_desktops, with_fonts,
   with_newer_output, with_releases, with_sample_tree,
@@ -414,53 +415,6 @@ test "a file's bytes are on the disk once, and leave it when the last test stops
   })
 }
 
-type Damage = changed | cut_short | deleted
-
-// Harms the one stored copy of these contents, as a bad disk or an incomplete restore would.
-fn damage_file(contents: Str, damage: Damage) {
-  paths = scenarios.main_host().edit_disk(disk => {
-    disk.files.keys().filter(path => disk.files[path].starts_with(contents))
-  })
-
-  [path] = paths else panic("a file is stored once")
-  stored = scenarios.read_file_bytes(path) else panic("it was just listed")
-  match damage {
-    :changed => scenarios.write_file(path, concat(["?", stored[1..]]))
-    :cut_short => scenarios.write_file(path, stored[..1])
-    :deleted => scenarios.remove_file(path)
-  }
-}
-
-// Linux expects "shared bytes" of test "t", but the disk no longer has them.
-fn with_damaged_file(damage: Damage, scene: fn()) {
-  with_sample_tree(() => {
-    upload_and_accept("t", "shared bytes", ["linux"])
-    damage_file("shared bytes", damage)
-    expect anonymous().get("/expected/linux/t").status() == 503
-    scene()
-  })
-}
-
-test "a new output isn't lost because an earlier copy of its bytes is damaged" {
-  with_damaged_file(each(Damage.all), () => {
-    expect upload("windows", "new", "shared bytes").json_at("matches") == "false"
-    expect anonymous().get("/actual/windows/new").body == "shared bytes"
-    expect accept("new", "shared bytes", ["windows"]).status() == 200
-    power_loss()
-    start([])
-    expect expected("windows", "new") == "shared bytes" and expected("linux", "t") == "shared bytes"
-  })
-}
-
-test "a maintainer mends a damaged expectation by uploading it again" {
-  with_damaged_file(each(Damage.all), () => {
-    reply = maintainer().call_with_bytes("PUT", "/actual/linux/t", "shared bytes")
-    expect reply.json_at("matches") == "true"
-    expect expected("linux", "t") == "shared bytes"
-    expect anonymous().get("/actual").int_at("outputs.size") == 0
-  })
-}
-
 test "a machine's match leaves the stored copy alone, and a copy that's replaced is deleted" {
   with_sample_tree(() => {
     upload_and_accept("t", "shared bytes", ["linux"])
@@ -471,17 +425,6 @@ test "a machine's match leaves the stored copy alone, and a copy that's replaced
     expect upload("windows", "t", "shared bytes").json_at("matches") == "false"
     wait(1h, jumps: 10)
     expect count_files_containing("shared bytes") == 1
-  })
-}
-
-test "whatever fails while a stored copy is being replaced, its file isn't lost" {
-  set_time_limit(5m)
-  with_server(() => {
-    add_nodes([samples.platform("a", none)])
-    upload_and_accept("t", "shared bytes", ["a"])
-    _ = simulate(() => upload("a", "other", "shared bytes"))
-    wait(1h, jumps: 10)
-    expect expected("a", "t") == "shared bytes"
   })
 }
 
@@ -1352,166 +1295,6 @@ test "a sound output is downloaded and accepted for Linux alone, even if it's em
   })
 }
 
-test "a download notices a damaged output, which its machine can upload again" {
-  with_newer_output(() => {
-    damage_file("newer", each(Damage.all))
-    expect anonymous().get("/actual/linux/t").status() == 503
-    expect expected("linux", "t") == "only"
-
-    expect upload("linux", "t", "newer").status() == 200
-    expect is_file("/actual/linux/t", "newer")
-    expect accept("t", "newer", ["linux"]).status() == 200
-    expect expected("linux", "t") == "newer"
-  })
-}
-
-test "an acceptance of a damaged output is refused for whatever a sound one would be" {
-  with_newer_output(() => {
-    expect upload("linux", "other", "x").status() == 200
-    damage_file("newer", each(Damage.all))
-    expect_no_change(() => {
-      body = acceptance("t", "newer", ["linux"])
-      expect machine().post("/accept", body).status() == 403
-      expect is_refused(maintainer().post("/accept?dry_run=true", body), 400, "stray_query")
-      expect is_bad_hash(accept_hash(digest("newer").upper_ascii(), "linux"))
-      expect is_refused(accept("t", "newer", ["nope"]), 404, "unknown_platform")
-      expect is_refused(accept("t", "newer", ["all"]), 409, "is_group")
-      expect is_refused(accept_hash("0".repeat(64), "linux"), 409, "unknown_file")
-      expect is_refused(accept("other", "newer", ["linux"]), 409, "unknown_file")
-    })
-
-    expect expected("linux", "t") == "only"
-  })
-}
-
-test "a damaged output is accepted, and then it takes a maintainer's upload to mend it" {
-  with_newer_output(() => {
-    damage_file("newer", each(Damage.all))
-    expect accept("t", "newer", ["linux"]).status() == 200
-    expect anonymous().get("/expected/linux/t").status() == 503
-    expect is_refused(accept("t", "only", ["linux"]), 409, "unknown_file")
-
-    expect upload("linux", "t", "newer").json_at("matches") == "true"
-    expect anonymous().get("/expected/linux/t").status() == 503
-
-    expect maintainer().call_with_bytes("PUT", "/actual/linux/t", "newer").status() == 200
-    expect is_file("/expected/linux/t", "newer")
-    expect accept("t", "newer", ["linux"]).status() == 200
-    expect is_file("/expected/linux/t", "newer")
-  })
-}
-
-test "a damaged expectation can be replaced, and a repeat gets its first reply despite damage" {
-  with_newer_output(() => {
-    damage = each(Damage.all)
-    damage_file("only", damage)
-    body = acceptance("t", "newer", ["linux"])
-    first = with_key("k").post("/accept", body)
-    expect first.status() == 200 and expected("linux", "t") == "newer"
-    damage_file("newer", damage)
-    repeat = with_key("k").post("/accept", body)
-    expect repeat.status() == 200 and repeat.body == first.body
-    expect is_refused(
-      with_key("k").post("/accept", acceptance("t", "newer", ["windows"])),
-      409,
-      "key_reused",
-    )
-  })
-}
-
-// What may have become of a stored copy. A position counts around from its start.
-type Mishap =
-  | spared
-  | lost
-  | flipped(at: u32, bit: u8)
-  | cut(at: u32)
-  | lengthened(u8)
-  | swapped
-  | disguised
-
-// The library stores a file in blocks of 64 KiB.
-type FileSize = Int where 0 <= it <= 140_000
-
-fn stored_paths() -> List<Text> {
-  scenarios.main_host().edit_disk(disk => disk.files.keys().filter(path => path.contains("blobs/")))
-}
-
-// Returns the path of the upload's stored copy.
-fn upload_and_find(test: Str, contents: [u8]) -> Text {
-  before = stored_paths()
-  expect upload("linux", test, contents).status() == 200
-  [path] = stored_paths().filter(each => not before.has(each)) else panic("a file is stored once")
-  path
-}
-
-// `other` is the path of another file's copy.
-fn Mishap.befall(self, path: Str, other: Str) {
-  var stored = scenarios.read_file_bytes(path) else panic("it was just listed")
-  match self {
-    :spared => {}
-    :lost => return scenarios.remove_file(path)
-    :flipped(at, bit) => stored[Int(at) % stored.size] ^= u8(1) << (bit % 8)
-    :cut(at) => stored.truncate(Int(at) % stored.size)
-    :lengthened(byte) => stored.push(byte)
-    :swapped => stored = scenarios.read_file_bytes(other) else panic("it was just listed")
-    // This is CRC-32C's polynomial, so the library's own checksum doesn't show the change.
-    :disguised => for at, bits in [u8(0xf1), 0x76, 0xec, 0x05, 0x01] { stored[at] ^= bits }
-  }
-
-  scenarios.write_file(path, stored)
-}
-
-// The file waits on Linux, or else Linux expects it. It's then accepted for Windows too.
-fn expect_damage_noticed_and_mended(size: FileSize, mishap: Mishap, is_waiting: Bool) {
-  with_newer_output(() => {
-    upload_and_accept("t", "good", ["windows"])
-    contents = "x".repeat(size)
-    path = upload_and_find("t", contents)
-    if not is_waiting { expect accept("t", contents, ["linux"]).status() == 200 }
-    mishap.befall(path, upload_and_find("other", "y".repeat(max(size, 1))))
-
-    download = anonymous().get(if is_waiting { "/actual/linux/t" } else { "/expected/linux/t" })
-    match mishap {
-      :spared => expect download.status() == 200 and download.body == contents
-      :disguised => expect digest(download.bytes()) != digest(contents)
-      else => expect download.end is :status(503) | :truncated
-    }
-
-    expect accept("t", contents, ["linux", "windows"]).status() == 200
-    wait(1h, jumps: 10)
-    if mishap is not :spared {
-      expect maintainer().call_with_bytes("PUT", "/actual/linux/t", contents).status() == 200
-    }
-
-    for platform in ["linux", "windows"] { expect is_file("/expected/{platform}/t", contents) }
-  })
-}
-
-test "whatever happened to a copy, its download shows it, and an upload mends it once it's accepted" (
-  size: FileSize,
-  mishap: Mishap,
-  is_waiting: Bool,
-) {
-  set_time_limit(5m)
-  expect_damage_noticed_and_mended(size, mishap, is_waiting)
-}
-
-test "damage to an empty file shows too, and so does damage to each end of a long one" {
-  mishap = each(Mishap.spared, :lost, :flipped(0, 0), :flipped(139_999, 7), :cut(0), :disguised)
-  expect_damage_noticed_and_mended(each(0, 140_000), mishap, true)
-}
-
-test "an acceptance doesn't need to be able to read its file" {
-  with_newer_output(() => {
-    path = upload_and_find("t", "newest")
-    scenarios.main_host().edit_disk(disk => disk.denied.push(path))
-    expect accept("t", "newest", ["linux"]).status() == 200
-    expect anonymous().get("/expected/linux/t").status() == 503
-    scenarios.main_host().edit_disk(disk => disk.denied.clear())
-    expect is_file("/expected/linux/t", "newest")
-  })
-}
-
 test "a mistyped hash is a bad body, and isn't blamed on a later upload" {
   with_newer_output(() => expect_no_change(() => {
     right = digest("newer")
@@ -1702,48 +1485,6 @@ test "an acceptance that races with a maintainer's mending upload gives the mend
   })
 }
 
-test "whatever fails, an acceptance happens wholly or not at all, and no file is lost" {
-  set_time_limit(5m)
-  with_sample_tree(() => {
-    upload_and_accept("t", "old", every_platform)
-    (uploaded, accepted) = simulate(() => {
-      (upload("linux", "t", "new"), accept("t", "new", ["linux", "mac-13", "mac-14"]))
-    })
-
-    after: List<Text> = ["new", "old", "new", "new", "old"]
-    if accepted.end is :status(200) {
-      expect all_expected("t") == after
-    } else if all_expected("t") != after {
-      expect all_expected("t").all(contents => contents == "old")
-      if uploaded.end is :status(200) { expect anonymous().get("/actual/linux/t").body == "new" }
-    }
-  })
-}
-
-test "whatever fails, a removal or a move happens wholly or not at all" {
-  set_time_limit(5m)
-  with_server(() => {
-    add_nodes([samples.platform("a", none), samples.platform("b", 0), samples.platform("c", 1)])
-    upload_and_accept("t", "x", ["b", "c"])
-    upload_and_accept("u", "y", ["b"])
-    _ = upload("b", "t", "z")
-    before = everything()
-    is_removal = each(true, false)
-    reply = simulate(() => if is_removal { remove_node("b") } else { move_node("c", "a") })
-    wait(1h, jumps: 10)
-    expect expected("a", "t") == "" and expected("c", "t") == "x" and expected("c", "u") == ""
-    if reply.end is not :status(200) and everything() == before {
-      expect expected("b", "u") == "y" and anonymous().get("/actual/b/t").body == "z"
-    } else if is_removal {
-      expect lineage() == ["a null", "c a"] and waiting_outputs().is_empty()
-      expect listed("/tests", "tests", ["test", "entry_count"]) == ["t 1"]
-    } else {
-      expect lineage() == ["a null", "b a", "c a"] and waiting_outputs() == ["t b"]
-      expect listed("/tests", "tests", ["test", "entry_count"]) == ["t 2", "u 1"]
-    }
-  })
-}
-
 test "of two moves at once that would make a cycle together, one is refused" {
   with_server(() => {
     add_nodes([samples.group("all", none), samples.platform("a", 0), samples.platform("b", 0)])
@@ -1785,31 +1526,6 @@ test "requests that race with a removal see all of it or none" (delays: [u8; 5])
     expect tally(removed) == [8 + other, 6 + other, 0, 2 + late - other]
     expect waiting_outputs() == ["font mac-13"]
     expect expected("android", "other") == if other == 1 { "u" } else { "" }
-  })
-}
-
-test "whatever fails, a test's rename happens wholly or not at all" {
-  set_time_limit(5m)
-  with_server(() => {
-    add_nodes([samples.platform("a", none), samples.platform("b", 0)])
-    upload_and_accept("t", "x", ["a"])
-    for (platform, test, contents) in [("a", "t", "y"), ("b", "t", "z"), ("a", "u", "x")] {
-      _ = upload(platform, test, contents)
-    }
-
-    before = everything()
-    reply = simulate(() => rename_test("t", "u"))
-    wait(1h, jumps: 10)
-    is_undone = reply.end is not :status(200) and everything() == before
-    name = if is_undone { "t" } else { "u" }
-    expect listed("/tests", "tests", ["test"]) == [name]
-    expect expected("a", name) == "x" and expected("b", name) == ""
-    expect anonymous().get("/actual/b/{name}").body == "z"
-    if is_undone {
-      expect anonymous().get("/actual/a/t").body == "y"
-    } else {
-      expect waiting_outputs() == ["u b"]
-    }
   })
 }
 
