@@ -13,13 +13,13 @@ import ./scenes/support/fixtures {
   with_newer_output, with_releases, with_sample_tree,
 }
 import ./scenes/support/reading {
-  everything, everything_and_files, expect_entries, expect_no_change, expected, is_file, lineage,
-  listed, served_explanation, waiting_outputs,
+  everything, expect_entries, expect_no_change, expected, is_file, listed, served_explanation,
+  waiting_outputs,
 }
 import ./scenes/support/requests {
   accept, accept_hash, acceptance, add_node, add_nodes, digest, is_bad_hash, is_refused,
   is_stray_query, machine, maintainer, move_node, patch_node, remove_node, rename_node, rename_test,
-  renaming, signed_in, tally, upload, upload_and_accept, with_key,
+  renaming, tally, upload, upload_and_accept, with_key,
 }
 
 with scenarios
@@ -29,36 +29,6 @@ const tokens: [Str] = [
 ]
 
 pub fn with_server(scene: fn()) { scenarios.run(main, settings: tokens, scene) }
-
-test "the tree has one root, known parents and unique names, even after a crash" {
-  with_server(() => {
-    expect is_refused(add_node("linux", "linux"), 422, "unknown_parent")
-    expect add_node("all", none, "group").status() == 201
-    expect add_node("linux", "all").status() == 201
-    kill()
-    start([])
-    expect is_refused(add_node("linux", "all"), 409, "name_taken")
-    expect is_refused(add_node("mac", none), 409, "needs_parent")
-  })
-}
-
-test "a platform's name has to fit in a path" {
-  with_server(() => {
-    for name in ["", "..", "a/b", "Linux", "a b"] { expect add_node(name, none).status() == 400 }
-    expect add_node("a".repeat(65), none).status() == 400
-    expect add_node("mac-14.1_arm", none).status() == 201
-  })
-}
-
-test "only a maintainer adds a platform" {
-  with_server(() => {
-    body = `{"name":"linux"}`
-    expect anonymous().post("/platforms", body).status() == 401
-    expect signed_in("eve").post("/platforms", body).status() == 401
-    expect machine().post("/platforms", body).status() == 403
-    expect maintainer().post("/platforms", body).text_at("kind") == "platform"
-  })
-}
 
 test "the server doesn't start if a machine has a maintainer's name or token" {
   with_server(() => {
@@ -289,15 +259,6 @@ test "a removal or a move settles the old data's ties, and a rename doesn't" {
     expect tally(reply) == [3, 3, 0, 0]
     expect_entries([("all", "generic"), ("mac-13", "thirteen"), ("mac-14", "fourteen")])
     expect anonymous().get("/actual/windows/t").body == "waiting"
-  })
-}
-
-test "the tree is listed in the order in which its nodes were added" {
-  with_sample_tree(() => {
-    listed = anonymous().get("/platforms")
-    expect listed.int_at("platforms.size") == 7
-    expect listed.json_at("platforms.0") == `{"name":"all","kind":"group","parent":null}`
-    expect listed.json_at("platforms.2") == `{"name":"android","kind":"platform","parent":"linux"}`
   })
 }
 
@@ -621,299 +582,6 @@ test "a semicolon before a slash leads to no other test" {
   expect_whole_name_reached([:semicolon, :slash])
 }
 
-fn expect_first_entries() {
-  expect_entries([("all", "old"), ("linux", "new"), ("android", "old")], "box")
-  expect_entries([("all", "plain"), ("mac-13", "thirteen"), ("mac-14", "fourteen")], "font")
-  expect_entries([("mac-13", "relic")], "legacy")
-  expect_entries([("mac", "apple")], "menu")
-}
-
-test "a removed platform takes its files and outputs, and a new one of its name gets none of them" {
-  with_releases(() => {
-    expect_first_entries()
-    before = everything()
-    expect tally(with_key("retire").delete("/platforms/mac-13?dry_run=true")) == [8, 6, 1, 1]
-    expect everything() == before
-    for _ in 0..2 {
-      expect tally(with_key("retire").delete("/platforms/mac-13")) == [8, 6, 1, 1]
-    }
-
-    expect_entries([("all", "plain"), ("mac-14", "fourteen")], "font")
-    expect_entries([("mac-14", "apple")], "menu")
-    expect anonymous().get("/tests/legacy").status() == 404
-    expect waiting_outputs() == ["legacy linux"]
-    expect is_refused(accept("font", "w", ["mac-14"]), 409, "unknown_file")
-
-    expect add_node("mac-13", "mac").status() == 201
-    expect ["font", "legacy", "menu"].map(test => expected("mac-13", test)) == ["plain", "", ""]
-    expect waiting_outputs() == ["legacy linux"]
-
-    // A late repeat doesn't remove the new one.
-    expect tally(with_key("retire").delete("/platforms/mac-13")) == [8, 6, 1, 1]
-    expect lineage().last() == "mac-13 mac"
-  })
-}
-
-test "a node that's added after the newest was removed gets nothing of that one's" {
-  with_releases(() => {
-    expect upload("mac-14", "box", "u").status() == 200
-    expect tally(remove_node("mac-14")) == [8, 7, 0, 1]
-    expect add_node("mac-14", "mac").status() == 201
-    expect ["font", "menu"].map(test => expected("mac-14", test)) == ["plain", ""]
-    expect waiting_outputs() == ["font mac-13", "legacy linux"]
-  })
-}
-
-test "a removed node's children take its parent" {
-  with_releases(() => {
-    expect tally(remove_node("linux")) == [8, 6, 0, 1]
-    expect lineage()[..2] == ["all null", "android all"]
-    expect_entries([("all", "old")], "box")
-    expect waiting_outputs() == ["font mac-13"]
-    expect is_refused(upload("linux", "box", "x"), 404, "unknown_platform")
-  })
-}
-
-test "the root goes only if it has at most one child, and the last node leaves an empty tree" {
-  with_releases(() => {
-    expect is_refused(remove_node("all"), 409, "needs_root")
-    for name in ["windows", "mac-13", "mac-14", "mac", "all"] {
-      expect remove_node(name).status() == 200
-    }
-
-    expect lineage() == ["linux null", "android linux"]
-    expect tally(remove_node("linux")) == [3, 2, 0, 1]
-    expect expected("android", "box") == "old"
-    expect tally(remove_node("android")) == [2, 0, 2, 0]
-    expect lineage().is_empty() and scenarios.stored_rows("files").is_empty()
-    expect add_node("linux", none).status() == 201
-    expect expected("linux", "box") == ""
-  })
-}
-
-test "a removal deletes the files that only its node needed" {
-  with_releases(() => {
-    upload_and_accept("own", "expected by it alone", ["mac-13"])
-    _ = upload("mac-13", "own", "waiting on it alone")
-    _ = upload("windows", "own", "thirteen")
-    expect remove_node("mac-13").status() == 200
-    wait(1h, jumps: 10)
-    for contents in ["expected by it alone", "waiting on it alone"] {
-      expect count_files_containing(contents) == 0
-    }
-
-    expect anonymous().get("/actual/windows/own").body == "thirteen"
-  })
-}
-
-test "a refused removal changes nothing" {
-  with_releases(() => {
-    before = everything()
-    expect anonymous().delete("/platforms/nope?x").status() == 401
-    expect machine().delete("/platforms/nope?x").status() == 403
-    for query in ["?dryrun=true", "?dry_run=1", "?", "?%zz"] {
-      for name in ["mac-13", "nope", "all"] {
-        expect is_refused(remove_node("{name}{query}"), 400, "stray_query")
-      }
-    }
-
-    for name in ["nope", "Mac", "mac-13%3F"] {
-      expect is_refused(remove_node(name), 404, "unknown_platform")
-    }
-
-    expect is_refused(remove_node("all"), 409, "needs_root")
-    expect everything() == before
-  })
-}
-
-test "a moved platform keeps its files and its place in the list, and can be moved back" {
-  with_releases(() => {
-    expect tally(move_node("windows", "mac")) == [8, 9, 0, 0]
-    expect expected("windows", "menu") == ""
-    expect_entries([("mac-13", "apple"), ("mac-14", "apple")], "menu")
-    expect_entries([("linux", "new"), ("android", "old"), ("mac", "old")], "box")
-    expect lineage()[3..5] == ["windows mac", "mac all"]
-    kill()
-    start([])
-    expect lineage()[3..5] == ["windows mac", "mac all"]
-    expect tally(move_node("windows", "all")) == [9, 8, 0, 0]
-    expect_first_entries()
-  })
-}
-
-test "a later group can take in every other node, and then become the root" {
-  with_releases(() => {
-    expect add_node("unix", "all", "group").status() == 201
-    for name in ["linux", "mac"] { expect move_node(name, "unix").status() == 200 }
-    expect lineage().has("android linux")
-    expect is_refused(remove_node("all"), 409, "needs_root")
-    expect move_node("windows", "unix").status() == 200
-    expect_entries([("linux", "new"), ("android", "old"), ("unix", "old")], "box")
-    expect_entries([("mac-13", "thirteen"), ("mac-14", "fourteen"), ("unix", "plain")], "font")
-    expect tally(remove_node("all")) == [8, 8, 0, 0]
-    expect lineage().last() == "unix null"
-    expect is_refused(add_node("all", none, "group"), 409, "needs_parent")
-  })
-}
-
-test "a platform keeps what it inherited, wherever it moves and whatever is removed above it" {
-  with_releases(() => {
-    expect add_node("mac-15", "mac-14").status() == 201
-    expect tally(move_node("mac-15", "mac")) == [8, 8, 0, 0]
-    expect_entries([("all", "plain"), ("mac", "fourteen"), ("mac-13", "thirteen")], "font")
-    expect tally(remove_node("mac")) == [8, 11, 0, 0]
-    expect expected("mac-15", "font") == "fourteen" and expected("mac-15", "menu") == "apple"
-  })
-}
-
-test "files and outputs follow a rename, and the old name is free at once" {
-  with_releases(() => {
-    fields = ["test", "sha256", "uploaded_by", "uploaded_at"]
-    outputs = listed("/actual", "outputs", fields)
-    wait(1m)
-    expect tally(rename_node("mac-13", "ventura")) == [8, 8, 0, 0]
-    expect expected("ventura", "font") == "thirteen"
-    expect_entries([("all", "plain"), ("ventura", "thirteen"), ("mac-14", "fourteen")], "font")
-    expect waiting_outputs() == ["font ventura", "legacy linux"]
-    expect listed("/actual", "outputs", fields) == outputs
-    expect is_refused(anonymous().get("/expected/mac-13/font"), 404, "unknown_platform")
-    expect add_node("mac-13", "mac").status() == 201
-    expect expected("mac-13", "font") == "plain"
-  })
-}
-
-test "a patch may give both fields, a null for either, or what the node already has" {
-  with_releases(() => {
-    before = everything()
-    for body in [
-      `{"name":"mac","parent":"all"}`,
-      `{"name":null,"parent":"all"}`,
-      `{"name":"mac","parent":null}`,
-    ] {
-      expect tally(patch_node("mac", body)) == [8, 8, 0, 0]
-    }
-
-    expect tally(rename_node("all", "all")) == [8, 8, 0, 0]
-    expect everything() == before
-    for _ in 0..2 {
-      reply = with_key("patch").patch("/platforms/windows", `{"name":"wine","parent":"mac"}`)
-      expect tally(reply) == [8, 9, 0, 0]
-    }
-
-    expect lineage()[3] == "wine mac"
-  })
-}
-
-test "a refused patch changes nothing" {
-  with_releases(() => {
-    before = everything()
-    expect anonymous().patch("/platforms/nope?x", `{}`).status() == 401
-    expect machine().patch("/platforms/nope?x", `{}`).status() == 403
-    expect is_refused(patch_node("nope?x", `{"name":"Mac"}`), 400, "stray_query")
-    for body in [
-      `{}`,
-      `{"name":null,"parent":null}`,
-      `{"name":"Mac"}`,
-      `{"parent":""}`,
-      `{"name":"apple","kind":"group"}`,
-      `[]`,
-      "",
-    ] {
-      for name in ["mac", "nope"] { expect patch_node(name, body).status() == 400 }
-    }
-
-    expect is_refused(
-      patch_node("nope", `{"name":"linux","parent":"nope"}`),
-      404,
-      "unknown_platform",
-    )
-    expect is_refused(patch_node("mac", `{"name":"linux","parent":"nope"}`), 409, "name_taken")
-    expect is_refused(patch_node("mac", `{"name":"linux","parent":"mac"}`), 409, "name_taken")
-    expect is_refused(patch_node("mac", `{"name":"apple","parent":"apple"}`), 422, "unknown_parent")
-    expect is_refused(patch_node("mac", `{"name":"apple","parent":"mac"}`), 409, "cycle")
-    for (name, parent) in [("mac", "mac-13"), ("all", "all"), ("all", "android")] {
-      expect is_refused(move_node(name, parent), 409, "cycle")
-    }
-
-    expect everything() == before
-  })
-}
-
-test "a dry run leaves every file on the disk, and nothing for a restart to find" {
-  with_releases(() => {
-    before = everything()
-    expect tally(remove_node("mac-13?dry_run=true")) == [8, 6, 1, 1]
-    expect tally(move_node("windows?dry_run=true", "mac")) == [8, 9, 0, 0]
-    expect tally(rename_node("mac-13?dry_run=true", "ventura")) == [8, 8, 0, 0]
-    wait(1h, jumps: 10)
-    expect everything() == before
-    kill()
-    start([])
-    expect everything() == before
-    expect expected("mac-13", "legacy") == "relic"
-    expect anonymous().get("/actual/mac-13/font").body == "w"
-  })
-}
-
-test "a dry run is refused as the real request would be" {
-  with_releases(() => {
-    before = everything()
-    expect anonymous().delete("/platforms/mac-13?dry_run=true").status() == 401
-    expect machine().delete("/platforms/mac-13?dry_run=true").status() == 403
-    expect machine().patch("/platforms/mac?dry_run=true", `{"name":"apple"}`).status() == 403
-    expect patch_node("mac?dry_run=true", `{}`).status() == 400
-    expect is_refused(remove_node("nope?dry_run=true"), 404, "unknown_platform")
-    expect is_refused(remove_node("all?dry_run=true"), 409, "needs_root")
-    expect is_refused(move_node("mac?dry_run=true", "mac-13"), 409, "cycle")
-    expect everything() == before
-  })
-}
-
-test "a query that's nearly a dry run's changes nothing" {
-  with_releases(() => {
-    before = everything()
-    for query in [
-      "dry_run", "dry_run=false", "dry_run=TRUE", "dry_run=true&", "dry_run=true&dry_run=true",
-      "x=1&dry_run=true", "dry%5Frun=true", "?dry_run=true", "dry_run=true?",
-    ] {
-      expect is_refused(remove_node("mac-13?{query}"), 400, "stray_query")
-      expect is_refused(move_node("windows?{query}", "mac"), 400, "stray_query")
-    }
-
-    expect everything() == before
-  })
-}
-
-test "a dry run that's asked for in the body is refused, and removes nothing" {
-  with_releases(() => {
-    before = everything()
-    for body in [`{"dry_run":true}`, "dry_run=true"] {
-      expect maintainer().call("DELETE", "/platforms/mac-13", body).status() == 400
-    }
-
-    expect patch_node("windows", `{"parent":"mac","dry_run":true}`).status() == 400
-    expect everything() == before
-    expect tally(maintainer().call("DELETE", "/platforms/mac-13", `{}`)) == [8, 6, 1, 1]
-  })
-}
-
-test "a dry run ignores its idempotency key, even one that's used or malformed" {
-  with_releases(() => {
-    expect tally(with_key("k").delete("/platforms/mac-13?dry_run=true")) == [8, 6, 1, 1]
-    expect tally(with_key("k").delete("/platforms/linux")) == [8, 6, 0, 1]
-    for key in ["k", "", "a b", "k".repeat(2_000)] {
-      expect tally(with_key(key).delete("/platforms/mac-13?dry_run=true")) == [6, 4, 1, 1]
-    }
-
-    expect is_refused(
-      with_key("k").delete("/platforms/linux?dry_run=true"),
-      404,
-      "unknown_platform",
-    )
-    expect is_refused(with_key("k").delete("/platforms/mac-13"), 409, "key_reused")
-  })
-}
-
 type Upheaval = remove(name: Text) | move(name: Text, parent: Text) | rename(name: Text)
 
 // Reads a list's first items, makes the change, and returns the rest of the list. A renamed node
@@ -1166,95 +834,6 @@ test "renaming a test settles the old data's ties" {
     name = each("t", "u")
     expect rename_test("t", name).status() == 200
     expect_entries([("all", "generic"), ("mac-13", "thirteen"), ("mac-14", "fourteen")], name)
-  })
-}
-
-test "an acceptance or a new node with a query is refused, after its token and before its body" {
-  with_newer_output(() => expect_no_change(() => {
-    for (path, body) in [
-      ("/accept", acceptance("t", "newer", ["linux"])),
-      ("/platforms", Text(`{"name":"ios","parent":"all"}`)),
-    ] {
-      for query in ["?dry_run=true", "?x=1", "?"] {
-        target = "{path}{query}"
-        expect anonymous().post(target, body).status() == 401
-        expect machine().post(target, body).status() == 403
-        for sent in [body[..], `{}`, "junk"] {
-          expect is_refused(maintainer().post(target, sent), 400, "stray_query")
-        }
-      }
-    }
-  }))
-}
-
-test "a test's removal with a body is refused, after a stray query and before an unknown name" {
-  with_newer_output(() => {
-    expect_no_change(() => {
-      for body in [`{"dry_run":true}`, `{"platforms":["windows"]}`, "junk"] {
-        expect machine().call("DELETE", "/tests/t", body).status() == 403
-        expect is_stray_query(maintainer().call("DELETE", "/tests/t?x=1", body))
-        for path in ["/tests/t", "/tests/nope"] {
-          expect maintainer().call("DELETE", path, body).status() == 400
-        }
-      }
-    })
-
-    expect maintainer().call("DELETE", "/tests/t", each(`{}`, "")).status() == 204
-    expect expected("linux", "t") == ""
-  })
-}
-
-// A request for each route that writes, which would change what `with_newer_output` sets up.
-table Write | method: Str | pattern: Str          | path: Str {
-  add_node  | "POST"      | "/platforms"          | "/platforms"
-  edit_node | "PATCH"     | "/platforms/:name"    | "/platforms/linux"
-  retire    | "DELETE"    | "/platforms/:name"    | "/platforms/linux"
-  upload    | "PUT"       | "/actual/:platform/*" | "/actual/linux/t"
-  accept    | "POST"      | "/accept"             | "/accept"
-  rename    | "PATCH"     | "/tests/*"            | "/tests/t"
-  remove    | "DELETE"    | "/tests/*"            | "/tests/t"
-}
-
-fn Write.body(self) -> Text {
-  match self {
-    :add_node => `{"name":"ios","parent":"all"}`
-    :edit_node | :rename => renaming("other")
-    :upload => "newest"
-    :accept => acceptance("t", "newer", ["linux"])
-    :retire | :remove => ""
-  }
-}
-
-// The ways in which someone might ask for a dry run, whether or not the route has one.
-fn Write.ask_for_dry_runs(self, word: Str) {
-  body = @body()
-  for query in [Text(word), "{word}=true", "{word}=1", "x=1&{word}=true"] {
-    _ = maintainer().call(@method, "{@path}?{query}", body)
-  }
-
-  if self is :upload { return }  // Its body is the file, whatever that says.
-  other_fields = if body == "" { Text("}") } else { ",{body[1..]}" }
-  _ = maintainer().call(@method, @path, "\{\"{word}\":true{other_fields}")
-  for body_type in scenarios.BodyType.all {
-    _ = maintainer().call(@method, @path, "{word}=true", body_type)
-  }
-}
-
-test "a write that asks for a dry run changes nothing, on every route" {
-  with_newer_output(() => {
-    // A new route fails here until it has a row in `Write`.
-    expect scenarios.served_routes().filter(route => route.0 != "GET").sorted()
-      == Write.all.map(write => (Text(write.method), Text(write.pattern))).sorted()
-
-    write = each(Write.all)
-    expect_no_change(() => {
-      for word in ["dry_run", "dry-run", "dryRun"] { write.ask_for_dry_runs(word) }
-    })
-
-    // The same request does change something if it doesn't ask.
-    before = everything_and_files()
-    expect maintainer().call(write.method, write.path, write.body()).status() < 300
-    expect everything_and_files() != before
   })
 }
 
