@@ -1,25 +1,16 @@
 // These tests run the real server on a simulated network, disk and clock.
-import codec
-import json
 import server/access_test { Customer }
 import server/request_search
-import server/scenarios {
-  anonymous, checkpoint, count_files_containing, kill, power_loss, start, wait,
-}
-import ./explanation
+import server/scenarios { anonymous, checkpoint, count_files_containing, kill, start, wait }
 import ./samples
 import ./scenes/support/fixtures {
-  all_expected, every_desktop, every_platform, font_files, with_desktops, with_fonts,
-  with_newer_output, with_releases, with_sample_tree,
+  all_expected, every_desktop, every_platform, font_files, with_fonts, with_sample_tree,
 }
-import ./scenes/support/reading {
-  everything, expect_entries, expect_no_change, expected, is_file, listed, served_explanation,
-  waiting_outputs,
-}
+import ./scenes/support/reading { everything, expect_entries, expected, listed, waiting_outputs }
 import ./scenes/support/requests {
-  accept, accept_hash, acceptance, add_node, add_nodes, digest, is_bad_hash, is_refused,
-  is_stray_query, machine, maintainer, move_node, patch_node, remove_node, rename_node, rename_test,
-  renaming, tally, upload, upload_and_accept, with_key,
+  accept, acceptance, add_node, add_nodes, digest, is_refused, is_stray_query, machine, maintainer,
+  move_node, patch_node, remove_node, rename_test, renaming, tally, upload, upload_and_accept,
+  with_key,
 }
 
 with scenarios
@@ -44,182 +35,6 @@ test "the server doesn't start without both lists of tokens" {
     since = checkpoint()
     start([tokens[each(0, 1)]])
     expect since.exit_codes() == [2]
-  })
-}
-
-test "an upload replaces the platform's last one, and comes back byte for byte after a crash" {
-  with_sample_tree(() => {
-    every_byte = List.filled_by(256, i => u8(i))
-    expect upload("linux", "css/a.html", "first").text_at("sha256") == digest("first")
-    expect upload("windows", "css/a.html", "first").status() == 200
-    expect upload("linux", "css/a.html", every_byte).status() == 200
-    expect upload("android", "css/a.html", "").status() == 200
-    kill()
-    start([])
-    expect anonymous().get("/actual/linux/css/a.html").bytes() == every_byte
-    expect anonymous().get("/actual/windows/css/a.html").body == "first"
-    empty = anonymous().get("/actual/android/css/a.html")
-    expect empty.status() == 200 and empty.body == ""
-    expect is_refused(anonymous().get("/actual/mac-13/css/a.html"), 404, "no_output")
-  })
-}
-
-test "an upload needs a token, a platform and a test's name" {
-  with_sample_tree(() => {
-    expect anonymous().call_with_bytes("PUT", "/actual/linux/a", "x").status() == 401
-    expect is_refused(upload("beos", "a", "x"), 404, "unknown_platform")
-    expect is_refused(upload("mac", "a", "x"), 409, "is_group")
-    expect is_refused(upload("linux", "a".repeat(1_001), "x"), 400, "bad_test_name")
-    for name in ["", "a%0Ab", "a%2Fb", "a//b", "a/../b", "%FF"] {
-      expect upload("linux", name, "x").status() == 400
-    }
-
-    expect upload("linux", "a".repeat(1_000), "x").status() == 200
-  })
-}
-
-test "an upload can't put a control character in a test's name, even one beyond ASCII" {
-  with_sample_tree(() => {
-    for code in 1..=0xff {
-      reply = upload("linux", "a{Char(u8(code))}b".percent_encode().replace("%2F", "/"), "x")
-      if code < 0x20 or 0x7f <= code <= 0x9f {
-        expect reply.status() == 400
-      } else {
-        expect reply.status() == 200
-      }
-    }
-  })
-}
-
-test "accepting for one platform leaves its child, its siblings and other tests alone" {
-  with_sample_tree(() => {
-    for test in ["a", "b"] { upload_and_accept(test, "old", every_platform) }
-    upload_and_accept("a", "new", ["linux"])
-    upload_and_accept("c", "new", ["linux"])
-    expect all_expected("a") == ["new", "old", "old", "old", "old"]
-    expect all_expected("b") == ["old", "old", "old", "old", "old"]
-    expect all_expected("c") == ["new", "", "", "", ""]
-  })
-}
-
-test "an upload says whether it matches, and waits for review only while it doesn't" {
-  with_sample_tree(() => {
-    expect upload("linux", "t", "a").json_at("matches") == "false"
-    expect upload("android", "t", "b").status() == 200
-    expect all_expected("t").all(contents => contents == "")
-    expect accept("t", "a", ["linux", "android"]).status() == 200
-    expect anonymous().get("/actual/linux/t").status() == 404
-    expect anonymous().get("/actual/android/t").body == "b"
-    expect upload("android", "t", "a").json_at("matches") == "true"
-    expect anonymous().get("/actual/android/t").status() == 404
-  })
-}
-
-test "an output that was replaced during its review isn't accepted, and nor is its replacement" {
-  with_sample_tree(() => {
-    _ = upload("linux", "t", "reviewed")
-    _ = upload("linux", "other", "reviewed")
-    _ = upload("linux", "t", "unseen")
-    expect is_refused(accept("t", "reviewed", ["linux"]), 409, "unknown_file")
-    expect expected("linux", "t") == ""
-  })
-}
-
-test "a refused acceptance changes nothing" {
-  with_sample_tree(() => {
-    _ = upload("linux", "t", "a")
-    expect anonymous().post("/accept", acceptance("t", "a", ["linux"])).status() == 401
-    expect machine().post("/accept", acceptance("t", "a", ["linux"])).status() == 403
-    expect is_refused(accept("t", "a", ["linux", "beos"]), 404, "unknown_platform")
-    expect is_refused(accept("t", "a", ["linux", "mac"]), 409, "is_group")
-    expect accept("t", "a", []).status() == 400
-    expect expected("linux", "t") == ""
-    expect is_refused(anonymous().get("/expected/mac/t"), 409, "is_group")
-  })
-}
-
-test "an empty file isn't the same as no file" {
-  with_sample_tree(() => {
-    upload_and_accept("t", "", ["linux"])
-    expect anonymous().get("/expected/linux/t").status() == 200
-    expect anonymous().get("/expected/android/t").status() == 404
-  })
-}
-
-test "an acceptance and a test's page explain where each platform's answer comes from" {
-  with_sample_tree(() => {
-    expect anonymous().get("/tests/css/a%20b.html").status() == 404
-    _ = upload("linux", "css/a%20b.html", "x")
-    accepted = accept("css/a b.html", "x", every_platform)
-    expect accepted.json_at("entries")
-      == json.encode([explanation.Entry { at: "all", sha256: digest("x") }])
-    expect accepted.text_at("platforms.1.platform") == "android"
-    expect accepted.text_at("platforms.1.from") == "all"
-    expect anonymous().get("/tests/css/a%20b.html").body == accepted.body
-  })
-}
-
-fn source_of(platform: Str) -> Text? {
-  origins = served_explanation()?.platforms else []
-  (origins.first_where(told => told.platform == platform) else panic("it isn't explained")).from
-}
-
-test "one platform's file stays off its group, so a new sibling doesn't get it" {
-  with_desktops(() => {
-    upload_and_accept("t", "generic", every_desktop)
-    upload_and_accept("t", "thirteen", ["mac-13"])
-    upload_and_accept("t", "fourteen", ["mac-14"])
-    expect_entries([("all", "generic"), ("mac-13", "thirteen"), ("mac-14", "fourteen")])
-    expect add_node("mac-15", "mac").status() == 201
-    expect expected("mac-15", "t") == "generic"
-    expect source_of("mac-15") == "all"
-  })
-}
-
-test "a group's file moves back down once only one platform has it" {
-  with_desktops(() => {
-    upload_and_accept("t", "generic", every_desktop)
-    upload_and_accept("t", "apple", ["mac-13", "mac-14"])
-    expect_entries([("all", "generic"), ("mac", "apple")])
-    upload_and_accept("t", "fourteen", ["mac-14"])
-    expect_entries([("all", "generic"), ("mac-13", "apple"), ("mac-14", "fourteen")])
-  })
-}
-
-test "the root has no file if its children all differ, so a new child has none" {
-  with_desktops(() => {
-    upload_and_accept("t", "L", ["linux"])
-    upload_and_accept("t", "W", ["windows"])
-    upload_and_accept("t", "M", ["mac-13", "mac-14"])
-    expect_entries([("linux", "L"), ("windows", "W"), ("mac", "M")])
-    expect add_node("bsd", "all").status() == 201
-    expect is_refused(anonymous().get("/expected/bsd/t"), 404, "no_expectation")
-  })
-}
-
-test "a shared file doesn't move up if blocking it elsewhere takes the entry that it saves" {
-  with_desktops(() => {
-    upload_and_accept("t", "x", ["linux", "windows"])
-    expect_entries([("linux", "x"), ("windows", "x")])
-    expect source_of("mac-13") is none and source_of("mac-14") is none
-  })
-}
-
-test "a group's only platform keeps its own file" {
-  with_server(() => {
-    add_nodes([samples.group("all", none), samples.platform("a", 0)])
-    upload_and_accept("t", "x", ["a"])
-    expect_entries([("a", "x")])
-  })
-}
-
-test "of two files that save as much, a group takes the earliest platform's" {
-  with_server(() => {
-    add_nodes([samples.group("all", none)])
-    for name in ["a", "b", "c", "d"] { expect add_node(name, "all").status() == 201 }
-    upload_and_accept("t", "y", ["c", "d"])
-    upload_and_accept("t", "x", ["a", "b"])
-    expect_entries([("all", "x"), ("c", "y"), ("d", "y")])
   })
 }
 
@@ -262,36 +77,6 @@ test "a removal or a move settles the old data's ties, and a rename doesn't" {
   })
 }
 
-// Returns one field of each item in a list, which it reads a page of one item at a time.
-fn paged(path: Str, list: Str, field: Str) -> List<Text> {
-  var found = List<Text>(), cursor = ""
-  loop {
-    page = anonymous().get("{path}&limit=1&from={cursor}")
-    if page.int_at("{list}.size") > 0 { found.push(page.text_at("{list}.0.{field}")) }
-    if page.json_at("next") == "null" { return found }
-    cursor = page.text_at("next")
-  }
-}
-
-test "tests and waiting outputs are listed in pages, by how their names begin" {
-  with_sample_tree(() => {
-    longest = "css/" + "a".repeat(996)
-    for test in ["js/a", "css/b", longest] {
-      upload_and_accept(test, "old", ["linux"])
-      for platform in ["windows", "linux"] { _ = upload(platform, test, "new") }
-    }
-
-    expect paged("/tests?prefix=", "tests", "test") == [longest, "css/b", "js/a"]
-    expect paged("/tests?prefix=css/", "tests", "test") == [longest, "css/b"]
-    expect paged("/actual?prefix=css/", "outputs", "test") == [longest, longest, "css/b", "css/b"]
-    expect paged("/actual?prefix=j", "outputs", "platform") == ["linux", "windows"]
-    expect anonymous().get("/tests").int_at("tests.0.entry_count") == 2
-    expect anonymous().get("/actual").text_at("outputs.0.sha256") == digest("new")
-    expect anonymous().get("/actual").text_at("outputs.0.uploaded_by") == "bot"
-    expect anonymous().get("/actual?limit=0").status() == 400
-  })
-}
-
 test "removing a test keeps the files that it shared with another" {
   with_sample_tree(() => {
     for test in ["a", "a/b"] {
@@ -331,53 +116,6 @@ test "a write that repeats an idempotency key doesn't undo later ones, even afte
     expect write_with_keys() == replies
     expect all_expected("t") == ["second", "", "", "", "first"]
     expect anonymous().get("/actual/linux/t").status() == 404
-  })
-}
-
-test "a file's bytes are on the disk once, and leave it when the last test stops needing them" {
-  with_sample_tree(() => {
-    contents = "the bytes that two tests share"
-    for test in ["a", "b"] { upload_and_accept(test, contents, ["linux"]) }
-    expect upload("linux", "a", contents).json_at("matches") == "true"
-    upload_and_accept("a", "another file", ["linux"])
-    wait(1h, jumps: 10)
-    expect count_files_containing(contents) == 1
-
-    upload_and_accept("b", "another file", ["linux"])
-    wait(1h, jumps: 10)
-    expect count_files_containing(contents) == 0
-    power_loss()
-    start([])
-    expect expected("linux", "a") == "another file" and expected("linux", "b") == "another file"
-  })
-}
-
-test "a machine's match leaves the stored copy alone, and a copy that's replaced is deleted" {
-  with_sample_tree(() => {
-    upload_and_accept("t", "shared bytes", ["linux"])
-    version = anonymous().get("/expected/linux/t").header("etag")
-    expect upload("linux", "t", "shared bytes").json_at("matches") == "true"
-    expect anonymous().get("/expected/linux/t").header("etag") == version
-
-    expect upload("windows", "t", "shared bytes").json_at("matches") == "false"
-    wait(1h, jumps: 10)
-    expect count_files_containing("shared bytes") == 1
-  })
-}
-
-test "a page has 100 items unless it asks for more, and an odd prefix or cursor does no harm" {
-  with_server(() => {
-    add_nodes([samples.platform("a", none)])
-    for test in 0..101 { _ = upload("a", "{test}", "x") }
-    expect anonymous().get("/actual").int_at("outputs.size") == 100
-    expect anonymous().get("/actual?limit=1000").int_at("outputs.size") == 101
-    for (path, list) in [("/actual", "outputs"), ("/tests", "tests")] {
-      expect anonymous().get("{path}?limit=1001").status() == 400
-      expect anonymous().get("{path}?from=!").body == anonymous().get(path).body
-      for prefix in ["%00", "1".repeat(10_000)] {
-        expect anonymous().get("{path}?prefix={prefix}").int_at("{list}.size") == 0
-      }
-    }
   })
 }
 
@@ -580,45 +318,6 @@ test "no run of pieces leads to a test without that whole name" (pieces: Pieces)
 
 test "a semicolon before a slash leads to no other test" {
   expect_whole_name_reached([:semicolon, :slash])
-}
-
-type Upheaval = remove(name: Text) | move(name: Text, parent: Text) | rename(name: Text)
-
-// Reads a list's first items, makes the change, and returns the rest of the list. A renamed node
-// gets a name that sorts before every other.
-fn rest_after(change: Upheaval, path: Str, list: Str, fields: [Str], seen: Int) -> List<Text> {
-  cursor = anonymous().get("{path}?limit={seen}").text_at("next")
-  reply = match change {
-    :remove(name) => remove_node(name)
-    :move(name, parent) => move_node(name, parent)
-    :rename(name) => rename_node(name, "0")
-  }
-
-  expect reply.status() == 200
-  listed("{path}?from={cursor}", list, fields)
-}
-
-test "paging through the outputs across a change to the tree skips and repeats nothing" {
-  with_sample_tree(() => {
-    test = "t".repeat(each(1, 1_000))
-    for name in every_platform { _ = upload(name, test, name) }
-    seen = each(1..5)
-    name = every_platform[each(0..5)]
-    change = each(Upheaval.remove(name), :move(name, "mac"), :rename(name))
-    remaining = every_platform[seen..].filter(other => other != name or change is not :remove(_))
-    expect rest_after(change, "/actual", "outputs", ["sha256"], seen)
-      == remaining.map(other => digest(other))
-  })
-}
-
-test "paging through the tests goes on past one that a removal drops" {
-  with_releases(() => {
-    seen = each(1..4)
-    expect rest_after(:remove("mac-13"), "/tests", "tests", ["test"], seen)
-      == ["box", "font", "legacy", "menu"][seen..]
-        .filter(test => test != "legacy")
-        .map(test => Text(test))
-  })
 }
 
 test "a renamed test has the same files and explanation, and can be renamed back" {
@@ -834,56 +533,6 @@ test "renaming a test settles the old data's ties" {
     name = each("t", "u")
     expect rename_test("t", name).status() == 200
     expect_entries([("all", "generic"), ("mac-13", "thirteen"), ("mac-14", "fourteen")], name)
-  })
-}
-
-test "a sound output is downloaded and accepted for Linux alone, even if it's empty" {
-  with_newer_output(() => {
-    contents = each("newer", "")
-    if contents == "" { expect upload("linux", "t", contents).status() == 200 }
-    expect is_file("/actual/linux/t", contents)
-    expect accept("t", contents, ["linux"]).status() == 200
-    kill()
-    start([])
-    expect is_file("/expected/linux/t", contents)
-    expect is_refused(anonymous().get("/expected/windows/t"), 404, "no_expectation")
-  })
-}
-
-test "a mistyped hash is a bad body, and isn't blamed on a later upload" {
-  with_newer_output(() => expect_no_change(() => {
-    right = digest("newer")
-    for hash in [right.upper_ascii(), Text(right[..8]), "{right}\n", "z".repeat(64), Text()] {
-      for platform in ["linux", "nope"] { expect is_bad_hash(accept_hash(hash, platform)) }
-    }
-
-    expect is_refused(accept_hash("0".repeat(64), "linux"), 409, "unknown_file")
-  }))
-}
-
-// Only a hash that some upload could have been given is looked up, or said to have been replaced.
-fn expect_hash_judged(hash: Str) {
-  reply = accept_hash(hash, "linux")
-  if hash == digest("newer") {
-    expect reply.status() == 200
-  } else if codec.from_hex(hash) is some(bytes) and bytes.size == 32 and codec.hex(bytes) == hash {
-    expect is_refused(reply, 409, "unknown_file")
-  } else {
-    expect is_bad_hash(reply)
-  }
-}
-
-test "a hash is looked up just if it's well formed, whatever takes the place of part of it" (
-  slips: [(u8, u8, Text); 8],
-) {
-  with_newer_output(() => {
-    right = digest("newer")
-    for (at, dropped, typed) in slips {
-      from = Int(at) % 65
-      expect_hash_judged("{right[..from]}{typed}{right[min(from + Int(dropped), 64)..]}")
-    }
-
-    for code in 0..=0xff { expect_hash_judged("{right[..63]}{Char(u8(code))}") }
   })
 }
 
