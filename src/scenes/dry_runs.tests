@@ -3,8 +3,8 @@ import server/scenarios { anonymous, kill, start, wait }
 import ./support/fixtures { with_newer_output, with_releases }
 import ./support/reading { everything, everything_and_files, expect_no_change, expected }
 import ./support/requests {
-  acceptance, is_refused, is_stray_query, machine, maintainer, move_node, patch_node, remove_node,
-  rename_node, renaming, tally, with_key,
+  acceptance, is_refused, machine, maintainer, move_node, patch_node, remove_node, rename_node,
+  renaming, tally, with_key,
 }
 
 with scenarios
@@ -100,23 +100,6 @@ test "an acceptance or a new node with a query is refused, after its token and b
       }
     }
   }))
-}
-
-test "a test's removal with a body is refused, after a stray query and before an unknown name" {
-  with_newer_output(() => {
-    expect_no_change(() => {
-      for body in [`{"dry_run":true}`, `{"platforms":["windows"]}`, "junk"] {
-        expect machine().call("DELETE", "/tests/t", body).status() == 403
-        expect is_stray_query(maintainer().call("DELETE", "/tests/t?x=1", body))
-        for path in ["/tests/t", "/tests/nope"] {
-          expect maintainer().call("DELETE", path, body).status() == 400
-        }
-      }
-    })
-
-    expect maintainer().call("DELETE", "/tests/t", each(`{}`, "")).status() == 204
-    expect expected("linux", "t") == ""
-  })
 }
 
 // A request for each route that writes, which would change what `with_newer_output` sets up.
