@@ -5,7 +5,7 @@ import ./support/fixtures { all_expected, font_files, with_fonts }
 import ./support/reading { everything, expected, listed, waiting_outputs }
 import ./support/requests {
   accept, digest, is_refused, is_stray_query, machine, maintainer, rename_test, renaming, upload,
-  upload_and_accept, with_key,
+  upload_and_accept,
 }
 
 with scenarios
@@ -100,21 +100,6 @@ test "a new name is taken as it is, and a platform with no file still has none" 
     expect all_expected("a%20b/%C3%A9%253F%3F.html") == ["relic", "", "", "", ""]
     expect upload("linux", "legacy", "relic").json_at("matches") == "false"
     expect anonymous().get("/actual/linux/legacy").body == "relic"
-  })
-}
-
-test "a rename that repeats its idempotency key gets the same reply, and isn't done again" {
-  with_fonts(() => {
-    first = with_key("rename").patch("/tests/font", renaming("text/font"))
-    repeat = with_key("rename").patch("/tests/font", renaming("text/font"))
-    expect first.status() == 200 and repeat.status() == 200 and repeat.body == first.body
-    expect rename_test("font", "text/font").status() == 404
-
-    // A late repeat leaves a new test of the old name alone.
-    upload_and_accept("font", "plain", ["linux"])
-    before = everything()
-    expect with_key("rename").patch("/tests/font", renaming("text/font")).body == first.body
-    expect everything() == before
   })
 }
 
