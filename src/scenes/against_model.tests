@@ -48,6 +48,21 @@ fn node_name(pick: Int) -> Text { "n{pick % 10}" }
 // `tests` has a place for each Subject.
 data World { nodes: List<tree.Node>, tests: List<Known> }
 
+// Gives the server these nodes too.
+fn World.start(nodes: [tree.Node]) -> World {
+  add_nodes(nodes)
+  World { nodes, tests: Subject.all.map(subject => Known.empty(subject.test, nodes.size)) }
+}
+
+fn four_nodes() -> List<tree.Node> {
+  [
+    samples.group("n0", none),
+    samples.platform("n1", 0),
+    samples.platform("n2", 0),
+    samples.platform("n3", 1),
+  ]
+}
+
 fn World.act(edit self, action: Action) {
   match action {
     :grow(pick, is_group) => {
@@ -259,14 +274,7 @@ fn World.expect_test_agrees(self, known: Known, entries: [Text?]) {
 test "the server agrees with a plain list of what each platform expects" (actions: Actions) {
   set_time_limit(5m)
   with_server(() => {
-    nodes: List<tree.Node> = [
-      samples.group("n0", none),
-      samples.platform("n1", 0),
-      samples.platform("n2", 0),
-      samples.platform("n3", 1),
-    ]
-    add_nodes(nodes)
-    var world = World { nodes, tests: Subject.all.map(subject => Known.empty(subject.test, 4)) }
+    var world = World.start(four_nodes())
 
     // With something to accept from the start, more of the actions do something. Only green is
     // shared at first, so the others show that one test can't accept another's file.
@@ -291,9 +299,7 @@ test "the server agrees with that list as a full tree is reshaped" (
 ) {
   set_time_limit(5m)
   with_server(() => {
-    nodes: List<tree.Node> = [samples.group("n0", none)]
-    add_nodes(nodes)
-    var world = World { nodes, tests: Subject.all.map(subject => Known.empty(subject.test, 1)) }
+    var world = World.start([samples.group("n0", none)])
     for at, parent in parents { world.act(:grow(parent, (groups >> at) & 1 == 1)) }
     for id in world.platform_ids() {
       for subject in Subject.all {
@@ -327,14 +333,7 @@ test "the server agrees with that list as tests with files and outputs are renam
 ) {
   set_time_limit(5m)
   with_server(() => {
-    nodes: List<tree.Node> = [
-      samples.group("n0", none),
-      samples.platform("n1", 0),
-      samples.platform("n2", 0),
-      samples.platform("n3", 1),
-    ]
-    add_nodes(nodes)
-    var world = World { nodes, tests: Subject.all.map(subject => Known.empty(subject.test, 4)) }
+    var world = World.start(four_nodes())
     for at, held in platforms {
       id = u8(at + 1)
       for subject in Subject.all {
