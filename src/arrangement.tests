@@ -21,9 +21,9 @@ fn arrange_by_id(tree: Tree, wanted: [Answer]) -> Entries {
   arrange(tree, Wanted { answers: wanted, picks: tree.outline.ids })
 }
 
-// The answers are those of linux, android, mac-13, mac-14 and windows.
+// The answers are those of linux, android, windows, mac-13 and mac-14.
 fn arrange_sample(wanted: [Str; 5]) -> Entries {
-  by_node = ["", wanted[0], wanted[1], "", wanted[2], wanted[3], wanted[4]]
+  by_node = ["", wanted[0], wanted[1], wanted[2], "", wanted[3], wanted[4]]
   arrange_by_id(sample_tree(), by_node.map(text => answer(text)))
 }
 
@@ -32,15 +32,15 @@ test "a file that every platform wants sits at the root" {
 }
 
 test "a file that siblings share moves up to their group" {
-  expect arrange_sample(["a", "a", "b", "b", "a"]) == entries_of([(all, "a"), (mac, "b")])
+  expect arrange_sample(["a", "a", "a", "b", "b"]) == entries_of([(all, "a"), (mac, "b")])
 }
 
 test "one entry without a file can save several with one" {
-  expect arrange_sample(["a", "a", "a", "", "a"]) == entries_of([(all, "a"), (mac_14, "")])
+  expect arrange_sample(["a", "a", "a", "a", ""]) == entries_of([(all, "a"), (mac_14, "")])
 }
 
 test "the root does without a file if that's as few entries" {
-  expect arrange_sample(["a", "a", "a", "a", ""]) == entries_of([(linux, "a"), (mac, "a")])
+  expect arrange_sample(["a", "a", "", "a", "a"]) == entries_of([(linux, "a"), (mac, "a")])
 }
 
 test "of equally good files, a group takes the earliest platform's, wherever that platform is" {

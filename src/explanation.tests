@@ -6,24 +6,24 @@ fn lines(explanation: Explanation) -> List<Text> {
 
 test "each platform is told why it has its file, or why it has none" {
   var entries = Entries()
-  entries[windows] = :no_file
   entries[mac] = :no_file
+  entries[windows] = :no_file
   entries[linux] = :file("b")
   entries[all] = :file("a")
   explanation = explain(sample_tree(), "t", entries)
   expect explanation.entries == [
     Entry { at: "all", sha256: "a" },
     Entry { at: "linux", sha256: "b" },
-    Entry { at: "mac", sha256: none },
     Entry { at: "windows", sha256: none },
+    Entry { at: "mac", sha256: none },
   ]
 
   expect lines(explanation) == [
     "linux has its own file",
     "android inherits the file at linux, its nearest ancestor with an entry",
+    "windows has no file, as its own entry blocks what it would inherit",
     "mac-13 has no file, as the entry at mac blocks what it would inherit",
     "mac-14 has no file, as the entry at mac blocks what it would inherit",
-    "windows has no file, as its own entry blocks what it would inherit",
   ]
 }
 

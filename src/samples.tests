@@ -7,27 +7,27 @@ pub fn group(name: Str, parent: NodeId?) -> Node { Node { name, kind: :group, pa
 pub const all = 0
 pub const linux = 1
 pub const android = 2
-pub const mac = 3
-pub const mac_13 = 4
-pub const mac_14 = 5
-pub const windows = 6
+pub const windows = 3
+pub const mac = 4
+pub const mac_13 = 5
+pub const mac_14 = 6
 
 // all (a group)
 //   linux
 //     android
+//   windows
 //   mac (a group)
 //     mac-13
 //     mac-14
-//   windows
 pub fn sample_nodes() -> List<Node> {
   [
     group("all", none),
     platform("linux", all),
     platform("android", linux),
+    platform("windows", all),
     group("mac", all),
     platform("mac-13", mac),
     platform("mac-14", mac),
-    platform("windows", all),
   ]
 }
 

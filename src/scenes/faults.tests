@@ -29,7 +29,7 @@ test "whatever fails, an acceptance happens wholly or not at all, and no file is
       (upload("linux", "t", "new"), accept("t", "new", ["linux", "mac-13", "mac-14"]))
     })
 
-    after: List<Text> = ["new", "old", "new", "new", "old"]
+    after: List<Text> = ["new", "old", "old", "new", "new"]
     if accepted.end is :status(200) {
       expect all_expected("t") == after
     } else if all_expected("t") != after {

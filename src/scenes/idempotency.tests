@@ -28,7 +28,7 @@ test "a write that repeats an idempotency key doesn't undo later ones, even afte
     kill()
     start([])
     expect write_with_keys() == replies
-    expect all_expected("t") == ["second", "", "", "", "first"]
+    expect all_expected("t") == ["second", "", "first", "", ""]
     expect anonymous().get("/actual/linux/t").status() == 404
   })
 }

@@ -88,15 +88,16 @@ test "maintainers who accept for different platforms at once all get their way" 
   with_sample_tree(() => {
     upload_and_accept("t", "old", every_platform)
     for name in every_platform { _ = upload(name, "t", "for {name}") }
+    chosen = ["linux", "android", "mac-13"]
     statuses = simulate(only: [], () => {
       tasks.map_index(3, i => {
         wait(10us * Int(delays[i]))
-        accept("t", "for {every_platform[i]}", [every_platform[i]]).status()
+        accept("t", "for {chosen[i]}", [chosen[i]]).status()
       })
     })
 
     expect statuses == [200, 200, 200]
-    expect all_expected("t") == ["for linux", "for android", "for mac-13", "old", "old"]
+    expect all_expected("t") == ["for linux", "for android", "old", "for mac-13", "old"]
   })
 }
 

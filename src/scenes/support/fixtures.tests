@@ -13,7 +13,7 @@ pub fn with_sample_tree(scene: fn()) {
   })
 }
 
-pub const every_platform: [Str] = ["linux", "android", "mac-13", "mac-14", "windows"]
+pub const every_platform: [Str] = ["linux", "android", "windows", "mac-13", "mac-14"]
 
 pub fn all_expected(test: Str) -> List<Text> { every_platform.map(name => expected(name, test)) }
 
@@ -50,18 +50,6 @@ pub fn with_newer_output(scene: fn()) {
   })
 }
 
-fn add_release_nodes() {
-  add_nodes([
-    samples.group("all", none),
-    samples.platform("linux", 0),
-    samples.platform("android", 1),
-    samples.platform("windows", 0),
-    samples.group("mac", 0),
-    samples.platform("mac-13", 4),
-    samples.platform("mac-14", 4),
-  ])
-}
-
 // Four tests for a change to the tree to act on, with eight entries between them:
 //   box     "old" at all, "new" at linux, and "old" again at android
 //   font    "plain" at all, "thirteen" at mac-13, and "fourteen" at mac-14
@@ -69,8 +57,7 @@ fn add_release_nodes() {
 //   menu    "apple" at mac
 // The output "w" of font waits on mac-13, and "v" of legacy waits on linux.
 pub fn with_releases(scene: fn()) {
-  with_server(() => {
-    add_release_nodes()
+  with_sample_tree(() => {
     upload_and_accept("box", "old", ["android", "windows", "mac-13", "mac-14"])
     upload_and_accept("box", "new", ["linux"])
     upload_and_accept("font", "plain", ["linux", "android", "windows"])
@@ -90,8 +77,7 @@ pub fn with_releases(scene: fn()) {
 //   legacy     "relic" for linux alone
 // Two outputs of font have waited for a minute: "w" on mac-13, and "x" on windows.
 pub fn with_fonts(scene: fn()) {
-  with_server(() => {
-    add_release_nodes()
+  with_sample_tree(() => {
     upload_and_accept("font", "plain", ["linux", "android", "windows"])
     upload_and_accept("font", "thirteen", ["mac-13"])
     upload_and_accept("font", "fourteen", ["mac-14"])
@@ -105,4 +91,4 @@ pub fn with_fonts(scene: fn()) {
 }
 
 // What `all_expected` gives for "font".
-pub const font_files: List<Text> = ["plain", "plain", "thirteen", "fourteen", "plain"]
+pub const font_files: List<Text> = ["plain", "plain", "plain", "thirteen", "fourteen"]
