@@ -9,21 +9,55 @@ import ./support/requests {
 
 with scenarios
 
-pub type Damage = changed | cut_short | deleted
+// What a bad disk or an incomplete restore may do to a stored copy. A position counts around from
+// its start.
+pub type Damage =
+  | lost
+  | flipped(at: u32, bit: u8)
+  | cut(at: u32)
+  | lengthened(u8)
+  | swapped
+  | disguised
 
-// Harms the one stored copy of these contents, as a bad disk or an incomplete restore would.
+// For the tests that are about what follows damage, and not about its kind.
+const usual_damage: [Damage] = [:flipped(0, 0), :cut(1), :lost]
+
+// A copy has a file's bytes and then its checksums, so it's the shortest that begins with them.
+fn path_of_copy(contents: Str) -> Text {
+  copies = scenarios.main_host().edit_disk(disk => disk.files.filter_map((path, stored) => {
+    is_match =
+      path.contains("blobs/") and stored.size > contents.size and stored.starts_with(contents)
+    if is_match { some((stored.size, copy path)) } else { none }
+  }))
+
+  shortest = copies.map(found => found.0).min()
+  [(_, path)] = copies.filter(found => found.0 == shortest) else panic("a file is stored once")
+  path
+}
+
+fn read_copy(path: Str) -> List<u8> {
+  scenarios.read_file_bytes(path) else panic("it was just listed")
+}
+
+// Harms the one stored copy of these contents.
 pub fn damage_file(contents: Str, damage: Damage) {
-  paths = scenarios.main_host().edit_disk(disk => {
-    disk.files.keys().filter(path => disk.files[path].starts_with(contents))
-  })
-
-  [path] = paths else panic("a file is stored once")
-  stored = scenarios.read_file_bytes(path) else panic("it was just listed")
+  path = path_of_copy(contents)
+  var stored = read_copy(path)
   match damage {
-    :changed => scenarios.write_file(path, concat(["?", stored[1..]]))
-    :cut_short => scenarios.write_file(path, stored[..1])
-    :deleted => scenarios.remove_file(path)
+    :lost => return scenarios.remove_file(path)
+    :flipped(at, bit) => stored[Int(at) % stored.size] ^= u8(1) << (bit % 8)
+    :cut(at) => stored.truncate(Int(at) % stored.size)
+    :lengthened(byte) => stored.push(byte)
+    :swapped => {
+      other = "y".repeat(max(contents.size, 1))
+      expect upload("linux", "other", other).status() == 200
+      stored = read_copy(path_of_copy(other))
+    }
+    // This is CRC-32C's polynomial, so the library's own checksum doesn't show the change.
+    :disguised => for at, bits in [u8(0xf1), 0x76, 0xec, 0x05, 0x01] { stored[at] ^= bits }
   }
+
+  scenarios.write_file(path, stored)
 }
 
 // Linux expects "shared bytes" of test "t", but the disk no longer has them.
@@ -37,7 +71,7 @@ fn with_damaged_file(damage: Damage, scene: fn()) {
 }
 
 test "a new output isn't lost because an earlier copy of its bytes is damaged" {
-  with_damaged_file(each(Damage.all), () => {
+  with_damaged_file(each(usual_damage), () => {
     expect upload("windows", "new", "shared bytes").json_at("matches") == "false"
     expect anonymous().get("/actual/windows/new").body == "shared bytes"
     expect accept("new", "shared bytes", ["windows"]).status() == 200
@@ -48,7 +82,7 @@ test "a new output isn't lost because an earlier copy of its bytes is damaged" {
 }
 
 test "a maintainer mends a damaged expectation by uploading it again" {
-  with_damaged_file(each(Damage.all), () => {
+  with_damaged_file(each(usual_damage), () => {
     reply = maintainer().call_with_bytes("PUT", "/actual/linux/t", "shared bytes")
     expect reply.json_at("matches") == "true"
     expect expected("linux", "t") == "shared bytes"
@@ -58,7 +92,7 @@ test "a maintainer mends a damaged expectation by uploading it again" {
 
 test "a download notices a damaged output, which its machine can upload again" {
   with_newer_output(() => {
-    damage_file("newer", each(Damage.all))
+    damage_file("newer", each(usual_damage))
     expect anonymous().get("/actual/linux/t").status() == 503
     expect expected("linux", "t") == "only"
 
@@ -72,7 +106,7 @@ test "a download notices a damaged output, which its machine can upload again" {
 test "an acceptance of a damaged output is refused for whatever a sound one would be" {
   with_newer_output(() => {
     expect upload("linux", "other", "x").status() == 200
-    damage_file("newer", each(Damage.all))
+    damage_file("newer", each(usual_damage))
     expect_no_change(() => {
       body = acceptance("t", "newer", ["linux"])
       expect machine().post("/accept", body).status() == 403
@@ -90,7 +124,7 @@ test "an acceptance of a damaged output is refused for whatever a sound one woul
 
 test "a damaged output is accepted, and then it takes a maintainer's upload to mend it" {
   with_newer_output(() => {
-    damage_file("newer", each(Damage.all))
+    damage_file("newer", each(usual_damage))
     expect accept("t", "newer", ["linux"]).status() == 200
     expect anonymous().get("/expected/linux/t").status() == 503
     expect is_refused(accept("t", "only", ["linux"]), 409, "unknown_file")
@@ -107,7 +141,7 @@ test "a damaged output is accepted, and then it takes a maintainer's upload to m
 
 test "a damaged expectation can be replaced, and a repeat gets its first reply despite damage" {
   with_newer_output(() => {
-    damage = each(Damage.all)
+    damage = each(usual_damage)
     damage_file("only", damage)
     body = acceptance("t", "newer", ["linux"])
     first = with_key("k").post("/accept", body)
@@ -123,67 +157,28 @@ test "a damaged expectation can be replaced, and a repeat gets its first reply d
   })
 }
 
-// What may have become of a stored copy. A position counts around from its start.
-type Mishap =
-  | spared
-  | lost
-  | flipped(at: u32, bit: u8)
-  | cut(at: u32)
-  | lengthened(u8)
-  | swapped
-  | disguised
-
 // The library stores a file in blocks of 64 KiB.
 type FileSize = Int where 0 <= it <= 140_000
 
-fn stored_paths() -> List<Text> {
-  scenarios.main_host().edit_disk(disk => disk.files.keys().filter(path => path.contains("blobs/")))
-}
-
-// Returns the path of the upload's stored copy.
-fn upload_and_find(test: Str, contents: [u8]) -> Text {
-  before = stored_paths()
-  expect upload("linux", test, contents).status() == 200
-  [path] = stored_paths().filter(each => not before.has(each)) else panic("a file is stored once")
-  path
-}
-
-// `other` is the path of another file's copy.
-fn Mishap.befall(self, path: Str, other: Str) {
-  var stored = scenarios.read_file_bytes(path) else panic("it was just listed")
-  match self {
-    :spared => {}
-    :lost => return scenarios.remove_file(path)
-    :flipped(at, bit) => stored[Int(at) % stored.size] ^= u8(1) << (bit % 8)
-    :cut(at) => stored.truncate(Int(at) % stored.size)
-    :lengthened(byte) => stored.push(byte)
-    :swapped => stored = scenarios.read_file_bytes(other) else panic("it was just listed")
-    // This is CRC-32C's polynomial, so the library's own checksum doesn't show the change.
-    :disguised => for at, bits in [u8(0xf1), 0x76, 0xec, 0x05, 0x01] { stored[at] ^= bits }
-  }
-
-  scenarios.write_file(path, stored)
-}
-
 // The file waits on Linux, or else Linux expects it. It's then accepted for Windows too.
-fn expect_damage_noticed_and_mended(size: FileSize, mishap: Mishap, is_waiting: Bool) {
+fn expect_damage_noticed_and_mended(size: FileSize, damage: Damage?, is_waiting: Bool) {
   with_newer_output(() => {
     upload_and_accept("t", "good", ["windows"])
     contents = "x".repeat(size)
-    path = upload_and_find("t", contents)
+    expect upload("linux", "t", contents).status() == 200
     if not is_waiting { expect accept("t", contents, ["linux"]).status() == 200 }
-    mishap.befall(path, upload_and_find("other", "y".repeat(max(size, 1))))
+    if damage is some(harm) { damage_file(contents, harm) }
 
     download = anonymous().get(if is_waiting { "/actual/linux/t" } else { "/expected/linux/t" })
-    match mishap {
-      :spared => expect download.status() == 200 and download.body == contents
-      :disguised => expect digest(download.bytes()) != digest(contents)
-      else => expect download.end is :status(503) | :truncated
+    match damage {
+      none => expect download.status() == 200 and download.body == contents
+      some(:disguised) => expect digest(download.bytes()) != digest(contents)
+      some(_) => expect download.end is :status(503) | :truncated
     }
 
     expect accept("t", contents, ["linux", "windows"]).status() == 200
     wait(1h, jumps: 10)
-    if mishap is not :spared {
+    if damage is not none {
       expect maintainer().call_with_bytes("PUT", "/actual/linux/t", contents).status() == 200
     }
 
@@ -193,21 +188,22 @@ fn expect_damage_noticed_and_mended(size: FileSize, mishap: Mishap, is_waiting: 
 
 test "whatever happened to a copy, its download shows it, and an upload mends it once it's accepted" (
   size: FileSize,
-  mishap: Mishap,
+  damage: Damage?,
   is_waiting: Bool,
 ) {
   set_time_limit(5m)
-  expect_damage_noticed_and_mended(size, mishap, is_waiting)
+  expect_damage_noticed_and_mended(size, damage, is_waiting)
 }
 
 test "damage to an empty file shows too, and so does damage to each end of a long one" {
-  mishap = each(Mishap.spared, :lost, :flipped(0, 0), :flipped(139_999, 7), :cut(0), :disguised)
-  expect_damage_noticed_and_mended(each(0, 140_000), mishap, true)
+  damage = each<Damage?>(none, :lost, :flipped(0, 0), :flipped(139_999, 7), :cut(0), :disguised)
+  expect_damage_noticed_and_mended(each(0, 140_000), damage, true)
 }
 
 test "an acceptance doesn't need to be able to read its file" {
   with_newer_output(() => {
-    path = upload_and_find("t", "newest")
+    expect upload("linux", "t", "newest").status() == 200
+    path = path_of_copy("newest")
     scenarios.main_host().edit_disk(disk => disk.denied.push(path))
     expect accept("t", "newest", ["linux"]).status() == 200
     expect anonymous().get("/expected/linux/t").status() == 503

@@ -145,7 +145,7 @@ test "an acceptance that races with a maintainer's mending upload gives the mend
 ) {
   set_time_limit(5m)
   with_newer_output(() => {
-    damage_file("newer", :deleted)
+    damage_file("newer", :lost)
     replies = simulate(only: [], () => tasks.map_index(2, i => {
       wait(10us * Int(delays[i]))
       if i == 0 {
