@@ -2,7 +2,7 @@
 import server/scenarios { anonymous }
 import /src/main { with_server }
 import /src/samples
-import ./support/reading { expected, listed }
+import ./support/reading { Fact, encoded, expected, listed, snapshot }
 import ./support/requests {
   accept, add_nodes, digest, is_stray_query, machine, maintainer, rename_test, renaming, upload,
   upload_and_accept, with_key,
@@ -124,21 +124,10 @@ table TestRoute | method: Str | prefix: Str {
 // Gives a test an expectation and a waiting output that say whose they are. Returns false if no
 // test may have that name.
 fn add_test(name: Str) -> Bool {
-  encoded = name.percent_encode().replace("%2F", "/")
-  if upload("linux", encoded, "expected of {name}").status() == 400 { return false }
+  if upload("linux", encoded(name), "expected of {name}").status() == 400 { return false }
   expect accept(name, "expected of {name}", ["linux"]).status() == 200
-  expect upload("linux", encoded, "output of {name}").status() == 200
+  expect upload("linux", encoded(name), "output of {name}").status() == 200
   true
-}
-
-// Each test's name with its number of entries, and then with its waiting output's hash.
-fn holdings() -> List<(Text, Text)> {
-  lines = listed("/tests", "tests", ["test", "entry_count"])
-    + listed("/actual", "outputs", ["test", "sha256"])
-  lines.map(line => {
-    (name, held) = line.cut_last(' ')
-    (copy name, copy (held else panic("a line has two fields")))
-  })
 }
 
 // Writes "t" and then these pieces as the name, on each route. A request has to reach the test with
@@ -159,8 +148,8 @@ fn expect_whole_name_reached(pieces: [Piece]) {
     is_well_written = exists
       and not pieces.any(piece => piece.needs_encoding)
       and not (written.cut(';').1 else "").has('/')
+    var facts = snapshot()
     for route in TestRoute.all {
-      before = holdings()
       target = "{route.prefix}{written}"
       reply = match route {
         :upload => maintainer().call(route.method, target, "new", :text)
@@ -168,34 +157,40 @@ fn expect_whole_name_reached(pieces: [Piece]) {
         else => maintainer().call(route.method, target, "", :text)
       }
 
+      before = replace(edit facts, snapshot())
       if reply.status() >= 300 {
-        expect not is_well_written and holdings() == before
+        expect not is_well_written and facts == before
         continue
       }
 
-      var wanted = copy before
       match route {
-        :expectation => expect reply.body == "expected of {name}"
-        :output => expect reply.body == "output of {name}"
-        :explanation => expect reply.text_at("test") == name
+        :expectation => expect reply.body == "expected of {name}" and facts == before
+        :output => expect reply.body == "output of {name}" and facts == before
+        :explanation => expect reply.text_at("test") == name and facts == before
         :upload => {
-          at = wanted.find((name, digest("output of {name}"))) else panic("it had an output")
-          wanted[at] = (name, digest("new"))
+          expect listed("/actual", "outputs", ["test", "sha256"]).has("{name} {digest("new")}")
+          expect apart_from_output(facts, name) == apart_from_output(before, name)
         }
         :rename => {
           expect expected("linux", "u") == "expected of {name}"
-          expect holdings().sorted()
-            == before
-              .map(held => (Text(if held.0 == name { "u" } else { held.0 }), copy held.1))
-              .sorted()
-          expect rename_test("u", name).status() == 200
-        }
-        :removal => wanted.retain(held => held.0 != name)
-      }
+          expect Set.of(facts) == Set.of(before.map(fact => if fact.test == name {
+            Fact { ..fact, test: "u" }
+          } else {
+            fact
+          }))
 
-      expect holdings() == wanted
+          expect rename_test("u", name).status() == 200
+          facts = snapshot()
+          expect facts == before
+        }
+        :removal => expect facts == before.filter(fact => fact.test != name)
+      }
     }
   })
+}
+
+fn apart_from_output(facts: [Fact], test: Str) -> List<Fact> {
+  facts.filter(fact => fact.test != test or not fact.route.starts_with("/actual"))
 }
 
 test "no piece of an address leads to a test without that whole name" {

@@ -5,7 +5,7 @@ import /src/main { with_server }
 import /src/model
 import /src/samples
 import /src/tree
-import ./support/reading { everything, expected, lineage, listed, served_explanation }
+import ./support/reading { expected, lineage, listed, served_explanation, snapshot }
 import ./support/requests {
   accept, add_node, add_nodes, digest, is_refused, maintainer, rename_test, tally, upload,
 }
@@ -162,9 +162,9 @@ fn World.entry_counts(self) -> List<Int> {
 
 // Makes a request as a dry run and then for real, and returns the one reply that both get.
 fn rehearse(method: Str, name: Str, body: Str) -> Reply {
-  before = everything()
+  before = snapshot()
   dry = maintainer().call(method, "/platforms/{name}?dry_run=true", body)
-  expect everything() == before
+  expect snapshot() == before
   reply = maintainer().call(method, "/platforms/{name}", body)
   expect (reply.status(), reply.body) == (dry.status(), dry.body)
   reply

@@ -1,7 +1,7 @@
 // Writes that ask for a dry run, on the two routes that have one and on those that don't.
-import server/scenarios { anonymous, kill, start, wait }
+import server/scenarios { anonymous, wait }
 import ./support/fixtures { with_newer_output, with_releases }
-import ./support/reading { everything, everything_and_files, expect_no_change, expected }
+import ./support/reading { expect_no_change, expected, snapshot }
 import ./support/requests {
   acceptance, is_refused, machine, maintainer, move_node, patch_node, remove_node, rename_node,
   renaming, tally, with_key,
@@ -11,23 +11,20 @@ with scenarios
 
 test "a dry run leaves every file on the disk, and nothing for a restart to find" {
   with_releases(() => {
-    before = everything()
-    expect tally(remove_node("mac-13?dry_run=true")) == [8, 6, 1, 1]
-    expect tally(move_node("windows?dry_run=true", "mac")) == [8, 9, 0, 0]
-    expect tally(rename_node("mac-13?dry_run=true", "ventura")) == [8, 8, 0, 0]
-    wait(1h, jumps: 10)
-    expect everything() == before
-    kill()
-    start([])
-    expect everything() == before
+    expect_no_change(() => {
+      expect tally(remove_node("mac-13?dry_run=true")) == [8, 6, 1, 1]
+      expect tally(move_node("windows?dry_run=true", "mac")) == [8, 9, 0, 0]
+      expect tally(rename_node("mac-13?dry_run=true", "ventura")) == [8, 8, 0, 0]
+      wait(1h, jumps: 10)
+    })
+
     expect expected("mac-13", "legacy") == "relic"
     expect anonymous().get("/actual/mac-13/font").body == "w"
   })
 }
 
 test "a dry run is refused as the real request would be" {
-  with_releases(() => {
-    before = everything()
+  with_releases(() => expect_no_change(() => {
     expect anonymous().delete("/platforms/mac-13?dry_run=true").status() == 401
     expect machine().delete("/platforms/mac-13?dry_run=true").status() == 403
     expect machine().patch("/platforms/mac?dry_run=true", `{"name":"apple"}`).status() == 403
@@ -35,13 +32,11 @@ test "a dry run is refused as the real request would be" {
     expect is_refused(remove_node("nope?dry_run=true"), 404, "unknown_platform")
     expect is_refused(remove_node("all?dry_run=true"), 409, "needs_root")
     expect is_refused(move_node("mac?dry_run=true", "mac-13"), 409, "cycle")
-    expect everything() == before
-  })
+  }))
 }
 
 test "a query that's nearly a dry run's changes nothing" {
-  with_releases(() => {
-    before = everything()
+  with_releases(() => expect_no_change(() => {
     for query in [
       "dry_run", "dry_run=false", "dry_run=TRUE", "dry_run=true&", "dry_run=true&dry_run=true",
       "x=1&dry_run=true", "dry%5Frun=true", "?dry_run=true", "dry_run=true?",
@@ -49,20 +44,19 @@ test "a query that's nearly a dry run's changes nothing" {
       expect is_refused(remove_node("mac-13?{query}"), 400, "stray_query")
       expect is_refused(move_node("windows?{query}", "mac"), 400, "stray_query")
     }
-
-    expect everything() == before
-  })
+  }))
 }
 
 test "a dry run that's asked for in the body is refused, and removes nothing" {
   with_releases(() => {
-    before = everything()
-    for body in [`{"dry_run":true}`, "dry_run=true"] {
-      expect maintainer().call("DELETE", "/platforms/mac-13", body).status() == 400
-    }
+    expect_no_change(() => {
+      for body in [`{"dry_run":true}`, "dry_run=true"] {
+        expect maintainer().call("DELETE", "/platforms/mac-13", body).status() == 400
+      }
 
-    expect patch_node("windows", `{"parent":"mac","dry_run":true}`).status() == 400
-    expect everything() == before
+      expect patch_node("windows", `{"parent":"mac","dry_run":true}`).status() == 400
+    })
+
     expect tally(maintainer().call("DELETE", "/platforms/mac-13", `{}`)) == [8, 6, 1, 1]
   })
 }
@@ -150,8 +144,8 @@ test "a write that asks for a dry run changes nothing, on every route" {
     })
 
     // The same request does change something if it doesn't ask.
-    before = everything_and_files()
+    before = snapshot()
     expect maintainer().call(write.method, write.path, write.body()).status() < 300
-    expect everything_and_files() != before
+    expect snapshot() != before
   })
 }

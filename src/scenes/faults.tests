@@ -3,7 +3,7 @@ import server/scenarios { anonymous, wait }
 import /src/main { with_server }
 import /src/samples
 import ./support/fixtures { all_expected, every_platform, with_sample_tree }
-import ./support/reading { everything, expected, lineage, listed, waiting_outputs }
+import ./support/reading { expected, lineage, listed, snapshot, waiting_outputs }
 import ./support/requests {
   accept, add_nodes, move_node, remove_node, rename_test, upload, upload_and_accept,
 }
@@ -46,12 +46,12 @@ test "whatever fails, a removal or a move happens wholly or not at all" {
     upload_and_accept("t", "x", ["b", "c"])
     upload_and_accept("u", "y", ["b"])
     _ = upload("b", "t", "z")
-    before = everything()
+    before = snapshot()
     is_removal = each(true, false)
     reply = simulate(() => if is_removal { remove_node("b") } else { move_node("c", "a") })
     wait(1h, jumps: 10)
     expect expected("a", "t") == "" and expected("c", "t") == "x" and expected("c", "u") == ""
-    if reply.end is not :status(200) and everything() == before {
+    if reply.end is not :status(200) and snapshot() == before {
       expect expected("b", "u") == "y" and anonymous().get("/actual/b/t").body == "z"
     } else if is_removal {
       expect lineage() == ["a null", "c a"] and waiting_outputs().is_empty()
@@ -72,10 +72,10 @@ test "whatever fails, a test's rename happens wholly or not at all" {
       _ = upload(platform, test, contents)
     }
 
-    before = everything()
+    before = snapshot()
     reply = simulate(() => rename_test("t", "u"))
     wait(1h, jumps: 10)
-    is_undone = reply.end is not :status(200) and everything() == before
+    is_undone = reply.end is not :status(200) and snapshot() == before
     name = if is_undone { "t" } else { "u" }
     expect listed("/tests", "tests", ["test"]) == [name]
     expect expected("a", name) == "x" and expected("b", name) == ""

@@ -1,7 +1,7 @@
 // Writes that repeat an Idempotency-Key.
 import server/scenarios { anonymous, kill, start }
 import ./support/fixtures { all_expected, with_fonts, with_sample_tree }
-import ./support/reading { everything }
+import ./support/reading { expect_no_change }
 import ./support/requests { acceptance, rename_test, renaming, upload, upload_and_accept, with_key }
 
 with scenarios
@@ -42,8 +42,8 @@ test "a rename that repeats its idempotency key gets the same reply, and isn't d
 
     // A late repeat leaves a new test of the old name alone.
     upload_and_accept("font", "plain", ["linux"])
-    before = everything()
-    expect with_key("rename").patch("/tests/font", renaming("text/font")).body == first.body
-    expect everything() == before
+    expect_no_change(() => {
+      expect with_key("rename").patch("/tests/font", renaming("text/font")).body == first.body
+    })
   })
 }

@@ -2,7 +2,7 @@
 import server/scenarios { anonymous, count_files_containing, kill, start, wait }
 import /src/main { with_server }
 import ./support/fixtures { all_expected, font_files, with_fonts }
-import ./support/reading { everything, expected, listed, waiting_outputs }
+import ./support/reading { encoded, expect_no_change, expected, listed, waiting_outputs }
 import ./support/requests {
   accept, digest, is_refused, is_stray_query, machine, maintainer, rename_test, renaming, upload,
   upload_and_accept,
@@ -11,8 +11,7 @@ import ./support/requests {
 with scenarios
 
 test "a renamed test has the same files and explanation, and can be renamed back" {
-  with_fonts(() => {
-    before = everything()
+  with_fonts(() => expect_no_change(() => {
     explained = anonymous().get("/tests/font").body
     reply = rename_test("font", "text/font")
     expect reply.status() == 200 and reply.body == explained.replace(`"font"`, `"text/font"`)
@@ -25,8 +24,7 @@ test "a renamed test has the same files and explanation, and can be renamed back
     expect listed("/tests", "tests", ["test"]) == ["font/bold", "legacy", "text/font"]
 
     expect rename_test("text/font", "font").body == explained
-    expect everything() == before
-  })
+  }))
 }
 
 // Each waiting output of just this test, with all that's known of it but the test's name.
@@ -107,38 +105,37 @@ test "a refused rename changes nothing" {
   with_fonts(() => {
     expect rename_test("nope", "other").status() == 404
     expect upload("linux", "nope", "n").status() == 200
-    before = everything()
-    for body in [renaming("other"), `{}`] {
-      expect anonymous().patch("/tests/font?dry_run=true", body).status() == 401
-      expect machine().patch("/tests/font?dry_run=true", body).status() == 403
-      for target in ["font?dry_run=true", "font?", "nope?x"] {
-        expect is_stray_query(maintainer().patch("/tests/{target}", body))
-      }
-    }
-
-    for test in ["font", "nope"] {
-      for body in [`{}`, `{"name":null}`, `{"name":"x","parent":"all"}`, `[]`, ""] {
-        expect maintainer().patch("/tests/{test}", body).status() == 400
+    expect_no_change(() => {
+      for body in [renaming("other"), `{}`] {
+        expect anonymous().patch("/tests/font?dry_run=true", body).status() == 401
+        expect machine().patch("/tests/font?dry_run=true", body).status() == 403
+        for target in ["font?dry_run=true", "font?", "nope?x"] {
+          expect is_stray_query(maintainer().patch("/tests/{target}", body))
+        }
       }
 
-      for name in ["a//b", "../a", "a/.", "", "a".repeat(1_001)[..], "a\u{85}b", "a\nb", "/a"] {
-        expect is_refused(rename_test(test, name), 400, "bad_test_name")
-      }
-    }
+      for test in ["font", "nope"] {
+        for body in [`{}`, `{"name":null}`, `{"name":"x","parent":"all"}`, `[]`, ""] {
+          expect maintainer().patch("/tests/{test}", body).status() == 400
+        }
 
-    expect rename_test("font//bold", "other").status() == 400
-    for name in ["other", "nope", "font"] { expect rename_test("nope", name).status() == 404 }
-    expect everything() == before
+        for name in ["a//b", "../a", "a/.", "", "a".repeat(1_001)[..], "a\u{85}b", "a\nb", "/a"] {
+          expect is_refused(rename_test(test, name), 400, "bad_test_name")
+        }
+      }
+
+      expect rename_test("font//bold", "other").status() == 400
+      for name in ["other", "nope", "font"] { expect rename_test("nope", name).status() == 404 }
+    })
   })
 }
 
 // Neither the platform nor the test exists, so a name that's allowed gets 404.
 fn expect_judged_as_upload(name: Str) {
-  encoded = name.percent_encode().replace("%2F", "/")
-  statuses = (upload("nope", encoded, "").status(), rename_test("nope", name).status())
+  statuses = (upload("nope", encoded(name), "").status(), rename_test("nope", name).status())
 
   // The server library refuses so long an address before any route sees it.
-  if "/actual/nope/{encoded}".size > 4_096 {
+  if "/actual/nope/{encoded(name)}".size > 4_096 {
     expect statuses == (414, 400)
   } else {
     expect statuses is (400, 400) | (404, 404)
@@ -168,12 +165,11 @@ test "a rename allows just the names that an upload does, of any text" (names: [
 
 test "a rename that would take a platform's file from another test is refused" {
   with_fonts(() => {
-    before = everything()
-    for (test, name) in [("font", "font/bold"), ("font", "legacy"), ("legacy", "font")] {
-      expect is_refused(rename_test(test, name), 409, "name_taken")
-    }
-
-    expect everything() == before
+    expect_no_change(() => {
+      for (test, name) in [("font", "font/bold"), ("font", "legacy"), ("legacy", "font")] {
+        expect is_refused(rename_test(test, name), 409, "name_taken")
+      }
+    })
 
     // Linux has the same file in both, but Android would be left with none.
     upload_and_accept("new", "relic", ["linux", "android"])
@@ -196,9 +192,10 @@ test "a rename finishes carrying over a test that was begun by hand" {
 
 test "renaming a test to the name that it has loses nothing" {
   with_fonts(() => {
-    before = everything()
-    expect rename_test("font", "font").body == anonymous().get("/tests/font").body
-    expect everything() == before
+    expect_no_change(() => {
+      expect rename_test("font", "font").body == anonymous().get("/tests/font").body
+    })
+
     expect all_expected("font") == font_files
   })
 }

@@ -1,7 +1,9 @@
 // DELETE and PATCH /platforms/NAME. Their dry runs are in dry_runs.tests.
 import server/scenarios { anonymous, count_files_containing, kill, start, wait }
 import ./support/fixtures { with_releases }
-import ./support/reading { everything, expect_entries, expected, lineage, listed, waiting_outputs }
+import ./support/reading {
+  expect_entries, expect_no_change, expected, lineage, listed, snapshot, waiting_outputs,
+}
 import ./support/requests {
   accept, add_node, is_refused, machine, move_node, patch_node, remove_node, rename_node, tally,
   upload, upload_and_accept, with_key,
@@ -19,9 +21,9 @@ fn expect_first_entries() {
 test "a removed platform takes its files and outputs, and a new one of its name gets none of them" {
   with_releases(() => {
     expect_first_entries()
-    before = everything()
+    before = snapshot()
     expect tally(with_key("retire").delete("/platforms/mac-13?dry_run=true")) == [8, 6, 1, 1]
-    expect everything() == before
+    expect snapshot() == before
     for _ in 0..2 {
       expect tally(with_key("retire").delete("/platforms/mac-13")) == [8, 6, 1, 1]
     }
@@ -95,8 +97,7 @@ test "a removal deletes the files that only its node needed" {
 }
 
 test "a refused removal changes nothing" {
-  with_releases(() => {
-    before = everything()
+  with_releases(() => expect_no_change(() => {
     expect anonymous().delete("/platforms/nope?x").status() == 401
     expect machine().delete("/platforms/nope?x").status() == 403
     for query in ["?dryrun=true", "?dry_run=1", "?", "?%zz"] {
@@ -110,8 +111,7 @@ test "a refused removal changes nothing" {
     }
 
     expect is_refused(remove_node("all"), 409, "needs_root")
-    expect everything() == before
-  })
+  }))
 }
 
 test "a moved platform keeps its files and its place in the list, and can be moved back" {
@@ -172,17 +172,18 @@ test "files and outputs follow a rename, and the old name is free at once" {
 
 test "a patch may give both fields, a null for either, or what the node already has" {
   with_releases(() => {
-    before = everything()
-    for body in [
-      `{"name":"mac","parent":"all"}`,
-      `{"name":null,"parent":"all"}`,
-      `{"name":"mac","parent":null}`,
-    ] {
-      expect tally(patch_node("mac", body)) == [8, 8, 0, 0]
-    }
+    expect_no_change(() => {
+      for body in [
+        `{"name":"mac","parent":"all"}`,
+        `{"name":null,"parent":"all"}`,
+        `{"name":"mac","parent":null}`,
+      ] {
+        expect tally(patch_node("mac", body)) == [8, 8, 0, 0]
+      }
 
-    expect tally(rename_node("all", "all")) == [8, 8, 0, 0]
-    expect everything() == before
+      expect tally(rename_node("all", "all")) == [8, 8, 0, 0]
+    })
+
     for _ in 0..2 {
       reply = with_key("patch").patch("/platforms/windows", `{"name":"wine","parent":"mac"}`)
       expect tally(reply) == [8, 9, 0, 0]
@@ -193,8 +194,7 @@ test "a patch may give both fields, a null for either, or what the node already 
 }
 
 test "a refused patch changes nothing" {
-  with_releases(() => {
-    before = everything()
+  with_releases(() => expect_no_change(() => {
     expect anonymous().patch("/platforms/nope?x", `{}`).status() == 401
     expect machine().patch("/platforms/nope?x", `{}`).status() == 403
     expect is_refused(patch_node("nope?x", `{"name":"Mac"}`), 400, "stray_query")
@@ -222,7 +222,5 @@ test "a refused patch changes nothing" {
     for (name, parent) in [("mac", "mac-13"), ("all", "all"), ("all", "android")] {
       expect is_refused(move_node(name, parent), 409, "cycle")
     }
-
-    expect everything() == before
-  })
+  }))
 }

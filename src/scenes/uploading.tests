@@ -1,6 +1,7 @@
 // PUT and GET /actual/PLATFORM/TEST.
 import server/scenarios { anonymous, count_files_containing, kill, start, wait }
 import ./support/fixtures { all_expected, with_sample_tree }
+import ./support/reading { encoded }
 import ./support/requests { accept, digest, is_refused, upload, upload_and_accept }
 
 with scenarios
@@ -39,7 +40,7 @@ test "an upload needs a token, a platform and a test's name" {
 test "an upload can't put a control character in a test's name, even one beyond ASCII" {
   with_sample_tree(() => {
     for code in 1..=0xff {
-      reply = upload("linux", "a{Char(u8(code))}b".percent_encode().replace("%2F", "/"), "x")
+      reply = upload("linux", encoded("a{Char(u8(code))}b"), "x")
       if code < 0x20 or 0x7f <= code <= 0x9f {
         expect reply.status() == 400
       } else {

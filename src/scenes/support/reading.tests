@@ -48,23 +48,53 @@ pub fn lineage() -> List<Text> {
 
 pub fn waiting_outputs() -> List<Text> { listed("/actual", "outputs", ["test", "platform"]) }
 
-// Every list and every explanation.
-pub fn everything() -> List<Text> {
-  paths = listed("/tests", "tests", ["test"]).map(test => "/tests/{test}")
-  (paths + ["/platforms", "/tests", "/actual"]).map(path => copy anonymous().get(path).body)
+// A test's name in a path.
+pub fn encoded(test: Str) -> Text { test.percent_encode().replace("%2F", "/") }
+
+// One thing that a route says about a test, or about the tree if `test` is "". The answer leaves
+// the test's name out, so it's the same after a rename.
+pub data Fact { test: Text, route: Text, answer: Text }
+
+// All that can be read: every list, every explanation and every download.
+pub fn snapshot() -> List<Fact> {
+  nodes = anonymous().get("/platforms")
+  var facts = list_facts("/tests", "tests") + list_facts("/actual", "outputs")
+  var platforms = List<Text>()
+  for at in 0..nodes.int_at("platforms.size") {
+    if nodes.text_at("platforms.{at}.kind") == "platform" {
+      platforms.push(nodes.text_at("platforms.{at}.name"))
+    }
+  }
+
+  routes = platforms.flat_map(name => ["/expected/{name}/", "/actual/{name}/"]) + ["/tests/"]
+  for test in Set.of(facts.map(fact => copy fact.test)) {
+    for route in routes {
+      reply = anonymous().get("{route}{encoded(test)}")
+      facts.push(Fact { test, route, answer: "{reply.status()} {without_name(reply.body, test)}" })
+    }
+  }
+
+  facts + [Fact { test: "", route: "/platforms", answer: nodes.body }]
 }
 
-// Every list, every explanation and every download of test "t".
-pub fn everything_and_files() -> List<Text> {
-  paths = ["/expected/linux/t", "/expected/windows/t", "/actual/linux/t", "/actual/windows/t"]
-  everything() + paths.map(path => copy anonymous().get(path).body)
+fn list_facts(route: Str, list: Str) -> List<Fact> {
+  page = anonymous().get(route)
+  expect page.json_at("next") == "null"
+  List.filled_by(page.int_at("{list}.size"), at => {
+    test = page.text_at("{list}.{at}.test")
+    Fact { test, route, answer: without_name(page.json_at("{list}.{at}"), test) }
+  })
 }
 
+fn without_name(body: Str, test: Str) -> Text { body.replace("\"test\":{json.quote(test)},", "") }
+
+// These requests leave the snapshot as it was, and leave nothing for a restart to find. A scene
+// that has to go on without a restart compares snapshots itself.
 pub fn expect_no_change(requests: fn()) {
-  before = everything_and_files()
+  before = snapshot()
   requests()
-  expect everything_and_files() == before
+  expect snapshot() == before
   kill()
   start([])
-  expect everything_and_files() == before
+  expect snapshot() == before
 }
