@@ -4,9 +4,9 @@ import json
 import server/scenarios { anonymous, count_files_containing, kill, power_loss, start, wait }
 import /src/explanation
 import ./support/fixtures { all_expected, every_platform, with_newer_output, with_sample_tree }
-import ./support/reading { expect_no_change, expected, is_file }
+import ./support/reading { expect_no_change, expected, is_file, waiting_outputs }
 import ./support/requests {
-  accept, accept_hash, acceptance, digest, is_bad_hash, is_refused, machine, upload,
+  accept, accept_hash, acceptance, digest, is_bad_hash, is_refused, machine, maintainer, upload,
   upload_and_accept,
 }
 
@@ -132,5 +132,17 @@ test "a hash is looked up just if it's well formed, whatever takes the place of 
     }
 
     for code in 0..=0xff { expect_hash_judged("{right[..63]}{Char(u8(code))}") }
+  })
+}
+
+test "a platform that an acceptance names twice counts once" {
+  with_newer_output(() => {
+    expect maintainer().call_with_bytes("PUT", "/actual/linux/t", "newer").status() == 200
+    reply = accept("t", "newer", ["linux", "windows", "linux"])
+    expect reply.status() == 200
+    told = json.decode<explanation.Explanation>(reply.body)
+    expect told.entries == [explanation.Entry { at: "all", sha256: digest("newer") }]
+    expect told.platforms.map(origin => copy origin.platform) == ["linux", "windows"]
+    expect waiting_outputs().is_empty()
   })
 }

@@ -1,7 +1,7 @@
 // POST /platforms and GET /platforms.
 import server/scenarios { anonymous, kill, start }
 import /src/main { with_server }
-import ./support/fixtures { with_sample_tree }
+import ./support/fixtures { with_newer_output, with_sample_tree }
 import ./support/requests { add_node, is_refused, machine, maintainer, signed_in }
 
 with scenarios
@@ -42,5 +42,17 @@ test "the tree is listed in the order in which its nodes were added" {
     expect listed.int_at("platforms.size") == 7
     expect listed.json_at("platforms.0") == `{"name":"all","kind":"group","parent":null}`
     expect listed.json_at("platforms.2") == `{"name":"android","kind":"platform","parent":"linux"}`
+  })
+}
+
+test "a taken name is refused before a full tree, and a full tree before a bad parent" {
+  set_time_limit(120s)
+  with_newer_output(() => {
+    expect is_refused(add_node("linux", "nope"), 409, "name_taken")
+    for number in 0..997 { expect add_node("n{number}", "all").status() == 201 }
+    expect is_refused(add_node("linux", "all"), 409, "name_taken")
+    for parent in [some("all"), some("nope"), none] {
+      expect is_refused(add_node("ios", parent), 409, "tree_full")
+    }
   })
 }

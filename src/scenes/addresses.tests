@@ -2,6 +2,7 @@
 import server/scenarios { anonymous }
 import /src/main { with_server }
 import /src/samples
+import ./support/fixtures { with_newer_output }
 import ./support/reading { Fact, encoded, expected, listed, snapshot }
 import ./support/requests {
   accept, add_nodes, digest, is_stray_query, machine, maintainer, rename_test, renaming, upload,
@@ -204,4 +205,13 @@ test "no run of pieces leads to a test without that whole name" (pieces: Pieces)
 
 test "a semicolon before a slash leads to no other test" {
   expect_whole_name_reached([:semicolon, :slash])
+}
+
+test "a doubled slash redirects a read, and gets a removal refused" {
+  with_newer_output(() => {
+    moved = anonymous().get("/expected/linux/a//b")
+    expect moved.status() == 308 and moved.header("location") == "/expected/linux/a/b"
+    expect maintainer().delete("/tests/t//").status() == 400
+    expect expected("linux", "t") == "only"
+  })
 }

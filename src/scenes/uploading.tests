@@ -1,8 +1,8 @@
-// PUT and GET /actual/PLATFORM/TEST.
+// PUT /actual/PLATFORM/TEST.
 import server/scenarios { anonymous, count_files_containing, kill, start, wait }
-import ./support/fixtures { all_expected, with_sample_tree }
-import ./support/reading { encoded }
-import ./support/requests { accept, digest, is_refused, upload, upload_and_accept }
+import ./support/fixtures { all_expected, with_newer_output, with_sample_tree }
+import ./support/reading { encoded, listed }
+import ./support/requests { accept, digest, is_refused, maintainer, upload, upload_and_accept }
 
 with scenarios
 
@@ -73,5 +73,12 @@ test "a machine's match leaves the stored copy alone, and a copy that's replaced
     expect upload("windows", "t", "shared bytes").json_at("matches") == "false"
     wait(1h, jumps: 10)
     expect count_files_containing("shared bytes") == 1
+  })
+}
+
+test "a maintainer's upload of the output that waits makes them its uploader" {
+  with_newer_output(() => {
+    expect maintainer().call_with_bytes("PUT", "/actual/linux/t", "newer").status() == 200
+    expect listed("/actual", "outputs", ["test", "platform", "uploaded_by"]) == ["t linux ann"]
   })
 }
