@@ -6,10 +6,11 @@ import server/http { Anyone, Request, Response, Staff }
 import server/verbs { Verbs }
 import ./downloads
 import ./explanation { Explanation, explain }
-import ./extras
 import ./lookup
 import ./paging
-import ./state { database, State, TestName, moves_answers, moves_outputs, tree_in }
+import ./request_form
+import ./state { database, State, moves_answers, moves_outputs, tree_in }
+import ./test_names { TestName }
 
 pub fn add_routes(edit router: http.Router<Text>) {
   router.write("POST /accept", accept)
@@ -32,7 +33,7 @@ fn is_hash(text: Str) -> Bool {
 data Acceptance is Json { test: TestName, sha256: Hash, platforms: Platforms }
 
 fn accept(caller: Staff<Text>, request: Request, body: http.Later<Acceptance>) -> Response {
-  extras.refuse_query(request)
+  request_form.refuse_query(request)
   wanted = body.read()
   database.write(request, caller, (state, _) => http.json_of(200, apply(edit state, wanted)))
 }
@@ -81,7 +82,7 @@ fn apply(edit state: State, wanted: Acceptance) -> Explanation {
 }
 
 fn download(_: Anyone, edit out: http.Stream, request: Request, platform: Str, path: http.Rest) {
-  test = lookup.test(request.target(), path)
+  test = test_names.to_look_up(request_form.test_in_path(request, path))
   downloads.send(request, edit out, state => expected_file(state, test, platform))
 }
 
@@ -107,7 +108,7 @@ fn expected_file(state: State, test: Str, platform: Str) -> File {
 }
 
 fn show(_: Anyone, request: Request, path: http.Rest) -> Explanation {
-  test = lookup.test(request.target(), path)
+  test = test_names.to_look_up(request_form.test_in_path(request, path))
   database.read(
     request,
     state => explain(state.tree(), test, error.found(state.tests.get(test)).entries),
@@ -122,8 +123,8 @@ fn rename(
   path: http.Rest,
   body: http.Later<Renaming>,
 ) -> Response {
-  old_name = lookup.test(request.target(), path)
-  new_name = lookup.new_test_name(body.read().name)
+  old_name = test_names.to_look_up(request_form.test_in_path(request, path))
+  new_name = test_names.to_rename_to(body.read().name)
   database.write(request, caller, (state, _) => {
     http.json_of(200, rename_test(edit state, old_name, new_name))
   })
@@ -167,8 +168,8 @@ fn rename_test(edit state: State, old_name: Str, new_name: Str) -> Explanation {
 }
 
 fn remove(caller: Staff<Text>, request: Request, path: http.Rest, body: http.Body) -> Response {
-  test = lookup.test(request.target(), path)
-  extras.refuse_fields(body, "a test's removal has no fields, and no dry run")
+  test = test_names.to_look_up(request_form.test_in_path(request, path))
+  request_form.refuse_fields(body, "a test's removal has no fields, and no dry run")
   database.write(request, caller, (state, _) => {
     if not state.remove_test(test) { fail error.not_found() }
     http.empty(204)

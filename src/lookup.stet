@@ -1,7 +1,5 @@
-// Turns the names in a request into what they stand for, or refuses the request.
+// Finds the nodes that a request names, or refuses the request.
 import error
-import server/http
-import ./state { TestName }
 import ./tree { NodeId, Tree }
 
 // The name may be a platform's or a group's.
@@ -44,50 +42,4 @@ pub fn platforms(tree: Tree, names: [Text]) -> List<NodeId> {
   var ids = List<NodeId>()
   for name in Set.of(names) { ids.push(platform(tree, name)) }
   ids
-}
-
-// A test's name is the rest of the path, since most have slashes. `target` is the request's address
-// as it was sent. The path ends at a `?` there, and what's before that may name another test.
-pub fn test(target: Str, path: http.Rest) -> TestName {
-  if target.has('?') {
-    fail error.bad_request(
-      "this route takes no query, and a ? in a test's name is written %3F",
-      code: "stray_query",
-    )
-  }
-
-  TestName.of(path.text) else fail bad_test_name()
-}
-
-// An upload may bring in a new name, so it has to meet the whole rule.
-pub fn test_to_upload(target: Str, path: http.Rest) -> TestName {
-  name = test(target, path)
-  if name.has_controls() { fail bad_test_name() }
-  name
-}
-
-const part_dividers = ascii_set("/\\;")
-
-// A rename brings one in too. The server library refuses an upload whose path is ambiguous, but a
-// name in a body hasn't been through that, and no request could reach a test that was given one.
-pub fn new_test_name(text: Str) -> TestName {
-  name = TestName.of(text) else fail bad_test_name()
-  if name.has_controls() { fail bad_test_name() }
-  if name.starts_with("/")
-      or name.contains("//")
-      or name.split_in(part_dividers).any(part => part is "." | "..") {
-    fail error.bad_request(
-      "a test's name can't begin with a slash, have two together, or have . or .. as a part",
-      code: "bad_test_name",
-    )
-  }
-
-  name
-}
-
-fn bad_test_name() -> error.Error {
-  error.bad_request(
-    "a test's name must be 1 to 1,000 bytes, with no control characters",
-    code: "bad_test_name",
-  )
 }

@@ -8,7 +8,9 @@ import server/verbs { Verbs }
 import ./downloads
 import ./lookup
 import ./paging
+import ./request_form
 import ./state { database }
+import ./test_names
 
 const max_file_bytes = 64 << 20
 
@@ -36,7 +38,7 @@ fn upload(
   platform: Str,
   path: http.Rest,
 ) {
-  test = lookup.test_to_upload(request.target(), path)
+  test = test_names.to_upload(request_form.test_in_path(request, path))
   attachments.receive(
     request,
     rules.caller(caller),
@@ -87,7 +89,7 @@ fn list(_: Anyone, request: Request, wanted: paging.Wanted) -> Listing {
 }
 
 fn download(_: Anyone, edit out: http.Stream, request: Request, platform: Str, path: http.Rest) {
-  test = lookup.test(request.target(), path)
+  test = test_names.to_look_up(request_form.test_in_path(request, path))
   downloads.send(request, edit out, state => {
     output =
       state.outputs.get((test, lookup.platform(state.tree(), platform))) else fail no_output()

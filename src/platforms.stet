@@ -6,8 +6,8 @@ import server/http { Anyone, Created, Reply, Request, Response, Staff }
 import server/rules
 import server/verbs { Verbs }
 import ./access
-import ./extras
 import ./lookup
+import ./request_form { Mode }
 import ./state { database, State, Tally, gives_same_files, is_without, tree_in }
 import ./tree { Kind, Name, Node, NodeId, Tree, max_nodes }
 
@@ -40,7 +40,7 @@ fn list(_: Anyone, request: Request) -> Listing {
 }
 
 fn add(caller: Staff<Text>, request: Request, body: http.Later<NodeJson>) -> Response {
-  extras.refuse_query(request)
+  request_form.refuse_query(request)
   new = body.read()
   database.write(request, caller, (state, _) => {
     add_node(edit state, new)
@@ -85,8 +85,11 @@ spec fn fits(stored: Tree, new: NodeJson) -> Bool {
 }
 
 fn remove(caller: Staff<Text>, request: Request, name: Str, body: http.Body) -> Response {
-  mode = read_mode(request)
-  extras.refuse_fields(body, "a removal has no fields, and a dry run is written ?dry_run=true")
+  mode = request_form.read_mode(request)
+  request_form.refuse_fields(
+    body,
+    "a removal has no fields, and a dry run is written ?dry_run=true",
+  )
   reshape(caller, request, mode, state => remove_node(edit state, name))
 }
 
@@ -125,7 +128,7 @@ fn remove_node(edit state: State, name: Str) -> Tally {
 data Patch is Json { name: Name?, parent: Name? }
 
 fn patch(caller: Staff<Text>, request: Request, name: Str, body: http.Later<Patch>) -> Response {
-  mode = read_mode(request)
+  mode = request_form.read_mode(request)
   wanted = body.read()
   if wanted.name is none and wanted.parent is none {
     fail error.bad_request("give a name, a parent or both")
@@ -182,20 +185,6 @@ spec fn allows(stored: Tree, id: NodeId, wanted: Patch) -> Bool {
   (every other_id, other in stored.nodes { other_id == id or wanted.name != other.name })
     and (wanted.parent is not some(name)
       or any parent, node in stored.nodes { node.name == name and not stored.leads_to(parent, id) })
-}
-
-type Mode = real | dry_run
-
-// The query is compared as it was sent, so that no typo is taken for a real request.
-fn read_mode(request: Request) -> Mode {
-  match request.target().cut('?').1 {
-    none => :real
-    some("dry_run=true") => :dry_run
-    some(_) => fail error.bad_request(
-      "the only query that this route takes is dry_run=true",
-      code: "stray_query",
-    )
-  }
 }
 
 // A dry run makes the same change, and the store checks it and then discards it.

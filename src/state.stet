@@ -10,15 +10,6 @@ import ./arrangement
 import ./inheritance { Answer, Digest, Entries, answer_at, holds_file }
 import ./tree { Name, Node, NodeId, Tree, TreeChange, max_nodes }
 
-// This allows the control characters beyond ASCII, since an earlier version may have stored a test
-// that has one. `lookup.test_to_upload` and `lookup.new_test_name` keep new ones out.
-pub type TestName = Text
-  where is_test_name(it), "must be 1 to 1,000 bytes, with no control characters"
-
-fn is_test_name(text: Str) -> Bool {
-  1 <= text.size <= 1_000 and text.bytes.all(byte => byte >= ' ' and byte != 127)
-}
-
 // What a test last produced on a platform, while that waits for a maintainer.
 pub data Output { file: Digest, uploaded_by: Text, uploaded_at: Moment }
 
