@@ -12,6 +12,7 @@ with scenarios
 // What a bad disk or an incomplete restore may do to a stored copy. A position counts around from
 // its start.
 pub type Damage =
+  | spared
   | lost
   | flipped(at: u32, bit: u8)
   | cut(at: u32)
@@ -44,6 +45,7 @@ pub fn damage_file(contents: Str, damage: Damage) {
   path = path_of_copy(contents)
   var stored = read_copy(path)
   match damage {
+    :spared => {}
     :lost => return scenarios.remove_file(path)
     :flipped(at, bit) => stored[Int(at) % stored.size] ^= u8(1) << (bit % 8)
     :cut(at) => stored.truncate(Int(at) % stored.size)
@@ -161,24 +163,24 @@ test "a damaged expectation can be replaced, and a repeat gets its first reply d
 type FileSize = Int where 0 <= it <= 140_000
 
 // The file waits on Linux, or else Linux expects it. It's then accepted for Windows too.
-fn expect_damage_noticed_and_mended(size: FileSize, damage: Damage?, is_waiting: Bool) {
+fn expect_damage_noticed_and_mended(size: FileSize, damage: Damage, is_waiting: Bool) {
   with_newer_output(() => {
     upload_and_accept("t", "good", ["windows"])
     contents = "x".repeat(size)
     expect upload("linux", "t", contents).status() == 200
     if not is_waiting { expect accept("t", contents, ["linux"]).status() == 200 }
-    if damage is some(harm) { damage_file(contents, harm) }
+    damage_file(contents, damage)
 
     download = anonymous().get(if is_waiting { "/actual/linux/t" } else { "/expected/linux/t" })
     match damage {
-      none => expect download.status() == 200 and download.body == contents
-      some(:disguised) => expect digest(download.bytes()) != digest(contents)
-      some(_) => expect download.end is :status(503) | :truncated
+      :spared => expect download.status() == 200 and download.body == contents
+      :disguised => expect digest(download.bytes()) != digest(contents)
+      else => expect download.end is :status(503) | :truncated
     }
 
     expect accept("t", contents, ["linux", "windows"]).status() == 200
     wait(1h, jumps: 10)
-    if damage is not none {
+    if damage is not :spared {
       expect maintainer().call_with_bytes("PUT", "/actual/linux/t", contents).status() == 200
     }
 
@@ -188,7 +190,7 @@ fn expect_damage_noticed_and_mended(size: FileSize, damage: Damage?, is_waiting:
 
 test "whatever happened to a copy, its download shows it, and an upload mends it once it's accepted" (
   size: FileSize,
-  damage: Damage?,
+  damage: Damage,
   is_waiting: Bool,
 ) {
   set_time_limit(5m)
@@ -196,7 +198,7 @@ test "whatever happened to a copy, its download shows it, and an upload mends it
 }
 
 test "damage to an empty file shows too, and so does damage to each end of a long one" {
-  damage = each<Damage?>(none, :lost, :flipped(0, 0), :flipped(139_999, 7), :cut(0), :disguised)
+  damage = each(Damage.spared, :lost, :flipped(0, 0), :flipped(139_999, 7), :cut(0), :disguised)
   expect_damage_noticed_and_mended(each(0, 140_000), damage, true)
 }
 
