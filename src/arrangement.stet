@@ -96,30 +96,30 @@ fn Wanted.current(tree: Tree, entries: Entries) -> Wanted {
 spec fn Wanted.at(self, place: Int) -> Answer? { @answers.get(try @picks.get(place)) }
 
 // A new node or a new name takes nothing from the others.
-pub proof fn growing_changes_no_answer(tree: Tree, grown: Tree) {
-  require grown.extends(tree)
+pub proof fn adding_or_renaming_changes_no_answer(tree: Tree, edited: Tree) {
+  require edited.extends(tree)
   claim every entries: Entries {
     every id, _ in tree.nodes {
-      answer_at(grown, entries, id) == answer_at(tree, entries, id)
+      answer_at(edited, entries, id) == answer_at(tree, entries, id)
     }
   }
 
   prove every entries: Entries {
     every id, _ in tree.nodes {
-      answer_at(grown, entries, id) == answer_at(tree, entries, id)
+      answer_at(edited, entries, id) == answer_at(tree, entries, id)
     }
   } by {
-    same_answer(tree, grown, entries, entries, id)
+    same_answer(tree, edited, entries, entries, id)
   }
 }
 
 // So no test has to be rearranged for one.
-pub proof fn growing_needs_no_rearranging(tree: Tree, grown: Tree, entries: Entries) {
-  require grown.extends(tree), is_smallest(tree, entries), is_within(tree, entries)
-  claim is_smallest(grown, entries) and is_within(grown, entries)
-  claim if inherits_on_ties(tree, entries) { inherits_on_ties(grown, entries) }
+pub proof fn adding_or_renaming_needs_no_rearranging(tree: Tree, edited: Tree, entries: Entries) {
+  require edited.extends(tree), is_smallest(tree, entries), is_within(tree, entries)
+  claim is_smallest(edited, entries) and is_within(edited, entries)
+  claim if inherits_on_ties(tree, entries) { inherits_on_ties(edited, entries) }
 
-  growing_changes_no_answer(tree, grown)
+  adding_or_renaming_changes_no_answer(tree, edited)
 }
 
 // Two maps are equal if they have the same entries in any order.

@@ -10,21 +10,22 @@ part proofs/coloring
 // A number below a puzzle's `color_count`.
 pub type Color = Size
 
-// Each node comes after its parent. `fixed` has the color that it must get, or none if any will do.
+// Both lists are by place, so each node comes after its parent. `fixed` has the color that a node
+// must get, or none if any will do.
 pub data Puzzle { parents: [Size?], fixed: List<Color?>, color_count: Size }
-  where color_count > 0 and fixed.size == parents.size and every id in 0..fixed.size {
-    (parents[id] else -1) < id and (fixed[id] else 0) < color_count
+  where color_count > 0 and fixed.size == parents.size and every place in 0..fixed.size {
+    (parents[place] else -1) < place and (fixed[place] else 0) < color_count
   }
 
 pub spec fn Puzzle.allows(self, colors: [Int]) -> Bool {
-  colors.size == @fixed.size and every id in 0..colors.size {
-    0 <= colors[id] < @color_count and (@fixed[id] is none or @fixed[id] == colors[id])
+  colors.size == @fixed.size and every place in 0..colors.size {
+    0 <= colors[place] < @color_count and (@fixed[place] is none or @fixed[place] == colors[place])
   }
 }
 
 // The root is compared with color 0.
-pub spec fn Puzzle.color_above(self, colors: [Int], id: Int) -> Int {
-  if @parents.get(id) is some(some(parent)) { colors.get(parent) else 0 } else { 0 }
+pub spec fn Puzzle.color_above(self, colors: [Int], place: Int) -> Int {
+  if @parents.get(place) is some(some(parent)) { colors.get(parent) else 0 } else { 0 }
 }
 
 // How many of the first `end` nodes differ from their parents.
@@ -34,9 +35,9 @@ pub spec fn Puzzle.changes(self, colors: [Int], end: Int) -> Int {
 }
 
 // Our coloring changes at this node, where the rival has the same color above it and keeps that.
-pub spec fn Puzzle.skips_change(self, ours: [Int], rival: [Int], id: Int) -> Bool {
-  above = @color_above(ours, id)
-  ours.get(id) != above and @color_above(rival, id) == above and rival.get(id) == above
+pub spec fn Puzzle.skips_change(self, ours: [Int], rival: [Int], place: Int) -> Bool {
+  above = @color_above(ours, place)
+  ours.get(place) != above and @color_above(rival, place) == above and rival.get(place) == above
 }
 
 // A node that has to change takes the lowest of its best colors.
@@ -49,27 +50,29 @@ pub fn Puzzle.solve(self) -> List<Int> {
   }
 
   // On a tie, a node keeps its parent's color.
-  claim every id in 0..result.size {
+  claim every place in 0..result.size {
     every rival: List<Int> {
-      if @allows(rival) and @skips_change(result, rival, id) {
+      if @allows(rival) and @skips_change(result, rival, place) {
         @changes(result, result.size) < @changes(rival, rival.size)
       }
     }
   } by {
-    is_cheapest(self, result, rival, id)
+    is_cheapest(self, result, rival, place)
   }
 
   costs = @costs()
   var colors = List<Int>()
-  for id, above in @parents {
-    invariant colors.size == id
+  for place, above in @parents {
+    invariant colors.size == place
 
     // This is all that the proof needs to know about the coloring.
-    invariant every done in 0..id { is_wise(self, colors, done) }
+    invariant every done in 0..place { is_wise(self, colors, done) }
 
     inherited = if above is some(parent) { colors[parent] } else { 0 }
-    best = @best_color(id, costs[id])
-    colors.push(if @should_inherit(id, inherited, best, costs[id]) { inherited } else { best })
+    best = @best_color(place, costs[place])
+    colors.push(
+      if @should_inherit(place, inherited, best, costs[place]) { inherited } else { best }
+    )
   }
 
   colors
@@ -80,18 +83,18 @@ pub fn Puzzle.solve(self) -> List<Int> {
 // A fixed node has no choice to make, and its row is empty.
 fn Puzzle.costs(self) -> List<List<Int>> {
   claim result.size == @fixed.size
-  claim every id, row in result { is_cost_row(self, id, row, id + 1) }
+  claim every place, row in result { is_cost_row(self, place, row, place + 1) }
 
   var costs = @fixed.map(fixed => List.filled(if fixed is none { @color_count } else { 0 }, 0))
-  for id in reverse 0..@fixed.size {
-    invariant every other, row in costs { is_cost_row(self, other, row, max(id, other + 1)) }
+  for place in reverse 0..@fixed.size {
+    invariant every other, row in costs { is_cost_row(self, other, row, max(place, other + 1)) }
 
-    parent = @parents[id] else continue
+    parent = @parents[place] else continue
     if @fixed[parent] is not none { continue }
-    if @fixed[id] is some(color) {
+    if @fixed[place] is some(color) {
       costs[parent][color] -= 1
     } else {
-      costs.edit_two(parent, id, (row, below) => favor_cheapest(edit row, below))
+      costs.edit_two(parent, place, (row, below) => favor_cheapest(edit row, below))
     }
   }
 
@@ -112,19 +115,19 @@ fn favor_cheapest(edit row: List<Int>, below: [Int]) {
   }
 }
 
-fn Puzzle.best_color(self, id: Size, costs: [Int]) -> Color {
-  require id < @fixed.size, @fixed[id] is not none or costs.size == @color_count
+fn Puzzle.best_color(self, place: Size, costs: [Int]) -> Color {
+  require place < @fixed.size, @fixed[place] is not none or costs.size == @color_count
   claim result < @color_count
-  claim if @fixed[id] is some(color) {
+  claim if @fixed[place] is some(color) {
     result == color
   } else {
     every cost in costs { costs[result] <= cost }
   }
 
-  @fixed[id] else (costs.find_min_by(cost => cost) else panic("there's always a color"))
+  @fixed[place] else (costs.find_min_by(cost => cost) else panic("there's always a color"))
 }
 
 // Switching to the best color is a change too, so it has to save more than one among the children.
-fn Puzzle.should_inherit(self, id: Size, inherited: Int, best: Color, costs: [Int]) -> Bool {
-  if @fixed[id] is none { costs[inherited] <= costs[best] + 1 } else { inherited == best }
+fn Puzzle.should_inherit(self, place: Size, inherited: Int, best: Color, costs: [Int]) -> Bool {
+  if @fixed[place] is none { costs[inherited] <= costs[best] + 1 } else { inherited == best }
 }

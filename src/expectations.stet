@@ -35,10 +35,10 @@ data Acceptance is Json { test: TestName, sha256: Hash, platforms: Platforms }
 fn accept(caller: Staff<Text>, request: Request, body: http.Later<Acceptance>) -> Response {
   request_form.refuse_query(request)
   wanted = body.read()
-  database.write(request, caller, (state, _) => http.json_of(200, apply(edit state, wanted)))
+  database.write(request, caller, (state, _) => http.json_of(200, accept_file(edit state, wanted)))
 }
 
-fn apply(edit state: State, wanted: Acceptance) -> Explanation {
+fn accept_file(edit state: State, wanted: Acceptance) -> Explanation {
   spec stored = tree_in(old state.nodes)
 
   // Only an unknown file, or a name that isn't a platform's, is refused.

@@ -87,7 +87,7 @@ pub fn State.edit_node(edit self, tree: Tree, id: NodeId, name: Name, parent: No
     return tally
   }
 
-  proof growing_keeps_tests(old self, self)
+  proof adding_or_renaming_keeps_tests(old self, self)
   prove every other, _ in edited.nodes { tree.nodes.has(other) }
   prove every test: Text { gives_same_files(old self, self, test) }
   var total = 0

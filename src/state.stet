@@ -154,7 +154,7 @@ pub fn State.add_node(edit self, tree: Tree, take node: Node) {
 
   @nodes.insert(tree.next_id(), copy node)
   _ = @tree()  // Only building the tree shows the proofs that it is one.
-  proof growing_keeps_tests(old self, self)
+  proof adding_or_renaming_keeps_tests(old self, self)
   prove every test: Text {
     if (old self).is_smallest(test) and node.parent is some(parent) {
       tree.nodes.has(parent) and @answer(test, id) == @answer(test, parent)

@@ -170,7 +170,7 @@ pub spec fn Tree.leads_to(self, id: NodeId, top: NodeId) -> Bool {
 // This falls with each step toward the root.
 pub spec fn Tree.rank(self, id: NodeId) -> Int { @outline.places.get(id) else 0 }
 
-// Every node of `smaller` is here too, with the same kind and parent.
+// Every node of `smaller` is here too, with the same kind and parent, though it may be renamed.
 pub spec fn Tree.extends(self, smaller: Tree) -> Bool {
   every id, node in smaller.nodes {
     @nodes.get(id) is some(ours) and ours.kind == node.kind and ours.parent == node.parent

@@ -117,10 +117,10 @@ proof fn rival_skips_change(
 }
 
 // A node's answer depends only on the nodes above it, and on their entries.
-proof fn same_answer(tree: Tree, grown: Tree, these: Entries, those: Entries, id: NodeId) {
-  require grown.extends(tree), every other: NodeId { these.get(other) == those.get(other) }
+proof fn same_answer(tree: Tree, edited: Tree, these: Entries, those: Entries, id: NodeId) {
+  require edited.extends(tree), every other: NodeId { these.get(other) == those.get(other) }
   decreases tree.rank(id)
-  claim if tree.nodes.has(id) { answer_at(tree, these, id) == answer_at(grown, those, id) }
+  claim if tree.nodes.has(id) { answer_at(tree, these, id) == answer_at(edited, those, id) }
 
-  if tree.nodes.get(id)?.parent is some(parent) { same_answer(tree, grown, these, those, parent) }
+  if tree.nodes.get(id)?.parent is some(parent) { same_answer(tree, edited, these, those, parent) }
 }

@@ -2,11 +2,11 @@
 part of state
 
 // A new node or a new name leaves every test's answers, and leaves it as well arranged.
-proof fn growing_keeps_tests(before: State, after: State) {
+proof fn adding_or_renaming_keeps_tests(before: State, after: State) {
   spec tree = tree_in(before.nodes)
-  spec grown = tree_in(after.nodes)
+  spec edited = tree_in(after.nodes)
 
-  require holds_tree(before.nodes, tree), holds_tree(after.nodes, grown), grown.extends(tree)
+  require holds_tree(before.nodes, tree), holds_tree(after.nodes, edited), edited.extends(tree)
   require identical(after.tests, before.tests)
 
   claim every test: Text {
@@ -17,16 +17,16 @@ proof fn growing_keeps_tests(before: State, after: State) {
     stays_smallest(before, after, test) and stays_settled(before, after, test)
   }
 
-  arrangement.growing_changes_no_answer(tree, grown)
+  arrangement.adding_or_renaming_changes_no_answer(tree, edited)
   prove every entries: Entries {
     if arrangement.is_within(tree, entries) and arrangement.is_smallest(tree, entries) {
-      arrangement.is_within(grown, entries)
-        and arrangement.is_smallest(grown, entries)
+      arrangement.is_within(edited, entries)
+        and arrangement.is_smallest(edited, entries)
         and (not arrangement.inherits_on_ties(tree, entries)
-          or arrangement.inherits_on_ties(grown, entries))
+          or arrangement.inherits_on_ties(edited, entries))
     }
   } by {
-    arrangement.growing_needs_no_rearranging(tree, grown, entries)
+    arrangement.adding_or_renaming_needs_no_rearranging(tree, edited, entries)
   }
 }
 
