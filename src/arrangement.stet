@@ -95,45 +95,6 @@ fn Wanted.current(tree: Tree, entries: Entries) -> Wanted {
 
 spec fn Wanted.at(self, place: Int) -> Answer? { @answers.get(try @picks.get(place)) }
 
-// A new node or a new name takes nothing from the others.
-pub proof fn adding_or_renaming_changes_no_answer(tree: Tree, edited: Tree) {
-  require edited.extends(tree)
-  claim every entries: Entries {
-    every id, _ in tree.nodes {
-      answer_at(edited, entries, id) == answer_at(tree, entries, id)
-    }
-  }
-
-  prove every entries: Entries {
-    every id, _ in tree.nodes {
-      answer_at(edited, entries, id) == answer_at(tree, entries, id)
-    }
-  } by {
-    same_answer(tree, edited, entries, entries, id)
-  }
-}
-
-// So no test has to be rearranged for one.
-pub proof fn adding_or_renaming_needs_no_rearranging(tree: Tree, edited: Tree, entries: Entries) {
-  require edited.extends(tree), is_smallest(tree, entries), is_within(tree, entries)
-  claim is_smallest(edited, entries) and is_within(edited, entries)
-  claim if inherits_on_ties(tree, entries) { inherits_on_ties(edited, entries) }
-
-  adding_or_renaming_changes_no_answer(tree, edited)
-}
-
-// Two maps are equal if they have the same entries in any order.
-pub proof fn order_is_ignored(tree: Tree, these: Entries, those: Entries) {
-  require these == those
-  claim every id: NodeId { answer_at(tree, these, id) == answer_at(tree, those, id) }
-  claim if is_smallest(tree, these) { is_smallest(tree, those) }
-  claim if inherits_on_ties(tree, these) { inherits_on_ties(tree, those) }
-
-  prove every id: NodeId { answer_at(tree, these, id) == answer_at(tree, those, id) } by {
-    same_answer(tree, tree, these, those, id)
-  }
-}
-
 // An entry that sat on no node would take effect once a node was given its id.
 pub spec fn is_within(tree: Tree, entries: Entries) -> Bool {
   every id, _ in entries { tree.nodes.has(id) }

@@ -142,6 +142,20 @@ fn State.drop_outputs(edit self, id: NodeId) -> Int {
   tests.size
 }
 
+// The tests that have an output waiting on this node.
+fn State.waiting_on(self, id: Int) -> List<Text> {
+  claim every test: Text { result.has(test) == (@outputs.row((test, id)) is not none) }
+  claim if result.first() is some(test) { @outputs.row((test, id)) is not none }
+
+  var tests = List<Text>()
+  for row in @outputs.all() {
+    (test, platform) = row.key()
+    if platform == id { tests.push(test) }
+  }
+
+  tests
+}
+
 // Fits every test to the changed tree, which is already stored.
 fn State.rearrange_tests(edit self, change: TreeChange) -> Tally {
   proved require every id, _ in change.after.nodes { change.before.nodes.has(id) }
@@ -203,4 +217,18 @@ fn Test.carried_over(self, change: TreeChange) -> Test? {
   }
 
   if entries.is_empty() { none } else { Test { entries } }
+}
+
+// The files that one version of a test has, and another doesn't.
+fn files_only_in(one: Test?, other: Test?) -> List<Digest> {
+  claim every digest: Digest {
+    result.has(digest) == (has_file_in(one, digest) and not has_file_in(other, digest))
+  }
+
+  kept = Set.of(other?.files() else [])
+  (one?.files() else []).filter(digest => not kept.has(digest))
+}
+
+spec fn has_file_in(row: Test?, digest: Str) -> Bool {
+  row is some(test) and holds_file(test.entries, digest)
 }

@@ -22,16 +22,6 @@ fn Test.files(self) -> List<Digest> {
   @entries.filter_map((_, answer) => answer.digest())
 }
 
-// The files that one version of a test has, and another doesn't.
-fn files_only_in(one: Test?, other: Test?) -> List<Digest> {
-  claim every digest: Digest {
-    result.has(digest) == (has_file_in(one, digest) and not has_file_in(other, digest))
-  }
-
-  kept = Set.of(other?.files() else [])
-  (one?.files() else []).filter(digest => not kept.has(digest))
-}
-
 // What a maintainer asked to have done to a test.
 type Decision =
   | accept(chosen: List<NodeId>, file: Digest)
@@ -235,20 +225,6 @@ pub fn State.record_output(
 
   if replaced is some(earlier) { @free_unused([earlier.file]) }
   is_expected
-}
-
-// The tests that have an output waiting on this node.
-fn State.waiting_on(self, id: Int) -> List<Text> {
-  claim every test: Text { result.has(test) == (@outputs.row((test, id)) is not none) }
-  claim if result.first() is some(test) { @outputs.row((test, id)) is not none }
-
-  var tests = List<Text>()
-  for row in @outputs.all() {
-    (test, platform) = row.key()
-    if platform == id { tests.push(test) }
-  }
-
-  tests
 }
 
 // The files that a test expects or that wait for review, on any platform. Only these can be

@@ -1,4 +1,5 @@
-// Why the cheapest coloring gives the fewest entries.
+// Why the cheapest coloring gives the fewest entries, and why adding or renaming a node leaves them
+// the fewest.
 part of arrangement
 
 spec fn is_palette(palette: [Answer]) -> Bool {
@@ -123,4 +124,43 @@ proof fn same_answer(tree: Tree, edited: Tree, these: Entries, those: Entries, i
   claim if tree.nodes.has(id) { answer_at(tree, these, id) == answer_at(edited, those, id) }
 
   if tree.nodes.get(id)?.parent is some(parent) { same_answer(tree, edited, these, those, parent) }
+}
+
+// A new node or a new name takes nothing from the others.
+pub proof fn adding_or_renaming_changes_no_answer(tree: Tree, edited: Tree) {
+  require edited.extends(tree)
+  claim every entries: Entries {
+    every id, _ in tree.nodes {
+      answer_at(edited, entries, id) == answer_at(tree, entries, id)
+    }
+  }
+
+  prove every entries: Entries {
+    every id, _ in tree.nodes {
+      answer_at(edited, entries, id) == answer_at(tree, entries, id)
+    }
+  } by {
+    same_answer(tree, edited, entries, entries, id)
+  }
+}
+
+// So no test has to be rearranged for one.
+pub proof fn adding_or_renaming_needs_no_rearranging(tree: Tree, edited: Tree, entries: Entries) {
+  require edited.extends(tree), is_smallest(tree, entries), is_within(tree, entries)
+  claim is_smallest(edited, entries) and is_within(edited, entries)
+  claim if inherits_on_ties(tree, entries) { inherits_on_ties(edited, entries) }
+
+  adding_or_renaming_changes_no_answer(tree, edited)
+}
+
+// Two maps are equal if they have the same entries in any order.
+pub proof fn order_is_ignored(tree: Tree, these: Entries, those: Entries) {
+  require these == those
+  claim every id: NodeId { answer_at(tree, these, id) == answer_at(tree, those, id) }
+  claim if is_smallest(tree, these) { is_smallest(tree, those) }
+  claim if inherits_on_ties(tree, these) { inherits_on_ties(tree, those) }
+
+  prove every id: NodeId { answer_at(tree, these, id) == answer_at(tree, those, id) } by {
+    same_answer(tree, tree, these, those, id)
+  }
 }

@@ -60,10 +60,6 @@ proof fn carrying_keeps_tests(change: TreeChange, before: State, after: State) {
   }
 }
 
-spec fn has_file_in(row: Test?, digest: Str) -> Bool {
-  row is some(test) and holds_file(test.entries, digest)
-}
-
 // The new row has no new file, and any that it lacks is among those that are lost.
 spec fn loses_only(was: Test?, now: Test?, lost: Set<Digest>) -> Bool {
   every digest: Digest {
