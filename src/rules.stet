@@ -6,109 +6,21 @@ pub State is saved_state.Stored {
 
   fn rules(before: State, after: State, edit tx: Tx) {
     // A new table won't compile until it's listed here.
-    State { nodes, tests, outputs, files, decisions: _ } = after
-    by_maintainer = tx.role >= access.maintainer_role
+    State { nodes: _, tests: _, outputs: _, files: _, decisions: _ } = after
 
-    keeps_nodes = nodes.all_changes(before.nodes, (_, _, _) => false)
-    if not keeps_nodes {
-      found = read_tree(nodes)
+    if not has_same_nodes(before, after) {
+      found = read_tree(after.nodes)
       tx.guard_rule("every node's parent exists, and there's no cycle", found is not none)
 
       // The other rules can't be checked without a tree.
       tree = found else return
-
-      // Lists and ties go by id.
-      in_order = nodes.all_changes(before.nodes, (id, was, now) => match (was, now) {
-        (none, _) => id >= before.tree().next_id()
-        (some(old_node), some(node)) => node.kind == old_node.kind
-        (some(_), none) => true
-      })
-
-      kept_in_order = tx.keeps_rule("a new node comes last, and a node keeps its kind", in_order)
-      proved require kept_in_order
-
-      one_root = nodes.all_changes(before.nodes, (id, _, now) => {
-        now is not some(node)
-          or node.parent is not none
-          or tree.nodes.all((other_id, other) => other_id == id or other.parent is not none)
-      })
-
-      tx.guard_rule("the tree has one root", one_root)
-
-      // Requests and explanations identify a node by its name.
-      unique_names = nodes.all_changes(before.nodes, (id, was, now) => {
-        now is not some(node)
-          or was?.name == node.name
-          or tree.nodes.all((other_id, other) => other_id == id or other.name != node.name)
-      })
-
-      kept_unique_names = tx.keeps_rule("no two nodes have the same name", unique_names)
-      proved require kept_unique_names
+      check_tree(before, after, tree, edit tx)
     }
 
-    kept_size = tx.keeps_rule(
-      "the tree isn't over its limit",
-      nodes.all_changes(before.nodes, (_, was, _) => was is not none or nodes.size() <= max_nodes),
-    )
-    proved require kept_size
-
-    // Otherwise a later node could be given the id, and the outputs with it.
-    no_strays = outputs.all_changes(
-      before.outputs,
-      (key, _, now) => now is none or nodes.has(key.1),
-    )
-      and nodes.all_changes(before.nodes, (id, _, now) => {
-        now is not none or after.waiting_on(id).is_empty()
-      })
-
-    kept_no_strays = tx.keeps_rule("an output waits only on a node that exists", no_strays)
-    proved require kept_no_strays
-
-    tree_by_maintainer = nodes.all_changes(before.nodes, (_, _, _) => by_maintainer)
-    kept_tree_by_maintainer =
-      tx.keeps_rule("only a maintainer changes the tree", tree_by_maintainer)
-    proved require kept_tree_by_maintainer
-
-    tests_by_maintainer = tests.all_changes(before.tests, (_, _, _) => by_maintainer)
-    kept_tests_by_maintainer =
-      tx.keeps_rule("only a maintainer changes an expectation", tests_by_maintainer)
-    proved require kept_tests_by_maintainer
-
-    // Removing or moving a node could change any test's answers, even if its entries stay.
-    keeps_shape = nodes.all_changes(before.nodes, (_, was, now) => {
-      was is not some(old_node) or (now is some(node) and node.parent == old_node.parent)
-    })
-
-    keeps_tests = tests.all_changes(before.tests, (_, _, _) => false)
-    if not (keeps_shape and keeps_tests) {
-      change = TreeChange.between(before.tree(), after.tree())
-      as_decided = tests.all_changes(before.tests, (test, was, _) => {
-        decision = if keeps_nodes { after.decisions.get(test) } else { none }
-        (was is not none and not keeps_shape)
-          or is_as_decided(change, before, after, test, decision)
-          or (decision is some(:rename(old_name, new_name))
-            and (test == old_name or test == new_name)
-            and is_renamed(change.after, before, after, old_name, new_name))
-      })
-
-      kept_as_decided =
-        tx.keeps_rule("an expectation changes only as a maintainer decided", as_decided)
-      proved require kept_as_decided
-
-      same_answers = keeps_shape
-        or before.tests.all().keys().all(test => is_as_decided(change, before, after, test, none))
-      kept_same_answers =
-        tx.keeps_rule("reshaping the tree changes no platform's file", same_answers)
-      proved require kept_same_answers
-    }
-
-    true_digests =
-      files.all_changes(before.files, (digest, _, file) => file is none or file?.sha256 == digest)
-    kept_true_digests = tx.keeps_rule("a file is stored under its own hash", true_digests)
-    proved require kept_true_digests
-
-    is_kept_if_used = touched_files(before, after).all(digest => after.is_in_step(digest))
-    tx.guard_rule("a file is kept just as long as it's in use", is_kept_if_used)
+    check_outputs(before, after, edit tx)
+    check_roles(before, after, edit tx)
+    check_expectations(before, after, edit tx)
+    check_files(before, after, edit tx)
 
     // These are proved of every route, and never run.
     if not tx.skips_proof {
@@ -119,6 +31,126 @@ pub State is saved_state.Stored {
       proved require every test: Text { stays_settled(before, after, test) }
     }
   }
+}
+
+fn has_same_nodes(before: State, after: State) -> Bool {
+  after.nodes.all_changes(before.nodes, (_, _, _) => false)
+}
+
+fn has_same_tests(before: State, after: State) -> Bool {
+  after.tests.all_changes(before.tests, (_, _, _) => false)
+}
+
+// No node was removed or moved.
+fn has_same_shape(before: State, after: State) -> Bool {
+  after.nodes.all_changes(before.nodes, (_, was, now) => {
+    was is not some(old_node) or (now is some(node) and node.parent == old_node.parent)
+  })
+}
+
+// Each group of rules is `inline`, so that its `proved require` lines are asked of every route.
+inline fn check_tree(before: State, after: State, tree: Tree, edit tx: Tx) {
+  // Lists and ties go by id.
+  in_order = after.nodes.all_changes(before.nodes, (id, was, now) => match (was, now) {
+    (none, _) => id >= before.tree().next_id()
+    (some(old_node), some(node)) => node.kind == old_node.kind
+    (some(_), none) => true
+  })
+
+  kept_in_order = tx.keeps_rule("a new node comes last, and a node keeps its kind", in_order)
+  proved require kept_in_order
+
+  one_root = after.nodes.all_changes(before.nodes, (id, _, now) => {
+    now is not some(node)
+      or node.parent is not none
+      or tree.nodes.all((other_id, other) => other_id == id or other.parent is not none)
+  })
+
+  tx.guard_rule("the tree has one root", one_root)
+
+  // Requests and explanations identify a node by its name.
+  unique_names = after.nodes.all_changes(before.nodes, (id, was, now) => {
+    now is not some(node)
+      or was?.name == node.name
+      or tree.nodes.all((other_id, other) => other_id == id or other.name != node.name)
+  })
+
+  kept_unique_names = tx.keeps_rule("no two nodes have the same name", unique_names)
+  proved require kept_unique_names
+
+  within_limit = after.nodes.all_changes(before.nodes, (_, was, _) => {
+    was is not none or after.nodes.size() <= max_nodes
+  })
+
+  kept_within_limit = tx.keeps_rule("the tree isn't over its limit", within_limit)
+  proved require kept_within_limit
+}
+
+// If an output outlasted its node, a later node could be given the id, and the output with it.
+inline fn check_outputs(before: State, after: State, edit tx: Tx) {
+  none_added = after.outputs.all_changes(before.outputs, (key, _, now) => {
+    now is none or after.nodes.has(key.1)
+  })
+
+  none_left = after.nodes.all_changes(before.nodes, (id, _, now) => {
+    now is not none or after.waiting_on(id).is_empty()
+  })
+
+  kept_no_strays =
+    tx.keeps_rule("an output waits only on a node that exists", none_added and none_left)
+  proved require kept_no_strays
+}
+
+inline fn check_roles(before: State, after: State, edit tx: Tx) {
+  by_maintainer = tx.role >= access.maintainer_role
+  kept_tree_by_maintainer = tx.keeps_rule(
+    "only a maintainer changes the tree",
+    by_maintainer or has_same_nodes(before, after),
+  )
+  proved require kept_tree_by_maintainer
+
+  kept_tests_by_maintainer = tx.keeps_rule(
+    "only a maintainer changes an expectation",
+    by_maintainer or has_same_tests(before, after),
+  )
+  proved require kept_tests_by_maintainer
+}
+
+inline fn check_expectations(before: State, after: State, edit tx: Tx) {
+  keeps_nodes = has_same_nodes(before, after)
+  keeps_shape = has_same_shape(before, after)
+  if keeps_shape and has_same_tests(before, after) { return }
+
+  change = TreeChange.between(before.tree(), after.tree())
+  as_decided = after.tests.all_changes(before.tests, (test, was, _) => {
+    decision = if keeps_nodes { after.decisions.get(test) } else { none }
+    (was is not none and not keeps_shape)
+      or is_as_decided(change, before, after, test, decision)
+      or (decision is some(:rename(old_name, new_name))
+        and (test == old_name or test == new_name)
+        and is_renamed(change.after, before, after, old_name, new_name))
+  })
+
+  kept_as_decided = tx.keeps_rule("an expectation changes only as a maintainer decided", as_decided)
+  proved require kept_as_decided
+
+  // Removing or moving a node could change any test's answers, even if its entries stay.
+  same_answers = keeps_shape
+    or before.tests.all().keys().all(test => is_as_decided(change, before, after, test, none))
+  kept_same_answers = tx.keeps_rule("reshaping the tree changes no platform's file", same_answers)
+  proved require kept_same_answers
+}
+
+inline fn check_files(before: State, after: State, edit tx: Tx) {
+  true_digests = after.files.all_changes(before.files, (digest, _, file) => {
+    file is none or file?.sha256 == digest
+  })
+
+  kept_true_digests = tx.keeps_rule("a file is stored under its own hash", true_digests)
+  proved require kept_true_digests
+
+  is_kept_if_used = touched_files(before, after).all(digest => after.is_in_step(digest))
+  tx.guard_rule("a file is kept just as long as it's in use", is_kept_if_used)
 }
 
 // The files whose own rows changed, and those that a test or an output gained or lost.
