@@ -62,7 +62,7 @@ pub fn State.edit_node(edit self, tree: Tree, id: NodeId, name: Name, parent: No
   proved require name == tree.nodes[id].name or every _, other in tree.nodes { other.name != name }
   claim holds_tree(@nodes, tree_in(@nodes))
   claim if (old self).has_sound_tree() { @has_sound_tree() }
-  claim every test: Text { keeps_answers(old self, self, test) }
+  claim every test: Text { changes_only_as_decided(old self, self, test) }
   claim @nodes.row(id) == Node { name, kind: tree.nodes[id].kind, parent }
   claim @nodes.differs_only_at(old @nodes, id)
   claim every test: Text { gives_same_files(old self, self, test) }

@@ -19,14 +19,19 @@ pub State is saved_state.Stored {
 
     check_outputs(before, after, edit tx)
     check_roles(before, after, edit tx)
-    check_expectations(before, after, edit tx)
+    if not has_same_shape(before, after) {
+      check_reshaping(before, after, edit tx)
+    } else if not has_same_tests(before, after) {
+      check_decisions(before, after, edit tx)
+    }
+
     check_files(before, after, edit tx)
 
     // These are proved of every route, and never run.
     if not tx.skips_proof {
       proved require if before.has_sound_tree() { after.has_sound_tree() }
       proved require if before.has_needed_files() { after.has_needed_files() }
-      proved require every test: Text { keeps_answers(before, after, test) }
+      proved require every test: Text { changes_only_as_decided(before, after, test) }
       proved require every test: Text { stays_smallest(before, after, test) }
       proved require every test: Text { stays_settled(before, after, test) }
     }
@@ -116,27 +121,30 @@ inline fn check_roles(before: State, after: State, edit tx: Tx) {
   proved require kept_tests_by_maintainer
 }
 
-inline fn check_expectations(before: State, after: State, edit tx: Tx) {
-  keeps_nodes = has_same_nodes(before, after)
-  keeps_shape = has_same_shape(before, after)
-  if keeps_shape and has_same_tests(before, after) { return }
-
+inline fn check_decisions(before: State, after: State, edit tx: Tx) {
   change = TreeChange.between(before.tree(), after.tree())
-  as_decided = after.tests.all_changes(before.tests, (test, was, _) => {
-    decision = if keeps_nodes { after.decisions.get(test) } else { none }
-    (was is not none and not keeps_shape)
-      or is_as_decided(change, before, after, test, decision)
-      or (decision is some(:rename(old_name, new_name))
-        and (test == old_name or test == new_name)
-        and is_renamed(change.after, before, after, old_name, new_name))
+  as_decided = after.tests.all_changes(before.tests, (test, _, _) => {
+    is_as_decided(change, before, after, test)
   })
 
   kept_as_decided = tx.keeps_rule("an expectation changes only as a maintainer decided", as_decided)
   proved require kept_as_decided
+}
 
-  // Removing or moving a node could change any test's answers, even if its entries stay.
-  same_answers = keeps_shape
-    or before.tests.all().keys().all(test => is_as_decided(change, before, after, test, none))
+// Removing or moving a node is never a decision about a test, so every answer has to stay.
+inline fn check_reshaping(before: State, after: State, edit tx: Tx) {
+  change = TreeChange.between(before.tree(), after.tree())
+  no_new_files = after.tests.all_changes(before.tests, (test, was, _) => {
+    was is not none or changed_answers(change, before, after, test).is_empty()
+  })
+
+  kept_no_new_files =
+    tx.keeps_rule("an expectation changes only as a maintainer decided", no_new_files)
+  proved require kept_no_new_files
+
+  // A test's answers could change even if its entries stay.
+  same_answers =
+    before.tests.all().keys().all(test => changed_answers(change, before, after, test).is_empty())
   kept_same_answers = tx.keeps_rule("reshaping the tree changes no platform's file", same_answers)
   proved require kept_same_answers
 }
@@ -177,29 +185,65 @@ fn touched_files(before: State, after: State) -> List<Digest> {
 
 fn State.is_in_step(self, digest: Str) -> Bool { @files.has(digest) == @is_used(digest) }
 
-fn is_as_decided(
+// Each answer that changed is one that a maintainer chose. No decision goes with a change to the
+// tree.
+inline fn is_as_decided(change: TreeChange, before: State, after: State, test: Str) -> Bool {
+  changed = changed_answers(change, before, after, test)
+  changed.is_empty()
+    or (has_same_nodes(before, after) and match after.decisions.get(test) {
+      some(:accept(chosen, file)) =>
+        changed.all(((id, answer)) => chosen.has(id) and answer == :file(file))
+      some(:remove) => changed.all(((_, answer)) => answer is :no_file)
+      some(:rename(old_name, new_name)) => (test == old_name or test == new_name)
+        and is_renamed(change.after, before, after, old_name, new_name)
+      none => false
+    })
+}
+
+// Of the platforms that are in both trees, those whose answer changed, each with its new one.
+fn changed_answers(
   change: TreeChange,
   before: State,
   after: State,
   test: Str,
-  decision: Decision?,
-) -> Bool {
-  claim if identical(change.before, tree_in(before.nodes))
-      and identical(change.after, tree_in(after.nodes)) {
-    result == every id, node in change.after.nodes {
+) -> List<(NodeId, Answer)> {
+  spec is_stored = identical(change.before, tree_in(before.nodes))
+    and identical(change.after, tree_in(after.nodes))
+  claim if is_stored {
+    every (id, answer) in result {
+      change.after.nodes.get(id)?.kind == :platform
+        and change.before.nodes.has(id)
+        and answer == after.answer(test, id)
+        and answer != before.answer(test, id)
+    }
+  }
+
+  claim if is_stored {
+    every id, node in change.after.nodes {
       node.kind is :group
         or not change.before.nodes.has(id)
         or after.answer(test, id) == before.answer(test, id)
-        or after.answer(test, id) == decision?.answer_for(id)
+        or result.has((id, after.answer(test, id)))
     }
+  }
+
+  // The first claim implies this, which is what the proofs need to see that the list is empty.
+  claim if is_stored and result.first() is some((id, _)) {
+    change.after.nodes.get(id)?.kind == :platform
+      and change.before.nodes.has(id)
+      and after.answer(test, id) != before.answer(test, id)
   }
 
   was = inheritance.resolve(change.before, before.entries(test))
   now = inheritance.resolve(change.after, after.entries(test))
-  change.after.platforms.all(place => {
-    change.origins[place] is not some(origin)
-      or now.at(place).answer == was.at(origin).answer
-      or now.at(place).answer == decision?.answer_for(change.after.outline.ids[place])
+  change.after.platforms.filter_map(place => {
+    origin = try change.origins[place]
+    answer = now.at(place).answer
+    if answer == was.at(origin).answer {
+      none
+    } else {
+      some((change.after.outline.ids[place], copy answer))
+    }
   })
 }
 
@@ -233,7 +277,7 @@ pub spec fn moves_answers(before: State, after: State, old_name: Str, new_name: 
 
 // Each platform that remains has the answer that it had, or the one that a maintainer chose for it.
 // A change to the tree is never such a choice.
-spec fn keeps_answers(before: State, after: State, test: Str) -> Bool {
+spec fn changes_only_as_decided(before: State, after: State, test: Str) -> Bool {
   every id, node in tree_in(before.nodes).nodes {
     if node.kind is :platform
         and after.nodes.row(id) is not none

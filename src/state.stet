@@ -28,16 +28,6 @@ type Decision =
   | remove
   | rename(old_name: Text, new_name: Text)
 
-// Returns what the decision gives a platform, or none if it leaves that platform alone. A rename
-// gives nothing by itself, since the rules judge its two names together.
-fn Decision.answer_for(self, platform: NodeId) -> Answer? {
-  match self {
-    :accept(chosen, file) => if chosen.has(platform) { :file(file) } else { none }
-    :remove => :no_file
-    :rename(_, _) => none
-  }
-}
-
 pub type State {
   // By id.
   pub nodes: store.Table<Int, Node> = store.Table(),

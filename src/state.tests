@@ -186,6 +186,18 @@ test "an expectation changes only as a maintainer decided" {
     put_entries(edit state, "other", [(0, "new")])
   }) == rule
 
+  // A removal gives a platform a file.
+  expect broken_rule(maintainer, state => {
+    state.decide("t", :remove)
+    put_entries(edit state, "t", [(1, "new")])
+  }) == rule
+
+  // A node is added in the same change.
+  expect broken_rule(maintainer, state => {
+    state.nodes.put(2, platform("mac", 0))
+    accept(edit state, [0], "new")
+  }) == rule
+
   // The sample's own acceptance named Android, but that allows nothing more.
   expect broken_rule(maintainer, state => put_entries(edit state, "t", [(0, "old"), (1, "new")]))
     == rule
