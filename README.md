@@ -297,7 +297,7 @@ library's word for its tables, its indexes and a caller's role.
   a failing disk. That includes a change to the tree, or a test's rename, happening whole or not at
   all.
 - That an early build's data opens. src/golden has a data folder that such a build wrote.
-- The largest tree, a test's rename in it and the largest file, on the built server (test/run.stet),
+- The largest tree, a test's rename in it and the largest file, on the built server (test/limits.stet),
   and that one machine can store seventeen such files, which is over the library's default quota of
   1 GiB.
 - That reshaping a tree of 100,000 tests that share a file takes under ten seconds, with 7 nodes and

@@ -1,10 +1,9 @@
 // Damages the last byte of the largest output on a real disk, and has the built server send it.
-import exec
 import io
-import settings
 import web
 import ./support/server {
-  accept, add_node, check, expected, max_file_bytes, outcome, start, token, upload,
+  accept, add_node, as_maintainer, check, expected, max_file_bytes, outcome, restart, start,
+  stop_cleanly, upload,
 }
 
 fn change_last_byte() {
@@ -27,8 +26,7 @@ fn is_refused_or_cut_short(api: web.Client, path: Url) -> Bool {
 }
 
 fn main() {
-  url = settings.url("URL") else panic("URL isn't set")
-  api = web.Client { site: web.site(url), auth: web.bearer_from_secret(token, url) }
+  api = as_maintainer()
   var server = start()
   add_node(api, "all", none, "group")
   for name in ["linux", "windows"] { add_node(api, name, "all") }
@@ -46,9 +44,8 @@ fn main() {
   check(waiting.body == largest, "the output arrives once it's mended")
   _ = accept(api, "t", largest, ["linux"])
 
-  _ = exec.stop(server, :kill, 0s)
-  server = start()
+  restart(edit server)
   check(expected(api, "linux", "t") == largest, "linux gets the output after a restart")
   check(outcome(api, "GET", "/expected/windows/t") == "404 no_expectation", "windows has no file")
-  check(exec.stop(server, :term, 10s) is :exited(0), "the server stops cleanly")
+  stop_cleanly(server, 10s)
 }

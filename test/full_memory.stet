@@ -1,12 +1,11 @@
 // Fills the built server's memory with stray outputs, and then tries to use it and to recover.
-import exec
-import settings
 import tasks
 import web
 import ./support/filling { fill_with_strays, padding, until_refused }
 import ./support/readme { check_documented, check_write_documented }
 import ./support/server {
-  accept, acceptance, add_node, check, expected, machine_token, outcome, start, token, upload,
+  accept, acceptance, add_node, as_machine, as_maintainer, check, expected, outcome, restart, start,
+  stop_cleanly, upload,
 }
 
 // The last of the memory can go for a moment, as when the store compacts its log. So this asks
@@ -75,9 +74,8 @@ fn remove_stray(api: web.Client, number: Int) {
 }
 
 fn main() {
-  url = settings.url("URL") else panic("URL isn't set")
-  api = web.Client { site: web.site(url), auth: web.bearer_from_secret(token, url) }
-  machine = web.Client { site: web.site(url), auth: web.bearer_from_secret(machine_token, url) }
+  api = as_maintainer()
+  machine = as_machine()
   var server = start("64M")
   add_node(api, "all", none, "group")
   for name in ["linux", "windows", "mac", "bsd"] { add_node(api, name, "all") }
@@ -117,11 +115,10 @@ fn main() {
 
   try_every_route(api)
   kept = holdings(api)
-  _ = exec.stop(server, :kill, 0s)
-  server = start("1G")
+  restart(edit server, "1G")
   check(holdings(api) == kept, "a restart finds the same")
   _ = accept(api, "t", "newer", ["windows"])
   check(outcome(api, "DELETE", "/platforms/linux") == "200", "more memory lets linux be removed")
   check(expected(api, "windows", "t") == "newer", "windows keeps its file")
-  check(exec.stop(server, :term, 20s) is :exited(0), "the server stops cleanly")
+  stop_cleanly(server, 20s)
 }

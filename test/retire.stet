@@ -1,10 +1,10 @@
 // Reshapes the tree of the built server while it holds 100,000 tests, which all share one file.
-import exec
 import json { Json }
-import settings
 import tasks
 import web
-import ./support/server { accept, add_node, check, start, token, upload }
+import ./support/server {
+  accept, add_node, as_maintainer, check, restart, start, stop_cleanly, upload,
+}
 
 const test_count = 100_000
 const uploaders = 100
@@ -67,8 +67,7 @@ fn reshape(api: web.Client, name: Str, body: Str, wanted: [Int; 4], is_dry_run: 
 }
 
 fn main() {
-  url = settings.url("URL") else panic("URL isn't set")
-  api = web.Client { site: web.site(url), auth: web.bearer_from_secret(token, url) }
+  api = as_maintainer()
   var server = start()
   add_releases(api)
   _ = tasks.map_index(uploaders, first => {
@@ -79,8 +78,7 @@ fn main() {
 
   reshape(api, "mac", "", [100_008, 200_009, 0, 0], is_dry_run: true)
   reshape(api, "mac", "", [100_008, 200_009, 0, 0])
-  _ = exec.stop(server, :kill, 0s)
-  server = start()
+  restart(edit server)
 
   // The rest is in the largest tree.
   for number in 6..1_000 { add_node(api, "n{number}", "windows") }
@@ -89,5 +87,5 @@ fn main() {
   reshape(api, "mac-14", "", [100_009, 100_007, 0, 0])
   add_node(api, "mac-14", "windows")  // The tree was full, and now has room again.
   reshape(api, "ventura", "", [100_007, 4, 100_002, 1])
-  check(exec.stop(server, :term, 20s) is :exited(0), "the server stops cleanly")
+  stop_cleanly(server, 20s)
 }

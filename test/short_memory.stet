@@ -1,12 +1,12 @@
 // Removes a group on the built server, which turns 5,000 entries into 250,000. It starts with too
 // little memory for that, and gets more until the group is gone.
-import exec
 import json { Json }
-import settings
 import tasks
 import web
 import ./support/readme { check_documented }
-import ./support/server { accept, add_node, check, expected, outcome, start, token, upload }
+import ./support/server {
+  accept, add_node, as_maintainer, check, expected, outcome, restart, start, stop_cleanly, upload,
+}
 
 const test_count = 5_000
 const uploaders = 50
@@ -35,8 +35,7 @@ fn has_group(api: web.Client) -> Bool {
 }
 
 fn main() {
-  url = settings.url("URL") else panic("URL isn't set")
-  api = web.Client { site: web.site(url), auth: web.bearer_from_secret(token, url) }
+  api = as_maintainer()
   var server = start()
   add_node(api, "all", none, "group")
   for number in 0..50 { add_node(api, "p{number}", "all") }
@@ -52,8 +51,7 @@ fn main() {
 
   var reply = "", megabytes = 90
   loop {
-    _ = exec.stop(server, :kill, 0s)
-    server = start("{megabytes}M")
+    restart(edit server, "{megabytes}M")
 
     // After a 500, this is how README.md says to see whether the change happened.
     if not has_group(api) { break }
@@ -69,5 +67,5 @@ fn main() {
   }
 
   check(reply is "200" | "500 unsure", "a refused removal isn't done by a restart")
-  check(exec.stop(server, :term, 20s) is :exited(0), "the server stops cleanly")
+  stop_cleanly(server, 20s)
 }

@@ -1,12 +1,11 @@
 // With the built server's memory full, removes a stray test that waits on 300 platforms.
-import exec
 import json { Json }
-import settings
 import web
 import ./support/filling { fill_with_strays, padding }
 import ./support/readme { check_documented }
 import ./support/server {
-  accept, add_node, check, expected, machine_token, outcome, start, token, upload,
+  accept, add_node, as_machine, as_maintainer, check, expected, outcome, restart, start,
+  stop_cleanly, upload,
 }
 
 const platform_count = 300
@@ -34,9 +33,8 @@ fn remove_when_full(api: web.Client) -> Text {
 }
 
 fn main() {
-  url = settings.url("URL") else panic("URL isn't set")
-  api = web.Client { site: web.site(url), auth: web.bearer_from_secret(token, url) }
-  machine = web.Client { site: web.site(url), auth: web.bearer_from_secret(machine_token, url) }
+  api = as_maintainer()
+  machine = as_machine()
   var server = start("64M")
   add_node(api, "all", none, "group")
   for name in ["linux", "windows"] { add_node(api, name, "all") }
@@ -53,8 +51,7 @@ fn main() {
   check(reply is "204" | "507 memory", "the removal is done or refused for memory, not {reply}")
   check(expected(api, "linux", "t") == "only", "linux keeps its file")
 
-  _ = exec.stop(server, :kill, 0s)
-  server = start("1G")
+  restart(edit server, "1G")
   if reply != "204" {
     check_documented(removal, reply)
     check(waiting_count(api) == platform_count, "the refused removal changes nothing")
@@ -62,5 +59,5 @@ fn main() {
   }
 
   check(waiting_count(api) == 0, "the removal takes every output")
-  check(exec.stop(server, :term, 20s) is :exited(0), "the server stops cleanly")
+  stop_cleanly(server, 20s)
 }

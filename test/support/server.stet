@@ -6,8 +6,8 @@ import settings
 import sha256
 import web
 
-pub const token: Literal = "token-of-ann-0123456789"
-pub const machine_token: Literal = "token-of-bot-0123456789"
+const token: Literal = "token-of-ann-0123456789"
+const machine_token: Literal = "token-of-bot-0123456789"
 pub const max_file_bytes = 64 << 20
 
 pub data NewNode is Json { name: Text, kind: Text, parent: Text? }
@@ -39,6 +39,24 @@ pub fn start(memory: Str? = none) -> exec.Child {
   :started(server) = exec.start(program, options) else panic("the server didn't start")
   if Exec.stream(server, :output)?.next() is none { panic("the server didn't start") }
   server
+}
+
+// Kills the server, and starts it again on the same data.
+pub fn restart(edit server: exec.Child, memory: Str? = none) {
+  _ = exec.stop(server, :kill, 0s)
+  server = start(memory)
+}
+
+pub fn stop_cleanly(server: exec.Child, grace: Duration) {
+  check(exec.stop(server, :term, grace) is :exited(0), "the server stops cleanly")
+}
+
+pub fn as_maintainer() -> web.Client { client(token) }
+pub fn as_machine() -> web.Client { client(machine_token) }
+
+fn client(bearer: Literal) -> web.Client {
+  url = settings.url("URL") else panic("URL isn't set")
+  web.Client { site: web.site(url), auth: web.bearer_from_secret(bearer, url) }
 }
 
 // Returns the reply's status, and its code if it's a refusal, as in "409 unknown_file".

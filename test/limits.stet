@@ -1,13 +1,12 @@
 // Runs the built server at its limits, on real sockets and files: the largest tree, with the
 // longest names and a different file on every platform, a rename of that test, the largest file,
 // and over 1 GiB from one machine.
-import exec
 import json { Json }
-import settings
 import tasks
 import web
 import ./support/server {
-  NewNode, accept, check, expected, machine_token, max_file_bytes, start, token, upload,
+  NewNode, accept, as_machine, as_maintainer, check, expected, max_file_bytes, restart, start,
+  stop_cleanly, upload,
 }
 
 const max_nodes = 1_000
@@ -78,8 +77,7 @@ fn rename_with_outputs(api: web.Client, platforms: [Text], old_name: Str, new_na
 }
 
 fn main() {
-  url = settings.url("URL") else panic("URL isn't set")
-  api = web.Client { site: web.site(url), auth: web.bearer_from_secret(token, url) }
+  api = as_maintainer()
   var server = start()
 
   // A chain of 100 groups, each with nine platforms.
@@ -121,12 +119,11 @@ fn main() {
     "a larger file is refused",
   )
 
-  machine = web.Client { site: web.site(url), auth: web.bearer_from_secret(machine_token, url) }
+  machine = as_machine()
   upload_seventeen_largest(machine, platforms[0])
 
-  _ = exec.stop(server, :kill, 0s)
-  server = start()
+  restart(edit server)
   check(expected(api, platforms[0], test) == platforms[0].bytes, "the odd one out kept its file")
   check(expected(api, name(max_nodes - 1), test) == largest, "the largest file survives a kill")
-  check(exec.stop(server, :term, 10s) is :exited(0), "the server stops cleanly")
+  stop_cleanly(server, 10s)
 }
