@@ -2,8 +2,8 @@
 import io
 import web
 import ./support/server {
-  accept, add_node, as_maintainer, check, expected, max_file_bytes, outcome, restart, start,
-  stop_cleanly, upload,
+  accept, as_machine, as_maintainer, check, expected, max_file_bytes, outcome, restart,
+  set_up_newer_output, start, stop_cleanly, upload,
 }
 
 fn change_last_byte() {
@@ -28,10 +28,7 @@ fn is_refused_or_cut_short(api: web.Client, path: Url) -> Bool {
 fn main() {
   api = as_maintainer()
   var server = start()
-  add_node(api, "all", none, "group")
-  for name in ["linux", "windows"] { add_node(api, name, "all") }
-  upload(api, "linux", "t", "only")
-  _ = accept(api, "t", "only", ["linux"])
+  set_up_newer_output(api, as_machine())
 
   largest = List.filled_by(max_file_bytes, i => u8(i % 251))
   upload(api, "linux", "t", largest)

@@ -4,8 +4,8 @@ import web
 import ./support/filling { fill_with_strays, padding, until_refused }
 import ./support/readme { check_documented, check_write_documented }
 import ./support/server {
-  accept, acceptance, add_node, as_machine, as_maintainer, check, expected, outcome, restart, start,
-  stop_cleanly, upload,
+  accept, acceptance, add_node, as_machine, as_maintainer, check, expected, outcome, publish,
+  restart, set_up_newer_output, start, stop_cleanly,
 }
 
 // The last of the memory can go for a moment, as when the store compacts its log. So this asks
@@ -77,16 +77,9 @@ fn main() {
   api = as_maintainer()
   machine = as_machine()
   var server = start("64M")
-  add_node(api, "all", none, "group")
-  for name in ["linux", "windows", "mac", "bsd"] { add_node(api, name, "all") }
-  for test in ["u1", "u2", "u5"] {
-    upload(machine, "mac", test, "u")
-    _ = accept(api, test, "u", ["mac", "bsd"])
-  }
-
-  upload(machine, "linux", "t", "only")
-  _ = accept(api, "t", "only", ["linux"])
-  upload(machine, "linux", "t", "newer")
+  set_up_newer_output(api, machine)
+  for name in ["mac", "bsd"] { add_node(api, name, "all") }
+  for test in ["u1", "u2", "u5"] { publish(api, test, "u", ["mac", "bsd"]) }
 
   stored = fill_with_strays(machine)
   for number in until_refused("an acceptance", stored, number => {

@@ -5,8 +5,8 @@ import json { Json }
 import tasks
 import web
 import ./support/server {
-  NewNode, accept, as_machine, as_maintainer, check, expected, max_file_bytes, restart, start,
-  stop_cleanly, upload,
+  accept, add_node, as_machine, as_maintainer, check, expected, max_file_bytes, new_node, outcome,
+  publish, restart, start, stop_cleanly, upload,
 }
 
 const max_nodes = 1_000
@@ -20,12 +20,12 @@ fn name(id: Int) -> Text { id.zero_pad(64) }
 // Each acceptance frees the file that a download may just have looked up. The simulator never
 // deletes it soon enough to show that.
 fn download_while_accepting(api: web.Client, platform: Text) {
-  publish(api, platform, 0)
+  publish(api, "race", "0", [platform])
   _ = tasks.map_index(9, task => {
     var last = 0
     for version in 1..=500 {
       if task == 0 {
-        publish(api, platform, version)
+        publish(api, "race", "{version}", [platform])
       } else {
         for _ in 0..4 {
           seen = expected(api, platform, "race").to_int() else panic("a download is damaged")
@@ -37,22 +37,14 @@ fn download_while_accepting(api: web.Client, platform: Text) {
   })
 }
 
-fn publish(api: web.Client, platform: Text, version: Int) {
-  upload(api, platform, "race", "{version}")
-  _ = accept(api, "race", "{version}", [platform])
-}
-
 // Together these are over the 1 GiB that the library allows an uploader by default.
 fn upload_seventeen_largest(machine: web.Client, platform: Str) {
   for i in 0..17 {
-    _ = machine.request("/actual/{platform}/big/{i}", web.Request {
-      method: "PUT",
-      body: :bytes("application/octet-stream", List.filled(max_file_bytes, u8(i))),
-    })
+    upload(machine, platform, "big-{i}", List.filled(max_file_bytes, u8(i)))
   }
 
-  waiting = machine.get_json<Listing>("/actual?prefix=big/").outputs.map(output => copy output.test)
-  check(waiting == List.filled_by(17, i => "big/{i}").sorted(), "all seventeen wait for review")
+  waiting = machine.get_json<Listing>("/actual?prefix=big-").outputs.map(output => copy output.test)
+  check(waiting == List.filled_by(17, i => "big-{i}").sorted(), "all seventeen wait for review")
 }
 
 // Each platform expects its own name, and gets an output under both of the test's names. Every
@@ -85,15 +77,13 @@ fn main() {
   for id in 0..max_nodes {
     is_group = id % 10 == 0
     parent = if id == 0 { none } else { some(name((id - 1) / 10 * 10)) }
-    node = NewNode { name: name(id), kind: if is_group { "group" } else { "platform" }, parent }
-    _ = api.post_json<NewNode>("/platforms", json.encode(node))
+    add_node(api, name(id), parent, if is_group { "group" } else { "platform" })
     if not is_group { platforms.push(name(id)) }
     if id == 1 { download_while_accepting(api, name(id)) }
   }
 
-  one_more = json.encode(NewNode { name: "more", kind: "platform", parent: name(0) })
-  refusal = api.send("/platforms", web.Request { method: "POST", body: :json(one_more) })
-  check(refusal.status() == 409, "the tree is full")
+  one_more = outcome(api, "POST", "/platforms", new_node("more", name(0)))
+  check(one_more == "409 tree_full", "the tree is full")
 
   (draft, test) = ("d".repeat(1_000), "t".repeat(1_000))
   for done, platform in platforms {
@@ -113,14 +103,10 @@ fn main() {
     "one file is shared by all but one platform",
   )
 
-  too_large = web.Request { method: "PUT", body: :bytes("application/octet-stream", largest + [0]) }
-  check(
-    api.send("/actual/{platforms[0]}/{test}", too_large).status() == 413,
-    "a larger file is refused",
-  )
+  too_large = outcome(api, "PUT", "/actual/{platforms[0]}/{test}", largest + [0])
+  check(too_large.starts_with("413 "), "a larger file is refused")
 
-  machine = as_machine()
-  upload_seventeen_largest(machine, platforms[0])
+  upload_seventeen_largest(as_machine(), platforms[0])
 
   restart(edit server)
   check(expected(api, platforms[0], test) == platforms[0].bytes, "the odd one out kept its file")

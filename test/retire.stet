@@ -3,7 +3,7 @@ import json { Json }
 import tasks
 import web
 import ./support/server {
-  accept, add_node, as_maintainer, check, restart, start, stop_cleanly, upload,
+  add_node, as_maintainer, check, publish, restart, start, stop_cleanly, upload,
 }
 
 const test_count = 100_000
@@ -16,12 +16,7 @@ data Tally is Json {
   outputs_dropped: Int,
 }
 
-fn publish(api: web.Client, test: Str, contents: Str, platforms: List<Text>) {
-  upload(api, platforms[0], test, contents)
-  _ = accept(api, test, contents, platforms)
-}
-
-// The ticket's tree, and its four tests with eight entries.
+// Adds seven nodes, four tests that take eight entries between them, and two waiting outputs.
 fn add_releases(api: web.Client) {
   add_node(api, "all", none, "group")
   add_node(api, "linux", "all")
@@ -41,29 +36,20 @@ fn add_releases(api: web.Client) {
   upload(api, "linux", "legacy", "v")
 }
 
-// It's a patch if there's a body, and otherwise a removal.
-fn reshape(api: web.Client, name: Str, body: Str, wanted: [Int; 4], is_dry_run: Bool = false) {
-  request = web.Request {
-    method: if body == "" { "DELETE" } else { "PATCH" },
-    body: :bytes("application/json", body),
-    timeout: 60s,
-  }
-
+// `wanted` has the four numbers of the reply.
+fn reshape(api: web.Client, method: Literal, path: Url, wanted: [Int; 4], body: Str = "") {
+  what = "{method} {Str(path)} {body}"
   began = Clock.monotonic()
-  reply = if is_dry_run {
-    api.request("/platforms/{name}?dry_run=true", request)
-  } else {
-    api.request("/platforms/{name}", request)
-  }
-
+  reply =
+    api.request(path, web.Request { method, body: :bytes("application/json", body), timeout: 60s })
   took = Clock.monotonic() - began
-  Log.line("{name} {body} took {took}")
+  Log.line("{what} took {took}")
   got = json.decode<Tally>(reply.body)
   check(
     [got.entries_before, got.entries_after, got.tests_dropped, got.outputs_dropped] == wanted,
-    "{name} {body} gives {wanted}",
+    "{what} gives {wanted}",
   )
-  check(took < 10s, "{name} {body} takes under ten seconds")
+  check(took < 10s, "{what} takes under ten seconds")
 }
 
 fn main() {
@@ -76,16 +62,16 @@ fn main() {
     }
   })
 
-  reshape(api, "mac", "", [100_008, 200_009, 0, 0], is_dry_run: true)
-  reshape(api, "mac", "", [100_008, 200_009, 0, 0])
+  reshape(api, "DELETE", "/platforms/mac?dry_run=true", [100_008, 200_009, 0, 0])
+  reshape(api, "DELETE", "/platforms/mac", [100_008, 200_009, 0, 0])
   restart(edit server)
 
   // The rest is in the largest tree.
   for number in 6..1_000 { add_node(api, "n{number}", "windows") }
-  reshape(api, "mac-13", `{"name":"ventura"}`, [200_009, 200_009, 0, 0])
-  reshape(api, "mac-14", `{"parent":"ventura"}`, [200_009, 100_009, 0, 0])
-  reshape(api, "mac-14", "", [100_009, 100_007, 0, 0])
+  reshape(api, "PATCH", "/platforms/mac-13", [200_009, 200_009, 0, 0], `{"name":"ventura"}`)
+  reshape(api, "PATCH", "/platforms/mac-14", [200_009, 100_009, 0, 0], `{"parent":"ventura"}`)
+  reshape(api, "DELETE", "/platforms/mac-14", [100_009, 100_007, 0, 0])
   add_node(api, "mac-14", "windows")  // The tree was full, and now has room again.
-  reshape(api, "ventura", "", [100_007, 4, 100_002, 1])
+  reshape(api, "DELETE", "/platforms/ventura", [100_007, 4, 100_002, 1])
   stop_cleanly(server, 20s)
 }

@@ -5,7 +5,7 @@ import tasks
 import web
 import ./support/readme { check_documented }
 import ./support/server {
-  accept, add_node, as_maintainer, check, expected, outcome, restart, start, stop_cleanly, upload,
+  add_node, as_maintainer, check, expected, outcome, publish, restart, start, stop_cleanly,
 }
 
 const test_count = 5_000
@@ -44,8 +44,7 @@ fn main() {
   for name in members { add_node(api, name, "g") }
   _ = tasks.map_index(uploaders, first => {
     for number in first..test_count by uploaders {
-      upload(api, "g0", "t{number}", "file {number}")
-      _ = accept(api, "t{number}", "file {number}", members)
+      publish(api, "t{number}", "file {number}", members)
     }
   })
 

@@ -4,8 +4,8 @@ import web
 import ./support/filling { fill_with_strays, padding }
 import ./support/readme { check_documented }
 import ./support/server {
-  accept, add_node, as_machine, as_maintainer, check, expected, outcome, restart, start,
-  stop_cleanly, upload,
+  accept, add_node, as_machine, as_maintainer, check, expected, outcome, restart,
+  set_up_newer_output, start, stop_cleanly, upload,
 }
 
 const platform_count = 300
@@ -36,11 +36,7 @@ fn main() {
   api = as_maintainer()
   machine = as_machine()
   var server = start("64M")
-  add_node(api, "all", none, "group")
-  for name in ["linux", "windows"] { add_node(api, name, "all") }
-  upload(machine, "linux", "t", "only")
-  _ = accept(api, "t", "only", ["linux"])
-  upload(machine, "linux", "t", "newer")
+  set_up_newer_output(api, machine)
   for number in 0..platform_count {
     add_node(api, "p{number}", "all")
     upload(machine, "p{number}", wide, "o")

@@ -10,7 +10,7 @@ const token: Literal = "token-of-ann-0123456789"
 const machine_token: Literal = "token-of-bot-0123456789"
 pub const max_file_bytes = 64 << 20
 
-pub data NewNode is Json { name: Text, kind: Text, parent: Text? }
+data NewNode is Json { name: Text, kind: Text, parent: Text? }
 data Acceptance is Json { test: Text, sha256: Text, platforms: List<Text> }
 data Entry is Json { at: Text }
 data Explanation is Json { entries: List<Entry> }
@@ -60,7 +60,7 @@ fn client(bearer: Literal) -> web.Client {
 }
 
 // Returns the reply's status, and its code if it's a refusal, as in "409 unknown_file".
-pub fn outcome(api: web.Client, method: Literal, path: Url, body: Str = "") -> Text {
+pub fn outcome(api: web.Client, method: Literal, path: Url, body: [u8] = []) -> Text {
   request = web.Request { method, body: :bytes("application/json", body), timeout: 60s }
   :response(reply) = api.send(path, request) else panic("the server didn't reply")
   if reply.status < 300 { return "{reply.status}" }
@@ -68,8 +68,12 @@ pub fn outcome(api: web.Client, method: Literal, path: Url, body: Str = "") -> T
   "{reply.status} {refusal.error}"
 }
 
+pub fn new_node(name: Str, parent: Text?, kind: Str = "platform") -> Text {
+  json.encode(NewNode { name, kind, parent })
+}
+
 pub fn add_node(api: web.Client, name: Str, parent: Text?, kind: Str = "platform") {
-  _ = api.post_json<NewNode>("/platforms", json.encode(NewNode { name, kind, parent }))
+  _ = api.post_json<NewNode>("/platforms", new_node(name, parent, kind))
 }
 
 pub fn expected(api: web.Client, platform: Str, test: Str) -> List<u8> {
@@ -90,4 +94,18 @@ pub fn acceptance(test: Str, contents: [u8], platforms: [Text]) -> Text {
 // Returns how many entries the test has afterward.
 pub fn accept(api: web.Client, test: Str, contents: [u8], platforms: [Text]) -> Int {
   api.post_json<Explanation>("/accept", acceptance(test, contents, platforms)).entries.size
+}
+
+pub fn publish(api: web.Client, test: Str, contents: [u8], platforms: [Text]) {
+  upload(api, platforms[0], test, contents)
+  _ = accept(api, test, contents, platforms)
+}
+
+// Adds the group "all", with linux and windows under it. Linux expects "only" of the test "t", and
+// the machine's "newer" waits there for review.
+pub fn set_up_newer_output(api: web.Client, machine: web.Client) {
+  add_node(api, "all", none, "group")
+  for name in ["linux", "windows"] { add_node(api, name, "all") }
+  publish(api, "t", "only", ["linux"])
+  upload(machine, "linux", "t", "newer")
 }
