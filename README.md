@@ -156,9 +156,9 @@ full at three quarters. Every machine's new outputs are refused first, and other
 
 Running short never loses an expectation, or leaves half of a change. An expectation can still be
 downloaded, and a stray test can still be removed, unless it's on very many platforms. With a name of
-1,000 bytes, that's over about 100 at `STET_MEMORY=64M`, and at 1G even 1,000 is fine. The last of the
-memory can also go for a moment, as when the store compacts its log. Even a short list or a small
-removal may then be refused, and need another try. To recover:
+1,000 bytes, that's over about 100 at `STET_MEMORY=64M`, and at 1G even 1,000 is fine. When uploads
+alone have filled memory, a short list and a stray test's removal work at the first try. Only after
+acceptances have used the last of it may they need another. To recover:
 - Restart with more memory. The limit is `STET_MEMORY`, as in `STET_MEMORY=4G`, or else the
   container's or the machine's.
 - Or find the outputs and who sent them with `GET /actual`, using a small `limit`. Stop that machine,

@@ -8,19 +8,26 @@ import ./support/server {
   restart, set_up_newer_output, start, stop_cleanly,
 }
 
-// The last of the memory can go for a moment, as when the store compacts its log. So this asks
-// again, for up to five seconds, until `attempt` has an answer.
-fn patiently<T>(attempt: fn() -> T?) -> T {
-  for _ in 0..50 {
-    if attempt() is some(answer) { return answer }
-    _ = tasks.sleep(100ms)
-  }
-
-  panic("a request that should fit is still refused")
+// A short list or a small removal works at once, even when uploads have filled memory. But after
+// acceptances have used the last of it, one may be refused for a moment, as when the store compacts
+// its log.
+table Patience | tries: Int {
+  first_try    | 1
+  five_seconds | 50
 }
 
-fn fetch(api: web.Client, path: Url) -> List<u8> {
-  patiently(() => {
+// Asks until `attempt` has an answer.
+fn Patience.ask<T>(self, attempt: fn() -> T?) -> T {
+  for tried in 0..@tries {
+    if tried > 0 { _ = tasks.sleep(100ms) }
+    if attempt() is some(answer) { return answer }
+  }
+
+  panic("a request that should fit was refused {@tries} times")
+}
+
+fn fetch(api: web.Client, path: Url, patience: Patience) -> List<u8> {
+  patience.ask(() => {
     :response(reply) = api.send(path, web.Request {}) else panic("the server didn't reply")
     check(reply.status is 200 | 503, "a read doesn't get {reply.status}")
     if reply.status == 200 { some(reply.body) } else { none }
@@ -28,22 +35,25 @@ fn fetch(api: web.Client, path: Url) -> List<u8> {
 }
 
 // The tree, the start of each list, and the tests that aren't strays.
-fn holdings(api: web.Client) -> List<List<u8>> {
+fn holdings(api: web.Client, patience: Patience) -> List<List<u8>> {
   paths: List<Url> = [
     "/platforms", "/tests?limit=20", "/actual?limit=20", "/tests?prefix=u", "/actual?prefix=u",
     "/tests/t", "/tests/u1", "/expected/linux/t", "/actual/linux/t",
   ]
 
-  paths.map(path => fetch(api, path))
+  paths.map(path => fetch(api, path, patience))
 }
 
 // A request either takes effect, or gets a reply that README.md gives and changes nothing.
 fn try_write(api: web.Client, request: Str, method: Literal, path: Url, body: Str = "") {
-  before = holdings(api)
+  before = holdings(api, :five_seconds)
   reply = outcome(api, method, path, body)
   is_done = reply.starts_with("2")
   if not is_done { check_write_documented(request, reply) }
-  check((holdings(api) != before) == is_done, "{request} changes something just if it's done")
+  check(
+    (holdings(api, :five_seconds) != before) == is_done,
+    "{request} changes something just if it's done",
+  )
   check(expected(api, "linux", "t") == "only", "linux gets its file after {request}")
 }
 
@@ -65,8 +75,8 @@ fn try_every_route(api: web.Client) {
   try_write(api, "removing or moving a node", "DELETE", "/platforms/mac")
 }
 
-fn remove_stray(api: web.Client, number: Int) {
-  _ = patiently(() => {
+fn remove_stray(api: web.Client, number: Int, patience: Patience) {
+  _ = patience.ask(() => {
     reply = outcome(api, "DELETE", "/tests/stray/{number}/{padding}")
     check(reply is "204" | "507 memory" | "500 unsure", "a stray's removal doesn't get {reply}")
     if reply == "204" { some(reply) } else { none }
@@ -82,7 +92,11 @@ fn main() {
   for test in ["u1", "u2", "u5"] { publish(api, test, "u", ["mac", "bsd"]) }
 
   stored = fill_with_strays(machine)
-  for number in until_refused("an acceptance", stored, number => {
+  check(expected(api, "linux", "t") == "only", "linux gets its file once uploads are refused")
+  _ = holdings(api, :first_try)
+  remove_stray(api, stored - 1, :first_try)
+
+  for number in until_refused("an acceptance", stored - 1, number => {
     outcome(api, "POST", "/accept", acceptance("stray/{number}/{padding}", "o", ["linux"]))
   }) {
     check(
@@ -92,7 +106,7 @@ fn main() {
     )
   }
 
-  before = holdings(api)
+  before = holdings(api, :five_seconds)
   dry_run = outcome(api, "DELETE", "/platforms/linux?dry_run=true")
   for reply in [dry_run, outcome(api, "DELETE", "/platforms/linux")] {
     check(
@@ -102,14 +116,14 @@ fn main() {
     check_write_documented("removing or moving a node", reply)
   }
 
-  check(holdings(api) == before, "the refused removal changes nothing")
+  check(holdings(api, :five_seconds) == before, "the refused removal changes nothing")
   check(expected(api, "linux", "t") == "only", "an expectation can be downloaded")
-  remove_stray(api, stored - 1)
+  remove_stray(api, stored - 2, :five_seconds)
 
   try_every_route(api)
-  kept = holdings(api)
+  kept = holdings(api, :five_seconds)
   restart(edit server, "1G")
-  check(holdings(api) == kept, "a restart finds the same")
+  check(holdings(api, :first_try) == kept, "a restart finds the same")
   _ = accept(api, "t", "newer", ["windows"])
   check(outcome(api, "DELETE", "/platforms/linux") == "200", "more memory lets linux be removed")
   check(expected(api, "windows", "t") == "newer", "windows keeps its file")
