@@ -1,7 +1,15 @@
-// Holds the server to README.md's table of the replies that it gives when it's short of memory.
+// Holds the server to README.md: to its example, and to its table of the replies that the server
+// gives when it's short of memory.
 import ./server { check }
 
 const readme: [u8] = embed "../../README.md"
+
+// The contents of each fenced block in this language.
+pub fn code_blocks(language: Str) -> List<Text> {
+  text = readme.utf8_lossy()
+  text.split_text("```")
+    .filter_map(part => part.strip_prefix("{language}\n").map(code => Text(code)))
+}
 
 // `request` is the table's words for it, and `refusal` is as in "507 memory".
 pub fn check_documented(request: Str, refusal: Str) {

@@ -6,8 +6,8 @@ import settings
 import sha256
 import web
 
-const token: Literal = "token-of-ann-0123456789"
-const machine_token: Literal = "token-of-bot-0123456789"
+pub const token: Literal = "token-of-ann-0123456789"
+pub const machine_token: Literal = "token-of-bot-0123456789"
 pub const max_file_bytes = 64 << 20
 
 data NewNode is Json { name: Text, kind: Text, parent: Text? }
