@@ -135,7 +135,7 @@ inline fn check_decisions(before: State, after: State, edit tx: Tx) {
 inline fn check_reshaping(before: State, after: State, edit tx: Tx) {
   change = TreeChange.between(before.tree(), after.tree())
   no_new_files = after.tests.all_changes(before.tests, (test, was, _) => {
-    was is not none or changed_answers(change, before, after, test).is_empty()
+    was is not none or has_same_answers(change, before, after, test)
   })
 
   kept_no_new_files =
@@ -144,7 +144,7 @@ inline fn check_reshaping(before: State, after: State, edit tx: Tx) {
 
   // A test's answers could change even if its entries stay.
   same_answers =
-    before.tests.all().keys().all(test => changed_answers(change, before, after, test).is_empty())
+    before.tests.all().keys().all(test => has_same_answers(change, before, after, test))
   kept_same_answers = tx.keeps_rule("reshaping the tree changes no platform's file", same_answers)
   proved require kept_same_answers
 }
@@ -188,62 +188,54 @@ fn State.is_in_step(self, digest: Str) -> Bool { @files.has(digest) == @is_used(
 // Each answer that changed is one that a maintainer chose. No decision goes with a change to the
 // tree.
 inline fn is_as_decided(change: TreeChange, before: State, after: State, test: Str) -> Bool {
-  changed = changed_answers(change, before, after, test)
-  changed.is_empty()
-    or (has_same_nodes(before, after) and match after.decisions.get(test) {
-      some(:accept(chosen, file)) =>
-        changed.all(((id, answer)) => chosen.has(id) and answer == :file(file))
-      some(:remove) => changed.all(((_, answer)) => answer is :no_file)
-      some(:rename(old_name, new_name)) => (test == old_name or test == new_name)
-        and is_renamed(change.after, before, after, old_name, new_name)
-      none => false
-    })
+  decision = if has_same_nodes(before, after) { after.decisions.get(test) } else { none }
+  match decision {
+    none => has_same_answers(change, before, after, test)
+    some(:accept(chosen, file)) => all_changed_answers(
+      change,
+      before,
+      after,
+      test,
+      (id, answer) => { chosen.has(id) and answer == :file(file) },
+    )
+    some(:remove) =>
+      all_changed_answers(change, before, after, test, (_, answer) => answer is :no_file)
+    some(:rename(old_name, new_name)) => {
+      is_named = test == old_name or test == new_name
+      (is_named and is_renamed(change.after, before, after, old_name, new_name))
+        or has_same_answers(change, before, after, test)
+    }
+  }
 }
 
-// Of the platforms that are in both trees, those whose answer changed, each with its new one.
-fn changed_answers(
+inline fn has_same_answers(change: TreeChange, before: State, after: State, test: Str) -> Bool {
+  all_changed_answers(change, before, after, test, (_, _) => false)
+}
+
+// Asks about each platform that's in both trees and whose answer changed, with its new answer.
+fn all_changed_answers(
   change: TreeChange,
   before: State,
   after: State,
   test: Str,
-) -> List<(NodeId, Answer)> {
-  spec is_stored = identical(change.before, tree_in(before.nodes))
-    and identical(change.after, tree_in(after.nodes))
-  claim if is_stored {
-    every (id, answer) in result {
-      change.after.nodes.get(id)?.kind == :platform
-        and change.before.nodes.has(id)
-        and answer == after.answer(test, id)
-        and answer != before.answer(test, id)
-    }
-  }
-
-  claim if is_stored {
-    every id, node in change.after.nodes {
+  is_allowed: pure fn(NodeId, Answer) -> Bool,
+) -> Bool {
+  claim if identical(change.before, tree_in(before.nodes))
+      and identical(change.after, tree_in(after.nodes)) {
+    result == every id, node in change.after.nodes {
       node.kind is :group
         or not change.before.nodes.has(id)
         or after.answer(test, id) == before.answer(test, id)
-        or result.has((id, after.answer(test, id)))
+        or is_allowed(id, after.answer(test, id))
     }
-  }
-
-  // The first claim implies this, which is what the proofs need to see that the list is empty.
-  claim if is_stored and result.first() is some((id, _)) {
-    change.after.nodes.get(id)?.kind == :platform
-      and change.before.nodes.has(id)
-      and after.answer(test, id) != before.answer(test, id)
   }
 
   was = inheritance.resolve(change.before, before.entries(test))
   now = inheritance.resolve(change.after, after.entries(test))
-  change.after.platforms.filter_map(place => {
-    origin = try change.origins[place]
-    answer = now.at(place).answer
-    if answer == was.at(origin).answer {
-      none
-    } else {
-      some((change.after.outline.ids[place], copy answer))
-    }
+  change.after.platforms.all(place => {
+    change.origins[place] is not some(origin)
+      or now.at(place).answer == was.at(origin).answer
+      or is_allowed(change.after.outline.ids[place], now.at(place).answer)
   })
 }
 
