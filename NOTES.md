@@ -52,7 +52,7 @@ These are the ones that neither SPEC.md nor README.md gives.
   new platform inherits even a group's entry that an early build stored and that saves nothing.
 
 ### Files and outputs
-- An empty file is a file. The largest is 64 MiB.
+- An empty file is a file.
 - Accepting a new test's output for a parent leaves its children without a file, by a "no file" entry
   that counts like any other. To give the children the file too, name them in the same request.
 - A platform has at most one waiting output for each test. Its next upload replaces that, or clears
@@ -78,9 +78,10 @@ These are the ones that neither SPEC.md nor README.md gives.
   removed and given another name, but takes no more uploads.
 
 ### The order of refusals
-- The server library refuses some requests first, with its own error: an address that isn't valid
-  HTTP, an ambiguous path, or a body that's too large. Then come a token's 401 or 403, 400
-  `stray_query`, even on HEAD, and 400 for a bad body. Only then is a platform or a test looked up.
+- A token's 401 or 403 comes before 400 `stray_query`, which applies to HEAD too and comes before 400
+  for a bad body. Only then is a platform or a test looked up. The server library refuses some
+  requests before `stray_query`, with its own error: an address that isn't valid HTTP, an ambiguous
+  path, or a body that's too large.
 - A removal or a patch of a node goes on to 404 `unknown_platform`, 409 `needs_root`, 409
   `name_taken`, 422 `unknown_parent` and 409 `cycle`. A `parent` that breaks the rule for names is a
   bad body, as it is when a node is added.

@@ -237,7 +237,8 @@ upload. That's left to the server library.
 
 ## Limits
 
-The tree has at most 1,000 nodes, and each uploader may store 100 GiB and a million files.
+The tree has at most 1,000 nodes, and a file at most 64 MiB. Each uploader may store 100 GiB and a
+million files.
 
 Removing or moving a node goes through every test in one change, and so does its dry run. Reads go on
 meanwhile, and other writes wait. These times are for 100,000 tests:
